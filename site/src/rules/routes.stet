@@ -1,0 +1,123 @@
+// Shortest routes over a given list of paths. Which paths are open is ground.stet's business.
+import ./plan { Path, Place }
+
+// How far a place is from the goal, and the path to leave it by. At the goal there's no path.
+pub data Signpost { metres: Int, path: Path? }
+
+// Whether taking the paths of `route` in turn, all of them open, leads from one place to another.
+pub spec fn leads(route: [Path], from: Place, to: Place, open: [Path]) -> Bool {
+  first = route.first() else return from == to
+  open.has(first) and first.touches(from) and leads(route[1..], first.beyond(from), to, open)
+}
+
+pub fn length(route: [Path]) -> Int { route.sum(path => Int(path.metres)) }
+
+// The way to one goal from every place that has one.
+type Signposts { open: List<Path>, goal: Place, posts: Map<Place, Signpost> }
+  claim all_point_home(@posts, @open, @goal)
+  claim every path in @open { is_no_shortcut(@posts, path) }
+
+spec fn all_point_home(posts: Map<Place, Signpost>, open: [Path], goal: Place) -> Bool {
+  posts.get(goal) == Signpost { metres: 0, path: none }
+    and every place, post in posts { points_home(posts, open, goal, place, post) }
+}
+
+// A signpost points along an open path, to a place that's nearer by at least that path's length.
+spec fn points_home(
+  posts: Map<Place, Signpost>,
+  open: [Path],
+  goal: Place,
+  place: Place,
+  post: Signpost,
+) -> Bool {
+  path = post.path else return place == goal and post.metres == 0
+  next = posts.get(path.beyond(place)) else return false
+  open.has(path) and path.touches(place) and 0 <= next.metres <= post.metres - path.metres
+}
+
+spec fn is_no_shortcut(posts: Map<Place, Signpost>, path: Path) -> Bool {
+  match (posts.get(path.from), posts.get(path.to)) {
+    (some(a), some(b)) => a.metres <= b.metres + path.metres and b.metres <= a.metres + path.metres
+    (none, none) => true
+    else => false
+  }
+}
+
+// This is Bellman and Ford's method: take every shortcut, until there are none left.
+fn Signposts.new(open: [Path], goal: Place) -> Signposts {
+  claim result.open == open and result.goal == goal
+
+  var posts = Map<Place, Signpost>()
+  posts[goal] = Signpost { metres: 0, path: none }
+  loop {
+    invariant all_point_home(posts, open, goal)
+    var has_changed = false
+    for at, path in open {
+      invariant all_point_home(posts, open, goal)
+      invariant has_changed or every tried in open[..at] { is_no_shortcut(posts, tried) }
+      if shorten(edit posts, path, path.from) { has_changed = true }
+      if shorten(edit posts, path, path.to) { has_changed = true }
+    }
+
+    if not has_changed { return Signposts { open, goal, posts } }
+  }
+}
+
+// Turns the signpost at `place` toward `path` if that's a shorter way, and says whether it was.
+fn shorten(edit posts: Map<Place, Signpost>, path: Path, place: Place) -> Bool {
+  metres = (posts.get(path.beyond(place))?.metres else return false) + path.metres
+  if posts.get(place) is some(post) and post.metres <= metres { return false }
+  posts[place] = Signpost { metres, path }
+  true
+}
+
+fn Signposts.distance(self, from: Place) -> Int? { @posts.get(from)?.metres }
+
+fn Signposts.route(self, from: Place) -> List<Path> {
+  proved require @posts.has(from)
+  claim leads(result, from, @goal, @open) and @distance(from) == length(result)
+
+  path = @posts.get(from)?.path else return []
+  [path] + @route(path.beyond(from))
+}
+
+proof fn nothing_is_shorter(signs: Signposts, route: [Path], from: Place) {
+  require leads(route, from, signs.goal, signs.open)
+  claim signs.distance(from) is some(metres) and metres <= length(route)
+
+  if route.size > 0 { nothing_is_shorter(signs, route[1..], route[0].beyond(from)) }
+}
+
+// The shortest routes between all places, by the paths in `open` alone.
+pub type Network { pub readonly open: List<Path>, signs: List<Signposts> }
+  claim @signs.size == Place.all.size
+  claim every goal: Place {
+    @signs[Int(goal)].goal == goal and @signs[Int(goal)].open == @open
+  }
+
+pub fn Network.new(open: [Path]) -> Network {
+  claim result.open == open
+
+  Network { open, signs: Place.all.map(goal => Signposts(open, goal)) }
+}
+
+pub fn Network.distance(self, from: Place, to: Place) -> Int? { @signs[Int(to)].distance(from) }
+
+// Every distance is the length of a real route over open paths, which this gives.
+pub fn Network.route(self, from: Place, to: Place) -> List<Path>? {
+  claim (result is none) == (@distance(from, to) is none)
+  claim if result is some(route) {
+    leads(route, from, to, @open) and @distance(from, to) == length(route)
+  }
+
+  if @distance(from, to) is none { return none }
+  @signs[Int(to)].route(from)
+}
+
+// No route over open paths is missed, and none is shorter than the distance that's given.
+pub proof fn distance_is_shortest(network: Network, route: [Path], from: Place, to: Place) {
+  require leads(route, from, to, network.open)
+  claim network.distance(from, to) is some(metres) and metres <= length(route)
+
+  nothing_is_shorter(network.signs[Int(to)], route, from)
+}
