@@ -51,10 +51,12 @@ fn Signposts.new(open: [Path], goal: Place) -> Signposts {
   posts[goal] = Signpost { metres: 0, path: none }
   loop {
     invariant all_point_home(posts, open, goal)
+
     var has_changed = false
     for at, path in open {
       invariant all_point_home(posts, open, goal)
       invariant has_changed or every tried in open[..at] { is_no_shortcut(posts, tried) }
+
       if shorten(edit posts, path, path.from) { has_changed = true }
       if shorten(edit posts, path, path.to) { has_changed = true }
     }

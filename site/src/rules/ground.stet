@@ -1,0 +1,126 @@
+// The state of the paths: their mud, their mats, and so who can use them.
+import ./plan { Path, Surface }
+import ./routes { Network }
+
+pub type Wheels = wheelchair | truck
+
+// Rain is measured from 0 for none to 10 for a cloudburst.
+pub type Rain = Int where 0 <= it <= 10
+
+pub const deepest_mud = 10_000
+pub type Mud = Int where 0 <= it <= deepest_mud
+
+type Depths = [Mud; Path.all.size]
+
+// Mud this deep closes a path that has no mats.
+pub table mud_limit(wheels: Wheels) -> Int {
+  :wheelchair => 5000
+  :truck      => 7000
+}
+
+pub const stock_of_mats = 240  // In metres.
+const drying_per_tick = 14
+
+pub type Ground {
+  mud: Depths,
+  pub readonly mats: List<Path>,
+  for_wheelchairs: Network,
+  for_truck: Network,
+}
+  claim @mats.sum(path => Int(path.metres)) <= stock_of_mats
+  // The networks are only a cache, and are never out of date.
+  claim @for_wheelchairs.open == open_paths(:wheelchair, @mud, @mats)
+  claim @for_truck.open == open_paths(:truck, @mud, @mats)
+
+pub table is_built_for(wheels: Wheels, surface: Surface) -> Bool {
+  _      | :steps               => false
+  :truck | :boardwalk or :trail => false
+  _      | _                    => true
+}
+
+fn is_passable(path: Path, wheels: Wheels, mud: Depths, mats: [Path]) -> Bool {
+  is_built_for(wheels, path.surface) and (mud[Int(path)] < mud_limit(wheels) or mats.has(path))
+}
+
+fn open_paths(wheels: Wheels, mud: Depths, mats: [Path]) -> List<Path> {
+  claim every path: Path { result.has(path) == is_passable(path, wheels, mud, mats) }
+
+  Path.all.filter(path => is_passable(path, wheels, mud, mats))
+}
+
+// Routes are only worked out again if a path has opened or closed.
+fn refresh(edit network: Network, open: [Path]) {
+  claim network.open == open
+
+  if network.open != open { network = Network(open) }
+}
+
+pub fn Ground.dry() -> Ground {
+  mud: Depths = [0; Path.all.size]
+  Ground {
+    for_wheelchairs: Network(open_paths(:wheelchair, mud, [])),
+    for_truck: Network(open_paths(:truck, mud, [])),
+    mud,
+    mats: [],
+  }
+}
+
+pub fn Ground.mud_on(self, path: Path) -> Mud { @mud[Int(path)] }
+
+pub fn Ground.network(self, wheels: Wheels) -> read Network {
+  match wheels {
+    :wheelchair => @for_wheelchairs
+    :truck => @for_truck
+  }
+}
+
+pub fn Ground.is_open(self, path: Path, wheels: Wheels) -> Bool { @network(wheels).open.has(path) }
+
+// A wheelchair's routes use all the paths that are step-free and passable now, and no others.
+pub proof fn wheelchairs_use_what_is_passable(ground: Ground, path: Path) {
+  claim ground.network(:wheelchair).open.has(path)
+    == (path.surface != :steps and (ground.mud_on(path) < 5000 or ground.mats.has(path)))
+}
+
+// Lets one tick of weather act on every path. The ground under a mat gets wet like any other.
+pub fn Ground.weather(edit self, rain: Rain) {
+  claim @mats == old @mats
+
+  for path in Path.all {
+    change = if rain == 0 { -drying_per_tick } else { rain * path.softness }
+    @mud[Int(path)] = (@mud[Int(path)] + change).clamp(0, deepest_mud)
+  }
+
+  refresh(edit @for_wheelchairs, open_paths(:wheelchair, @mud, @mats))
+  refresh(edit @for_truck, open_paths(:truck, @mud, @mats))
+}
+
+pub fn Ground.spare_mats(self) -> Int { stock_of_mats - @mats.sum(path => Int(path.metres)) }
+
+pub fn takes_mats(path: Path) -> Bool { path.surface is :grass | :trail }
+
+pub fn Ground.can_lay_mats(self, path: Path) -> Bool {
+  takes_mats(path) and not @mats.has(path) and path.metres <= @spare_mats()
+}
+
+// Does nothing if the path can't take mats, already has them, or is longer than what's left.
+pub fn Ground.lay_mats(edit self, path: Path) {
+  claim if old @can_lay_mats(path) {
+    @mats == old @mats + [path]
+  } else {
+    identical(self, old self)
+  }
+
+  if not @can_lay_mats(path) { return }
+  @mats.push(path)
+  refresh(edit @for_wheelchairs, open_paths(:wheelchair, @mud, @mats))
+  refresh(edit @for_truck, open_paths(:truck, @mud, @mats))
+}
+
+pub fn Ground.lift_mats(edit self, path: Path) {
+  claim every other: Path { @mats.has(other) == (other != path and old @mats.has(other)) }
+
+  @mats.retain(other => other != path)
+  refresh(edit @for_wheelchairs, open_paths(:wheelchair, @mud, @mats))
+  refresh(edit @for_truck, open_paths(:truck, @mud, @mats))
+}
