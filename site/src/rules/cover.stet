@@ -1,0 +1,80 @@
+// Whether each area has a toilet that a wheelchair user can reach.
+import ./plan { Area, Unit }
+import ./routes { Network }
+
+pub const easy_reach = 150  // In metres.
+
+// An area has an open unit within easy reach, or only further off, or has no route to one at all.
+pub type Cover = near | far | cut_off
+
+pub data Nearest { unit: Unit, metres: Int }
+
+pub fn distance(network: Network, area: Area, unit: Unit) -> Int? {
+  network.distance(area.place, unit.place)
+}
+
+pub fn nearest(network: Network, area: Area, open: [Unit]) -> Nearest? {
+  claim if result is some(best) {
+    open.has(best.unit) and distance(network, area, best.unit) == best.metres
+  }
+
+  claim every unit in open {
+    if distance(network, area, unit) is some(metres) {
+      result is some(best) and best.metres <= metres
+    }
+  }
+
+  var best: Nearest? = none
+  for unit in open {
+    metres = distance(network, area, unit) else continue
+    if best is some(other) and other.metres <= metres { continue }
+    best = Nearest { unit, metres }
+  }
+
+  best
+}
+
+pub spec fn has_route(network: Network, area: Area, open: [Unit]) -> Bool {
+  any unit in open { distance(network, area, unit) is not none }
+}
+
+pub spec fn has_one_near(network: Network, area: Area, open: [Unit]) -> Bool {
+  any unit in open {
+    distance(network, area, unit) is some(metres) and metres <= 150
+  }
+}
+
+pub fn cover(network: Network, area: Area, open: [Unit]) -> Cover {
+  claim (result == :near) == has_one_near(network, area, open)
+  claim (result == :cut_off) == not has_route(network, area, open)
+
+  best = nearest(network, area, open) else return :cut_off
+  if best.metres <= easy_reach { :near } else { :far }
+}
+
+pub fn without(units: [Unit], closed: Unit) -> List<Unit> {
+  claim every unit: Unit { result.has(unit) == (units.has(unit) and unit != closed) }
+
+  units.filter(unit => unit != closed)
+}
+
+// The areas for which this is the last unit within easy reach, or the last that can be reached at
+// all.
+pub fn relying_on(network: Network, unit: Unit, open: [Unit]) -> List<Area> {
+  claim every area: Area { result.has(area) == relies_on(network, area, unit, open) }
+
+  Area.all.filter(area => relies_on(network, area, unit, open))
+}
+
+fn relies_on(network: Network, area: Area, unit: Unit, open: [Unit]) -> Bool {
+  cover(network, area, without(open, unit)) != cover(network, area, open)
+}
+
+// Whether the unit can close and leave every area with the cover that it had.
+pub fn can_be_spared(network: Network, unit: Unit, open: [Unit]) -> Bool {
+  claim result == every area: Area {
+    cover(network, area, without(open, unit)) == cover(network, area, open)
+  }
+
+  relying_on(network, unit, open).is_empty()
+}
