@@ -1,0 +1,107 @@
+// Which units the truck should visit, and in what order.
+import ./cover { can_be_spared, distance, nearest, without }
+import ./gauge { Gauge }
+import ./ground { Ground }
+import ./plan { Area, Place, Unit }
+import ./routes { Network }
+
+pub const due_percent = 60
+
+// What the console knows. The tanks' true levels aren't here, so the schedule can't peek at them.
+// A unit is working unless it has been reported full.
+pub data Facts { ground: Ground, gauges: [Gauge; Unit.all.size], working: List<Unit> }
+
+pub fn Facts.percent(self, unit: Unit) -> Int { @gauges[Int(unit)].percent() }
+
+pub fn Facts.can_spare(self, unit: Unit) -> Bool {
+  can_be_spared(@ground.network(:wheelchair), unit, @working)
+}
+
+pub fn Facts.can_drive(self, from: Place, unit: Unit) -> Bool {
+  @ground.network(:truck).distance(from, unit.place) is not none
+}
+
+// A unit's users are its own area, and any other that has no nearer unit, if they can reach it.
+fn uses(network: Network, area: Area, unit: Unit, others: [Unit]) -> Bool {
+  metres = distance(network, area, unit) else return false
+  other = nearest(network, area, others) else return true
+  unit.area == area or metres <= other.metres
+}
+
+// How far the worst placed of a unit's users would have to go if it closed. That's none if some of
+// them would have nowhere to go, and 0 if it has no users.
+pub fn fallback(network: Network, unit: Unit, working: [Unit]) -> Int? {
+  spec rest = without(working, unit)
+  claim (result is none) == any area: Area {
+    uses(network, area, unit, rest) and nearest(network, area, rest) is none
+  }
+
+  claim if result is some(worst) {
+    (every area: Area {
+      if uses(network, area, unit, rest) {
+        nearest(network, area, rest) is some(next) and next.metres <= worst
+      }
+    })
+      and (worst == 0 or any area: Area {
+        uses(network, area, unit, rest) and nearest(network, area, rest)?.metres == worst
+      })
+  }
+
+  others = without(working, unit)
+  var worst = 0
+  for area in Area.all {
+    if not uses(network, area, unit, others) { continue }
+    next = try nearest(network, area, others)
+    worst = max(worst, next.metres)
+  }
+
+  worst
+}
+
+pub data Call { unit: Unit, percent: Int, fallback: Int? }
+
+pub fn Facts.call_for(self, unit: Unit) -> Call {
+  Call {
+    unit,
+    percent: @percent(unit),
+    fallback: fallback(@ground.network(:wheelchair), unit, @working),
+  }
+}
+
+pub type Standing = scheduled | held | unreachable | not_due
+
+pub fn Facts.standing(self, unit: Unit, truck_at: Place) -> Standing {
+  if @percent(unit) < due_percent { return :not_due }
+  if not @can_spare(unit) { return :held }
+  if @can_drive(truck_at, unit) { :scheduled } else { :unreachable }
+}
+
+spec fn is_in_order(first: Call, second: Call) -> Bool {
+  if first.fallback == second.fallback { return first.percent >= second.percent }
+  first.fallback is none or (first.fallback is some(a) and second.fallback is some(b) and a > b)
+}
+
+// The routine visits. The unit whose users would have furthest to go is first, and the fuller tank
+// breaks a tie.
+pub fn Facts.schedule(self, truck_at: Place) -> List<Call> {
+  claim every call in result { call == @call_for(call.unit) }
+  claim every unit: Unit {
+    result.any(call => call.unit == unit)
+      == (@percent(unit) >= 60 and @can_spare(unit) and @can_drive(truck_at, unit))
+  }
+
+  claim every at in 1..result.size { is_in_order(result[at - 1], result[at]) }
+
+  var calls = List<Call>()
+  for at, unit in Unit.all {
+    invariant every call in calls { call == @call_for(call.unit) }
+    invariant every other: Unit {
+      calls.any(call => call.unit == other)
+        == (Int(other) < at and @standing(other, truck_at) == :scheduled)
+    }
+
+    if @standing(unit, truck_at) == :scheduled { calls.push(@call_for(unit)) }
+  }
+
+  calls.sorted_by(call => (call.fallback is not none, -(call.fallback else 0), -call.percent))
+}
