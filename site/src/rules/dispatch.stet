@@ -1,0 +1,142 @@
+// The console's picture of the site, and the visit that the truck has been given. Every change to
+// either goes through this file, so the claim on Dispatch holds at every moment of the day.
+import ./cover { Cover, Nearest, cover, has_one_near, has_route, nearest, without }
+import ./gauge { Gauge, Level, tank_size }
+import ./ground { Ground, Rain }
+import ./plan { Area, Path, Place, Unit }
+import ./schedule { Facts }
+
+// Only the coordinator can call an emergency, and only an emergency may close an area's last unit.
+pub type Reason = routine | emergency
+
+pub data Visit { unit: Unit, reason: Reason, is_pumping: Bool = false }
+
+pub type Dispatch { pub readonly facts: Facts, pub readonly visit: Visit? = none }
+  claim if @visit is some(visit) { visit.reason == :emergency or @facts.can_spare(visit.unit) }
+
+pub fn Dispatch.new(take ground: Ground, dips: [Level; Unit.all.size]) -> Dispatch {
+  var facts = Facts { ground, gauges: [Gauge(0); Unit.all.size], working: Unit.all }
+  for unit in Unit.all { facts.gauges[Int(unit)] = Gauge(dips[Int(unit)]) }
+  Dispatch { facts }
+}
+
+pub fn Dispatch.is_pumping(self, unit: Unit) -> Bool {
+  @visit is some(visit) and visit.is_pumping and visit.unit == unit
+}
+
+pub fn Dispatch.is_emergency(self) -> Bool { @visit is some(visit) and visit.reason == :emergency }
+
+pub fn Dispatch.open_units(self) -> List<Unit> {
+  claim every unit: Unit {
+    result.has(unit) == (@facts.working.has(unit) and not @is_pumping(unit))
+  }
+
+  if @visit is some(visit) and visit.is_pumping {
+    without(@facts.working, visit.unit)
+  } else {
+    @facts.working
+  }
+}
+
+pub fn Dispatch.nearest(self, area: Area) -> Nearest? {
+  nearest(@facts.ground.network(:wheelchair), area, @open_units())
+}
+
+// This is worked out whenever it's asked for, so a flag can't lag behind the site.
+pub fn Dispatch.cover(self, area: Area) -> Cover {
+  spec network = @facts.ground.network(:wheelchair)
+  claim (result == :near) == has_one_near(network, area, @open_units())
+  claim (result == :cut_off) == not has_route(network, area, @open_units())
+
+  cover(@facts.ground.network(:wheelchair), area, @open_units())
+}
+
+pub fn Dispatch.flagged(self) -> List<Area> {
+  claim every area: Area { result.has(area) == (@cover(area) != :near) }
+
+  Area.all.filter(area => @cover(area) != :near)
+}
+
+// Outside an emergency, an area that could get to some working unit can get to an open one, and the
+// same goes for a unit within easy reach. So nobody is ever left without because of the truck.
+pub proof fn servicing_strands_nobody(dispatch: Dispatch, area: Area) {
+  require not dispatch.is_emergency()
+
+  spec network = dispatch.facts.ground.network(:wheelchair)
+  claim if has_route(network, area, dispatch.facts.working) {
+    has_route(network, area, dispatch.open_units())
+  }
+
+  claim if has_one_near(network, area, dispatch.facts.working) {
+    has_one_near(network, area, dispatch.open_units())
+  }
+}
+
+// A routine visit is called off the moment that its unit can't be spared, even in mid-pump.
+fn reconsider(edit visit: Visit?, facts: Facts) {
+  if visit is some(given) and given.reason == :routine and not facts.can_spare(given.unit) {
+    visit = none
+  }
+}
+
+pub fn Dispatch.weather(edit self, rain: Rain) {
+  @facts.ground.weather(rain)
+  reconsider(edit @visit, @facts)
+}
+
+pub fn Dispatch.lay_mats(edit self, path: Path) {
+  @facts.ground.lay_mats(path)
+  reconsider(edit @visit, @facts)
+}
+
+pub fn Dispatch.lift_mats(edit self, path: Path) {
+  @facts.ground.lift_mats(path)
+  reconsider(edit @visit, @facts)
+}
+
+pub fn Dispatch.count_door(edit self, unit: Unit) { @facts.gauges[Int(unit)].count_door() }
+
+// A steward has found the tank full, and locked the door.
+pub fn Dispatch.report_full(edit self, unit: Unit) {
+  @facts.gauges[Int(unit)].dip(tank_size)
+  @facts.working = without(@facts.working, unit)
+  reconsider(edit @visit, @facts)
+}
+
+// Gives an idle truck the first visit on the schedule.
+pub fn Dispatch.take_next_call(edit self, truck_at: Place) {
+  if @visit is not none { return }
+  call = @facts.schedule(truck_at).first() else return
+  @visit = Visit { unit: call.unit, reason: :routine }
+}
+
+// Changes the truck's visit, unless that would be a routine visit to a unit that can't be spared.
+pub fn Dispatch.redirect(edit self, unit: Unit, reason: Reason) -> Bool {
+  claim result == (reason == :emergency or old @facts.can_spare(unit))
+  claim if not result { identical(self, old self) }
+
+  if reason == :routine and not @facts.can_spare(unit) { return false }
+  if @is_pumping(unit) { return true }
+  @end_visit()
+  @visit = Visit { unit, reason }
+  reconsider(edit @visit, @facts)
+  true
+}
+
+// The crew is at the unit with its door shut, and has measured this level.
+pub fn Dispatch.report_pumping(edit self, level: Level) {
+  if edit @visit is some(visit) {
+    visit.is_pumping = true
+    @facts.gauges[Int(visit.unit)].dip(level)
+  }
+}
+
+// A unit that was full opens again if anything has been pumped out of it.
+pub fn Dispatch.end_visit(edit self) {
+  claim @visit is none
+
+  visit = @visit.take() else return
+  if @facts.percent(visit.unit) < 100 and not @facts.working.has(visit.unit) {
+    @facts.working.push(visit.unit)
+  }
+}

@@ -1,0 +1,63 @@
+import ./ground { soaked }
+
+fn quiet_day() -> Dispatch { Dispatch(Ground.dry(), [0; Unit.all.size]) }
+
+fn pumping(take dispatch: Dispatch, unit: Unit, reason: Reason = :routine) -> Dispatch {
+  expect dispatch.redirect(unit, reason)
+  dispatch.report_pumping(90_000)
+  dispatch
+}
+
+test "an idle truck is given the first visit, and a busy one keeps its own" {
+  var dispatch = quiet_day()
+  dispatch.take_next_call(:yard)
+  expect dispatch.visit is none
+  for _ in 0..23 { dispatch.count_door(:market) }
+  dispatch.take_next_call(:yard)
+  expect dispatch.visit?.unit == :market
+  dispatch.report_full(:hilltop)
+  dispatch.take_next_call(:yard)
+  expect dispatch.visit?.unit == :market
+}
+
+test "a routine visit to an area's last unit is refused, but an emergency isn't" {
+  var dispatch = quiet_day()
+  dispatch.report_full(:hilltop)
+  expect not dispatch.redirect(:stage_right, :routine) and dispatch.visit is none
+  expect dispatch.flagged().is_empty()
+  expect pumping(dispatch, :stage_right, reason: :emergency).flagged() == [Area.big_top]
+}
+
+test "pumping stops when the area's other unit fills" {
+  var dispatch = pumping(quiet_day(), :stage_right)
+  expect not dispatch.open_units().has(:stage_right)
+  dispatch.report_full(:hilltop)
+  expect dispatch.visit is none and dispatch.open_units().has(:stage_right)
+}
+
+test "pumping stops when mud closes the way to the other unit" {
+  // The Main Stage can also reach Welfare, until Hedge Side closes on the 84th tick of this rain.
+  var dispatch = pumping(Dispatch(soaked(82), [0; Unit.all.size]), :stage_left)
+  dispatch.weather(10)
+  expect dispatch.is_pumping(:stage_left)
+  dispatch.weather(10)
+  expect dispatch.visit is none and dispatch.cover(:main_stage) == :near
+}
+
+test "pumping stops when the mats to the other unit are lifted" {
+  var dispatch = Dispatch(soaked(100), [0; Unit.all.size])
+  dispatch.lay_mats(:right_field)
+  dispatch = pumping(dispatch, :stage_left)
+  dispatch.lift_mats(:right_field)
+  expect dispatch.visit is none and dispatch.cover(:main_stage) == :near
+}
+
+test "a full unit stays shut while it's pumped, and opens if the truck is then called away" {
+  var dispatch = quiet_day()
+  dispatch.report_full(:market)
+  expect dispatch.redirect(:market, :routine) and dispatch.redirect(:glade, :routine)
+  expect not dispatch.open_units().has(:market)
+  dispatch = pumping(dispatch, :market)
+  expect not dispatch.open_units().has(:market)
+  expect dispatch.redirect(:glade, :routine) and dispatch.open_units().has(:market)
+}
