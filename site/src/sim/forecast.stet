@@ -1,0 +1,34 @@
+// The kinds of day that can be played. The forecast is always right.
+import ../rules/ground { Rain }
+import ./clock { at }
+
+pub table Forecast | label: Str | outlook: Str {
+  fair             | "Fair"     | "One light shower. A day to learn the ropes."
+  showers          | "Showers"  | "Three downpours, with time to dry between them."
+  washout          | "Washout"  | "Rain nearly all day, and too few mats to go round."
+}
+
+pub data Shower { from: Int, to: Int, rain: Rain }
+
+pub fn Forecast.rainfall(self) -> List<Shower> {
+  match self {
+    :fair => [Shower { from: at(16, 0), to: at(17, 0), rain: 3 }]
+    :showers => [
+      Shower { from: at(14, 10), to: at(15, 10), rain: 6 },
+      Shower { from: at(17, 10), to: at(18, 0), rain: 7 },
+      Shower { from: at(20, 10), to: at(21, 20), rain: 5 },
+    ]
+    :washout => [
+      Shower { from: at(14, 5), to: at(16, 0), rain: 4 },
+      Shower { from: at(16, 40), to: at(18, 20), rain: 8 },
+      Shower { from: at(19, 20), to: at(22, 30), rain: 5 },
+    ]
+  }
+}
+
+pub fn Forecast.rain_at(self, tick: Int) -> Rain {
+  @rainfall().first_where(shower => shower.from <= tick < shower.to)?.rain else 0
+}
+
+expect Forecast.fair.rain_at(at(16, 0) - 1) == 0 and Forecast.fair.rain_at(at(16, 0)) == 3
+expect Forecast.fair.rain_at(at(17, 0)) == 0

@@ -1,0 +1,58 @@
+// What's on, where that draws the crowd, and how many people need a toilet as a result.
+import ../rules/plan { Area }
+import ./clock { at, ticks_per_minute }
+
+pub data Show { key act: Text, area: Area, from: Int, to: Int }
+
+pub const shows: List<Show> = [
+  Show { act: "Marsh Wrens", area: :big_top, from: at(14, 0), to: at(14, 40) },
+  Show { act: "Tin Harbour", area: :main_stage, from: at(15, 0), to: at(15, 50) },
+  Show { act: "Moss Choir", area: :woodland, from: at(16, 10), to: at(17, 0) },
+  Show { act: "Circo Lumen", area: :big_top, from: at(17, 20), to: at(18, 10) },
+  Show { act: "Long Supper", area: :food_village, from: at(18, 30), to: at(19, 15) },
+  Show { act: "The Nightjars", area: :woodland, from: at(19, 35), to: at(20, 25) },
+  Show { act: "Ada & the Lanterns", area: :main_stage, from: at(20, 45), to: at(22, 0) },
+  Show { act: "Campfire", area: :campsite, from: at(22, 20), to: at(23, 0) },
+]
+
+// The crowd is at a show, or on its way from one to the next.
+pub type Phase = playing(Show) | interval(last: Show, next: Show)
+
+pub fn phase_at(tick: Int) -> Phase {
+  latest = shows.find_last_where(show => show.from <= tick) else 0
+  if tick >= shows[latest].to and shows.get(latest + 1) is some(next) {
+    return :interval(shows[latest], next)
+  }
+
+  :playing(shows[latest])
+}
+
+table usual_share(area: Area) -> F64 {
+  :woodland     => 0.06
+  :food_village => 0.14
+  else          => 0.10
+}
+
+const share_at_show = 0.4
+
+// The part of the whole crowd that's in an area during a show.
+pub fn share(area: Area, show: Show) -> F64 {
+  usual_share(area) + (if area == show.area { share_at_show } else { 0.0 })
+}
+
+// These are for the whole site, and count only people who need an accessible toilet.
+const calls_a_minute_in_shows = 0.95
+const calls_a_minute_between = 2.6
+
+// The chance that someone in this area sets out for a toilet during this tick.
+pub fn demand(area: Area, tick: Int) -> F64 {
+  calls_a_minute = match phase_at(tick) {
+    :playing(show) => calls_a_minute_in_shows * share(area, show)
+    :interval(last, next) => {
+      is_early = tick < (last.to + next.from) / 2
+      calls_a_minute_between * share(area, if is_early { last } else { next })
+    }
+  }
+
+  calls_a_minute / F64(ticks_per_minute)
+}

@@ -1,0 +1,21 @@
+import ./clock { closing_time }
+
+test "the shows are in order, and run until closing time" {
+  for at_show in 1..shows.size { expect shows[at_show - 1].to < shows[at_show].from }
+  expect shows.last()?.to == closing_time
+  expect phase_at(closing_time) is :playing(_)
+}
+
+test "the whole crowd is always somewhere" {
+  for show in shows {
+    expect (Area.all.sum(area => share(area, show)) - 1.0).abs() < 0.0001
+  }
+}
+
+test "demand surges where a show has just ended, and then where the next one is" {
+  during = demand(:big_top, at(14, 39))
+  expect demand(:big_top, at(14, 40)) > 2.5 * during
+  expect demand(:main_stage, at(14, 40)) < during
+  expect demand(:main_stage, at(14, 55)) > 2.5 * during
+  expect demand(:main_stage, at(15, 0)) == during
+}
