@@ -116,6 +116,13 @@ pub fn Network.route(self, from: Place, to: Place) -> List<Path>? {
   @signs[Int(to)].route(from)
 }
 
+// The path to set out on. There's none if you've arrived, or can't get there.
+pub fn Network.first_path(self, from: Place, to: Place) -> Path? {
+  claim if result is some(path) { @open.has(path) and path.touches(from) }
+
+  @signs[Int(to)].posts.get(from)?.path
+}
+
 // No route over open paths is missed, and none is shorter than the distance that's given.
 pub proof fn distance_is_shortest(network: Network, route: [Path], from: Place, to: Place) {
   require leads(route, from, to, network.open)

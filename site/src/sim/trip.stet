@@ -1,0 +1,85 @@
+// One wheelchair user's trip to a toilet.
+import ../rules/plan { Area, Path, Unit }
+import ../rules/routes { Network, length }
+import ../rules/traveller { Traveller }
+import ./clock { minutes }
+
+pub const wheelchair_speed = 12  // In metres a tick.
+pub const patience = minutes(40)
+
+// People will go this many metres further to have one person fewer ahead of them.
+const metres_per_person_ahead = 45
+
+pub type Stage =
+  | stranded
+  | travelling(Unit)
+  | queueing(unit: Unit, since: Int)
+  | inside(unit: Unit, until: Int)
+  | served(Unit)
+  | gave_up
+
+// `stay` is how many ticks the person takes, and `use` is how much they add to a tank compared with
+// the average. `waited` counts the ticks spent in a queue, or with nowhere to go.
+pub data Trip {
+  key id: Int,
+  area: Area,
+  began: Int,
+  stay: Int,
+  use: F64,
+  traveller: Traveller,
+  stage: Stage = :stranded,
+  route: List<Path> = [],
+  waited: Int = 0,
+}
+
+// What someone looking for a toilet can find out. `ahead` counts the people bound for each unit.
+pub data Choices { network: read Network, open: [Unit], ahead: [Int] }
+
+pub fn Trip.metres(self) -> Int { length(@route) }
+
+pub fn Trip.unit(self) -> Unit? {
+  match @stage {
+    :travelling(unit) | :queueing(unit, _) | :inside(unit, _) | :served(unit) => unit
+    :stranded | :gave_up => none
+  }
+}
+
+pub fn Trip.is_over(self) -> Bool { @stage is :served(_) | :gave_up }
+
+// Spends one tick moving or waiting. Going in and coming out are visitors.stet's business.
+pub fn Trip.advance(edit self, now: Int, choices: Choices) {
+  match @stage {
+    :travelling(_) => @traveller.roll(wheelchair_speed)
+    :stranded | :queueing(_, _) => @waited += 1
+    else => return
+  }
+
+  if @waited >= patience { @stage = :gave_up } else { @steer(now, choices) }
+}
+
+// People stick with their unit for as long as it's open and they can get to it.
+pub fn Trip.steer(edit self, now: Int, choices: Choices) {
+  if @traveller.leg is not none { return }
+  if @stage is :queueing(unit, _) and choices.open.has(unit) { return }
+  goal = @choose(choices) else {
+    @stage = :stranded
+    return
+  }
+
+  if @traveller.set_out(choices.network, goal.place) is some(path) {
+    @route.push(path)
+    @stage = :travelling(goal)
+  } else {
+    @stage = :queueing(goal, now)
+  }
+}
+
+fn Trip.choose(self, choices: Choices) -> Unit? {
+  efforts = choices.open.filter_map(unit => {
+    metres = try choices.network.distance(@traveller.place, unit.place)
+    some((unit, metres + metres_per_person_ahead * choices.ahead[Int(unit)]))
+  })
+
+  if efforts.any(((unit, _)) => @unit() == unit) { return @unit() }
+  efforts.min_by(((_, effort)) => effort).map(((unit, _)) => unit)
+}

@@ -1,0 +1,84 @@
+// Everyone who has set out for a toilet today, and the queues that they make.
+import ../rules/plan { Area, Unit }
+import ../rules/routes { Network }
+import ../rules/traveller { Traveller }
+import ./trip { Choices, Trip }
+
+pub type Visitors { pub readonly active: List<Trip> = [], pub readonly finished: List<Trip> = [] }
+
+pub fn Visitors.new() -> Visitors { Visitors {} }
+
+pub fn Visitors.all(self) -> List<Trip> { @finished + @active }
+
+pub fn Visitors.is_occupied(self, unit: Unit) -> Bool {
+  @active.any(trip => trip.stage is :inside(used, _) and used == unit)
+}
+
+pub fn Visitors.queue_length(self, unit: Unit) -> Int {
+  @active.count(trip => trip.stage is :queueing(wanted, _) and wanted == unit)
+}
+
+fn Visitors.bound_for_each_unit(self) -> List<Int> {
+  var counts = List.filled(Unit.all.size, 0)
+  for trip in @active {
+    if trip.unit() is some(unit) { counts[Int(unit)] += 1 }
+  }
+
+  counts
+}
+
+pub fn Visitors.add(
+  edit self,
+  area: Area,
+  stay: Int,
+  use: F64,
+  now: Int,
+  network: Network,
+  open: [Unit],
+) {
+  id = @active.size + @finished.size
+  var trip = Trip { id, area, began: now, stay, use, traveller: Traveller(area.place) }
+  ahead = @bound_for_each_unit()
+  trip.steer(now, Choices { network, open, ahead })
+  @active.push(trip)
+}
+
+// Returns each unit that someone has just left, with how much they used it.
+pub fn Visitors.let_out(edit self, now: Int) -> List<(Unit, F64)> {
+  var uses = List<(Unit, F64)>()
+  for edit trip in @active {
+    if trip.stage is :inside(unit, until) and now >= until {
+      uses.push((unit, trip.use))
+      trip.stage = :served(unit)
+    }
+  }
+
+  uses
+}
+
+pub fn Visitors.advance(edit self, now: Int, network: Network, open: [Unit]) {
+  ahead = @bound_for_each_unit()
+  for edit trip in @active { trip.advance(now, Choices { network, open, ahead }) }
+  @finished.append(@active.filter(trip => trip.is_over()))
+  @active.retain(trip => not trip.is_over())
+}
+
+// Each open unit that's free takes whoever has been in its queue longest.
+pub fn Visitors.let_in(edit self, now: Int, open: [Unit]) {
+  for unit in open {
+    if @is_occupied(unit) { continue }
+    edit trip = @active[@first_in_queue(unit) else continue]
+    trip.stage = :inside(unit, now + trip.stay)
+  }
+}
+
+fn Visitors.first_in_queue(self, unit: Unit) -> Int? {
+  var first: Int? = none, earliest = Int.max_value()
+  for at, trip in @active {
+    if trip.stage is :queueing(wanted, since) and wanted == unit and since < earliest {
+      (first, earliest) = (at, since)
+    }
+  }
+
+  first
+}

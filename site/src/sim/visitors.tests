@@ -1,0 +1,59 @@
+import ../rules/ground { Ground }
+import ../rules/plan { Path }
+
+// People set out from these areas at tick 0, and each takes ten ticks inside.
+fn setting_out(areas: [Area], network: Network, open: [Unit]) -> Visitors {
+  var visitors = Visitors()
+  for area in areas { visitors.add(area, 10, 1.0, 0, network, open) }
+  visitors
+}
+
+fn run(edit visitors: Visitors, from: Int, to: Int, network: Network, open: [Unit]) {
+  for now in from..=to {
+    _ = visitors.let_out(now)
+    visitors.advance(now, network, open)
+    visitors.let_in(now, open)
+  }
+}
+
+fn dry() -> Network { Ground.dry().network(:wheelchair) }
+
+test "people at one unit take turns, and only their time in the queue is a wait" {
+  open = [Unit.hilltop]
+  var visitors = setting_out([Area.big_top, :big_top, :woodland], dry(), open)
+  run(edit visitors, 1, 10, dry(), open)
+  expect visitors.is_occupied(:hilltop) and visitors.queue_length(:hilltop) == 2
+  run(edit visitors, 11, 40, dry(), open)
+
+  // Two arrive at tick 6 and one at tick 9, and they go in at ticks 6, 16 and 26.
+  expect visitors.finished.map(trip => (trip.metres(), trip.waited))
+    == [(65, 0), (65, 10), (100, 17)]
+}
+
+test "a crowd spreads to a unit that's further off" {
+  visitors = setting_out([Area.big_top, :big_top, :big_top], dry(), Unit.all)
+  expect visitors.active.filter_map(trip => trip.unit()) == [Unit.hilltop, :hilltop, :stage_right]
+}
+
+test "someone whose unit closes goes on to another, and the whole way counts" {
+  var visitors = setting_out([Area.big_top], dry(), Unit.all)
+  run(edit visitors, 1, 40, dry(), [Unit.cider_bar])
+  expect visitors.finished[0].route == [Path.circus_walk, :hill_ride, :wood_road]
+  expect visitors.finished[0].stage == :served(:cider_bar)
+}
+
+test "someone with no route waits, and sets out when there is one" {
+  var visitors = setting_out([Area.woodland], Network([]), Unit.all)
+  run(edit visitors, 1, 19, Network([]), Unit.all)
+  expect visitors.active[0].stage == :stranded
+  run(edit visitors, 20, 60, dry(), Unit.all)
+  expect visitors.finished[0].waited == 20 and visitors.finished[0].stage == :served(:glade)
+}
+
+test "someone gives up after waiting for forty minutes" {
+  var visitors = setting_out([Area.woodland], dry(), [])
+  run(edit visitors, 1, 159, dry(), [])
+  expect visitors.finished.is_empty()
+  run(edit visitors, 160, 160, dry(), [])
+  expect visitors.finished[0].stage == :gave_up and visitors.active.is_empty()
+}
