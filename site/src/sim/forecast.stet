@@ -12,14 +12,14 @@ pub data Shower { from: Int, to: Int, rain: Rain }
 
 pub fn Forecast.rainfall(self) -> List<Shower> {
   match self {
-    :fair => [Shower { from: at(16, 0), to: at(17, 0), rain: 3 }]
+    :fair => [Shower { from: at(15, 20), to: at(16, 20), rain: 4 }]
     :showers => [
       Shower { from: at(14, 10), to: at(15, 10), rain: 6 },
       Shower { from: at(17, 10), to: at(18, 0), rain: 7 },
       Shower { from: at(20, 10), to: at(21, 20), rain: 5 },
     ]
     :washout => [
-      Shower { from: at(14, 5), to: at(16, 0), rain: 4 },
+      Shower { from: at(14, 5), to: at(16, 0), rain: 3 },
       Shower { from: at(16, 40), to: at(18, 20), rain: 8 },
       Shower { from: at(19, 20), to: at(22, 30), rain: 5 },
     ]
@@ -30,5 +30,5 @@ pub fn Forecast.rain_at(self, tick: Int) -> Rain {
   @rainfall().first_where(shower => shower.from <= tick < shower.to)?.rain else 0
 }
 
-expect Forecast.fair.rain_at(at(16, 0) - 1) == 0 and Forecast.fair.rain_at(at(16, 0)) == 3
-expect Forecast.fair.rain_at(at(17, 0)) == 0
+expect Forecast.fair.rain_at(at(15, 20) - 1) == 0 and Forecast.fair.rain_at(at(15, 20)) == 4
+expect Forecast.fair.rain_at(at(16, 20)) == 0

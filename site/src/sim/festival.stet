@@ -1,0 +1,93 @@
+// One day of the festival: the simulated world, and the console that watches over it.
+import random { Rng }
+import ../rules/dispatch { Dispatch, Reason }
+import ../rules/gauge { tank_size }
+import ../rules/ground { Ground, Rain }
+import ../rules/plan { Area, Path, Unit }
+import ./clock { closing_time }
+import ./forecast { Forecast }
+import ./programme
+import ./tanks { Tanks }
+import ./truck { Truck }
+import ./visitors { Visitors }
+
+pub type Festival {
+  pub readonly forecast: Forecast,
+  pub readonly seed: Int,
+  pub readonly now: Int = 0,
+  pub readonly dispatch: Dispatch,
+  pub readonly tanks: Tanks,
+  pub readonly truck: Truck = Truck(),
+  pub readonly visitors: Visitors = Visitors(),
+  rng: Rng,
+}
+
+// A seed brings the same people at the same times, whatever the coordinator does.
+pub fn Festival.new(forecast: Forecast, seed: Int) -> Festival {
+  var rng = random.new(seed)
+  tanks = Tanks(edit rng)
+  Festival { forecast, seed, dispatch: Dispatch(Ground.dry(), tanks.levels), tanks, rng }
+}
+
+pub fn Festival.is_over(self) -> Bool { @now >= closing_time }
+
+pub fn Festival.rain(self) -> Rain { @forecast.rain_at(@now) }
+
+pub fn Festival.ground(self) -> read Ground { @dispatch.facts.ground }
+
+// The truck acts between one person coming out and the next going in, so a queue can't keep it out.
+pub fn Festival.tick(edit self) {
+  if @is_over() { return }
+  @dispatch.weather(@rain())
+  @now += 1
+  for (unit, use) in @visitors.let_out(@now) { @record_use(unit, use) }
+  @truck.work(edit @dispatch, edit @tanks, @visitors)
+
+  open = @dispatch.open_units()
+  @visitors.advance(@now, @dispatch.facts.ground.network(:wheelchair), open)
+  for area in Area.all {
+    if @rng.chance(programme.demand(area, @now)) { @add_visitor(area, open) }
+  }
+
+  @visitors.let_in(@now, open)
+}
+
+pub fn Festival.run_until(edit self, time: Int) {
+  while @now < time and not @is_over() { @tick() }
+}
+
+fn Festival.record_use(edit self, unit: Unit, use: F64) {
+  @tanks.fill(unit, use)
+  @dispatch.count_door(unit)
+  if @tanks.level(unit) == tank_size { @dispatch.report_full(unit) }
+}
+
+fn Festival.add_visitor(edit self, area: Area, open: [Unit]) {
+  stay = @rng.between(7, 16)
+  use = 0.3 + 1.4 * @rng.float()
+  @visitors.add(area, stay, use, @now, @dispatch.facts.ground.network(:wheelchair), open)
+}
+
+pub fn Festival.lay_mats(edit self, path: Path) { @dispatch.lay_mats(path) }
+
+pub fn Festival.lift_mats(edit self, path: Path) { @dispatch.lift_mats(path) }
+
+// Returns false if the truck can't get there, or a routine visit would close an area's last unit.
+pub fn Festival.send_truck(edit self, unit: Unit, reason: Reason) -> Bool {
+  if not @dispatch.facts.can_drive(@truck.place(), unit) { return false }
+  if not @dispatch.redirect(unit, reason) { return false }
+  @truck.turn_back()
+  true
+}
+
+pub fn Festival.can_unload_truck(self) -> Bool {
+  @truck.load > 0
+    and @truck.can_reach_yard(@dispatch)
+    and @truck.activity(@dispatch) is not :returning | :unloading
+}
+
+pub fn Festival.unload_truck(edit self) {
+  if not @can_unload_truck() { return }
+  @dispatch.end_visit()
+  @truck.send_to_yard()
+}

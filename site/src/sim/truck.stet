@@ -1,0 +1,98 @@
+// The pump truck, which carries out the visits that it's given, and unloads at the yard.
+import ../rules/dispatch { Dispatch }
+import ../rules/gauge { tank_size }
+import ../rules/plan { Place, Unit }
+import ../rules/traveller { Traveller }
+import ./tanks { Tanks }
+import ./visitors { Visitors }
+
+pub const truck_speed = 25  // In metres a tick.
+
+// These are in millilitres, and the rates are for one tick.
+pub const truck_size = 750_000
+const pump_rate = 4000
+const unload_rate = 30_000
+
+pub type Truck {
+  pub readonly traveller: Traveller = Traveller(:yard),
+  pub readonly load: Int = 0,
+  is_bound_for_yard: Bool = false,
+}
+
+pub type Activity =
+  | idle
+  | driving(Unit)
+  | at_the_door(Unit)
+  | pumping(Unit)
+  | returning
+  | unloading
+  | stuck
+
+pub fn Truck.new() -> Truck { Truck {} }
+
+pub fn Truck.place(self) -> Place { @traveller.place }
+
+pub fn Truck.has_room(self) -> Bool { @load + tank_size <= truck_size }
+
+pub fn Truck.can_reach_yard(self, dispatch: Dispatch) -> Bool {
+  dispatch.facts.ground.network(:truck).distance(@place(), :yard) is not none
+}
+
+pub fn Truck.send_to_yard(edit self) { @is_bound_for_yard = true }
+
+// The truck will still go to the yard first if it has no room for another tank.
+pub fn Truck.turn_back(edit self) { @is_bound_for_yard = false }
+
+pub fn Truck.activity(self, dispatch: Dispatch) -> Activity {
+  if dispatch.visit is some(visit) and visit.is_pumping { return :pumping(visit.unit) }
+  if not @has_room() and not @can_reach_yard(dispatch) { return :stuck }
+  if not @has_room() or (@is_bound_for_yard and @can_reach_yard(dispatch)) {
+    return if @traveller.is_at(:yard) { :unloading } else { :returning }
+  }
+
+  unit = dispatch.visit?.unit else return :idle
+  if @traveller.is_at(unit.place) { :at_the_door(unit) } else { :driving(unit) }
+}
+
+// Where the truck is making for, if it's on the move.
+pub fn Truck.goal(self, dispatch: Dispatch) -> Place? {
+  match @activity(dispatch) {
+    :driving(unit) => unit.place
+    :returning => Place.yard
+    else => none
+  }
+}
+
+// Does one tick's work.
+pub fn Truck.work(edit self, edit dispatch: Dispatch, edit tanks: Tanks, visitors: Visitors) {
+  @traveller.roll(truck_speed)
+  if dispatch.visit is some(visit) and not dispatch.facts.can_drive(@place(), visit.unit) {
+    dispatch.end_visit()
+  }
+
+  if @activity(dispatch) == :idle {
+    @is_bound_for_yard = false
+    dispatch.take_next_call(@place())
+  }
+
+  match @activity(dispatch) {
+    :at_the_door(unit) if not visitors.is_occupied(unit) =>
+      dispatch.report_pumping(tanks.level(unit))
+    :pumping(unit) => @pump(unit, edit dispatch, edit tanks)
+    :unloading => @unload()
+    else => if @goal(dispatch) is some(goal) {
+      _ = @traveller.set_out(dispatch.facts.ground.network(:truck), goal)
+    }
+  }
+}
+
+fn Truck.pump(edit self, unit: Unit, edit dispatch: Dispatch, edit tanks: Tanks) {
+  @load += tanks.drain(unit, pump_rate)
+  dispatch.report_pumping(tanks.level(unit))
+  if tanks.level(unit) == 0 { dispatch.end_visit() }
+}
+
+fn Truck.unload(edit self) {
+  @load = max(0, @load - unload_rate)
+  @is_bound_for_yard = @load > 0
+}
