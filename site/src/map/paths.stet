@@ -1,0 +1,64 @@
+// The paths on the map, with their mud, their mats, and signs on those that are closed.
+import icons { Icon }
+import ../rules/ground { is_built_for, mud_limit }
+import ../rules/plan { Path, Place }
+import ../state
+import ./geometry { middle, moved_to, outline }
+
+pub view Paths() {
+  <g aria-hidden="true">
+    for path in Path.all {
+      <path class="verge is-{path.surface.name}" d={outline([path])}/>
+    }
+  </g>
+  for path in Path.all { <Way path={path}/> }
+  <g aria-hidden="true">
+    for place in Place.all {
+      <circle class="junction" cx={place.x} cy={place.y} r="9"/>
+    }
+  </g>
+}
+
+view Way(path: Path) {
+  live line = outline([path])
+  live has_mats = state.festival.ground().mats.has(path)
+  live muddiness = min(100, state.festival.ground().mud_on(path) * 100 / mud_limit(:truck))
+
+  <g class="way" data-path={path.name}>
+    <path class="surface is-{path.surface.name}" d={@line} style.--muddiness="{@muddiness}%"/>
+    if path.surface is :steps | :boardwalk {
+      <path class="treads is-{path.surface.name}" d={@line}/>
+    }
+    if @has_mats {
+      <path class="mat-edge" d={@line}/>
+      <path class="mats" d={@line}/>
+    }
+    <Sign path={path}/>
+  </g>
+}
+
+view Sign(path: Path) {
+  live stops_wheelchairs = not state.festival.ground().is_open(path, :wheelchair)
+  live stops_truck =
+    is_built_for(:truck, path.surface) and not state.festival.ground().is_open(path, :truck)
+
+  <g transform={moved_to(middle(path))}>
+    if path.surface == :steps {
+      <circle class="steps-sign" r="10"/>
+      <path class="stair" d="M-6 5H-2V1H2V-3H6"/>
+    } else if @stops_truck {
+      <Barred x={-11.0} icon={icons.accessibility}/>
+      <Barred x={11.0} icon={icons.truck}/>
+    } else if @stops_wheelchairs {
+      <Barred x={0.0} icon={icons.accessibility}/>
+    }
+  </g>
+}
+
+view Barred(x: F64, icon: icons.Drawing) {
+  <g class="barred" transform="translate({x} 0)">
+    <circle r="10.5"/>
+    <Icon name={icon} x="-7" y="-7" width="14" height="14"/>
+    <path class="bar" d="M-7-7 7 7"/>
+  </g>
+}

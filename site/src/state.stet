@@ -1,0 +1,45 @@
+// The day that's being played, and how fast its clock runs.
+import ./sim/clock { minutes, ticks_per_minute }
+import ./sim/festival { Festival }
+
+pub table Speed | minutes_a_second: Int {
+  slow          | 1
+  brisk         | 4
+  fast          | 12
+}
+
+pub const skip_minutes = 15
+
+pub var festival = Festival(:showers, 1)
+pub var is_running = false
+pub var speed = Speed.slow
+
+// How far the clock has got toward the next tick, so that things can be drawn between ticks.
+pub var part_tick = 0.0
+
+pub fn toggle_running() { @is_running = not @is_running and not @festival.is_over() }
+
+pub fn set_speed(chosen: Speed) { @speed = chosen }
+
+pub fn skip_ahead() { advance(minutes(skip_minutes)) }
+
+fn advance(ticks: Int) {
+  @festival.run_until(@festival.now + ticks)
+  if @festival.is_over() { @is_running = false }
+}
+
+task keep_time {
+  run while @is_running
+
+  var last_frame = await Window.next_frame()
+  loop {
+    now = await Window.next_frame()
+
+    // A hidden tab gets no frames, so a long gap counts as a short one.
+    seconds = min(now - last_frame, 250.0) / 1000.0
+    last_frame = now
+    ticks = @part_tick + seconds * F64(@speed.minutes_a_second * ticks_per_minute)
+    @part_tick = ticks - ticks.floor()
+    if ticks >= 1.0 { advance(ticks.floor().to_int_clamped(1, 100)) }
+  }
+}

@@ -1,0 +1,41 @@
+// The bar along the top, with the clock and its controls.
+import icons { Icon }
+import ../sim/clock { time_text }
+import ../state { Speed, skip_minutes }
+
+pub view Toolbar() {
+  live is_over = state.festival.is_over()
+
+  <header>
+    <h1><span class="logo"><Icon name={icons.accessibility}/></span>"Kept Open"</h1>
+    <p class="clock">{time_text(state.festival.now)}</p>
+    <Sky/>
+    <div class="transport">
+      <button class="primary play" disabled={@is_over} on.click={state.toggle_running()}>
+        if state.is_running {
+          <Icon name={icons.pause}/>"Pause"
+        } else {
+          <Icon name={icons.play}/>"Play"
+        }
+      </button>
+      <div class="segmented" role="group" aria-label="Speed">
+        for speed in Speed.all {
+          <button aria-pressed={state.speed == speed} on.click={state.set_speed(speed)}>
+            "{speed.minutes_a_second}×"
+          </button>
+        }
+      </div>
+      <button disabled={@is_over} on.click={state.skip_ahead()}>"Skip {skip_minutes} min"</button>
+    </div>
+  </header>
+}
+
+view Sky() {
+  <p class="sky">
+    match state.festival.rain() {
+      0 => { <Icon name={icons.cloud_sun}/>"Dry" }
+      1..=4 => { <Icon name={icons.cloud_drizzle}/>"Light rain" }
+      else => { <Icon name={icons.cloud_rain}/>"Heavy rain" }
+    }
+  </p>
+}
