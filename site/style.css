@@ -9,6 +9,7 @@
   --alarm: #cf2e2e;
   --caution: #e08a00;
   --fine: #2f9a6a;
+  --truck: #9333c9;
   --mat: #ffd23f;
   --mud: #6a4526;
   --dry-path: light-dark(#f3eec4, #b9b98e);

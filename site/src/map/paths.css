@@ -19,3 +19,4 @@ path { fill: none; stroke-linecap: round; }
 .barred circle { fill: white; stroke: var(--alarm); stroke-width: 2.5; }
 .bar { stroke: var(--alarm); stroke-width: 1.5; }
 .junction { fill: var(--track); stroke: #3c4a2440; stroke-width: 1.5; }
+.sign, .junction { pointer-events: none; }

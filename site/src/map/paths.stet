@@ -33,8 +33,11 @@ view Way(path: Path) {
       <path class="mat-edge" d={@line}/>
       <path class="mats" d={@line}/>
     }
-    <Sign path={path}/>
   </g>
+}
+
+pub view Signs() {
+  for path in Path.all { <Sign path={path}/> }
 }
 
 view Sign(path: Path) {
@@ -42,7 +45,7 @@ view Sign(path: Path) {
   live stops_truck =
     is_built_for(:truck, path.surface) and not state.festival.ground().is_open(path, :truck)
 
-  <g transform={moved_to(middle(path))}>
+  <g class="sign" data-path={path.name} transform={moved_to(middle(path))}>
     if path.surface == :steps {
       <circle class="steps-sign" r="10"/>
       <path class="stair" d="M-6 5H-2V1H2V-3H6"/>

@@ -85,7 +85,7 @@ view Stage(...g) {
 }
 
 view BigTop() {
-  <g transform="translate(540 128)">
+  <g transform="translate(540 136)">
     <ellipse class="shadow" cx="4" cy="2" rx="72" ry="9"/>
     <path class="canvas" d="M-58 0V-24Q-20-38 0-68 20-38 58-24V0Z"/>
     <path

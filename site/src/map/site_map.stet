@@ -1,7 +1,11 @@
 // The map of the site, drawn in layers from the ground up.
 import extra/zoomable { Zoomable }
+import ../rules/plan { Area, Unit }
+import ./areas { AreaMarker, WayToToilet }
+import ./movers { PumpTruck, TruckRoute, Wheelchairs }
+import ./units { Cabin }
 import ./geometry { map_height, map_width }
-import ./paths { Paths }
+import ./paths { Paths, Signs }
 import ./scenery { Scenery }
 
 pub view SiteMap() {
@@ -9,6 +13,13 @@ pub view SiteMap() {
     <svg viewBox="0 0 {map_width} {map_height}" role="group" aria-label="The festival site">
       <Scenery/>
       <Paths/>
+      <TruckRoute/>
+      for area in Area.all { <WayToToilet area={area}/> }
+      <Signs/>
+      for area in Area.all { <AreaMarker area={area}/> }
+      <Wheelchairs/>
+      for unit in Unit.all { <Cabin unit={unit}/> }
+      <PumpTruck/>
     </svg>
   </Zoomable>
 }

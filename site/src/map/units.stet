@@ -1,0 +1,38 @@
+// Each toilet, drawn as a cabin that fills up, with its queue beside it.
+import icons { Icon }
+import ../rules/plan { Unit }
+import ../rules/schedule { due_percent }
+import ../state
+import ../ui/words { level_text }
+import ./geometry { moved_to, point_of }
+
+const cabin_height = 38.0
+
+pub view Cabin(unit: Unit) {
+  live percent = state.festival.dispatch.facts.percent(unit)
+  live depth = cabin_height * F64(@percent) / 100.0
+  live queue = state.festival.visitors.queue_length(unit)
+
+  <g
+    class="cabin"
+    class.is-due={@percent >= due_percent}
+    class.is-full={not state.festival.dispatch.facts.working.has(unit)}
+    data-unit={unit.name}
+    transform="{moved_to(point_of(unit.place))} translate(0 -10)"
+  >
+    <rect class="walls" x="-15" y={-cabin_height} width="30" height={cabin_height} rx="2"/>
+    <rect class="level" x="-14" y={-@depth} width="28" height={@depth}/>
+    <path class="roof" d="M-18-37Q0-54 18-37Z"/>
+    <circle class="lamp" class.is-lit={state.festival.visitors.is_occupied(unit)} cy="-41" r="2.5"/>
+    <text class="letter" y="-13">{unit.letter}</text>
+    <rect class="tag" x="-23" y="-2" width="46" height="18" rx="9"/>
+    <text class="reading" y="11.5">{level_text(state.festival.dispatch, unit)}</text>
+    if @queue > 0 {
+      <g class="queue" transform="translate(19 -32)">
+        <rect width={if @queue < 10 { 33 } else { 40 }} height="20" rx="10"/>
+        <Icon name={icons.accessibility} x="4" y="3" width="14" height="14"/>
+        <text x="19" y="14.5">"{@queue}"</text>
+      </g>
+    }
+  </g>
+}
