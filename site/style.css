@@ -21,4 +21,5 @@ body { background: var(--sidebar); }
 /* On a wide screen the console fills the window, and only the side panel scrolls. */
 .console { display: grid; grid-template-rows: auto minmax(0, 1fr); height: 100dvh; }
 .console > main { display: grid; grid-template: minmax(0, 1fr) / minmax(0, 1fr) 27rem; gap: 0.75rem; padding: 0 1rem 1rem; }
+.site { display: grid; grid-template: minmax(0, 1fr) auto / minmax(0, 1fr); gap: 0.6rem; }
 .field { position: relative; min-height: 0; overflow: hidden; border-radius: 0.9rem; }

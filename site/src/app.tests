@@ -27,3 +27,11 @@ test "rain puts signs on the paths that it closes" {
   wait(1500ms)
   expect tab.count(css(".barred")) == 2 and tab.count(css("[data-path=the_dip] .barred")) == 1
 }
+
+test "the timeline gives the times of the shows and the rain" {
+  tab = open_tab("/")
+  expect tab.count(css(".show")) == 8
+  expect tab.attribute(css(".show:nth-child(3)"), "data-tip")
+    == "Moss Choir, Woodland, 16:10 to 17:00"
+  expect tab.attribute(css(".shower:first-child"), "data-tip") == "Rain, 14:10 to 15:10"
+}

@@ -4,6 +4,7 @@ import ../rules/plan { Area, Unit }
 import ./areas { AreaMarker, WayToToilet }
 import ./movers { PumpTruck, TruckRoute, Wheelchairs }
 import ./units { Cabin }
+import ./atmosphere { Crowd, Dusk, Rainfall }
 import ./geometry { map_height, map_width }
 import ./paths { Paths, Signs }
 import ./scenery { Scenery }
@@ -12,7 +13,9 @@ pub view SiteMap() {
   <Zoomable label="Site map" class="map" fills most={4.0}>
     <svg viewBox="0 0 {map_width} {map_height}" role="group" aria-label="The festival site">
       <Scenery/>
+      <Dusk/>
       <Paths/>
+      <Crowd/>
       <TruckRoute/>
       for area in Area.all { <WayToToilet area={area}/> }
       <Signs/>
@@ -22,4 +25,5 @@ pub view SiteMap() {
       <PumpTruck/>
     </svg>
   </Zoomable>
+  <Rainfall/>
 }

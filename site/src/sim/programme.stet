@@ -27,13 +27,13 @@ pub fn phase_at(tick: Int) -> Phase {
   :playing(shows[latest])
 }
 
-table usual_share(area: Area) -> F64 {
+pub table usual_share(area: Area) -> F64 {
   :woodland     => 0.06
   :food_village => 0.14
   else          => 0.10
 }
 
-const share_at_show = 0.4
+pub const share_at_show = 0.4
 
 // The part of the whole crowd that's in an area during a show.
 pub fn share(area: Area, show: Show) -> F64 {
