@@ -1,6 +1,9 @@
 // A console for the volunteers who keep a festival's accessible toilets open.
+import widgets/dialog { ConfirmDialog }
+import widgets/toasts { ToastList }
 import widgets/tooltips { Tooltips }
 import ./map/site_map { SiteMap }
+import ./ui/service { ServicePanel }
 import ./ui/timeline { Timeline }
 import ./ui/toolbar { Toolbar }
 
@@ -12,7 +15,10 @@ view Page() {
         <div class="field"><SiteMap/></div>
         <Timeline/>
       </div>
+      <aside class="side"><ServicePanel/></aside>
     </main>
+    <ConfirmDialog/>
+    <ToastList/>
     <Tooltips/>
   </div>
 }

@@ -1,4 +1,6 @@
 // The day that's being played, and how fast its clock runs.
+import ./rules/dispatch { Reason }
+import ./rules/plan { Unit }
 import ./sim/clock { minutes, ticks_per_minute }
 import ./sim/festival { Festival }
 
@@ -14,6 +16,9 @@ pub var festival = Festival(:showers, 1)
 pub var is_running = false
 pub var speed = Speed.slow
 
+// The clock waits while a dialog is open, so that what the dialog says stays true.
+var is_held = false
+
 // How far the clock has got toward the next tick, so that things can be drawn between ticks.
 pub var part_tick = 0.0
 
@@ -23,13 +28,19 @@ pub fn set_speed(chosen: Speed) { @speed = chosen }
 
 pub fn skip_ahead() { advance(minutes(skip_minutes)) }
 
+pub fn set_held(is_on: Bool) { @is_held = is_on }
+
+pub fn send_truck(unit: Unit, reason: Reason) -> Bool { @festival.send_truck(unit, reason) }
+
+pub fn unload_truck() { @festival.unload_truck() }
+
 fn advance(ticks: Int) {
   @festival.run_until(@festival.now + ticks)
   if @festival.is_over() { @is_running = false }
 }
 
 task keep_time {
-  run while @is_running
+  run while @is_running and not @is_held
 
   var last_frame = await Window.next_frame()
   loop {

@@ -14,3 +14,6 @@
 .queue { color: white; font-size: 14px; }
 .queue rect { fill: #14305c; }
 .queue text { fill: white; font-size: 12px; font-weight: 700; }
+
+.cabin { cursor: pointer; }
+.cabin:hover .walls { stroke: var(--truck); stroke-width: 3.5; }

@@ -3,7 +3,8 @@ import icons { Icon }
 import ../rules/plan { Unit }
 import ../rules/schedule { due_percent }
 import ../state
-import ../ui/words { level_text }
+import ../ui/orders
+import ../ui/words { level_text, unit_name }
 import ./geometry { moved_to, point_of }
 
 const cabin_height = 38.0
@@ -18,6 +19,13 @@ pub view Cabin(unit: Unit) {
     class.is-due={@percent >= due_percent}
     class.is-full={not state.festival.dispatch.facts.working.has(unit)}
     data-unit={unit.name}
+    data-tip="{unit_name(unit)}. Click to send the truck."
+    role="button"
+    tabindex="0"
+    aria-label="Toilet {unit_name(unit)}, {level_text(state.festival.dispatch, unit)}. Send the truck"
+    on.click={orders.send_truck(unit)}
+    on.keydown.enter={orders.send_truck(unit)}
+    on.keydown.space.prevent={orders.send_truck(unit)}
     transform="{moved_to(point_of(unit.place))} translate(0 -10)"
   >
     <rect class="walls" x="-15" y={-cabin_height} width="30" height={cabin_height} rx="2"/>

@@ -1,5 +1,5 @@
 // Which units the truck should visit, and in what order.
-import ./cover { can_be_spared, distance, nearest, without }
+import ./cover { can_be_spared, distance, nearest, relying_on, without }
 import ./gauge { Gauge }
 import ./ground { Ground }
 import ./plan { Area, Place, Unit }
@@ -15,6 +15,10 @@ pub fn Facts.percent(self, unit: Unit) -> Int { @gauges[Int(unit)].percent() }
 
 pub fn Facts.can_spare(self, unit: Unit) -> Bool {
   can_be_spared(@ground.network(:wheelchair), unit, @working)
+}
+
+pub fn Facts.relying_on(self, unit: Unit) -> List<Area> {
+  relying_on(@ground.network(:wheelchair), unit, @working)
 }
 
 pub fn Facts.can_drive(self, from: Place, unit: Unit) -> Bool {

@@ -1,7 +1,8 @@
 // Wording that the map and the panels share.
 import ../rules/cover { Nearest }
 import ../rules/dispatch { Dispatch }
-import ../rules/plan { Unit }
+import ../rules/plan { Area, Unit }
+import ../sim/truck { Activity }
 
 pub fn unit_name(unit: Unit) -> Text { "{unit.letter} {unit.label}" }
 
@@ -14,4 +15,26 @@ pub fn level_text(dispatch: Dispatch, unit: Unit) -> Text {
   percent = dispatch.facts.percent(unit)
   if dispatch.is_pumping(unit) { return "{percent}%" }
   if dispatch.facts.working.has(unit) { "~{percent}%" } else { "Full" }
+}
+
+// Joins names as a sentence would, as in "Big Top, Woodland and Campsite".
+pub fn listed(names: [Text]) -> Text {
+  if names.size < 2 { return names.join("") }
+  "{names[..names.size - 1].join(", ")} and {names[names.size - 1]}"
+}
+
+expect listed(["a"]) == "a" and listed(["a", "b", "c"]) == "a, b and c"
+
+pub fn area_names(areas: [Area]) -> Text { listed(areas.map(area => "{area.label}")) }
+
+pub fn activity_text(activity: Activity) -> Text {
+  match activity {
+    :idle => "Standing by"
+    :driving(unit) => "Driving to {unit_name(unit)}"
+    :at_the_door(unit) => "Waiting for {unit_name(unit)} to be free"
+    :pumping(unit) => "Pumping {unit_name(unit)}"
+    :returning => "Driving to the yard to unload"
+    :unloading => "Unloading at the yard"
+    :stuck => "Full, and cut off from the yard"
+  }
 }

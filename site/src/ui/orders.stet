@@ -1,0 +1,37 @@
+// What the coordinator can ask for, from the map or from a panel. An order that can't be carried
+// out is answered with the reason.
+import widgets/dialog
+import widgets/toasts
+import ../rules/plan { Unit }
+import ../state
+import ./words { area_names, unit_name }
+
+pub action send_truck(unit: Unit) {
+  skip if running
+
+  if state.festival.is_over() { return }
+  if state.festival.dispatch.visit?.unit == unit {
+    toasts.show("The truck has {unit_name(unit)} in hand already.")
+  } else if not state.festival.dispatch.facts.can_drive(state.festival.truck.place(), unit) {
+    toasts.show(
+      "Mud keeps the truck from {unit_name(unit)}. Lay mats to let it through.",
+      kind: :warning,
+    )
+  } else if not state.send_truck(unit, :routine) and await confirm_emergency(unit) {
+    _ = state.send_truck(unit, :emergency)
+  }
+}
+
+fn confirm_emergency(unit: Unit) -> Bool {
+  areas = area_names(state.festival.dispatch.facts.relying_on(unit))
+  state.set_held(true)
+  is_confirmed = await dialog.confirm(
+    "Close {unit_name(unit)} as an emergency?",
+    detail: "It's the last unit in reach of {areas}, so routine servicing leaves it open. Pumping takes up to ten minutes. A tank that fills stays shut until the truck has been.",
+    accept: "Close it and pump",
+    decline: "Keep it open",
+    is_destructive: true,
+  )
+  state.set_held(false)
+  is_confirmed
+}

@@ -1,0 +1,139 @@
+// The truck, and every unit in the order that the truck will get to it.
+import icons { Icon }
+import ../rules/gauge { percent_of_tank }
+import ../rules/plan { Unit }
+import ../rules/schedule { Standing, due_percent }
+import ../sim/truck { truck_size }
+import ../state
+import ./orders
+import ./words { activity_text, area_names, level_text, unit_name }
+
+var shows_true_levels = false
+
+live facts = state.festival.dispatch.facts
+live visited = state.festival.dispatch.visit?.unit
+live truck_at = state.festival.truck.place()
+
+live up_next = @facts.schedule(@truck_at).map(call => call.unit).filter(unit => @visited != unit)
+
+fn units_that_are(standing: Standing) -> List<Unit> {
+  Unit.all.filter(unit => @visited != unit and @facts.standing(unit, @truck_at) == standing)
+}
+
+pub view ServicePanel() {
+  <TruckStatus/>
+  if @visited is some(unit) {
+    <Group
+      name="current"
+      title={
+        if state.festival.dispatch.is_emergency() { "Emergency visit" } else { "Current visit" }
+      }
+      units={[unit]}
+    />
+  }
+  <Group name="next" title="Up next" note="Furthest alternative first" units={@up_next}/>
+  <Group
+    name="held"
+    title="Held open"
+    note="Due, but can't be spared"
+    units={units_that_are(:held)}
+  />
+  <Group
+    name="unreachable"
+    title="Out of the truck's reach"
+    note="Due, but needs mats"
+    units={units_that_are(:unreachable)}
+  />
+  <Group
+    name="not-due"
+    title="Not due"
+    note="Under {due_percent}%"
+    units={units_that_are(:not_due)}
+  />
+  <label class="truth">
+    <input type="checkbox" role="switch" checked={edit @shows_true_levels}/>
+    "Peek at the true levels"
+  </label>
+}
+
+view TruckStatus() {
+  live truck = state.festival.truck
+
+  <div class="truck-status">
+    <Icon name={icons.truck}/>
+    <div>
+      <b class="activity">{activity_text(@truck.activity(state.festival.dispatch))}</b>
+      <small class="load">"Carrying {@truck.load / 1000} of {truck_size / 1000} litres"</small>
+    </div>
+    <button
+      class="small"
+      disabled={state.festival.is_over() or not state.festival.can_unload_truck()}
+      on.click={state.unload_truck()}
+    >
+      "Unload now"
+    </button>
+  </div>
+}
+
+view Group(name: Literal, title: Str, units: [Unit], note: Str = "") {
+  if units.is_empty() { return }
+  <section class="group" data-group={name}>
+    <h3>{title}<small>{note}</small></h3>
+    <ol>
+      for unit in units { <UnitRow unit={unit}/> }
+    </ol>
+  </section>
+}
+
+view UnitRow(unit: Unit) {
+  live gauge = @facts.gauges[Int(unit)]
+  live true_percent = percent_of_tank(state.festival.tanks.level(unit))
+
+  <li
+    data-unit={unit.name}
+    class.is-due={@gauge.percent() >= due_percent}
+    class.is-full={not @facts.working.has(unit)}
+  >
+    <span class="letter">{unit.letter}</span>
+    <div>
+      <b class="name">{unit.label}</b>
+      <small class="stake">{stake_text(unit)}</small>
+    </div>
+    <div
+      class="gauge"
+      data-tip="Last dipped at {percent_of_tank(@gauge.last_dip)}%, plus {(F64(@gauge.per_door) / 1000.0).to_fixed(1)} litres for each door since"
+    >
+      <b class="level">{level_text(state.festival.dispatch, unit)}</b>
+      <small class="basis">
+        if @shows_true_levels {
+          "really {@true_percent}%"
+        } else {
+          {@gauge.doors.with_noun("door", "doors")}
+        }
+      </small>
+      <div class="bar">
+        <div style.width="{@gauge.percent()}%"></div>
+        if @shows_true_levels { <i style.left="{@true_percent}%"></i> }
+      </div>
+    </div>
+    <button
+      class="small"
+      aria-label="Send the truck to {unit_name(unit)}"
+      disabled={state.festival.is_over() or @visited == unit}
+      on.click={orders.send_truck(unit)}
+    >
+      "Send"
+    </button>
+  </li>
+}
+
+// What it costs people for this unit to be closed.
+fn stake_text(unit: Unit) -> Text {
+  relying = @facts.relying_on(unit)
+  if not relying.is_empty() { return "Last in reach of {area_names(relying)}" }
+  match @facts.call_for(unit).fallback {
+    none => "Its users have no other toilet"
+    some(0) => "Cut off from {unit.area.label}"
+    some(metres) => "Next toilet: {metres} m"
+  }
+}

@@ -1,0 +1,85 @@
+import test_tabs { css, open_tab, wait }
+import ../helpers { first_day_at, skip, text_of }
+import ../sim/clock { at }
+
+with test_tabs
+
+test "the due units are listed by how far their users would have to go, and visited in that order" {
+  tab = open_tab("/")
+
+  // Welfare is the emptiest of the three, but the Front Gate's other unit is 5 m further off.
+  expect text_of(tab, "[data-group=next] .name") == "Welfare | Market | Kitchens"
+  expect text_of(tab, "[data-group=next] .level") == "~60% | ~63% | ~63%"
+  expect text_of(tab, "[data-group=next] .stake")
+    == "Next toilet: 65 m | Next toilet: 60 m | Next toilet: 60 m"
+  expect tab.count(css("[data-group=not-due] li")) == 7
+  tab.click("Play")
+  wait(500ms)
+  expect text_of(tab, ".activity") == "Driving to E Welfare"
+  expect text_of(tab, "[data-group=next] .name") == "Market | Kitchens"
+}
+
+test "the truck can be redirected from the list, or from the map" {
+  tab = open_tab("/")
+  tab.click("Send the truck to D Glade")
+  expect text_of(tab, ".activity") == "Driving to D Glade"
+  expect tab.is_disabled("Send the truck to D Glade")
+  tab.click(css(".cabin[data-unit=hilltop]"))
+  expect text_of(tab, "[data-group=current] .name") == "Hilltop"
+  tab.click(css(".cabin[data-unit=hilltop]"))
+  expect tab.is_visible("The truck has C Hilltop in hand already.")
+}
+
+test "closing an area's last unit takes a confirmed emergency, and the clock waits for the answer" {
+  tab = open_tab("/")
+  skip(tab, 5)
+  expect text_of(tab, "li[data-unit=camp_west] .stake") == "Last in reach of Campsite"
+  tab.click("Play")
+  tab.click("Send the truck to J Camp West")
+  wait(5s)
+  expect text_of(tab, ".clock") == "15:15"
+  tab.click("Keep it open")
+  expect text_of(tab, ".activity") == "Standing by"
+
+  tab.click("Send the truck to J Camp West")
+  tab.click("Close it and pump")
+  expect text_of(tab, "[data-group=current] h3") == "Emergency visit"
+  wait(5s)
+  expect text_of(tab, ".activity") == "Pumping J Camp West"
+  expect text_of(tab, ".area.is-far text") == "Campsite | 255 m to G"
+}
+
+test "the truck isn't sent where mud keeps it from" {
+  tab = open_tab("/")
+  skip(tab, 5)
+  expect text_of(tab, "[data-group=unreachable] .name") == "Stage Left"
+  tab.click("Send the truck to A Stage Left")
+  expect tab.is_visible("Mud keeps the truck from A Stage Left. Lay mats to let it through.")
+  expect text_of(tab, ".activity") == "Standing by"
+}
+
+test "the truck can be unloaded early, if it's carrying anything" {
+  tab = open_tab("/")
+  expect tab.is_disabled("Unload now")
+  skip(tab, 5)
+  litres = first_day_at(at(15, 15)).truck.load / 1000
+  expect text_of(tab, ".truck-status .load") == "Carrying {litres} of 750 litres"
+  tab.click("Unload now")
+  expect text_of(tab, ".activity") == "Driving to the yard to unload"
+    and tab.is_disabled("Unload now")
+  skip(tab, 1)
+  expect text_of(tab, ".truck-status .load") == "Carrying 0 of 750 litres"
+}
+
+test "a peek shows the true level beside the estimate" {
+  tab = open_tab("/")
+  skip(tab, 5)
+
+  // It was dipped at 51%, and nine doors of four litres add 24%.
+  expect text_of(tab, "li[data-unit=stage_left] .gauge > :not(div)") == "~75% | 9 doors"
+  tab.click("Peek at the true levels")
+  true_percent = first_day_at(at(15, 15)).tanks.level(:stage_left) / 1500
+  expect true_percent != 75
+  expect text_of(tab, "li[data-unit=stage_left] .gauge > :not(div)")
+    == "~75% | really {true_percent}%"
+}
