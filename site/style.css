@@ -23,7 +23,10 @@ body { background: var(--sidebar); }
 .console > main { display: grid; grid-template: minmax(0, 1fr) / minmax(0, 1fr) 27rem; gap: 0.75rem; padding: 0 1rem 1rem; }
 .site { display: grid; grid-template: minmax(0, 1fr) auto / minmax(0, 1fr); gap: 0.6rem; }
 .field { position: relative; min-height: 0; overflow: hidden; border-radius: 0.9rem; }
-.side { padding: 0.9rem; overflow-y: auto; border: 1px solid var(--border); border-radius: 0.9rem; background: var(--card); }
+.side { display: flex; flex-direction: column; gap: 0.6rem; min-height: 0; }
 
 /* Toasts go over the map, where they can't cover a button in the side panel. */
 .toasts { --toasts-inset: auto auto 7.5rem 1.75rem; }
+
+/* The side panel is narrow, so its tables are tighter than usual. */
+.compact :is(th, td) { padding: 0.25rem 0.35rem; white-space: nowrap; }

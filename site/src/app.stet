@@ -3,7 +3,7 @@ import widgets/dialog { ConfirmDialog }
 import widgets/toasts { ToastList }
 import widgets/tooltips { Tooltips }
 import ./map/site_map { SiteMap }
-import ./ui/service { ServicePanel }
+import ./ui/panels { Panels }
 import ./ui/timeline { Timeline }
 import ./ui/toolbar { Toolbar }
 
@@ -15,7 +15,7 @@ view Page() {
         <div class="field"><SiteMap/></div>
         <Timeline/>
       </div>
-      <aside class="side"><ServicePanel/></aside>
+      <aside class="side"><Panels/></aside>
     </main>
     <ConfirmDialog/>
     <ToastList/>

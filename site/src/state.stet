@@ -1,6 +1,6 @@
 // The day that's being played, and how fast its clock runs.
 import ./rules/dispatch { Reason }
-import ./rules/plan { Unit }
+import ./rules/plan { Path, Unit }
 import ./sim/clock { minutes, ticks_per_minute }
 import ./sim/festival { Festival }
 
@@ -33,6 +33,10 @@ pub fn set_held(is_on: Bool) { @is_held = is_on }
 pub fn send_truck(unit: Unit, reason: Reason) -> Bool { @festival.send_truck(unit, reason) }
 
 pub fn unload_truck() { @festival.unload_truck() }
+
+pub fn lay_mats(path: Path) { @festival.lay_mats(path) }
+
+pub fn lift_mats(path: Path) { @festival.lift_mats(path) }
 
 fn advance(ticks: Int) {
   @festival.run_until(@festival.now + ticks)

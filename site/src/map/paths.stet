@@ -1,8 +1,10 @@
 // The paths on the map, with their mud, their mats, and signs on those that are closed.
 import icons { Icon }
-import ../rules/ground { is_built_for, mud_limit }
-import ../rules/plan { Path, Place }
+import ../rules/ground { is_built_for, mud_limit, takes_mats }
+import ../rules/plan { Path, Place, Surface }
 import ../state
+import ../ui/orders { toggle_mats }
+import ../ui/words { mats_order }
 import ./geometry { middle, moved_to, outline }
 
 pub view Paths() {
@@ -33,7 +35,41 @@ view Way(path: Path) {
       <path class="mat-edge" d={@line}/>
       <path class="mats" d={@line}/>
     }
+    if takes_mats(path) {
+      <Handle path={path}/>
+    } else {
+      <path
+        class="reach"
+        d={@line}
+        data-tip="{path.label}, {path.metres} m. {surface_note(path.surface)}"
+      />
+    }
   </g>
+}
+
+table surface_note(surface: Surface) -> Str {
+  :track     => "A hard track, which never closes."
+  :boardwalk => "It never closes, but is too narrow for the truck."
+  :steps     => "No wheelchair can use these."
+  :trail     => "Too narrow for the truck."
+  :grass     => "Wide enough for the truck."
+}
+
+// A wider stroke over a soft path, which is what takes the clicks.
+view Handle(path: Path) {
+  live order = mats_order(state.festival.ground(), path)
+
+  <path
+    class="reach handle"
+    d={outline([path])}
+    role="button"
+    tabindex="0"
+    aria-label="{@order}, {path.metres} m"
+    data-tip="{@order}, {path.metres} m. {surface_note(path.surface)}"
+    on.click={toggle_mats(path)}
+    on.keydown.enter={toggle_mats(path)}
+    on.keydown.space.prevent={toggle_mats(path)}
+  />
 }
 
 pub view Signs() {

@@ -2,7 +2,7 @@
 // out is answered with the reason.
 import widgets/dialog
 import widgets/toasts
-import ../rules/plan { Unit }
+import ../rules/plan { Path, Unit }
 import ../state
 import ./words { area_names, unit_name }
 
@@ -34,4 +34,19 @@ fn confirm_emergency(unit: Unit) -> Bool {
   )
   state.set_held(false)
   is_confirmed
+}
+
+pub fn toggle_mats(path: Path) {
+  if state.festival.is_over() { return }
+  if state.festival.ground().mats.has(path) {
+    state.lift_mats(path)
+  } else if state.festival.ground().can_lay_mats(path) {
+    state.lay_mats(path)
+  } else {
+    spare = state.festival.ground().spare_mats()
+    toasts.show(
+      "{path.label} needs {path.metres} m of mats, and you have {spare} m. Lift some first.",
+      kind: :warning,
+    )
+  }
 }

@@ -1,7 +1,8 @@
 // Wording that the map and the panels share.
 import ../rules/cover { Nearest }
 import ../rules/dispatch { Dispatch }
-import ../rules/plan { Area, Unit }
+import ../rules/ground { Ground }
+import ../rules/plan { Area, Path, Unit }
 import ../sim/truck { Activity }
 
 pub fn unit_name(unit: Unit) -> Text { "{unit.letter} {unit.label}" }
@@ -37,4 +38,15 @@ pub fn activity_text(activity: Activity) -> Text {
     :unloading => "Unloading at the yard"
     :stuck => "Full, and cut off from the yard"
   }
+}
+
+pub fn path_condition(ground: Ground, path: Path) -> Str {
+  if path.surface == :steps { return "Steps" }
+  if ground.mats.has(path) { return "Matted" }
+  if ground.is_open(path, :wheelchair) { return "Open" }
+  if ground.is_open(path, :truck) { "Truck only" } else { "Closed" }
+}
+
+pub fn mats_order(ground: Ground, path: Path) -> Text {
+  if ground.mats.has(path) { "Lift the mats from {path.label}" } else { "Lay mats on {path.label}" }
 }

@@ -1,0 +1,43 @@
+import test_tabs { BrowserTab, css, open_tab }
+import ../helpers { skip, text_of }
+
+with test_tabs
+
+fn row(tab: BrowserTab, name: Str) -> Text {
+  tab.texts(css("tbody tr")).first_where(text => text.starts_with(name)) else ""
+}
+
+test "the table gives each soft path's mud, and who can use it" {
+  tab = open_tab("/")
+  tab.click("Mats")
+  skip(tab, 3)
+
+  // There have been 140 ticks of rain at 6, which is 8.4% for each point of softness.
+  expect row(tab, "Brook Side") == "Brook Side 65 m 42% Open Lay"
+  expect row(tab, "Badger Ride") == "Badger Ride 95 m 58% Truck only Lay"
+  expect row(tab, "Lantern Trail") == "Lantern Trail 65 m 50% Closed Lay"
+  expect row(tab, "Fern Steps") == ""
+}
+
+test "mats reconnect an area, until they're lifted" {
+  tab = open_tab("/")
+  skip(tab, 3)
+  tab.click("Mats")
+  tab.click("Lay mats on Lantern Trail")
+  expect text_of(tab, ".area[data-area=woodland] .nearest") == "65 m to D"
+  expect text_of(tab, ".stock") == "175 m of 240 m left to lay"
+  expect tab.count(css("[data-path=lantern_trail] .mats")) == 1
+  expect tab.count(css("[data-path=lantern_trail] .barred")) == 0
+  tab.click("Lift the mats from Lantern Trail")
+  expect text_of(tab, ".area[data-area=woodland] .nearest") == "No toilet"
+  expect text_of(tab, ".stock") == "240 m of 240 m left to lay"
+}
+
+test "mats can be laid from the map, by pointer or by key, until they run out" {
+  tab = open_tab("/")
+  tab.click("Lay mats on Pine Trail, 100 m")
+  tab.press_in("Lay mats on Mill Trail, 95 m", "space")
+  tab.click("Lay mats on Tent Row, 55 m")
+  expect tab.is_visible("Tent Row needs 55 m of mats, and you have 45 m. Lift some first.")
+  expect tab.count(css(".mats")) == 2
+}
