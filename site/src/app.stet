@@ -3,6 +3,7 @@ import widgets/dialog { ConfirmDialog }
 import widgets/toasts { ToastList }
 import widgets/tooltips { Tooltips }
 import ./map/site_map { SiteMap }
+import ./ui/flags { Flags }
 import ./ui/panels { Panels }
 import ./ui/timeline { Timeline }
 import ./ui/toolbar { Toolbar }
@@ -15,7 +16,7 @@ view Page() {
         <div class="field"><SiteMap/></div>
         <Timeline/>
       </div>
-      <aside class="side"><Panels/></aside>
+      <aside class="side"><Flags/><Panels/></aside>
     </main>
     <ConfirmDialog/>
     <ToastList/>

@@ -1,8 +1,9 @@
 import test_tabs { BrowserTab, css }
 import ./sim/festival { Festival }
 
-// Skips ahead by this many quarters of an hour.
+// Skips ahead by this many quarters of an hour, without stopping for flags.
 pub fn skip(tab: BrowserTab, quarters: Int) {
+  if tab.is_checked("Pause for flags") { tab.click("Pause for flags") }
   for _ in 0..quarters { tab.click("Skip 15 min") }
 }
 

@@ -1,6 +1,7 @@
 // The day that's being played, and how fast its clock runs.
+import ./rules/cover { Cover }
 import ./rules/dispatch { Reason }
-import ./rules/plan { Path, Unit }
+import ./rules/plan { Area, Path, Unit }
 import ./sim/clock { minutes, ticks_per_minute }
 import ./sim/festival { Festival }
 
@@ -15,6 +16,7 @@ pub const skip_minutes = 15
 pub var festival = Festival(:showers, 1)
 pub var is_running = false
 pub var speed = Speed.slow
+pub var pauses_for_flags = true
 
 // The clock waits while a dialog is open, so that what the dialog says stays true.
 var is_held = false
@@ -26,6 +28,8 @@ pub fn toggle_running() { @is_running = not @is_running and not @festival.is_ove
 
 pub fn set_speed(chosen: Speed) { @speed = chosen }
 
+pub fn set_pauses_for_flags(is_on: Bool) { @pauses_for_flags = is_on }
+
 pub fn skip_ahead() { advance(minutes(skip_minutes)) }
 
 pub fn set_held(is_on: Bool) { @is_held = is_on }
@@ -34,14 +38,27 @@ pub fn send_truck(unit: Unit, reason: Reason) -> Bool { @festival.send_truck(uni
 
 pub fn unload_truck() { @festival.unload_truck() }
 
-pub fn lay_mats(path: Path) { @festival.lay_mats(path) }
+pub fn lay_mats(paths: [Path]) {
+  for path in paths { @festival.lay_mats(path) }
+}
 
 pub fn lift_mats(path: Path) { @festival.lift_mats(path) }
 
+// Runs these ticks, unless the day ends or a new flag stops the clock first.
 fn advance(ticks: Int) {
-  @festival.run_until(@festival.now + ticks)
-  if @festival.is_over() { @is_running = false }
+  for _ in 0..ticks {
+    before = covers()
+    @festival.tick()
+    after = covers()
+    has_new_flag = any at in 0..after.size { Int(after[at]) > Int(before[at]) }
+    if @festival.is_over() or (has_new_flag and @pauses_for_flags) {
+      @is_running = false
+      return
+    }
+  }
 }
+
+fn covers() -> List<Cover> { Area.all.map(area => @festival.dispatch.cover(area)) }
 
 task keep_time {
   run while @is_running and not @is_held

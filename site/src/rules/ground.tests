@@ -1,3 +1,5 @@
+import ./plan { Unit }
+
 // The ground after this many ticks of the heaviest rain, each of which adds 10 for each point of
 // a path's softness.
 pub fn soaked(ticks: Int) -> Ground {
@@ -52,4 +54,11 @@ test "mats aren't laid on steps, on a track, twice over, or beyond the stock" {
   }
 
   expect ground.mats == [Path.the_dip, :pine_trail, :mill_lane] and ground.spare_mats() == 0
+}
+
+test "on dry ground, the truck can reach every unit" {
+  ground = Ground.dry()
+  for unit in Unit.all {
+    expect ground.network(:truck).distance(:yard, unit.place) is not none
+  }
 }

@@ -2,9 +2,10 @@
 // out is answered with the reason.
 import widgets/dialog
 import widgets/toasts
+import ../rules/advice { mats_for_truck }
 import ../rules/plan { Path, Unit }
 import ../state
-import ./words { area_names, unit_name }
+import ./words { area_names, path_names, unit_name }
 
 pub action send_truck(unit: Unit) {
   skip if running
@@ -13,13 +14,19 @@ pub action send_truck(unit: Unit) {
   if state.festival.dispatch.visit?.unit == unit {
     toasts.show("The truck has {unit_name(unit)} in hand already.")
   } else if not state.festival.dispatch.facts.can_drive(state.festival.truck.place(), unit) {
-    toasts.show(
-      "Mud keeps the truck from {unit_name(unit)}. Lay mats to let it through.",
-      kind: :warning,
-    )
+    explain_mud(unit)
   } else if not state.send_truck(unit, :routine) and await confirm_emergency(unit) {
     _ = state.send_truck(unit, :emergency)
   }
+}
+
+fn explain_mud(unit: Unit) {
+  paths = mats_for_truck(state.festival.ground(), state.festival.truck.place(), unit.place)
+    else panic("the truck can reach every unit on dry ground")
+  toasts.show(
+    "Mud keeps the truck from {unit_name(unit)}. Mats on {path_names(paths)} would let it through.",
+    kind: :warning,
+  )
 }
 
 fn confirm_emergency(unit: Unit) -> Bool {
@@ -41,7 +48,7 @@ pub fn toggle_mats(path: Path) {
   if state.festival.ground().mats.has(path) {
     state.lift_mats(path)
   } else if state.festival.ground().can_lay_mats(path) {
-    state.lay_mats(path)
+    state.lay_mats([path])
   } else {
     spare = state.festival.ground().spare_mats()
     toasts.show(

@@ -54,7 +54,9 @@ test "the truck isn't sent where mud keeps it from" {
   skip(tab, 5)
   expect text_of(tab, "[data-group=unreachable] .name") == "Stage Left"
   tab.click("Send the truck to A Stage Left")
-  expect tab.is_visible("Mud keeps the truck from A Stage Left. Lay mats to let it through.")
+  expect tab.is_visible(
+    "Mud keeps the truck from A Stage Left. Mats on Right Field would let it through."
+  )
   expect text_of(tab, ".activity") == "Standing by"
 }
 

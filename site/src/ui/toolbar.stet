@@ -27,6 +27,18 @@ pub view Toolbar() {
       </div>
       <button disabled={@is_over} on.click={state.skip_ahead()}>"Skip {skip_minutes} min"</button>
     </div>
+    <label>
+      <input
+        type="checkbox"
+        role="switch"
+        checked={state.pauses_for_flags}
+        on.change={state.set_pauses_for_flags(checked)}
+      />
+      "Pause for flags"
+    </label>
+    <p class="mats-left">
+      <i></i><span><b>"{state.festival.ground().spare_mats()} m"</b>" of mats left"</span>
+    </p>
   </header>
 }
 

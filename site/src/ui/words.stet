@@ -28,6 +28,8 @@ expect listed(["a"]) == "a" and listed(["a", "b", "c"]) == "a, b and c"
 
 pub fn area_names(areas: [Area]) -> Text { listed(areas.map(area => "{area.label}")) }
 
+pub fn path_names(paths: [Path]) -> Text { listed(paths.map(path => "{path.label}")) }
+
 pub fn activity_text(activity: Activity) -> Text {
   match activity {
     :idle => "Standing by"

@@ -1,0 +1,64 @@
+// Finding the least matting that would open a way through the mud.
+import ./cover { easy_reach }
+import ./dispatch { Dispatch }
+import ./ground { Ground, Wheels, is_built_for }
+import ./plan { Area, Path, Place, Unit }
+import ./routes { length }
+
+// One way of getting to a place: how far it is, and the paths on it that would need mats.
+data Attempt { place: Place, metres: Int = 0, mats: List<Path> = [] }
+
+fn Attempt.is_as_good_as(self, other: Attempt) -> Bool {
+  @place == other.place and @metres <= other.metres and length(@mats) <= length(other.mats)
+}
+
+fn Attempt.then(self, path: Path, is_open: Bool) -> Attempt {
+  mats = if is_open { @mats } else { @mats + [path] }
+  Attempt { place: path.beyond(@place), metres: @metres + path.metres, mats }
+}
+
+// Every way out from a place that's worth considering, as a trade of distance against mats.
+fn attempts(ground: Ground, wheels: Wheels, from: Place) -> List<Attempt> {
+  var found: List<Attempt> = [Attempt { place: from }], extended = 0
+  while extended < found.size {
+    attempt = found[extended]
+    for path in Path.all {
+      if not path.touches(attempt.place) or not is_built_for(wheels, path.surface) { continue }
+      next = attempt.then(path, ground.is_open(path, wheels))
+      if not found.any(other => other.is_as_good_as(next)) { found.push(next) }
+    }
+
+    extended += 1
+  }
+
+  found
+}
+
+fn least_mats(choices: [Attempt]) -> List<Path>? {
+  choices.min_by(attempt => (length(attempt.mats), attempt.metres))?.mats
+}
+
+// The mats that would bring an open unit within an area's easy reach. If none would, and the area
+// is cut off, then those that would get it to any open unit.
+pub fn mats_for_area(dispatch: Dispatch, area: Area) -> List<Path>? {
+  open = dispatch.open_units()
+  arrivals = attempts(dispatch.facts.ground, :wheelchair, area.place)
+    .filter(attempt => open.any(unit => unit.place == attempt.place))
+  if least_mats(arrivals.filter(attempt => attempt.metres <= easy_reach)) is some(mats) {
+    return mats
+  }
+
+  if dispatch.cover(area) == :cut_off { least_mats(arrivals) } else { none }
+}
+
+pub fn mats_for_truck(ground: Ground, from: Place, to: Place) -> List<Path>? {
+  least_mats(attempts(ground, :truck, from).filter(attempt => attempt.place == to))
+}
+
+// The nearest unit whose reopening would improve an area's cover.
+pub fn unit_to_reopen(dispatch: Dispatch, area: Area) -> Unit? {
+  open = dispatch.open_units()
+  shut = Unit.all.filter(unit => not open.has(unit))
+  best = try cover.nearest(dispatch.facts.ground.network(:wheelchair), area, shut)
+  if best.metres <= easy_reach or dispatch.cover(area) == :cut_off { best.unit } else { none }
+}

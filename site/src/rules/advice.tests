@@ -1,0 +1,44 @@
+import ./ground { soaked }
+
+fn after_rain(ticks: Int, full: [Unit]) -> Dispatch {
+  var dispatch = Dispatch(soaked(ticks), [0; Unit.all.size])
+  for unit in full { dispatch.report_full(unit) }
+  dispatch
+}
+
+test "the advice is the shortest length of mats, and never leads to a full unit" {
+  expect mats_for_area(after_rain(200, []), :woodland) == [Path.lantern_trail]
+  expect mats_for_area(after_rain(200, [Unit.glade]), :woodland) == [Path.pine_trail]
+  expect mats_for_area(after_rain(200, Unit.all), :woodland) is none
+}
+
+test "an area that's cut off is offered a far unit, but one that has a far unit isn't" {
+  cut_off = after_rain(200, [Unit.glade, :hilltop, :camp_north])
+  expect mats_for_area(cut_off, :woodland) == [Path.lantern_trail, :badger_ride]
+  expect mats_for_area(after_rain(0, [Unit.glade, :hilltop, :camp_north]), :woodland) is none
+}
+
+test "the truck's advice keeps to wide paths" {
+  expect mats_for_truck(soaked(300), :yard, :glade) == [Path.badger_ride]
+  expect mats_for_truck(soaked(300), :yard, :woodland) is none
+}
+
+test "a unit is only worth reopening for an area that could get to it" {
+  expect unit_to_reopen(after_rain(0, [Unit.hilltop, :stage_right]), :big_top) == :hilltop
+  expect unit_to_reopen(after_rain(200, [Unit.hilltop]), :big_top) is none
+}
+
+type Downpour = Int where 0 <= it <= 250
+
+test "laying the advised mats always improves an area's cover" (
+  ticks: Downpour,
+  full: List<Unit>,
+  area: Area,
+) {
+  var dispatch = after_rain(ticks, full)
+  before = dispatch.cover(area)
+  mats = mats_for_area(dispatch, area) else return
+  if before == :near or length(mats) > dispatch.facts.ground.spare_mats() { return }
+  for path in mats { dispatch.lay_mats(path) }
+  expect Int(dispatch.cover(area)) < Int(before)
+}

@@ -1,0 +1,96 @@
+// The areas that have no toilet in reach, each with what could be done about it.
+import icons { Icon }
+import ../rules/advice { mats_for_area, mats_for_truck, unit_to_reopen }
+import ../rules/cover { easy_reach }
+import ../rules/plan { Area, Path, Unit }
+import ../rules/routes { length }
+import ../state
+import ./orders
+import ./words { path_names, unit_name }
+
+pub view Flags() {
+  live flagged = state.festival.dispatch.flagged()
+  live is_truck_stuck = state.festival.truck.activity(state.festival.dispatch) == :stuck
+
+  <section class="flags" aria-label="Flags" tabindex="-1">
+    for area in @flagged { <AreaFlag area={area}/> }
+    if @is_truck_stuck { <TruckFlag/> }
+    if @flagged.is_empty() {
+      <div class="flag is-near">
+        <Icon name={icons.circle_check}/>
+        <h2 role="status">"Every area has an open toilet within {easy_reach} m"</h2>
+      </div>
+    }
+  </section>
+}
+
+view AreaFlag(area: Area) {
+  live nearest = state.festival.dispatch.nearest(area)
+
+  <div class="flag is-{state.festival.dispatch.cover(area).name}" data-area={area.name}>
+    <Icon name={icons.flag}/>
+    <div role="alert">
+      <h2>
+        if @nearest is some(found) {
+          "{area.label}: the nearest toilet is {found.metres} m away"
+        } else {
+          "{area.label} has no reachable toilet"
+        }
+      </h2>
+    </div>
+    if not state.festival.is_over() {
+      if mats_for_area(state.festival.dispatch, area) is some(paths) { <LayMats paths={paths}/> }
+      if unit_to_reopen(state.festival.dispatch, area) is some(unit) { <Reopen unit={unit}/> }
+    }
+  </div>
+}
+
+view TruckFlag() {
+  <div class="flag is-far">
+    <Icon name={icons.truck}/>
+    <div role="alert"><h2>"The truck can't get to the yard to unload"</h2></div>
+    if not state.festival.is_over()
+        and mats_for_truck(state.festival.ground(), state.festival.truck.place(), :yard)
+          is some(paths) {
+      <LayMats paths={paths}/>
+    }
+  </div>
+}
+
+view LayMats(paths: [Path]) {
+  live shortfall = length(paths) - state.festival.ground().spare_mats()
+
+  <p class="remedy">
+    if @shortfall > 0 {
+      "Mats on {path_names(paths)} would help. Lift {@shortfall} m from somewhere else first."
+    } else {
+      <span>"Mats on {path_names(paths)} would help."</span>
+      <button
+        class="small"
+        aria-label="Lay {length(paths)} m on {path_names(paths)}"
+        on.click={state.lay_mats(paths)}
+      >
+        "Lay {length(paths)} m"
+      </button>
+    }
+  </p>
+}
+
+view Reopen(unit: Unit) {
+  <p class="remedy">
+    if state.festival.dispatch.is_pumping(unit) {
+      "{unit_name(unit)} will open when it's been pumped."
+    } else if state.festival.dispatch.visit?.unit == unit {
+      "{unit_name(unit)} is full, and is the truck's next visit."
+    } else {
+      <span>"{unit_name(unit)} is full."</span>
+      <button
+        class="small"
+        aria-label="Send truck to empty {unit_name(unit)}"
+        on.click={orders.send_truck(unit)}
+      >
+        "Send truck"
+      </button>
+    }
+  </p>
+}
