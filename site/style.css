@@ -10,6 +10,7 @@
   --caution: #e08a00;
   --fine: #2f9a6a;
   --truck: #9333c9;
+  --trace: #d6247e;
   --mat: #ffd23f;
   --mud: #6a4526;
   --dry-path: light-dark(#f3eec4, #b9b98e);
@@ -29,4 +30,5 @@ body { background: var(--sidebar); }
 .toasts { --toasts-inset: auto auto 7.5rem 1.75rem; }
 
 /* The side panel is narrow, so its tables are tighter than usual. */
+.compact tr { --row-background: var(--card); }
 .compact :is(th, td) { padding: 0.25rem 0.35rem; white-space: nowrap; }

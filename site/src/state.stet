@@ -24,6 +24,13 @@ var is_held = false
 // How far the clock has got toward the next tick, so that things can be drawn between ticks.
 pub var part_tick = 0.0
 
+// The trip that's drawn on the map, if one has been picked in the review.
+pub var traced_id: Int? = none
+
+pub fn toggle_trace(id: Int) {
+  @traced_id = if @traced_id == id { none } else { id }
+}
+
 pub fn toggle_running() { @is_running = not @is_running and not @festival.is_over() }
 
 pub fn set_speed(chosen: Speed) { @speed = chosen }

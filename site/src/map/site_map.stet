@@ -3,6 +3,7 @@ import extra/zoomable { Zoomable }
 import ../rules/plan { Area, Unit }
 import ./areas { AreaMarker, WayToToilet }
 import ./movers { PumpTruck, TruckRoute, Wheelchairs }
+import ./trace { TraceCaption, TracedRoute }
 import ./units { Cabin }
 import ./atmosphere { Crowd, Dusk, Rainfall }
 import ./geometry { map_height, map_width }
@@ -18,6 +19,7 @@ pub view SiteMap() {
       <Crowd/>
       <TruckRoute/>
       for area in Area.all { <WayToToilet area={area}/> }
+      <TracedRoute/>
       <Signs/>
       for area in Area.all { <AreaMarker area={area}/> }
       <Wheelchairs/>
@@ -26,4 +28,5 @@ pub view SiteMap() {
     </svg>
   </Zoomable>
   <Rainfall/>
+  <TraceCaption/>
 }

@@ -1,11 +1,13 @@
 // The tabs beside the map.
 import widgets/tabs
 import ./mats { MatsPanel }
+import ./review { ReviewPanel }
 import ./service { ServicePanel }
 
 table Panel | label: Str {
   service   | "Servicing"
   mats      | "Mats"
+  review    | "Review"
 }
 
 var panel = Panel.service
@@ -25,6 +27,7 @@ pub view Panels() {
       match @panel {
         :service => <ServicePanel/>
         :mats => <MatsPanel/>
+        :review => <ReviewPanel/>
       }
     </tabs.Panel>
   </div>

@@ -3,6 +3,7 @@ import ../rules/cover { Nearest }
 import ../rules/dispatch { Dispatch }
 import ../rules/ground { Ground }
 import ../rules/plan { Area, Path, Unit }
+import ../sim/trip { Stage }
 import ../sim/truck { Activity }
 
 pub fn unit_name(unit: Unit) -> Text { "{unit.letter} {unit.label}" }
@@ -51,4 +52,14 @@ pub fn path_condition(ground: Ground, path: Path) -> Str {
 
 pub fn mats_order(ground: Ground, path: Path) -> Text {
   if ground.mats.has(path) { "Lift the mats from {path.label}" } else { "Lay mats on {path.label}" }
+}
+
+pub fn outcome_text(stage: Stage) -> Text {
+  match stage {
+    :stranded => "Still stranded"
+    :travelling(unit) => "Going to {unit.letter}"
+    :queueing(unit, _) => "Queueing at {unit.letter}"
+    :inside(unit, _) | :served(unit) => "Used {unit.letter}"
+    :gave_up => "Gave up"
+  }
 }

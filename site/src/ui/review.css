@@ -1,0 +1,3 @@
+.stats { grid-template-columns: repeat(3, 1fr); margin: 0; }
+h3 { margin: 0.8rem 0 0; font-size: 0.9rem; }
+button[aria-pressed=true] { background: var(--trace); color: white; }

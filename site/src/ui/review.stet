@@ -1,0 +1,85 @@
+// The longest journeys and waits so far. Any of them can be traced on the map.
+import fields
+import extra/data_table
+import ../sim/clock { time_text, whole_minutes }
+import ../sim/review { Hardship, tally, worst }
+import ../sim/trip { Trip }
+import ../state
+import ./words { outcome_text }
+
+const rows_shown = 5
+
+data Row { id: Int, time: Text, from: Text, outcome: Text, amount: Text }
+Row is fields.Fields
+
+fn row_for(trip: Trip, hardship: Hardship) -> Row {
+  amount = match hardship {
+    :journey => "{trip.metres()} m"
+    :wait => "{whole_minutes(trip.waited)} min"
+  }
+
+  Row {
+    id: trip.id,
+    time: time_text(trip.began),
+    from: trip.area.label,
+    outcome: outcome_text(trip.stage),
+    amount,
+  }
+}
+
+pub view ReviewPanel() {
+  live trips = state.festival.visitors.all()
+  live totals = tally(@trips)
+
+  <dl class="stats">
+    <div><dt>"Served"</dt><dd>"{@totals.served}"</dd></div>
+    <div><dt>"Gave up"</dt><dd class.danger={@totals.gave_up > 0}>"{@totals.gave_up}"</dd></div>
+    <div><dt>"Average wait"</dt><dd>"{whole_minutes(@totals.average_wait)} min"</dd></div>
+  </dl>
+  <Worst
+    trips={@trips}
+    hardship={:journey}
+    title="Longest journeys"
+    heading="Distance"
+    empty="Nobody has set out yet."
+  />
+  <Worst
+    trips={@trips}
+    hardship={:wait}
+    title="Longest waits"
+    heading="Wait"
+    empty="Nobody has had to wait yet."
+  />
+}
+
+view Worst(trips: [Trip], hardship: Hardship, title: Str, heading: Str, empty: Str) {
+  live rows = worst(trips, hardship, rows_shown).map(trip => row_for(trip, hardship))
+  live columns = [
+    data_table.column("time", "Left", sortable: false, width: 52),
+    data_table.column("from", "From", sortable: false, width: 92),
+    data_table.column("outcome", "Outcome", sortable: false, width: 104),
+    data_table.column("amount", heading, sortable: false, width: 68, numeric: true),
+    data_table.column("id", "Map", sortable: false, width: 64),
+  ]
+  live table = data_table.table(@rows, row => "{row.id}", @columns, is_paged: false)
+
+  <section data-hardship={hardship.name}>
+    <h3>{title}</h3>
+    <data_table.Table table={@table} label={title} empty={empty} cards={false} class="compact">
+      view cell(row, field) {
+        if field == "id" { <TraceButton row={row}/> } else { "{@table.cell_text(row, field)}" }
+      }
+    </data_table.Table>
+  </section>
+}
+
+view TraceButton(row: Row) {
+  <button
+    class="small"
+    aria-label="Trace {row.amount} from {row.from} at {row.time}"
+    aria-pressed={state.traced_id == row.id}
+    on.click={state.toggle_trace(row.id)}
+  >
+    "Trace"
+  </button>
+}
