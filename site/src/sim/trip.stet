@@ -9,6 +9,7 @@ pub const patience = minutes(40)
 
 // People will go this many metres further to have one person fewer ahead of them.
 const metres_per_person_ahead = 45
+const worth_moving_for = 3 * metres_per_person_ahead
 
 pub type Stage =
   | stranded
@@ -66,7 +67,20 @@ pub fn Trip.steer(edit self, now: Int, choices: Choices) {
     return
   }
 
-  if @traveller.set_out(choices.network, goal.place) is some(path) {
+  @head_for(goal, now, choices.network)
+}
+
+// Leaves the back of a queue, if another unit is clearly the better bet.
+pub fn Trip.reconsider_queue(edit self, now: Int, choices: Choices) {
+  :queueing(unit, _) = @stage else return
+  (other, effort) = @efforts(choices).min_by(((_, effort)) => effort) else return
+  if effort + worth_moving_for < metres_per_person_ahead * choices.ahead[Int(unit)] {
+    @head_for(other, now, choices.network)
+  }
+}
+
+fn Trip.head_for(edit self, goal: Unit, now: Int, network: Network) {
+  if @traveller.set_out(network, goal.place) is some(path) {
     @route.push(path)
     @stage = :travelling(goal)
   } else {
@@ -75,11 +89,15 @@ pub fn Trip.steer(edit self, now: Int, choices: Choices) {
 }
 
 fn Trip.choose(self, choices: Choices) -> Unit? {
-  efforts = choices.open.filter_map(unit => {
+  efforts = @efforts(choices)
+  if efforts.any(((unit, _)) => @unit() == unit) { return @unit() }
+  efforts.min_by(((_, effort)) => effort).map(((unit, _)) => unit)
+}
+
+// Each open unit that can be reached, with its distance and its queue added up as metres.
+fn Trip.efforts(self, choices: Choices) -> List<(Unit, Int)> {
+  choices.open.filter_map(unit => {
     metres = try choices.network.distance(@traveller.place, unit.place)
     some((unit, metres + metres_per_person_ahead * choices.ahead[Int(unit)]))
   })
-
-  if efforts.any(((unit, _)) => @unit() == unit) { return @unit() }
-  efforts.min_by(((_, effort)) => effort).map(((unit, _)) => unit)
 }

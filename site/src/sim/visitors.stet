@@ -14,9 +14,7 @@ pub fn Visitors.is_occupied(self, unit: Unit) -> Bool {
   @active.any(trip => trip.stage is :inside(used, _) and used == unit)
 }
 
-pub fn Visitors.queue_length(self, unit: Unit) -> Int {
-  @active.count(trip => trip.stage is :queueing(wanted, _) and wanted == unit)
-}
+pub fn Visitors.queue_length(self, unit: Unit) -> Int { @queue_at(unit).size }
 
 fn Visitors.bound_for_each_unit(self) -> List<Int> {
   var counts = List.filled(Unit.all.size, 0)
@@ -59,6 +57,11 @@ pub fn Visitors.let_out(edit self, now: Int) -> List<(Unit, F64)> {
 pub fn Visitors.advance(edit self, now: Int, network: Network, open: [Unit]) {
   ahead = @bound_for_each_unit()
   for edit trip in @active { trip.advance(now, Choices { network, open, ahead }) }
+  for unit in open {
+    edit last = @active[@queue_at(unit).last() else continue]
+    last.reconsider_queue(now, Choices { network, open, ahead })
+  }
+
   @finished.append(@active.filter(trip => trip.is_over()))
   @active.retain(trip => not trip.is_over())
 }
@@ -67,18 +70,17 @@ pub fn Visitors.advance(edit self, now: Int, network: Network, open: [Unit]) {
 pub fn Visitors.let_in(edit self, now: Int, open: [Unit]) {
   for unit in open {
     if @is_occupied(unit) { continue }
-    edit trip = @active[@first_in_queue(unit) else continue]
+    edit trip = @active[@queue_at(unit).first() else continue]
     trip.stage = :inside(unit, now + trip.stay)
   }
 }
 
-fn Visitors.first_in_queue(self, unit: Unit) -> Int? {
-  var first: Int? = none, earliest = Int.max_value()
+// The positions in `active` of those who are queueing at a unit, from the front to the back.
+fn Visitors.queue_at(self, unit: Unit) -> List<Int> {
+  var queue = List<(Int, Int)>()
   for at, trip in @active {
-    if trip.stage is :queueing(wanted, since) and wanted == unit and since < earliest {
-      (first, earliest) = (at, since)
-    }
+    if trip.stage is :queueing(wanted, since) and wanted == unit { queue.push((since, at)) }
   }
 
-  first
+  queue.sorted().map(((_, at)) => at)
 }

@@ -57,3 +57,14 @@ test "someone gives up after waiting for forty minutes" {
   run(edit visitors, 160, 160, dry(), [])
   expect visitors.finished[0].stage == :gave_up and visitors.active.is_empty()
 }
+
+test "the back of a long queue moves to a unit that has just opened" {
+  var visitors = setting_out([Area.front_gate; 9], dry(), [Unit.welfare])
+  run(edit visitors, 1, 6, dry(), [Unit.welfare])
+  expect visitors.queue_length(:welfare) == 8
+
+  // The Market is 125 m away. With nine at Welfare, that saves 280 m, then 190 m, and then too
+  // little.
+  run(edit visitors, 7, 12, dry(), [Unit.welfare, :market])
+  expect visitors.active.filter(trip => trip.unit() == :market).map(trip => trip.id) == [7, 8]
+}
