@@ -1,7 +1,6 @@
 // The day that's being played, and how fast its clock runs.
-import ./rules/cover { Cover }
 import ./rules/dispatch { Reason }
-import ./rules/plan { Area, Path, Unit }
+import ./rules/plan { Path, Unit }
 import ./sim/clock { minutes, ticks_per_minute }
 import ./sim/festival { Festival }
 
@@ -54,18 +53,15 @@ pub fn lift_mats(path: Path) { @festival.lift_mats(path) }
 // Runs these ticks, unless the day ends or a new flag stops the clock first.
 fn advance(ticks: Int) {
   for _ in 0..ticks {
-    before = covers()
+    flags_before = @festival.diary.flags_raised
     @festival.tick()
-    after = covers()
-    has_new_flag = any at in 0..after.size { Int(after[at]) > Int(before[at]) }
+    has_new_flag = @festival.diary.flags_raised > flags_before
     if @festival.is_over() or (has_new_flag and @pauses_for_flags) {
       @is_running = false
       return
     }
   }
 }
-
-fn covers() -> List<Cover> { Area.all.map(area => @festival.dispatch.cover(area)) }
 
 task keep_time {
   run while @is_running and not @is_held

@@ -5,6 +5,7 @@ import ../rules/gauge { tank_size }
 import ../rules/ground { Ground, Rain }
 import ../rules/plan { Area, Path, Unit }
 import ./clock { closing_time }
+import ./diary { Diary }
 import ./forecast { Forecast }
 import ./programme
 import ./tanks { Tanks }
@@ -19,6 +20,7 @@ pub type Festival {
   pub readonly tanks: Tanks,
   pub readonly truck: Truck = Truck(),
   pub readonly visitors: Visitors = Visitors(),
+  pub readonly diary: Diary,
   rng: Rng,
 }
 
@@ -26,7 +28,8 @@ pub type Festival {
 pub fn Festival.new(forecast: Forecast, seed: Int) -> Festival {
   var rng = random.new(seed)
   tanks = Tanks(edit rng)
-  Festival { forecast, seed, dispatch: Dispatch(Ground.dry(), tanks.levels), tanks, rng }
+  dispatch = Dispatch(Ground.dry(), tanks.levels)
+  Festival { forecast, seed, diary: Diary(dispatch), dispatch, tanks, rng }
 }
 
 pub fn Festival.is_over(self) -> Bool { @now >= closing_time }
@@ -50,6 +53,7 @@ pub fn Festival.tick(edit self) {
   }
 
   @visitors.let_in(@now, open)
+  @diary.update(@now, @dispatch)
 }
 
 pub fn Festival.run_until(edit self, time: Int) {
@@ -68,15 +72,22 @@ fn Festival.add_visitor(edit self, area: Area, open: [Unit]) {
   @visitors.add(area, stay, use, @now, @dispatch.facts.ground.network(:wheelchair), open)
 }
 
-pub fn Festival.lay_mats(edit self, path: Path) { @dispatch.lay_mats(path) }
+pub fn Festival.lay_mats(edit self, path: Path) {
+  @dispatch.lay_mats(path)
+  @diary.update(@now, @dispatch)
+}
 
-pub fn Festival.lift_mats(edit self, path: Path) { @dispatch.lift_mats(path) }
+pub fn Festival.lift_mats(edit self, path: Path) {
+  @dispatch.lift_mats(path)
+  @diary.update(@now, @dispatch)
+}
 
 // Returns false if the truck can't get there, or a routine visit would close an area's last unit.
 pub fn Festival.send_truck(edit self, unit: Unit, reason: Reason) -> Bool {
   if not @dispatch.facts.can_drive(@truck.place(), unit) { return false }
   if not @dispatch.redirect(unit, reason) { return false }
   @truck.turn_back()
+  @diary.update(@now, @dispatch)
   true
 }
 
@@ -90,4 +101,5 @@ pub fn Festival.unload_truck(edit self) {
   if not @can_unload_truck() { return }
   @dispatch.end_visit()
   @truck.send_to_yard()
+  @diary.update(@now, @dispatch)
 }

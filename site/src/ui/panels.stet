@@ -1,5 +1,6 @@
 // The tabs beside the map.
 import widgets/tabs
+import ./log { LogPanel }
 import ./mats { MatsPanel }
 import ./review { ReviewPanel }
 import ./service { ServicePanel }
@@ -8,6 +9,7 @@ table Panel | label: Str {
   service   | "Servicing"
   mats      | "Mats"
   review    | "Review"
+  log       | "Log"
 }
 
 var panel = Panel.service
@@ -28,6 +30,7 @@ pub view Panels() {
         :service => <ServicePanel/>
         :mats => <MatsPanel/>
         :review => <ReviewPanel/>
+        :log => <LogPanel/>
       }
     </tabs.Panel>
   </div>

@@ -1,0 +1,98 @@
+// A record of the day, kept by comparing the console's picture with how it last looked.
+import ../rules/cover { Cover }
+import ../rules/dispatch { Dispatch, Visit }
+import ../rules/plan { Area, Unit }
+
+pub type Event =
+  | cover_changed(Area, Cover)
+  | filled(Unit)
+  | dipped(unit: Unit, estimated_percent: Int, found_percent: Int)
+  | emptied(Unit)
+  | called_off(unit: Unit, relying: List<Area>)
+  | emergency(Unit)
+
+pub data Entry { time: Int, event: Event }
+
+data Snapshot { covers: List<Cover>, percents: List<Int>, working: List<Unit>, visit: Visit? }
+
+fn Snapshot.new(dispatch: Dispatch) -> Snapshot {
+  Snapshot {
+    covers: Area.all.map(area => dispatch.cover(area)),
+    percents: Unit.all.map(unit => dispatch.facts.percent(unit)),
+    working: dispatch.facts.working,
+    visit: dispatch.visit,
+  }
+}
+
+pub type Diary {
+  pub readonly entries: List<Entry> = [],
+  pub readonly flags_raised: Int = 0,
+  last: Snapshot,
+}
+
+pub fn Diary.new(dispatch: Dispatch) -> Diary { Diary { last: Snapshot(dispatch) } }
+
+pub fn Diary.update(edit self, time: Int, dispatch: Dispatch) {
+  latest = Snapshot(dispatch)
+  var events = List<Event>()
+  for unit in @last.working {
+    if not latest.working.has(unit) { events.push(:filled(unit)) }
+  }
+
+  if ending_of(@last.visit, dispatch) is some(event) { events.push(event) }
+  if progress_of(@last, latest) is some(event) { events.push(event) }
+  for area in Area.all {
+    (before, after) = (@last.covers[Int(area)], latest.covers[Int(area)])
+    if after != before { events.push(:cover_changed(area, after)) }
+    if Int(after) > Int(before) { @flags_raised += 1 }
+  }
+
+  @entries.append(events.map(event => Entry { time, event }))
+  @last = latest
+}
+
+// Why the last visit has ended, if it has, and if that wasn't the coordinator's own doing.
+fn ending_of(last_visit: Visit?, dispatch: Dispatch) -> Event? {
+  visit = try last_visit
+  if dispatch.visit?.unit == visit.unit { return none }
+  if visit.is_pumping and dispatch.facts.gauges[Int(visit.unit)].estimate() == 0 {
+    return :emptied(visit.unit)
+  }
+
+  relying = dispatch.facts.relying_on(visit.unit)
+  if visit.reason == :routine and not relying.is_empty() {
+    :called_off(visit.unit, relying)
+  } else {
+    none
+  }
+}
+
+fn progress_of(before: Snapshot, after: Snapshot) -> Event? {
+  visit = try after.visit
+  if before.visit == visit { return none }
+  at = Int(visit.unit)
+  if visit.is_pumping {
+    return :dipped(visit.unit, before.percents[at], after.percents[at])
+  }
+
+  if visit.reason == :emergency { :emergency(visit.unit) } else { none }
+}
+
+// A stretch of time for which an area was flagged.
+pub data Outage { from: Int, to: Int, cover: Cover }
+
+pub fn Diary.outages(self, area: Area, now: Int) -> List<Outage> {
+  var spells = List<Outage>()
+  for entry in @entries {
+    :cover_changed(changed, cover) = entry.event else continue
+    if changed != area { continue }
+    if not spells.is_empty() { spells[spells.size - 1].to = entry.time }
+    spells.push(Outage { from: entry.time, to: now, cover })
+  }
+
+  spells.filter(spell => spell.cover != :near and spell.from < spell.to)
+}
+
+pub fn Diary.time_flagged(self, area: Area, now: Int) -> Int {
+  @outages(area, now).sum(outage => outage.to - outage.from)
+}

@@ -1,0 +1,42 @@
+import ../rules/ground { Ground }
+
+fn quiet_day() -> Dispatch { Dispatch(Ground.dry(), [75_000; Unit.all.size]) }
+
+fn Diary.events(self) -> List<Event> { @entries.map(entry => entry.event) }
+
+test "a visit is recorded with the estimate and what the dip found" {
+  var dispatch = quiet_day(), diary = Diary(dispatch)
+  _ = dispatch.redirect(:glade, :routine)
+  for time, level in [90_000, 45_000] {
+    dispatch.report_pumping(level)
+    diary.update(time, dispatch)
+  }
+
+  dispatch.report_pumping(0)
+  dispatch.end_visit()
+  diary.update(2, dispatch)
+  expect diary.events() == [Event.dipped(:glade, 50, 60), :emptied(:glade)]
+}
+
+test "a visit that's called off is recorded with the area that needs the unit" {
+  var dispatch = quiet_day()
+  _ = dispatch.redirect(:stage_right, :routine)
+  var diary = Diary(dispatch)
+  dispatch.report_full(:hilltop)
+  diary.update(1, dispatch)
+  expect diary.events() == [Event.filled(:hilltop), :called_off(:stage_right, [:big_top])]
+}
+
+test "an area's outages run from each flag to the next change, or to now" {
+  var dispatch = quiet_day(), diary = Diary(dispatch)
+  dispatch.report_full(:hilltop)
+  dispatch.report_full(:stage_right)
+  diary.update(10, dispatch)
+  diary.update(25, quiet_day())
+  for unit in Unit.all { dispatch.report_full(unit) }
+  diary.update(40, dispatch)
+  expect diary.outages(:big_top, 100)
+    == [Outage { from: 10, to: 25, cover: :far }, Outage { from: 40, to: 100, cover: :cut_off }]
+  expect diary.time_flagged(:big_top, 100) == 75 and diary.time_flagged(:campsite, 100) == 60
+  expect diary.flags_raised == 7
+}

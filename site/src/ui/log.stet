@@ -1,0 +1,46 @@
+// What has happened today, with the latest first.
+import ../rules/cover { easy_reach }
+import ../sim/clock { time_text }
+import ../sim/diary { Event }
+import ../state
+import ./words { area_names, unit_name }
+
+pub view LogPanel() {
+  live entries = state.festival.diary.entries
+
+  if @entries.is_empty() {
+    <p class="empty">"Flags, full tanks and the truck's visits will be listed here."</p>
+  }
+  <ol class="log">
+    for at, entry in reverse @entries key at {
+      <li>
+        <time>{time_text(entry.time)}</time>
+        <span class={tone(entry.event)}>{event_text(entry.event)}</span>
+      </li>
+    }
+  </ol>
+}
+
+fn event_text(event: Event) -> Text {
+  match event {
+    :cover_changed(area, :near) => "{area.label} has a toilet in reach again."
+    :cover_changed(area, :far) => "{area.label}'s nearest toilet is over {easy_reach} m away."
+    :cover_changed(area, :cut_off) => "{area.label} has no reachable toilet."
+    :filled(unit) => "{unit_name(unit)} is full, and has been locked."
+    :dipped(unit, estimated, found) =>
+      "Pumping {unit_name(unit)}. Estimated {estimated}%, dipped at {found}%."
+    :emptied(unit) => "{unit_name(unit)} is empty and open."
+    :called_off(unit, areas) =>
+      "Visit called off: {unit_name(unit)} is now the last in reach of {area_names(areas)}."
+    :emergency(unit) => "You called an emergency visit to {unit_name(unit)}."
+  }
+}
+
+fn tone(event: Event) -> Literal {
+  match event {
+    :cover_changed(_, :near) => "success"
+    :cover_changed(_, :cut_off) | :filled(_) => "danger"
+    :cover_changed(_, :far) | :called_off(_, _) | :emergency(_) => "warning"
+    :dipped(_, _, _) | :emptied(_) => "routine"
+  }
+}
