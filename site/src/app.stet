@@ -3,8 +3,11 @@ import widgets/dialog { ConfirmDialog }
 import widgets/toasts { ToastList }
 import widgets/tooltips { Tooltips }
 import ./map/site_map { SiteMap }
+import ./state
 import ./ui/flags { Flags }
+import ./ui/new_day { NewDay }
 import ./ui/panels { Panels }
+import ./ui/report { Report }
 import ./ui/timeline { Timeline }
 import ./ui/toolbar { Toolbar }
 
@@ -18,6 +21,8 @@ view Page() {
       </div>
       <aside class="side"><Flags/><Panels/></aside>
     </main>
+    if state.open_dialog == :new_day { <NewDay/> }
+    if state.open_dialog == :report { <Report/> }
     <ConfirmDialog/>
     <ToastList/>
     <Tooltips/>

@@ -3,12 +3,15 @@ import ./rules/dispatch { Reason }
 import ./rules/plan { Path, Unit }
 import ./sim/clock { minutes, ticks_per_minute }
 import ./sim/festival { Festival }
+import ./sim/forecast { Forecast }
 
 pub table Speed | minutes_a_second: Int {
   slow          | 1
   brisk         | 4
   fast          | 12
 }
+
+pub type DialogKind = emergency | new_day | report
 
 pub const skip_minutes = 15
 
@@ -18,7 +21,7 @@ pub var speed = Speed.slow
 pub var pauses_for_flags = true
 
 // The clock waits while a dialog is open, so that what the dialog says stays true.
-var is_held = false
+pub var open_dialog: DialogKind? = none
 
 // How far the clock has got toward the next tick, so that things can be drawn between ticks.
 pub var part_tick = 0.0
@@ -38,7 +41,16 @@ pub fn set_pauses_for_flags(is_on: Bool) { @pauses_for_flags = is_on }
 
 pub fn skip_ahead() { advance(minutes(skip_minutes)) }
 
-pub fn set_held(is_on: Bool) { @is_held = is_on }
+pub fn show_dialog(kind: DialogKind) { @open_dialog = kind }
+
+pub fn close_dialog() { @open_dialog = none }
+
+pub fn start_day(forecast: Forecast, has_new_crowd: Bool) {
+  @festival = Festival(forecast, if has_new_crowd { @festival.seed + 1 } else { @festival.seed })
+  (@is_running, @part_tick) = (false, 0.0)
+  @traced_id = none
+  close_dialog()
+}
 
 pub fn send_truck(unit: Unit, reason: Reason) -> Bool { @festival.send_truck(unit, reason) }
 
@@ -56,6 +68,7 @@ fn advance(ticks: Int) {
     flags_before = @festival.diary.flags_raised
     @festival.tick()
     has_new_flag = @festival.diary.flags_raised > flags_before
+    if @festival.is_over() { show_dialog(:report) }
     if @festival.is_over() or (has_new_flag and @pauses_for_flags) {
       @is_running = false
       return
@@ -64,7 +77,7 @@ fn advance(ticks: Int) {
 }
 
 task keep_time {
-  run while @is_running and not @is_held
+  run while @is_running and @open_dialog is none
 
   var last_frame = await Window.next_frame()
   loop {

@@ -31,7 +31,7 @@ fn explain_mud(unit: Unit) {
 
 fn confirm_emergency(unit: Unit) -> Bool {
   areas = area_names(state.festival.dispatch.facts.relying_on(unit))
-  state.set_held(true)
+  state.show_dialog(:emergency)
   is_confirmed = await dialog.confirm(
     "Close {unit_name(unit)} as an emergency?",
     detail: "It's the last unit in reach of {areas}, so routine servicing leaves it open. Pumping takes up to ten minutes. A tank that fills stays shut until the truck has been.",
@@ -39,7 +39,7 @@ fn confirm_emergency(unit: Unit) -> Bool {
     decline: "Keep it open",
     is_destructive: true,
   )
-  state.set_held(false)
+  state.close_dialog()
   is_confirmed
 }
 

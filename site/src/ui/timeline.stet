@@ -36,7 +36,7 @@ pub view Timeline() {
 }
 
 // A stretch of the day, in a lane that's as wide as all of it.
-pub view Span(from: Int, to: Int, tip: Str, children: view(), ...li) {
+pub view Span(from: Int, to: Int, tip: Str, children: view() = view() {}, ...li) {
   <li
     style.left="{percent_of_day(from)}%"
     style.width="{percent_of_day(to - from)}%"

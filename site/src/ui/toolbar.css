@@ -9,3 +9,4 @@ p { margin: 0; }
 .play { min-width: 5.8rem; }
 .mats-left { display: flex; align-items: center; gap: 0.45rem; font-variant-numeric: tabular-nums; }
 .mats-left i { width: 1.9rem; height: 0.8rem; border: 1.5px solid #1f2b33; border-radius: 0.2rem; background: repeating-linear-gradient(90deg, var(--mat) 0 7px, #1f2b33 7px 8.5px); }
+.extras { display: flex; gap: 0.25rem; margin-inline-start: auto; }

@@ -39,6 +39,14 @@ pub view Toolbar() {
     <p class="mats-left">
       <i></i><span><b>"{state.festival.ground().spare_mats()} m"</b>" of mats left"</span>
     </p>
+    <div class="extras">
+      if @is_over {
+        <button on.click={state.show_dialog(:report)}>"Day's report"</button>
+      }
+      <button class="ghost" on.click={state.show_dialog(:new_day)}>
+        <Icon name={icons.rotate_ccw}/>"New day"
+      </button>
+    </div>
   </header>
 }
 

@@ -1,0 +1,51 @@
+import test_tabs { css, open_tab }
+import ../helpers { first_day_at, skip, text_of }
+
+with test_tabs
+
+// Counts the ticks for which an area is flagged by watching, and not from the diary.
+fn watch_day(edit festival: Festival, area: Area) -> Int {
+  var ticks = 0
+  while not festival.is_over() {
+    if festival.dispatch.flagged().has(area) { ticks += 1 }
+    festival.tick()
+  }
+
+  ticks
+}
+
+fn gave_up(festival: Festival) -> Int {
+  festival.visitors.finished.count(trip => trip.waited == 160)
+}
+
+test "the day ends with a report that compares it with one left alone" {
+  set_time_limit(120s)
+  tab = open_tab("/")
+  tab.click("Lay mats on Right Field, 70 m")
+  skip(tab, 36)
+
+  var ours = first_day_at(0), theirs = first_day_at(0)
+  ours.lay_mats(:right_field)
+  minutes = [watch_day(edit ours, :main_stage), watch_day(edit theirs, :main_stage)].map(
+    ticks => (ticks + 3) / 4
+  )
+  expect 0 < gave_up(ours) < gave_up(theirs) and minutes[0] < minutes[1]
+  expect text_of(tab, "#report-title") == "{gave_up(ours)} people gave up waiting"
+  expect text_of(tab, ".report .stats > :first-child dd")
+    == "{gave_up(ours)} | {gave_up(theirs)} if left alone"
+  expect text_of(tab, ".strip[data-area=main_stage] small") == "{minutes[0]} min | {minutes[1]} min"
+  expect tab.texts(css(".report .ours"))[3]
+    == "{ours.visitors.all().map(trip => trip.metres()).max() else 0} m"
+
+  // Nothing can be changed once the day is over, but the report can be opened again.
+  tab.click("Look over the site")
+  expect text_of(tab, ".clock") == "23:00"
+    and tab.is_disabled("Play")
+    and tab.is_disabled("Skip 15 min")
+  tab.click("Lift the mats from Right Field, 70 m")
+  expect tab.count(css(".mats")) == 1
+  tab.click("Day's report")
+  tab.click("Play another day")
+  tab.click("Open the gates")
+  expect text_of(tab, ".clock") == "14:00" and tab.count(css(".mats")) == 0
+}
