@@ -5,6 +5,8 @@ import widgets/tooltips { Tooltips }
 import ./map/site_map { SiteMap }
 import ./state
 import ./ui/flags { Flags }
+import ./ui/help { Help, Welcome }
+import ./ui/keys
 import ./ui/new_day { NewDay }
 import ./ui/panels { Panels }
 import ./ui/report { Report }
@@ -12,15 +14,20 @@ import ./ui/timeline { Timeline }
 import ./ui/toolbar { Toolbar }
 
 view Page() {
-  <div class="console">
+  <div class="console" on.keydown={keys.press(event)}>
     <Toolbar/>
     <main>
       <div class="site">
         <div class="field"><SiteMap/></div>
         <Timeline/>
       </div>
-      <aside class="side"><Flags/><Panels/></aside>
+      <aside class="side">
+        if state.festival.now == 0 { <Welcome/> }
+        <Flags/>
+        <Panels/>
+      </aside>
     </main>
+    if state.open_dialog == :help { <Help/> }
     if state.open_dialog == :new_day { <NewDay/> }
     if state.open_dialog == :report { <Report/> }
     <ConfirmDialog/>

@@ -35,3 +35,18 @@ test "the timeline gives the times of the shows and the rain" {
     == "Moss Choir, Woodland, 16:10 to 17:00"
   expect tab.attribute(css(".shower:first-child"), "data-tip") == "Rain, 14:10 to 15:10"
 }
+
+test "the keys that the help lists work, but not behind a dialog" {
+  tab = open_tab("/")
+  tab.set_frame_rate(10)
+  expect tab.is_visible("You're today's coordinator")
+  tab.press("?")
+  tab.press("s")
+  expect tab.is_visible("Skip 15 minutes") and tab.texts(css(".clock")) == ["14:00"]
+  tab.click("Got it")
+  tab.press("s")
+  expect tab.texts(css(".clock")) == ["14:15"] and not tab.is_visible("You're today's coordinator")
+  tab.press("3")
+  tab.press("p")
+  expect tab.attribute("12×", "aria-pressed") == "true" and tab.is_visible("Pause")
+}

@@ -11,7 +11,7 @@ pub table Speed | minutes_a_second: Int {
   fast          | 12
 }
 
-pub type DialogKind = emergency | new_day | report
+pub type DialogKind = emergency | help | new_day | report
 
 pub const skip_minutes = 15
 
@@ -39,7 +39,9 @@ pub fn set_speed(chosen: Speed) { @speed = chosen }
 
 pub fn set_pauses_for_flags(is_on: Bool) { @pauses_for_flags = is_on }
 
-pub fn skip_ahead() { advance(minutes(skip_minutes)) }
+pub fn skip_ahead() {
+  if not @festival.is_over() { advance(minutes(skip_minutes)) }
+}
 
 pub fn show_dialog(kind: DialogKind) { @open_dialog = kind }
 

@@ -46,6 +46,9 @@ pub view Toolbar() {
       <button class="ghost" on.click={state.show_dialog(:new_day)}>
         <Icon name={icons.rotate_ccw}/>"New day"
       </button>
+      <button class="ghost" on.click={state.show_dialog(:help)}>
+        <Icon name={icons.circle_question_mark}/>"Help"
+      </button>
     </div>
   </header>
 }

@@ -1,0 +1,73 @@
+// The welcome on the first screen, and the fuller help behind it.
+import icons { Icon }
+import widgets/dialog { Dialog }
+import widgets/shortcuts
+import ../rules/cover { easy_reach }
+import ../rules/ground { stock_of_mats }
+import ../rules/schedule { due_percent }
+import ../sim/clock { time_text, whole_minutes }
+import ../sim/trip { patience }
+import ../state
+import ./keys
+
+pub view Welcome() {
+  first_shower = state.festival.forecast.rainfall().first() else return
+
+  <section class="welcome">
+    <h2>"You're today's coordinator"</h2>
+    <p>
+      "Keep a toilet within reach of every wheelchair user until 23:00. "
+      "Rain is due at {time_text(first_shower.from)}. "
+      <b>"Click a path"</b>
+      " to lay mats, or "
+      <b>"a toilet"</b>
+      " to send the truck. Press Play when you're ready."
+    </p>
+  </section>
+}
+
+pub view Help() {
+  <Dialog aria-labelledby="help-title" class="help" on.close={state.close_dialog()}>
+    <h2 id="help-title" tabindex="-1" autofocus>"How it works"</h2>
+    <div class="columns">
+      <section>
+        <h3>"Reach"</h3>
+        <p>
+          "Distances follow only the paths that are step-free and passable now. An area is flagged as soon as it has no open toilet within {easy_reach} m. "
+          "People give up after waiting for {whole_minutes(patience)} minutes."
+        </p>
+        <h3>"Servicing"</h3>
+        <p>
+          "Levels are estimated from door counts, so a tank can fill sooner than it seems. A unit is due at {due_percent}%, and the truck goes first to the one whose users would have furthest to go if it closed."
+        </p>
+        <p>
+          "Pumping shuts a unit, so the last one in reach of an area is held open. Lay mats to give the area a second, or send the truck as an emergency."
+        </p>
+        <h3>"Mats"</h3>
+        <p>
+          "You have {stock_of_mats} m. Lift them from paths that have dried, and lay them where the crowd is going next."
+        </p>
+      </section>
+      <section>
+        <h3>"On the map"</h3>
+        <Legend/>
+        <h3 class="wide-only">"Keys"</h3>
+        <shortcuts.Sheet commands={keys.commands} class="wide-only"/>
+      </section>
+    </div>
+    <footer><button class="primary" on.click={state.close_dialog()}>"Got it"</button></footer>
+  </Dialog>
+}
+
+view Legend() {
+  <ul class="legend">
+    <li><i class="dot"><Icon name={icons.map_pin}/></i>"Where an area is measured from"</li>
+    <li><i class="dot"><Icon name={icons.accessibility}/></i>"Someone on their way to a toilet"</li>
+    <li><i class="way"></i>"The way to the nearest open toilet"</li>
+    <li><i class="drive"></i>"The truck's route"</li>
+    <li><i class="mud"></i>"A path, from dry to deep in mud"</li>
+    <li><i class="mat"></i>"Mats"</li>
+    <li><i class="dot barred"><Icon name={icons.accessibility}/></i>"Too muddy for wheelchairs"</li>
+    <li><i class="dot barred"><Icon name={icons.truck}/></i>"Too muddy for the truck"</li>
+  </ul>
+}
