@@ -32,3 +32,14 @@ body { background: var(--sidebar); }
 /* The side panel is narrow, so its tables are tighter than usual. */
 .compact tr { --row-background: var(--card); }
 .compact :is(th, td) { padding: 0.25rem 0.35rem; white-space: nowrap; }
+
+/* On a narrow screen everything is in one column, and the flags stay in view as it scrolls. */
+@media (width < 62rem) {
+  .console { display: block; height: auto; }
+  .console > main { display: flex; flex-direction: column; gap: 0.6rem; padding-inline: 0.6rem; }
+  .site, .side { display: contents; }
+  .field { aspect-ratio: 1000 / 820; }
+  .console .flags { position: sticky; top: 0.25rem; z-index: 3; max-height: 40dvh; }
+  .timeline, .panels { order: 1; }
+  .toasts { --toasts-inset: auto 0.6rem 0.6rem 0.6rem; }
+}

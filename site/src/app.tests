@@ -1,4 +1,5 @@
 import test_tabs { css, open_tab, wait }
+import ./helpers { skip }
 
 with test_tabs
 
@@ -49,4 +50,14 @@ test "the keys that the help lists work, but not behind a dialog" {
   tab.press("3")
   tab.press("p")
   expect tab.attribute("12×", "aria-pressed") == "true" and tab.is_visible("Pause")
+}
+
+test "every panel fits a phone" {
+  tab = open_tab("/")
+  tab.resize(390, 800)
+  skip(tab, 5)
+  for panel in ["Servicing", "Mats", "Review", "Log"] {
+    tab.click(panel)
+    expect not tab.overflows_horizontally(css("html"))
+  }
 }

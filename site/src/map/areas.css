@@ -14,3 +14,5 @@ text { fill: var(--ink); text-anchor: middle; }
 .pulse { fill: var(--tone); opacity: 0.35; scale: 1.8; }
 @media (prefers-reduced-motion: no-preference) { .pulse { animation: pulse 1.4s ease-out infinite; } }
 @keyframes pulse { from { opacity: 0.7; scale: 1; } to { opacity: 0; scale: 3.4; } }
+
+@media (width < 40rem) { .label > * { scale: 1.7; } }

@@ -36,7 +36,7 @@ pub view AreaMarker(area: Area) {
         height="14"
       />
     </g>
-    <g transform={moved_to(label_point(area))}>
+    <g class="label" transform={moved_to(label_point(area))}>
       <rect x="-54" y="-20" width="108" height="40" rx="9"/>
       <text class="name" y="-3">{area.label}</text>
       <text class="nearest" y="13">{nearest_text(state.festival.dispatch.nearest(area))}</text>

@@ -107,8 +107,8 @@ view Gate() {
 
 view Yard() {
   <g transform="translate(490 600)">
-    <rect class="gravel" x="-62" y="-22" width="124" height="52" rx="12"/>
-    <rect class="dark" x="20" y="2" width="34" height="20" rx="9"/>
-    <text x="-26" y="21">"Yard"</text>
+    <rect class="gravel" x="-76" y="-22" width="152" height="52" rx="12"/>
+    <rect class="dark" x="36" y="0" width="32" height="20" rx="9"/>
+    <text x="-50" y="16">"Yard"</text>
   </g>
 }

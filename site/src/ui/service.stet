@@ -134,6 +134,6 @@ fn stake_text(unit: Unit) -> Text {
   match @facts.call_for(unit).fallback {
     none => "Its users have no other toilet"
     some(0) => "Cut off from {unit.area.label}"
-    some(metres) => "Next toilet: {metres} m"
+    some(metres) => "If shut, users go {metres} m"
   }
 }

@@ -11,7 +11,7 @@ test "the due units are listed by how far their users would have to go, and visi
   expect text_of(tab, "[data-group=next] .name") == "Welfare | Market | Kitchens"
   expect text_of(tab, "[data-group=next] .level") == "~60% | ~63% | ~63%"
   expect text_of(tab, "[data-group=next] .stake")
-    == "Next toilet: 65 m | Next toilet: 60 m | Next toilet: 60 m"
+    == "If shut, users go 65 m | If shut, users go 60 m | If shut, users go 60 m"
   expect tab.count(css("[data-group=not-due] li")) == 7
   tab.click("Play")
   wait(500ms)

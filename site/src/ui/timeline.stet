@@ -7,13 +7,12 @@ import ../state
 fn percent_of_day(ticks: Int) -> F64 { F64(ticks) * 100.0 / F64(closing_time) }
 
 pub view Timeline() {
-  <section aria-label="Programme and forecast">
+  <section class="timeline" aria-label="Programme and forecast">
     <p class="row-name">"Shows"</p>
     <ol class="lane shows">
       for show in shows {
         <Span from={show.from} to={show.to} class="show" tip="{show.act}, {show.area.label}">
-          <b>{show.area.label}</b>
-          <small>{show.act}</small>
+          {show.area.label}
         </Span>
       }
     </ol>

@@ -10,3 +10,13 @@ p { margin: 0; }
 .mats-left { display: flex; align-items: center; gap: 0.45rem; font-variant-numeric: tabular-nums; }
 .mats-left i { width: 1.9rem; height: 0.8rem; border: 1.5px solid #1f2b33; border-radius: 0.2rem; background: repeating-linear-gradient(90deg, var(--mat) 0 7px, #1f2b33 7px 8.5px); }
 .extras { display: flex; gap: 0.25rem; margin-inline-start: auto; }
+
+@media (width < 40rem) {
+  header { justify-content: space-between; gap: 0.5rem; padding-inline: 0.6rem; }
+  .clock { margin-inline-start: auto; }
+  .sky { min-width: 0; }
+  .transport { flex: 1 0 100%; justify-content: space-between; }
+  .extras { margin-inline-start: 0; }
+  .extras .ghost { padding-inline: 0.4rem; }
+  .extras span { position: absolute; width: 1px; overflow: hidden; clip-path: inset(50%); }
+}

@@ -44,10 +44,10 @@ pub view Toolbar() {
         <button on.click={state.show_dialog(:report)}>"Day's report"</button>
       }
       <button class="ghost" on.click={state.show_dialog(:new_day)}>
-        <Icon name={icons.rotate_ccw}/>"New day"
+        <Icon name={icons.rotate_ccw}/><span>"New day"</span>
       </button>
       <button class="ghost" on.click={state.show_dialog(:help)}>
-        <Icon name={icons.circle_question_mark}/>"Help"
+        <Icon name={icons.circle_question_mark}/><span>"Help"</span>
       </button>
     </div>
   </header>
