@@ -61,3 +61,19 @@ test "every panel fits a phone" {
     expect not tab.overflows_horizontally(css("html"))
   }
 }
+
+test "nothing that's clicked or typed breaks the page" {
+  set_time_limit(120s)
+  tab = open_tab("/")
+  tab.set_frame_rate(4)
+  skip(tab, 6)
+  tab.run_random_steps(60)
+}
+
+test "dragging a zoomed map by a path doesn't lay mats on it" {
+  tab = open_tab("/")
+  tab.click("Zoom in")
+  wait(1s)
+  tab.drag("Lay mats on Mill Trail, 95 m", css(".cabin[data-unit=cider_bar]"))
+  expect tab.count(css(".mats")) == 0 and tab.texts(css(".activity")) == ["Standing by"]
+}

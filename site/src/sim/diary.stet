@@ -1,7 +1,7 @@
 // A record of the day, kept by comparing the console's picture with how it last looked.
 import ../rules/cover { Cover }
 import ../rules/dispatch { Dispatch, Visit }
-import ../rules/plan { Area, Unit }
+import ../rules/plan { Area, Place, Unit }
 
 pub type Event =
   | cover_changed(Area, Cover)
@@ -9,6 +9,7 @@ pub type Event =
   | dipped(unit: Unit, estimated_percent: Int, found_percent: Int)
   | emptied(Unit)
   | called_off(unit: Unit, relying: List<Area>)
+  | turned_back(Unit)
   | emergency(Unit)
 
 pub data Entry { time: Int, event: Event }
@@ -32,14 +33,14 @@ pub type Diary {
 
 pub fn Diary.new(dispatch: Dispatch) -> Diary { Diary { last: Snapshot(dispatch) } }
 
-pub fn Diary.update(edit self, time: Int, dispatch: Dispatch) {
+pub fn Diary.update(edit self, time: Int, dispatch: Dispatch, truck_at: Place) {
   latest = Snapshot(dispatch)
   var events = List<Event>()
   for unit in @last.working {
     if not latest.working.has(unit) { events.push(:filled(unit)) }
   }
 
-  if ending_of(@last.visit, dispatch) is some(event) { events.push(event) }
+  if ending_of(@last.visit, dispatch, truck_at) is some(event) { events.push(event) }
   if progress_of(@last, latest) is some(event) { events.push(event) }
   for area in Area.all {
     (before, after) = (@last.covers[Int(area)], latest.covers[Int(area)])
@@ -52,7 +53,7 @@ pub fn Diary.update(edit self, time: Int, dispatch: Dispatch) {
 }
 
 // Why the last visit has ended, if it has, and if that wasn't the coordinator's own doing.
-fn ending_of(last_visit: Visit?, dispatch: Dispatch) -> Event? {
+fn ending_of(last_visit: Visit?, dispatch: Dispatch, truck_at: Place) -> Event? {
   visit = try last_visit
   if dispatch.visit?.unit == visit.unit { return none }
   if visit.is_pumping and dispatch.facts.gauges[Int(visit.unit)].estimate() == 0 {
@@ -60,11 +61,8 @@ fn ending_of(last_visit: Visit?, dispatch: Dispatch) -> Event? {
   }
 
   relying = dispatch.facts.relying_on(visit.unit)
-  if visit.reason == :routine and not relying.is_empty() {
-    :called_off(visit.unit, relying)
-  } else {
-    none
-  }
+  if visit.reason == :routine and not relying.is_empty() { return :called_off(visit.unit, relying) }
+  if dispatch.facts.can_drive(truck_at, visit.unit) { none } else { :turned_back(visit.unit) }
 }
 
 fn progress_of(before: Snapshot, after: Snapshot) -> Event? {

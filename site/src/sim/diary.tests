@@ -1,4 +1,4 @@
-import ../rules/ground { Ground }
+import ../rules/ground { Ground, soaked }
 
 fn quiet_day() -> Dispatch { Dispatch(Ground.dry(), [75_000; Unit.all.size]) }
 
@@ -9,12 +9,12 @@ test "a visit is recorded with the estimate and what the dip found" {
   _ = dispatch.redirect(:glade, :routine)
   for time, level in [90_000, 45_000] {
     dispatch.report_pumping(level)
-    diary.update(time, dispatch)
+    diary.update(time, dispatch, :yard)
   }
 
   dispatch.report_pumping(0)
   dispatch.end_visit()
-  diary.update(2, dispatch)
+  diary.update(2, dispatch, :yard)
   expect diary.events() == [Event.dipped(:glade, 50, 60), :emptied(:glade)]
 }
 
@@ -23,7 +23,7 @@ test "a visit that's called off is recorded with the area that needs the unit" {
   _ = dispatch.redirect(:stage_right, :routine)
   var diary = Diary(dispatch)
   dispatch.report_full(:hilltop)
-  diary.update(1, dispatch)
+  diary.update(1, dispatch, :yard)
   expect diary.events() == [Event.filled(:hilltop), :called_off(:stage_right, [:big_top])]
 }
 
@@ -31,12 +31,21 @@ test "an area's outages run from each flag to the next change, or to now" {
   var dispatch = quiet_day(), diary = Diary(dispatch)
   dispatch.report_full(:hilltop)
   dispatch.report_full(:stage_right)
-  diary.update(10, dispatch)
-  diary.update(25, quiet_day())
+  diary.update(10, dispatch, :yard)
+  diary.update(25, quiet_day(), :yard)
   for unit in Unit.all { dispatch.report_full(unit) }
-  diary.update(40, dispatch)
+  diary.update(40, dispatch, :yard)
   expect diary.outages(:big_top, 100)
     == [Outage { from: 10, to: 25, cover: :far }, Outage { from: 40, to: 100, cover: :cut_off }]
   expect diary.time_flagged(:big_top, 100) == 75 and diary.time_flagged(:campsite, 100) == 60
   expect diary.flags_raised == 7
+}
+
+test "a visit that mud has put out of reach is recorded" {
+  var dispatch = Dispatch(soaked(300), [0; Unit.all.size])
+  _ = dispatch.redirect(:glade, :emergency)
+  var diary = Diary(dispatch)
+  dispatch.end_visit()
+  diary.update(1, dispatch, :yard)
+  expect diary.events() == [Event.turned_back(:glade)]
 }

@@ -53,12 +53,14 @@ pub fn Festival.tick(edit self) {
   }
 
   @visitors.let_in(@now, open)
-  @diary.update(@now, @dispatch)
+  @update_diary()
 }
 
 pub fn Festival.run_until(edit self, time: Int) {
   while @now < time and not @is_over() { @tick() }
 }
+
+fn Festival.update_diary(edit self) { @diary.update(@now, @dispatch, @truck.place()) }
 
 fn Festival.record_use(edit self, unit: Unit, use: F64) {
   @tanks.fill(unit, use)
@@ -74,12 +76,12 @@ fn Festival.add_visitor(edit self, area: Area, open: [Unit]) {
 
 pub fn Festival.lay_mats(edit self, path: Path) {
   @dispatch.lay_mats(path)
-  @diary.update(@now, @dispatch)
+  @update_diary()
 }
 
 pub fn Festival.lift_mats(edit self, path: Path) {
   @dispatch.lift_mats(path)
-  @diary.update(@now, @dispatch)
+  @update_diary()
 }
 
 // Returns false if the truck can't get there, or a routine visit would close an area's last unit.
@@ -87,7 +89,7 @@ pub fn Festival.send_truck(edit self, unit: Unit, reason: Reason) -> Bool {
   if not @dispatch.facts.can_drive(@truck.place(), unit) { return false }
   if not @dispatch.redirect(unit, reason) { return false }
   @truck.turn_back()
-  @diary.update(@now, @dispatch)
+  @update_diary()
   true
 }
 
@@ -101,5 +103,5 @@ pub fn Festival.unload_truck(edit self) {
   if not @can_unload_truck() { return }
   @dispatch.end_visit()
   @truck.send_to_yard()
-  @diary.update(@now, @dispatch)
+  @update_diary()
 }

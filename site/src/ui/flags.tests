@@ -51,3 +51,13 @@ test "every flagged area is listed, and the advice says when the mats won't stre
   expect text_of(tab, ".flag[data-area=big_top] .remedy")
     == "Mats on Mill Meadow would help. Lift 10 m from somewhere else first."
 }
+
+test "an area whose last unit has filled is flagged, and the truck can be sent from the flag" {
+  tab = open_tab("/")
+  skip(tab, 7)
+  expect text_of(tab, "li[data-unit=stage_left] :is(.level, .basis)") == "Full | locked"
+  expect tab.is_visible("A Stage Left is full, and is the truck's next visit.")
+  tab.click("Send the truck to F Market")
+  tab.click("Send truck to empty A Stage Left")
+  expect text_of(tab, "[data-group=current] .name") == "Stage Left"
+}

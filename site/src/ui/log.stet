@@ -32,6 +32,7 @@ fn event_text(event: Event) -> Text {
     :emptied(unit) => "{unit_name(unit)} is empty and open."
     :called_off(unit, areas) =>
       "Visit called off: {unit_name(unit)} is now the last in reach of {area_names(areas)}."
+    :turned_back(unit) => "Visit called off: mud keeps the truck from {unit_name(unit)}."
     :emergency(unit) => "You called an emergency visit to {unit_name(unit)}."
   }
 }
@@ -40,7 +41,7 @@ fn tone(event: Event) -> Literal {
   match event {
     :cover_changed(_, :near) => "success"
     :cover_changed(_, :cut_off) | :filled(_) => "danger"
-    :cover_changed(_, :far) | :called_off(_, _) | :emergency(_) => "warning"
+    :cover_changed(_, :far) | :called_off(_, _) | :turned_back(_) | :emergency(_) => "warning"
     :dipped(_, _, _) | :emptied(_) => "routine"
   }
 }

@@ -104,13 +104,7 @@ view UnitRow(unit: Unit) {
       data-tip="Last dipped at {percent_of_tank(@gauge.last_dip)}%, plus {(F64(@gauge.per_door) / 1000.0).to_fixed(1)} litres for each door since"
     >
       <b class="level">{level_text(state.festival.dispatch, unit)}</b>
-      <small class="basis">
-        if @shows_true_levels {
-          "really {@true_percent}%"
-        } else {
-          {@gauge.doors.with_noun("door", "doors")}
-        }
-      </small>
+      <small class="basis">{basis_text(unit)}</small>
       <div class="bar">
         <div style.width="{@gauge.percent()}%"></div>
         if @shows_true_levels { <i style.left="{@true_percent}%"></i> }
@@ -125,6 +119,17 @@ view UnitRow(unit: Unit) {
       "Send"
     </button>
   </li>
+}
+
+// What stands behind the level that's shown.
+fn basis_text(unit: Unit) -> Text {
+  if @shows_true_levels {
+    return "really {percent_of_tank(state.festival.tanks.level(unit))}%"
+  }
+
+  if state.festival.dispatch.is_pumping(unit) { return "pumping" }
+  if not @facts.working.has(unit) { return "locked" }
+  @facts.gauges[Int(unit)].doors.with_noun("door", "doors")
 }
 
 // What it costs people for this unit to be closed.

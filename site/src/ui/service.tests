@@ -85,3 +85,23 @@ test "a peek shows the true level beside the estimate" {
   expect text_of(tab, "li[data-unit=stage_left] .gauge > :not(div)")
     == "~75% | really {true_percent}%"
 }
+
+test "an area's last unit is held open though it's due, until mats give the area another" {
+  tab = open_tab("/")
+  skip(tab, 6)
+  expect text_of(tab, "[data-group=held] :is(.name, .stake)")
+    == "Stage Left | Last in reach of Main Stage"
+  expect tab.count(css("[data-group=next] [data-unit=stage_left]")) == 0
+  tab.click("Lay mats on Right Field, 70 m")
+  expect tab.count(css("[data-group=held]")) == 0
+  expect text_of(tab, "[data-group=next] [data-unit=stage_left] .stake") == "If shut, users go 70 m"
+
+  // Lifting them again calls off the visit, though the coordinator asked for it.
+  tab.click("Send the truck to A Stage Left")
+  expect text_of(tab, ".activity") == "Driving to A Stage Left"
+  tab.click("Lift the mats from Right Field, 70 m")
+  expect text_of(tab, ".activity") == "Standing by"
+  tab.click("Log")
+  expect tab.texts(css(".log span"))[0]
+    == "Visit called off: A Stage Left is now the last in reach of Main Stage."
+}
