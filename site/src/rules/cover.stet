@@ -78,3 +78,22 @@ pub fn can_be_spared(network: Network, unit: Unit, open: [Unit]) -> Bool {
 
   relying_on(network, unit, open).is_empty()
 }
+
+// Opening more units never stops one from being spared.
+pub proof fn stays_spare(network: Network, unit: Unit, fewer: [Unit], more: [Unit]) {
+  require can_be_spared(network, unit, fewer)
+  require every other: Unit {
+    if fewer.has(other) { more.has(other) }
+  }
+
+  require more.has(unit) == fewer.has(unit)
+  claim can_be_spared(network, unit, more)
+
+  prove every area: Area {
+    cover(network, area, without(more, unit)) == cover(network, area, more)
+  } by {
+    prove cover(network, area, without(fewer, unit)) == cover(network, area, fewer)
+    prove has_route(network, area, without(more, unit)) == has_route(network, area, more)
+    prove has_one_near(network, area, without(more, unit)) == has_one_near(network, area, more)
+  }
+}

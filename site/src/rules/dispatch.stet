@@ -1,6 +1,6 @@
 // The console's picture of the site, and the visit that the truck has been given. Every change to
 // either goes through this file, so the claim on Dispatch holds at every moment of the day.
-import ./cover { Cover, Nearest, cover, has_one_near, has_route, nearest, without }
+import ./cover { Cover, Nearest, cover, has_one_near, has_route, nearest, stays_spare, without }
 import ./gauge { Gauge, Level, tank_size }
 import ./ground { Ground, Rain }
 import ./plan { Area, Path, Place, Unit }
@@ -105,6 +105,9 @@ pub fn Dispatch.report_full(edit self, unit: Unit) {
 
 // Gives an idle truck the first visit on the schedule.
 pub fn Dispatch.take_next_call(edit self, truck_at: Place) {
+  claim @is_emergency() == old @is_emergency()
+  claim if old @visit is none { @visit?.unit == old @facts.schedule(truck_at).first()?.unit }
+
   if @visit is not none { return }
   call = @facts.schedule(truck_at).first() else return
   @visit = Visit { unit: call.unit, reason: :routine }
@@ -113,13 +116,17 @@ pub fn Dispatch.take_next_call(edit self, truck_at: Place) {
 // Changes the truck's visit, unless that would be a routine visit to a unit that can't be spared.
 pub fn Dispatch.redirect(edit self, unit: Unit, reason: Reason) -> Bool {
   claim result == (reason == :emergency or old @facts.can_spare(unit))
-  claim if not result { identical(self, old self) }
+  claim if result { @visit?.unit == unit } else { identical(self, old self) }
 
   if reason == :routine and not @facts.can_spare(unit) { return false }
   if @is_pumping(unit) { return true }
+  spec before = @facts.working
   @end_visit()
+  if reason == :routine {
+    proof stays_spare(@facts.ground.network(:wheelchair), unit, before, @facts.working)
+  }
+
   @visit = Visit { unit, reason }
-  reconsider(edit @visit, @facts)
   true
 }
 
@@ -136,7 +143,7 @@ pub fn Dispatch.end_visit(edit self) {
   claim @visit is none
 
   visit = @visit.take() else return
-  if @facts.percent(visit.unit) < 100 and not @facts.working.has(visit.unit) {
+  if visit.is_pumping and @facts.percent(visit.unit) < 100 and not @facts.working.has(visit.unit) {
     @facts.working.push(visit.unit)
   }
 }

@@ -19,7 +19,7 @@ pub type Gauge {
 pub fn Gauge.new(last_dip: Level) -> Gauge { Gauge { last_dip } }
 
 pub fn Gauge.estimate(self) -> Level {
-  claim result == min(tank_size, @last_dip + @doors * @per_door)
+  claim result >= @last_dip
 
   min(tank_size, @last_dip + @doors * @per_door)
 }

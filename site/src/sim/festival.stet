@@ -40,6 +40,9 @@ pub fn Festival.ground(self) -> read Ground { @dispatch.facts.ground }
 
 // The truck acts between one person coming out and the next going in, so a queue can't keep it out.
 pub fn Festival.tick(edit self) {
+  // An emergency never starts by itself.
+  claim if @dispatch.is_emergency() { old @dispatch.is_emergency() }
+
   if @is_over() { return }
   @dispatch.weather(@rain())
   @now += 1
