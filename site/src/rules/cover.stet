@@ -93,6 +93,8 @@ pub proof fn stays_spare(network: Network, unit: Unit, fewer: [Unit], more: [Uni
     cover(network, area, without(more, unit)) == cover(network, area, more)
   } by {
     prove cover(network, area, without(fewer, unit)) == cover(network, area, fewer)
+
+    // Cover is decided by these two facts, and neither changes.
     prove has_route(network, area, without(more, unit)) == has_route(network, area, more)
     prove has_one_near(network, area, without(more, unit)) == has_one_near(network, area, more)
   }

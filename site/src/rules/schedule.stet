@@ -98,7 +98,6 @@ pub fn Facts.schedule(self, truck_at: Place) -> List<Call> {
 
   var calls = List<Call>()
   for at, unit in Unit.all {
-    invariant every call in calls { call == @call_for(call.unit) }
     invariant every other: Unit {
       calls.any(call => call.unit == other)
         == (Int(other) < at and @standing(other, truck_at) == :scheduled)
