@@ -22,9 +22,7 @@ pub view Wheelchairs() {
 }
 
 view Stranded(place: Place) {
-  live count = state.festival.visitors.active.count(
-    trip => trip.stage == :stranded and trip.traveller.place == place
-  )
+  live count = state.festival.visitors.stranded_at(place)
 
   if @count > 0 {
     <g class="stranded" transform={moved_to(point_of(place) + Point { y: 28.0 })}>

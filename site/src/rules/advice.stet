@@ -38,17 +38,33 @@ fn least_mats(choices: [Attempt]) -> List<Path>? {
   choices.min_by(attempt => (length(attempt.mats), attempt.metres))?.mats
 }
 
+fn ways_to_a_toilet(dispatch: Dispatch, from: Place) -> List<Attempt> {
+  open = dispatch.open_units()
+  attempts(dispatch.facts.ground, :wheelchair, from)
+    .filter(attempt => open.any(unit => unit.place == attempt.place))
+}
+
 // The mats that would bring an open unit within an area's easy reach. If none would, and the area
 // is cut off, then those that would get it to any open unit.
 pub fn mats_for_area(dispatch: Dispatch, area: Area) -> List<Path>? {
-  open = dispatch.open_units()
-  arrivals = attempts(dispatch.facts.ground, :wheelchair, area.place)
-    .filter(attempt => open.any(unit => unit.place == attempt.place))
+  arrivals = ways_to_a_toilet(dispatch, area.place)
   if least_mats(arrivals.filter(attempt => attempt.metres <= easy_reach)) is some(mats) {
     return mats
   }
 
   if dispatch.cover(area) == :cut_off { least_mats(arrivals) } else { none }
+}
+
+// Whether mud has left a place with no way to an open unit, nor to an area whose flag would cover
+// it.
+pub fn is_island(dispatch: Dispatch, place: Place) -> Bool {
+  network = dispatch.facts.ground.network(:wheelchair)
+  havens = Area.all.map(area => area.place) + dispatch.open_units().map(unit => unit.place)
+  havens.all(haven => network.distance(place, haven) is none)
+}
+
+pub fn mats_off_island(dispatch: Dispatch, place: Place) -> List<Path>? {
+  least_mats(ways_to_a_toilet(dispatch, place))
 }
 
 pub fn mats_for_truck(ground: Ground, from: Place, to: Place) -> List<Path>? {

@@ -42,3 +42,9 @@ test "laying the advised mats always improves an area's cover" (
   for path in mats { dispatch.lay_mats(path) }
   expect Int(dispatch.cover(area)) < Int(before)
 }
+
+test "a place is an island if it's cut off from every area and every open unit" {
+  dispatch = after_rain(200, [Unit.glade])
+  expect is_island(dispatch, :glade) and mats_off_island(dispatch, :glade) == [Path.brook_side]
+  expect not is_island(dispatch, :woodland) and not is_island(dispatch, :camp_north)
+}

@@ -1,5 +1,5 @@
 // Everyone who has set out for a toilet today, and the queues that they make.
-import ../rules/plan { Area, Unit }
+import ../rules/plan { Area, Place, Unit }
 import ../rules/routes { Network }
 import ../rules/traveller { Traveller }
 import ./trip { Choices, Trip }
@@ -15,6 +15,10 @@ pub fn Visitors.is_occupied(self, unit: Unit) -> Bool {
 }
 
 pub fn Visitors.queue_length(self, unit: Unit) -> Int { @queue_at(unit).size }
+
+pub fn Visitors.stranded_at(self, place: Place) -> Int {
+  @active.count(trip => trip.stage == :stranded and trip.traveller.place == place)
+}
 
 fn Visitors.bound_for_each_unit(self) -> List<Int> {
   var counts = List.filled(Unit.all.size, 0)

@@ -1,8 +1,8 @@
 // The areas that have no toilet in reach, each with what could be done about it.
 import icons { Icon }
-import ../rules/advice { mats_for_area, mats_for_truck, unit_to_reopen }
+import ../rules/advice { is_island, mats_for_area, mats_for_truck, mats_off_island, unit_to_reopen }
 import ../rules/cover { easy_reach }
-import ../rules/plan { Area, Path, Unit }
+import ../rules/plan { Area, Path, Place, Unit }
 import ../rules/routes { length }
 import ../state
 import ./orders
@@ -14,6 +14,7 @@ pub view Flags() {
 
   <section class="flags" aria-label="Flags" tabindex="-1">
     for area in @flagged { <AreaFlag area={area}/> }
+    for place in Place.all { <IslandFlag place={place}/> }
     if @is_truck_stuck { <TruckFlag/> }
     if @flagged.is_empty() {
       <div class="flag is-near">
@@ -41,6 +42,23 @@ view AreaFlag(area: Area) {
     if not state.festival.is_over() {
       if mats_for_area(state.festival.dispatch, area) is some(paths) { <LayMats paths={paths}/> }
       if unit_to_reopen(state.festival.dispatch, area) is some(unit) { <Reopen unit={unit}/> }
+    }
+  </div>
+}
+
+// People can be caught by mud on their way, even when every area is covered.
+view IslandFlag(place: Place) {
+  live count = state.festival.visitors.stranded_at(place)
+
+  if @count == 0 or not is_island(state.festival.dispatch, place) { return }
+  <div class="flag island is-cut_off">
+    <Icon name={icons.accessibility}/>
+    <div role="alert">
+      <h2>"{@count.with_noun("person is", "people are")} stranded between areas"</h2>
+    </div>
+    if not state.festival.is_over()
+        and mats_off_island(state.festival.dispatch, place) is some(paths) {
+      <LayMats paths={paths}/>
     }
   </div>
 }

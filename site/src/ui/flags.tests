@@ -61,3 +61,17 @@ test "an area whose last unit has filled is flagged, and the truck can be sent f
   tab.click("Send truck to empty A Stage Left")
   expect text_of(tab, "[data-group=current] .name") == "Stage Left"
 }
+
+test "people whom mud has caught between areas are flagged too" {
+  tab = open_tab("/")
+  tab.click("New day")
+  tab.click("Washout")
+  tab.click("Open the gates")
+  skip(tab, 12)
+
+  // They were queueing at Stage Left when it filled, and both of its paths are closed.
+  expect text_of(tab, ".island h2") == "4 people are stranded between areas"
+  expect tab.texts(css(".stranded")).has("4 stranded")
+  tab.click(css(".island button"))
+  expect tab.count(css(".island")) == 0
+}

@@ -41,7 +41,7 @@ pub view Report() {
     <dl class="stats">
       <Figure name="Gave up" ours={@ours.gave_up} theirs={@theirs.gave_up}/>
       <Figure
-        name="Time flagged"
+        name="Flagged, all areas"
         ours={total_minutes_flagged(state.festival)}
         theirs={total_minutes_flagged(@unattended)}
         unit=" min"
