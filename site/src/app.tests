@@ -77,3 +77,14 @@ test "dragging a zoomed map by a path doesn't lay mats on it" {
   tab.drag("Lay mats on Mill Trail, 95 m", css(".cabin[data-unit=cider_bar]"))
   expect tab.count(css(".mats")) == 0 and tab.texts(css(".activity")) == ["Standing by"]
 }
+
+test "the timeline draws each shower, and the present, to scale" {
+  tab = open_tab("/")
+  skip(tab, 6)
+  day = tab.bounding_box(css(".shows"))
+  shower = tab.bounding_box(css(".shower:nth-child(2)"))
+  minute = day.width / 540.0
+  expect (shower.x - day.x - 190.0 * minute).abs() < 1.0
+    and (shower.width - 50.0 * minute).abs() < 1.0
+  expect (tab.bounding_box(css(".past div")).width - 90.0 * minute).abs() < 1.0
+}

@@ -39,3 +39,9 @@ test "the map shows the queues, the people on their way, and the truck's route" 
   expect tab.count(css(".wheelchair")) == trips.count(trip => trip.stage is :travelling(_))
   expect tab.attribute(css(".truck-route"), "d") == outline([:right_field])
 }
+
+test "a cabin is filled to its estimate" {
+  tab = open_tab("/")
+  expect text_of(tab, ".cabin[data-unit=welfare] .reading") == "~60%"
+  expect tab.attribute(css(".cabin[data-unit=welfare] .level"), "height") == "22.8"  // Of 38.
+}

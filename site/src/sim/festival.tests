@@ -84,3 +84,12 @@ test "through a day of meddling, nobody is in a shut unit or starts along a clos
 
   expect festival.visitors.finished.size > 600
 }
+
+test "a truck that's on its way to unload early can be sent to a unit instead" {
+  var festival = Festival(:fair, 1)
+  festival.run_until(at(14, 20))
+  festival.unload_truck()
+  expect festival.truck.activity(festival.dispatch) == :returning
+  expect festival.send_truck(:glade, :routine)
+  expect festival.truck.activity(festival.dispatch) == :driving(:glade)
+}

@@ -1,5 +1,5 @@
 import test_tabs { css, open_tab }
-import ../helpers { skip }
+import ../helpers { first_day_at, skip }
 
 with test_tabs
 
@@ -14,4 +14,21 @@ test "the log lists flags as they're raised and cleared, with the latest first" 
   expect lines[..2]
     == ["Woodland has a toilet in reach again.", "Woodland has no reachable toilet."]
   expect lines[lines.size - 2] == "E Welfare is empty and open."
+}
+
+test "the log sets the console's estimate beside what the dip found" {
+  tab = open_tab("/")
+  skip(tab, 3)
+  tab.click("Log")
+
+  // The Hilltop is the busiest unit so far, so its estimate has had time to drift.
+  var festival = first_day_at(0), estimated = 0
+  while not festival.dispatch.is_pumping(:hilltop) {
+    estimated = festival.dispatch.facts.percent(:hilltop)
+    festival.tick()
+  }
+
+  found = festival.tanks.level(:hilltop) / 1500
+  expect found != estimated
+  expect tab.is_visible("Pumping C Hilltop. Estimated {estimated}%, dipped at {found}%.")
 }

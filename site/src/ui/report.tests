@@ -36,6 +36,13 @@ test "the day ends with a report that compares it with one left alone" {
   expect text_of(tab, ".strip[data-area=main_stage] small") == "{minutes[0]} min | {minutes[1]} min"
   expect tab.texts(css(".report .ours"))[3]
     == "{ours.visitors.all().map(trip => trip.metres()).max() else 0} m"
+  longest_wait = ours.visitors.all().map(trip => trip.waited).max() else 0
+  expect tab.texts(css(".report .ours"))[2] == "{(longest_wait + 3) / 4} min"
+
+  // The first six strips are the coordinator's, and they add up to the figure above them.
+  strips = tab.texts(css(".strip small")).filter_map(text => text.cut(' ').0.to_int())
+  expect tab.texts(css(".report .ours"))[1] == "{strips[..6].sum()} min"
+  expect tab.texts(css(".report .theirs"))[1] == "{strips[6..].sum()} min if left alone"
 
   // Nothing can be changed once the day is over, but the report can be opened again.
   tab.click("Look over the site")

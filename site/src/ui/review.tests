@@ -21,6 +21,8 @@ test "the review's figures agree with the day's trips" {
   gave_up = trips.count(trip => trip.waited == 160)
   expect gave_up > 0
   expect tab.texts(css(".stats dd"))[..2] == ["{visitors.finished.size - gave_up}", "{gave_up}"]
+  average_minutes = trips.sum(trip => trip.waited).ceil_div(4 * trips.size)
+  expect tab.texts(css(".stats dd"))[2] == "{average_minutes} min"
 
   distances = trips.map(trip => trip.route.sum(path => Int(path.metres))).sorted().reversed()
   expect tab.texts(css("[data-hardship=journey] td:nth-child(4)"))

@@ -46,6 +46,8 @@ test "closing an area's last unit takes a confirmed emergency, and the clock wai
   expect text_of(tab, "[data-group=current] h3") == "Emergency visit"
   wait(5s)
   expect text_of(tab, ".activity") == "Pumping J Camp West"
+  expect text_of(tab, ".flag.is-far h2") == "Campsite: the nearest toilet is 255 m away"
+  expect tab.is_visible("J Camp West will open when it's been pumped.")
   expect text_of(tab, ".area.is-far text") == "Campsite | 255 m to G"
 }
 
