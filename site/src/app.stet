@@ -18,7 +18,7 @@ view Page() {
     <Toolbar/>
     <main>
       <div class="site">
-        <div class="field"><SiteMap/></div>
+        <div id="field" class="field"><SiteMap/></div>
         <Timeline/>
       </div>
       <aside class="side">

@@ -31,11 +31,13 @@ pub view TraceCaption() {
       <b>
         "{trip.metres()} m, and a wait of {whole_minutes(trip.waited)} min. {outcome_text(trip.stage)}."
       </b>
-      if trip.route.is_empty() {
-        " Had no way out of {trip.area.label} from {time_text(trip.began)}."
-      } else {
-        " Set out from {trip.area.label} at {time_text(trip.began)}, and took {path_names(trip.route)}."
-      }
+      <span class="wide-only">
+        if trip.route.is_empty() {
+          " Had no way out of {trip.area.label} from {time_text(trip.began)}."
+        } else {
+          " Set out from {trip.area.label} at {time_text(trip.began)}, and took {path_names(trip.route)}."
+        }
+      </span>
     </p>
     <button
       class="icon ghost small"

@@ -56,9 +56,9 @@ test "an area whose last unit has filled is flagged, and the truck can be sent f
   tab = open_tab("/")
   skip(tab, 7)
   expect text_of(tab, "li[data-unit=stage_left] :is(.level, .basis)") == "Full | locked"
-  expect tab.is_visible("A Stage Left is full, and is the truck's next visit.")
-  tab.click("Send the truck to F Market")
-  tab.click("Send truck to empty A Stage Left")
+  expect tab.is_visible("Stage Left (A) is full, and is the truck's next visit.")
+  tab.click("Send the truck to Market (F)")
+  tab.click("Send truck to empty Stage Left (A)")
   expect text_of(tab, "[data-group=current] .name") == "Stage Left"
 }
 

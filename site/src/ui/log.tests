@@ -13,7 +13,7 @@ test "the log lists flags as they're raised and cleared, with the latest first" 
   lines = tab.texts(css(".log span"))
   expect lines[..2]
     == ["Woodland has a toilet in reach again.", "Woodland has no reachable toilet."]
-  expect lines[lines.size - 2] == "E Welfare is empty and open."
+  expect lines[lines.size - 2] == "Welfare (E) is empty and open."
 }
 
 test "the log sets the console's estimate beside what the dip found" {
@@ -30,5 +30,5 @@ test "the log sets the console's estimate beside what the dip found" {
 
   found = festival.tanks.level(:hilltop) / 1500
   expect found != estimated
-  expect tab.is_visible("Pumping C Hilltop. Estimated {estimated}%, dipped at {found}%.")
+  expect tab.is_visible("Pumping Hilltop (C). Estimated {estimated}%, dipped at {found}%.")
 }

@@ -7,7 +7,7 @@ import ../state
 import ./orders { toggle_mats }
 import ./words { mats_order, path_condition }
 
-data Row { path: Path, name: Text, metres: Int, mud: Int, condition: Text }
+data Row { path: Path, name: Text, mud: Int, condition: Text }
 Row is fields.Fields
 
 fn percent_of_deepest(mud: Int) -> Int { mud * 100 / deepest_mud }
@@ -16,7 +16,6 @@ fn row_for(ground: Ground, path: Path) -> Row {
   Row {
     path,
     name: path.label,
-    metres: path.metres,
     mud: percent_of_deepest(ground.mud_on(path)),
     condition: path_condition(ground, path),
   }
@@ -27,10 +26,9 @@ pub view MatsPanel() {
   live rows = Path.all.filter(takes_mats).map(path => row_for(@ground, path))
   live columns = [
     data_table.column("name", "Path", width: 108),
-    data_table.column("metres", "Length", width: 72, numeric: true),
     data_table.column("mud", "Mud", width: 58, numeric: true),
-    data_table.column("condition", "State", width: 88),
-    data_table.column("path", "Mats", sortable: false, width: 56),
+    data_table.column("condition", "State", width: 86),
+    data_table.column("path", "Mats", sortable: false, width: 96),
   ]
   live table = data_table.table(
     @rows,
@@ -56,7 +54,6 @@ view Cell(row: Row, field: Str) {
 
   match field {
     "name" => "{row.name}"
-    "metres" => "{row.metres} m"
     "mud" => "{row.mud}%"
     "condition" => <span
       class="badge"
@@ -72,7 +69,7 @@ view Cell(row: Row, field: Str) {
         disabled={state.festival.is_over()}
         on.click={toggle_mats(row.path)}
       >
-        if @has_mats { "Lift" } else { "Lay" }
+        "{if @has_mats { "Lift" } else { "Lay" }} {row.path.metres} m"
       </button>
     }
   }

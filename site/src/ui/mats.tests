@@ -13,9 +13,9 @@ test "the table gives each soft path's mud, and who can use it" {
   skip(tab, 3)
 
   // There have been 140 ticks of rain at 6, which is 8.4% for each point of softness.
-  expect row(tab, "Brook Side") == "Brook Side 65 m 42% Open Lay"
-  expect row(tab, "Badger Ride") == "Badger Ride 95 m 58% Truck only Lay"
-  expect row(tab, "Lantern Trail") == "Lantern Trail 65 m 50% Closed Lay"
+  expect row(tab, "Brook Side") == "Brook Side 42% Open Lay 65 m"
+  expect row(tab, "Badger Ride") == "Badger Ride 58% Truck only Lay 95 m"
+  expect row(tab, "Lantern Trail") == "Lantern Trail 50% Closed Lay 65 m"
   expect row(tab, "Fern Steps") == ""
 }
 

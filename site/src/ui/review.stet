@@ -1,5 +1,6 @@
 // The longest journeys and waits so far. Any of them can be traced on the map.
 import fields
+import icons { Icon }
 import extra/data_table
 import ../sim/clock { time_text, whole_minutes }
 import ../sim/review { Hardship, tally, worst }
@@ -55,11 +56,11 @@ pub view ReviewPanel() {
 view Worst(trips: [Trip], hardship: Hardship, title: Str, heading: Str, empty: Str) {
   live rows = worst(trips, hardship, rows_shown).map(trip => row_for(trip, hardship))
   live columns = [
-    data_table.column("time", "Left", sortable: false, width: 52),
-    data_table.column("from", "From", sortable: false, width: 92),
-    data_table.column("outcome", "Outcome", sortable: false, width: 104),
-    data_table.column("amount", heading, sortable: false, width: 68, numeric: true),
-    data_table.column("id", "Map", sortable: false, width: 64),
+    data_table.column("time", "Left", sortable: false, width: 48),
+    data_table.column("from", "From", sortable: false, width: 88),
+    data_table.column("outcome", "Outcome", sortable: false, width: 100),
+    data_table.column("amount", heading, sortable: false, width: 64, numeric: true),
+    data_table.column("id", "Map", sortable: false, width: 48),
   ]
   live table = data_table.table(@rows, row => "{row.id}", @columns, is_paged: false)
 
@@ -73,13 +74,20 @@ view Worst(trips: [Trip], hardship: Hardship, title: Str, heading: Str, empty: S
   </section>
 }
 
+// On a phone, the map is above the panel and may be out of sight.
+fn trace(row: Row) {
+  state.toggle_trace(row.id)
+  if state.traced_id is not none { Window.scroll_into_view("field") }
+}
+
 view TraceButton(row: Row) {
   <button
-    class="small"
+    class="small icon"
+    data-tip="Trace on the map"
     aria-label="Trace {row.amount} from {row.from} at {row.time}"
     aria-pressed={state.traced_id == row.id}
-    on.click={state.toggle_trace(row.id)}
+    on.click={trace(row)}
   >
-    "Trace"
+    <Icon name={icons.route}/>
   </button>
 }

@@ -15,19 +15,19 @@ test "the due units are listed by how far their users would have to go, and visi
   expect tab.count(css("[data-group=not-due] li")) == 7
   tab.click("Play")
   wait(500ms)
-  expect text_of(tab, ".activity") == "Driving to E Welfare"
+  expect text_of(tab, ".activity") == "Driving to Welfare (E)"
   expect text_of(tab, "[data-group=next] .name") == "Market | Kitchens"
 }
 
 test "the truck can be redirected from the list, or from the map" {
   tab = open_tab("/")
-  tab.click("Send the truck to D Glade")
-  expect text_of(tab, ".activity") == "Driving to D Glade"
-  expect tab.is_disabled("Send the truck to D Glade")
+  tab.click("Send the truck to Glade (D)")
+  expect text_of(tab, ".activity") == "Driving to Glade (D)"
+  expect tab.is_disabled("Send the truck to Glade (D)")
   tab.click(css(".cabin[data-unit=hilltop]"))
   expect text_of(tab, "[data-group=current] .name") == "Hilltop"
   tab.click(css(".cabin[data-unit=hilltop]"))
-  expect tab.is_visible("The truck has C Hilltop in hand already.")
+  expect tab.is_visible("The truck has Hilltop (C) in hand already.")
 }
 
 test "closing an area's last unit takes a confirmed emergency, and the clock waits for the answer" {
@@ -35,19 +35,19 @@ test "closing an area's last unit takes a confirmed emergency, and the clock wai
   skip(tab, 5)
   expect text_of(tab, "li[data-unit=camp_west] .stake") == "Last in reach of Campsite"
   tab.click("Play")
-  tab.click("Send the truck to J Camp West")
+  tab.click("Send the truck to Camp West (J)")
   wait(5s)
   expect text_of(tab, ".clock") == "15:15"
   tab.click("Keep it open")
   expect text_of(tab, ".activity") == "Standing by"
 
-  tab.click("Send the truck to J Camp West")
+  tab.click("Send the truck to Camp West (J)")
   tab.click("Close it and pump")
   expect text_of(tab, "[data-group=current] h3") == "Emergency visit"
   wait(5s)
-  expect text_of(tab, ".activity") == "Pumping J Camp West"
+  expect text_of(tab, ".activity") == "Pumping Camp West (J)"
   expect text_of(tab, ".flag.is-far h2") == "Campsite: the nearest toilet is 255 m away"
-  expect tab.is_visible("J Camp West will open when it's been pumped.")
+  expect tab.is_visible("Camp West (J) will open when it's been pumped.")
   expect text_of(tab, ".area.is-far text") == "Campsite | 255 m to G"
 }
 
@@ -55,9 +55,9 @@ test "the truck isn't sent where mud keeps it from" {
   tab = open_tab("/")
   skip(tab, 5)
   expect text_of(tab, "[data-group=unreachable] .name") == "Stage Left"
-  tab.click("Send the truck to A Stage Left")
+  tab.click("Send the truck to Stage Left (A)")
   expect tab.is_visible(
-    "Mud keeps the truck from A Stage Left. Mats on Right Field would let it through."
+    "Mud keeps the truck from Stage Left (A). Mats on Right Field would let it through."
   )
   expect text_of(tab, ".activity") == "Standing by"
 }
@@ -99,11 +99,11 @@ test "an area's last unit is held open though it's due, until mats give the area
   expect text_of(tab, "[data-group=next] [data-unit=stage_left] .stake") == "If shut, users go 70 m"
 
   // Lifting them again calls off the visit, though the coordinator asked for it.
-  tab.click("Send the truck to A Stage Left")
-  expect text_of(tab, ".activity") == "Driving to A Stage Left"
+  tab.click("Send the truck to Stage Left (A)")
+  expect text_of(tab, ".activity") == "Driving to Stage Left (A)"
   tab.click("Lift the mats from Right Field, 70 m")
   expect text_of(tab, ".activity") == "Standing by"
   tab.click("Log")
   expect tab.texts(css(".log span"))[0]
-    == "Visit called off: A Stage Left is now the last in reach of Main Stage."
+    == "Visit called off: Stage Left (A) is now the last in reach of Main Stage."
 }

@@ -6,7 +6,7 @@ import ../rules/plan { Area, Path, Unit }
 import ../sim/trip { Stage }
 import ../sim/truck { Activity }
 
-pub fn unit_name(unit: Unit) -> Text { "{unit.letter} {unit.label}" }
+pub fn unit_name(unit: Unit) -> Text { "{unit.label} ({unit.letter})" }
 
 pub fn nearest_text(nearest: Nearest?) -> Text {
   if nearest is some(found) { "{found.metres} m to {found.unit.letter}" } else { "No toilet" }
