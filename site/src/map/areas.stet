@@ -15,8 +15,7 @@ table label_point(area: Area) -> Point {
 }
 
 pub view WayToToilet(area: Area) {
-  unit = state.festival.dispatch.nearest(area)?.unit else return
-  route = state.festival.ground().network(:wheelchair).route(area.place, unit.place) else return
+  route = state.festival.dispatch.way_to_toilet(area) else return
 
   <path class="way-to-toilet" data-area={area.name} d={outline(route)}/>
 }

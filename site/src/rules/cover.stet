@@ -9,17 +9,18 @@ pub type Cover = near | far | cut_off
 
 pub data Nearest { unit: Unit, metres: Int }
 
+// Claims name the two places for themselves, so that they don't share a slip in this.
 pub fn distance(network: Network, area: Area, unit: Unit) -> Int? {
   network.distance(area.place, unit.place)
 }
 
 pub fn nearest(network: Network, area: Area, open: [Unit]) -> Nearest? {
   claim if result is some(best) {
-    open.has(best.unit) and distance(network, area, best.unit) == best.metres
+    open.has(best.unit) and network.distance(area.place, best.unit.place) == best.metres
   }
 
   claim every unit in open {
-    if distance(network, area, unit) is some(metres) {
+    if network.distance(area.place, unit.place) is some(metres) {
       result is some(best) and best.metres <= metres
     }
   }
@@ -35,12 +36,12 @@ pub fn nearest(network: Network, area: Area, open: [Unit]) -> Nearest? {
 }
 
 pub spec fn has_route(network: Network, area: Area, open: [Unit]) -> Bool {
-  any unit in open { distance(network, area, unit) is not none }
+  any unit in open { network.distance(area.place, unit.place) is not none }
 }
 
 pub spec fn has_one_near(network: Network, area: Area, open: [Unit]) -> Bool {
   any unit in open {
-    distance(network, area, unit) is some(metres) and metres <= 150
+    network.distance(area.place, unit.place) is some(metres) and metres <= 150
   }
 }
 

@@ -4,6 +4,7 @@ import ./cover { Cover, Nearest, cover, has_one_near, has_route, nearest, stays_
 import ./gauge { Gauge, Level, tank_size }
 import ./ground { Ground, Rain }
 import ./plan { Area, Path, Place, Unit }
+import ./routes { distance_is_shortest, leads, length }
 import ./schedule { Facts }
 
 // Only the coordinator can call an emergency, and only an emergency may close an area's last unit.
@@ -39,7 +40,34 @@ pub fn Dispatch.open_units(self) -> List<Unit> {
 }
 
 pub fn Dispatch.nearest(self, area: Area) -> Nearest? {
+  spec network = @facts.ground.network(:wheelchair)
+  claim if result is some(best) {
+    @open_units().has(best.unit) and network.distance(area.place, best.unit.place) == best.metres
+  }
+
+  claim every unit in @open_units() {
+    if network.distance(area.place, unit.place) is some(metres) {
+      result is some(best) and best.metres <= metres
+    }
+  }
+
   nearest(@facts.ground.network(:wheelchair), area, @open_units())
+}
+
+// The route that an area's distance stands for.
+pub fn Dispatch.way_to_toilet(self, area: Area) -> List<Path>? {
+  claim (result is none) == (@nearest(area) is none)
+  claim if result is some(route) and @nearest(area) is some(best) {
+    leads(route, area.place, best.unit.place) and length(route) == best.metres
+  }
+
+  // Nobody is ever shown a way that has steps, or mud that they'd stick in.
+  claim if result is some(route) {
+    every path in route { @facts.ground.is_wheelable(path) }
+  }
+
+  best = try @nearest(area)
+  @facts.ground.network(:wheelchair).route(area.place, best.unit.place)
 }
 
 // This is worked out whenever it's asked for, so a flag can't lag behind the site.
@@ -55,6 +83,18 @@ pub fn Dispatch.flagged(self) -> List<Area> {
   claim every area: Area { result.has(area) == (@cover(area) != :near) }
 
   Area.all.filter(area => @cover(area) != :near)
+}
+
+// If someone could wheel to an open unit by any route at all, the console knows of one as short,
+// and raises no false flag.
+pub proof fn no_way_is_missed(dispatch: Dispatch, area: Area, unit: Unit, route: [Path]) {
+  require dispatch.open_units().has(unit) and leads(route, area.place, unit.place)
+  require every path in route { dispatch.facts.ground.is_wheelable(path) }
+  claim dispatch.nearest(area) is some(best) and best.metres <= length(route)
+  claim dispatch.cover(area) != :cut_off
+  claim if length(route) <= 150 { not dispatch.flagged().has(area) }
+
+  distance_is_shortest(dispatch.facts.ground.network(:wheelchair), route, area.place, unit.place)
 }
 
 // Outside an emergency, an area that could get to some working unit can get to an open one, and the

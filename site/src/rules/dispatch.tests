@@ -61,3 +61,14 @@ test "a full unit stays shut while it's pumped, and opens if the truck is then c
   expect not dispatch.open_units().has(:market)
   expect dispatch.redirect(:glade, :routine) and dispatch.open_units().has(:market)
 }
+
+test "an area's way takes a trail that the truck can't, and no mud that only the truck can" {
+  expect quiet_day().nearest(:woodland) == Nearest { unit: :glade, metres: 65 }
+  expect quiet_day().way_to_toilet(:woodland) == [Path.lantern_trail]
+
+  // Tent Row, which is 55 m, is at 60%.
+  muddy = Dispatch(soaked(100), [0; Unit.all.size])
+  expect muddy.nearest(:campsite) == Nearest { unit: :camp_west, metres: 75 }
+  expect muddy.way_to_toilet(:campsite) == [Path.camp_green]
+  expect muddy.nearest(:woodland) is none and muddy.way_to_toilet(:woodland) is none
+}

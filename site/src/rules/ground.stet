@@ -74,12 +74,27 @@ pub fn Ground.network(self, wheels: Wheels) -> read Network {
   }
 }
 
-pub fn Ground.is_open(self, path: Path, wheels: Wheels) -> Bool { @network(wheels).open.has(path) }
+pub fn Ground.is_open(self, path: Path, wheels: Wheels) -> Bool {
+  claim result == if wheels == :wheelchair { @is_wheelable(path) } else { @is_drivable(path) }
+
+  @network(wheels).open.has(path)
+}
+
+pub spec fn Ground.is_wheelable(self, path: Path) -> Bool {
+  path.surface != :steps and (@mud_on(path) < 5000 or @mats.has(path))
+}
+
+pub spec fn Ground.is_drivable(self, path: Path) -> Bool {
+  path.surface is :track | :grass and (@mud_on(path) < 7000 or @mats.has(path))
+}
 
 // A wheelchair's routes use all the paths that are step-free and passable now, and no others.
 pub proof fn wheelchairs_use_what_is_passable(ground: Ground, path: Path) {
-  claim ground.network(:wheelchair).open.has(path)
-    == (path.surface != :steps and (ground.mud_on(path) < 5000 or ground.mats.has(path)))
+  claim ground.network(:wheelchair).open.has(path) == ground.is_wheelable(path)
+}
+
+pub proof fn truck_uses_what_is_passable(ground: Ground, path: Path) {
+  claim ground.network(:truck).open.has(path) == ground.is_drivable(path)
 }
 
 // Lets one tick of weather act on every path. The ground under a mat gets wet like any other.

@@ -4,10 +4,16 @@ import ./plan { Path, Place }
 // How far a place is from the goal, and the path to leave it by. At the goal there's no path.
 pub data Signpost { metres: Int, path: Path? }
 
-// Whether taking the paths of `route` in turn, all of them open, leads from one place to another.
-pub spec fn leads(route: [Path], from: Place, to: Place, open: [Path]) -> Bool {
+// Whether taking the paths of `route` in turn leads from one place to another. It reads the plan
+// for itself, so that a slip in `Path.beyond` can't change the claims too.
+pub spec fn leads(route: [Path], from: Place, to: Place) -> Bool {
   first = route.first() else return from == to
-  open.has(first) and first.touches(from) and leads(route[1..], first.beyond(from), to, open)
+  next = if first.from == from { first.to } else { first.from }
+  (first.from == from or first.to == from) and leads(route[1..], next, to)
+}
+
+spec fn keeps_to(route: [Path], open: [Path]) -> Bool {
+  every path in route { open.has(path) }
 }
 
 pub fn length(route: [Path]) -> Int { route.sum(path => Int(path.metres)) }
@@ -77,14 +83,14 @@ fn Signposts.distance(self, from: Place) -> Int? { @posts.get(from)?.metres }
 
 fn Signposts.route(self, from: Place) -> List<Path> {
   proved require @posts.has(from)
-  claim leads(result, from, @goal, @open) and @distance(from) == length(result)
+  claim leads(result, from, @goal) and keeps_to(result, @open) and @distance(from) == length(result)
 
   path = @posts.get(from)?.path else return []
   [path] + @route(path.beyond(from))
 }
 
 proof fn nothing_is_shorter(signs: Signposts, route: [Path], from: Place) {
-  require leads(route, from, signs.goal, signs.open)
+  require leads(route, from, signs.goal) and keeps_to(route, signs.open)
   claim signs.distance(from) is some(metres) and metres <= length(route)
 
   if route.size > 0 { nothing_is_shorter(signs, route[1..], route[0].beyond(from)) }
@@ -109,7 +115,7 @@ pub fn Network.distance(self, from: Place, to: Place) -> Int? { @signs[Int(to)].
 pub fn Network.route(self, from: Place, to: Place) -> List<Path>? {
   claim (result is none) == (@distance(from, to) is none)
   claim if result is some(route) {
-    leads(route, from, to, @open) and @distance(from, to) == length(route)
+    leads(route, from, to) and keeps_to(route, @open) and @distance(from, to) == length(route)
   }
 
   if @distance(from, to) is none { return none }
@@ -125,7 +131,7 @@ pub fn Network.first_path(self, from: Place, to: Place) -> Path? {
 
 // No route over open paths is missed, and none is shorter than the distance that's given.
 pub proof fn distance_is_shortest(network: Network, route: [Path], from: Place, to: Place) {
-  require leads(route, from, to, network.open)
+  require leads(route, from, to) and keeps_to(route, network.open)
   claim network.distance(from, to) is some(metres) and metres <= length(route)
 
   nothing_is_shorter(network.signs[Int(to)], route, from)
