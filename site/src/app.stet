@@ -3,6 +3,7 @@ import widgets/dialog { ConfirmDialog }
 import widgets/toasts { ToastList }
 import widgets/tooltips { Tooltips }
 import ./map/site_map { SiteMap }
+import ./rules/dispatch { Dispatch }
 import ./state
 import ./ui/flags { Flags }
 import ./ui/help { Help, Welcome }
@@ -12,6 +13,9 @@ import ./ui/panels { Panels }
 import ./ui/report { Report }
 import ./ui/timeline { Timeline }
 import ./ui/toolbar { Toolbar }
+
+// No handler, key or task can call an emergency unless the coordinator has said yes to one.
+claim before Dispatch.redirect(_, _, reason) { reason == :routine or dialog.confirm returned true }
 
 view Page() {
   <div class="console" on.keydown={keys.press(event)}>

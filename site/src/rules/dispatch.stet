@@ -14,6 +14,12 @@ pub data Visit { unit: Unit, reason: Reason, is_pumping: Bool = false }
 
 pub type Dispatch { pub readonly facts: Facts, pub readonly visit: Visit? = none }
   claim if @visit is some(visit) { visit.reason == :emergency or @facts.can_spare(visit.unit) }
+  // Only an order can start an emergency, or move one to another unit.
+  claim every method except [redirect] {
+    if @visit is some(visit) and visit.reason == :emergency {
+      old @visit is some(given) and given.reason == :emergency and given.unit == visit.unit
+    }
+  }
 
 pub fn Dispatch.new(take ground: Ground, dips: [Level; Unit.all.size]) -> Dispatch {
   var facts = Facts { ground, gauges: [Gauge(0); Unit.all.size], working: Unit.all }
@@ -22,10 +28,16 @@ pub fn Dispatch.new(take ground: Ground, dips: [Level; Unit.all.size]) -> Dispat
 }
 
 pub fn Dispatch.is_pumping(self, unit: Unit) -> Bool {
+  claim result == (@visit?.unit == unit and @visit?.is_pumping == true)
+
   @visit is some(visit) and visit.is_pumping and visit.unit == unit
 }
 
-pub fn Dispatch.is_emergency(self) -> Bool { @visit is some(visit) and visit.reason == :emergency }
+pub fn Dispatch.is_emergency(self) -> Bool {
+  claim result == (@visit?.reason == :emergency)
+
+  @visit is some(visit) and visit.reason == :emergency
+}
 
 pub fn Dispatch.open_units(self) -> List<Unit> {
   claim every unit: Unit {
@@ -156,10 +168,18 @@ pub fn Dispatch.take_next_call(edit self, truck_at: Place) {
 // Changes the truck's visit, unless that would be a routine visit to a unit that can't be spared.
 pub fn Dispatch.redirect(edit self, unit: Unit, reason: Reason) -> Bool {
   claim result == (reason == :emergency or old @facts.can_spare(unit))
-  claim if result { @visit?.unit == unit } else { identical(self, old self) }
+  claim if result {
+    @visit == Visit { unit, reason, is_pumping: old @is_pumping(unit) }
+  } else {
+    identical(self, old self)
+  }
 
   if reason == :routine and not @facts.can_spare(unit) { return false }
-  if @is_pumping(unit) { return true }
+  if @is_pumping(unit) {
+    @visit = Visit { unit, reason, is_pumping: true }
+    return true
+  }
+
   spec before = @facts.working
   @end_visit()
   if reason == :routine {

@@ -72,3 +72,17 @@ test "an area's way takes a trail that the truck can't, and no mud that only the
   expect muddy.way_to_toilet(:campsite) == [Path.camp_green]
   expect muddy.nearest(:woodland) is none and muddy.way_to_toilet(:woodland) is none
 }
+
+test "a routine order is called off when its unit becomes an area's last, and an emergency isn't" {
+  reason = each(Reason.routine, :emergency)
+  var dispatch = pumping(quiet_day(), :stage_right, reason: reason)
+  dispatch.report_full(:hilltop)
+  expect dispatch.is_pumping(:stage_right) == (reason == :emergency)
+}
+
+test "an order for the unit that's being pumped changes the reason, and pumping goes on" {
+  (first, second) = each((Reason.emergency, Reason.routine), (Reason.routine, Reason.emergency))
+  var dispatch = pumping(quiet_day(), :stage_right, reason: first)
+  expect dispatch.redirect(:stage_right, second)
+  expect dispatch.visit == Visit { unit: :stage_right, reason: second, is_pumping: true }
+}

@@ -69,7 +69,8 @@ fn progress_of(before: Snapshot, after: Snapshot) -> Event? {
   visit = try after.visit
   if before.visit == visit { return none }
   at = Int(visit.unit)
-  if visit.is_pumping {
+  was_pumping = before.visit is some(last) and last.unit == visit.unit and last.is_pumping
+  if visit.is_pumping and not was_pumping {
     return :dipped(visit.unit, before.percents[at], after.percents[at])
   }
 

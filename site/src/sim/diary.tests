@@ -49,3 +49,13 @@ test "a visit that mud has put out of reach is recorded" {
   diary.update(1, dispatch, :yard)
   expect diary.events() == [Event.turned_back(:glade)]
 }
+
+test "a visit that becomes an emergency in mid-pump is recorded as that, and isn't dipped twice" {
+  var dispatch = quiet_day(), diary = Diary(dispatch)
+  _ = dispatch.redirect(:glade, :routine)
+  dispatch.report_pumping(90_000)
+  diary.update(1, dispatch, :yard)
+  _ = dispatch.redirect(:glade, :emergency)
+  diary.update(2, dispatch, :yard)
+  expect diary.events() == [Event.dipped(:glade, 50, 60), :emergency(:glade)]
+}

@@ -23,6 +23,10 @@ pub type Festival {
   pub readonly diary: Diary,
   rng: Rng,
 }
+  // An emergency never starts by itself.
+  claim every method except [send_truck] {
+    if @dispatch.is_emergency() { old @dispatch.is_emergency() }
+  }
 
 // A seed brings the same people at the same times, whatever the coordinator does.
 pub fn Festival.new(forecast: Forecast, seed: Int) -> Festival {
@@ -40,9 +44,6 @@ pub fn Festival.ground(self) -> read Ground { @dispatch.facts.ground }
 
 // The truck acts between one person coming out and the next going in, so a queue can't keep it out.
 pub fn Festival.tick(edit self) {
-  // An emergency never starts by itself.
-  claim if @dispatch.is_emergency() { old @dispatch.is_emergency() }
-
   if @is_over() { return }
   @dispatch.weather(@rain())
   @now += 1
@@ -89,6 +90,15 @@ pub fn Festival.lift_mats(edit self, path: Path) {
 
 // Returns false if the truck can't get there, or a routine visit would close an area's last unit.
 pub fn Festival.send_truck(edit self, unit: Unit, reason: Reason) -> Bool {
+  claim result
+    == (old @dispatch.facts.can_drive(@truck.place(), unit)
+      and (reason == :emergency or old @dispatch.facts.can_spare(unit)))
+  claim if result {
+    @dispatch.visit?.unit == unit and @dispatch.visit?.reason == reason
+  } else {
+    identical(@dispatch, old @dispatch)
+  }
+
   if not @dispatch.facts.can_drive(@truck.place(), unit) { return false }
   if not @dispatch.redirect(unit, reason) { return false }
   @truck.turn_back()

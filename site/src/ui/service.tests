@@ -51,6 +51,21 @@ test "closing an area's last unit takes a confirmed emergency, and the clock wai
   expect text_of(tab, ".area.is-far text") == "Campsite | 255 m to G"
 }
 
+test "no key moves the clock behind the emergency's question, and Escape is a no" {
+  tab = open_tab("/")
+  skip(tab, 5)
+  tab.click("Send the truck to Camp West (J)")
+  expect tab.is_visible("Close Camp West (J) as an emergency?")
+  for key in ["s", "?", "p"] { tab.press(key) }
+  wait(2s)
+  expect text_of(tab, ".clock") == "15:15"
+  tab.press("escape")
+  expect text_of(tab, ".activity") == "Standing by"
+  tab.click("Play")
+  wait(1100ms)
+  expect text_of(tab, ".clock") == "15:16"
+}
+
 test "the truck isn't sent where mud keeps it from" {
   tab = open_tab("/")
   skip(tab, 5)
