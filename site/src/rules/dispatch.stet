@@ -20,8 +20,29 @@ pub type Dispatch { pub readonly facts: Facts, pub readonly visit: Visit? = none
       old @visit is some(given) and given.reason == :emergency and given.unit == visit.unit
     }
   }
+  // A unit stops working only when it's reported full.
+  claim every method except [report_full] {
+    every unit in old @facts.working { @facts.working.has(unit) }
+  }
+  // It works again just when pumping stops, if there's then room in its tank.
+  claim every method except [report_full] {
+    every unit: Unit {
+      if not old @facts.working.has(unit) {
+        @facts.working.has(unit)
+          == (old @is_pumping(unit) and not @is_pumping(unit) and @facts.percent(unit) < 100)
+      }
+    }
+  }
+  // A door is only shut for pumping when the crew says so.
+  claim every method except [report_pumping] {
+    every unit: Unit {
+      if @is_pumping(unit) { old @is_pumping(unit) }
+    }
+  }
 
 pub fn Dispatch.new(take ground: Ground, dips: [Level; Unit.all.size]) -> Dispatch {
+  claim result.visit is none and every unit: Unit { result.facts.working.has(unit) }
+
   var facts = Facts { ground, gauges: [Gauge(0); Unit.all.size], working: Unit.all }
   for unit in Unit.all { facts.gauges[Int(unit)] = Gauge(dips[Int(unit)]) }
   Dispatch { facts }
@@ -124,6 +145,17 @@ pub proof fn servicing_strands_nobody(dispatch: Dispatch, area: Area) {
   }
 }
 
+// Whether a visit has come through a change as it should: called off if it's routine and its unit
+// can no longer be spared, and otherwise left alone.
+spec fn is_kept_if_allowed(before: Visit?, after: Visit?, facts: Facts) -> Bool {
+  given = before else return after is none
+  if given.reason == :emergency or facts.can_spare(given.unit) {
+    after == before
+  } else {
+    after is none
+  }
+}
+
 // A routine visit is called off the moment that its unit can't be spared, even in mid-pump.
 fn reconsider(edit visit: Visit?, facts: Facts) {
   if visit is some(given) and given.reason == :routine and not facts.can_spare(given.unit) {
@@ -132,16 +164,22 @@ fn reconsider(edit visit: Visit?, facts: Facts) {
 }
 
 pub fn Dispatch.weather(edit self, rain: Rain) {
+  claim is_kept_if_allowed(old @visit, @visit, @facts)
+
   @facts.ground.weather(rain)
   reconsider(edit @visit, @facts)
 }
 
 pub fn Dispatch.lay_mats(edit self, path: Path) {
+  claim is_kept_if_allowed(old @visit, @visit, @facts)
+
   @facts.ground.lay_mats(path)
   reconsider(edit @visit, @facts)
 }
 
 pub fn Dispatch.lift_mats(edit self, path: Path) {
+  claim is_kept_if_allowed(old @visit, @visit, @facts)
+
   @facts.ground.lift_mats(path)
   reconsider(edit @visit, @facts)
 }
@@ -150,6 +188,12 @@ pub fn Dispatch.count_door(edit self, unit: Unit) { @facts.gauges[Int(unit)].cou
 
 // A steward has found the tank full, and locked the door.
 pub fn Dispatch.report_full(edit self, unit: Unit) {
+  claim every other: Unit {
+    @facts.working.has(other) == (other != unit and old @facts.working.has(other))
+  }
+
+  claim is_kept_if_allowed(old @visit, @visit, @facts)
+
   @facts.gauges[Int(unit)].dip(tank_size)
   @facts.working = without(@facts.working, unit)
   reconsider(edit @visit, @facts)
@@ -159,6 +203,7 @@ pub fn Dispatch.report_full(edit self, unit: Unit) {
 pub fn Dispatch.take_next_call(edit self, truck_at: Place) {
   claim @is_emergency() == old @is_emergency()
   claim if old @visit is none { @visit?.unit == old @facts.schedule(truck_at).first()?.unit }
+  claim if old @visit is not none { identical(self, old self) }
 
   if @visit is not none { return }
   call = @facts.schedule(truck_at).first() else return
@@ -192,6 +237,9 @@ pub fn Dispatch.redirect(edit self, unit: Unit, reason: Reason) -> Bool {
 
 // The crew is at the unit with its door shut, and has measured this level.
 pub fn Dispatch.report_pumping(edit self, level: Level) {
+  claim @visit?.unit == old @visit?.unit and @visit?.reason == old @visit?.reason
+  claim if @visit is some(visit) { visit.is_pumping }
+
   if edit @visit is some(visit) {
     visit.is_pumping = true
     @facts.gauges[Int(visit.unit)].dip(level)

@@ -1,5 +1,5 @@
 // Which units the truck should visit, and in what order.
-import ./cover { can_be_spared, distance, nearest, relying_on, without }
+import ./cover { can_be_spared, distance, has_one_near, has_route, nearest, relying_on, without }
 import ./gauge { Gauge }
 import ./ground { Ground }
 import ./plan { Area, Place, Unit }
@@ -14,10 +14,21 @@ pub data Facts { ground: Ground, gauges: [Gauge; Unit.all.size], working: List<U
 pub fn Facts.percent(self, unit: Unit) -> Int { @gauges[Int(unit)].percent() }
 
 pub fn Facts.can_spare(self, unit: Unit) -> Bool {
+  spec network = @ground.network(:wheelchair)
+  spec rest = without(@working, unit)
+  claim result == every area: Area {
+    has_route(network, area, rest) == has_route(network, area, @working)
+      and has_one_near(network, area, rest) == has_one_near(network, area, @working)
+  }
+
+  claim if not @working.has(unit) { result }
+
   can_be_spared(@ground.network(:wheelchair), unit, @working)
 }
 
 pub fn Facts.relying_on(self, unit: Unit) -> List<Area> {
+  claim result.is_empty() == @can_spare(unit)
+
   relying_on(@ground.network(:wheelchair), unit, @working)
 }
 
