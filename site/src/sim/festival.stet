@@ -9,7 +9,7 @@ import ./diary { Diary }
 import ./forecast { Forecast }
 import ./programme
 import ./tanks { Tanks }
-import ./truck { Truck }
+import ./truck { Truck, knows_the_tanks, shuts_nobody_in }
 import ./visitors { Visitors }
 
 pub type Festival {
@@ -23,6 +23,8 @@ pub type Festival {
   pub readonly diary: Diary,
   rng: Rng,
 }
+  claim knows_the_tanks(@dispatch, @tanks)
+  claim shuts_nobody_in(@dispatch, @visitors)
   // An emergency never starts by itself.
   claim every method except [send_truck] {
     if @dispatch.is_emergency() { old @dispatch.is_emergency() }
@@ -67,6 +69,8 @@ pub fn Festival.run_until(edit self, time: Int) {
 fn Festival.update_diary(edit self) { @diary.update(@now, @dispatch, @truck.place()) }
 
 fn Festival.record_use(edit self, unit: Unit, use: F64) {
+  proved require not @dispatch.is_pumping(unit) and not @visitors.is_occupied(unit)
+
   @tanks.fill(unit, use)
   @dispatch.count_door(unit)
   if @tanks.level(unit) == tank_size { @dispatch.report_full(unit) }

@@ -45,10 +45,14 @@ pub fn Trip.unit(self) -> Unit? {
   }
 }
 
+pub fn Trip.is_inside(self, unit: Unit) -> Bool { @stage is :inside(used, _) and used == unit }
+
 pub fn Trip.is_over(self) -> Bool { @stage is :served(_) | :gave_up }
 
 // Spends one tick moving or waiting. Going in and coming out are visitors.stet's business.
 pub fn Trip.advance(edit self, now: Int, choices: Choices) {
+  claim every unit: Unit { @is_inside(unit) == old @is_inside(unit) }
+
   match @stage {
     :travelling(_) => @traveller.roll(wheelchair_speed)
     :stranded | :queueing(_, _) => @waited += 1
@@ -72,6 +76,8 @@ pub fn Trip.steer(edit self, now: Int, choices: Choices) {
 
 // Leaves the back of a queue, if another unit is clearly the better bet.
 pub fn Trip.reconsider_queue(edit self, now: Int, choices: Choices) {
+  claim every unit: Unit { @is_inside(unit) == old @is_inside(unit) }
+
   :queueing(unit, _) = @stage else return
   (other, effort) = @efforts(choices).min_by(((_, effort)) => effort) else return
   if effort + worth_moving_for < metres_per_person_ahead * choices.ahead[Int(unit)] {

@@ -63,8 +63,32 @@ pub fn Truck.goal(self, dispatch: Dispatch) -> Place? {
   }
 }
 
+// A unit is open exactly when its tank really has room and the truck isn't pumping it. One that's
+// being pumped has just been dipped.
+pub spec fn knows_the_tanks(dispatch: Dispatch, tanks: Tanks) -> Bool {
+  every unit: Unit {
+    if dispatch.is_pumping(unit) {
+      dispatch.facts.gauges[Int(unit)].estimate() == tanks.levels[Int(unit)]
+        and (tanks.levels[Int(unit)] < tank_size or not dispatch.facts.working.has(unit))
+    } else {
+      dispatch.facts.working.has(unit) == (tanks.levels[Int(unit)] < tank_size)
+    }
+  }
+}
+
+pub spec fn shuts_nobody_in(dispatch: Dispatch, visitors: Visitors) -> Bool {
+  every unit: Unit {
+    if visitors.is_occupied(unit) {
+      dispatch.facts.working.has(unit) and not dispatch.is_pumping(unit)
+    }
+  }
+}
+
 // Does one tick's work.
 pub fn Truck.work(edit self, edit dispatch: Dispatch, edit tanks: Tanks, visitors: Visitors) {
+  claim if knows_the_tanks(old dispatch, old tanks) { knows_the_tanks(dispatch, tanks) }
+  claim if shuts_nobody_in(old dispatch, visitors) { shuts_nobody_in(dispatch, visitors) }
+
   @traveller.roll(truck_speed)
   if dispatch.visit is some(visit) and not dispatch.facts.can_drive(@place(), visit.unit) {
     dispatch.end_visit()

@@ -5,14 +5,14 @@ import ../rules/traveller { Traveller }
 import ./trip { Choices, Trip }
 
 pub type Visitors { pub readonly active: List<Trip> = [], pub readonly finished: List<Trip> = [] }
+  // A unit takes one person at a time.
+  claim every unit: Unit { @active.count(trip => trip.is_inside(unit)) <= 1 }
 
 pub fn Visitors.new() -> Visitors { Visitors {} }
 
 pub fn Visitors.all(self) -> List<Trip> { @finished + @active }
 
-pub fn Visitors.is_occupied(self, unit: Unit) -> Bool {
-  @active.any(trip => trip.stage is :inside(used, _) and used == unit)
-}
+pub fn Visitors.is_occupied(self, unit: Unit) -> Bool { @active.any(trip => trip.is_inside(unit)) }
 
 pub fn Visitors.queue_length(self, unit: Unit) -> Int { @queue_at(unit).size }
 
@@ -38,6 +38,8 @@ pub fn Visitors.add(
   network: Network,
   open: [Unit],
 ) {
+  claim every unit: Unit { @is_occupied(unit) == old @is_occupied(unit) }
+
   id = @active.size + @finished.size
   var trip = Trip { id, area, began: now, stay, use, traveller: Traveller(area.place) }
   ahead = @bound_for_each_unit()
@@ -47,6 +49,12 @@ pub fn Visitors.add(
 
 // Returns each unit that someone has just left, with how much they used it.
 pub fn Visitors.let_out(edit self, now: Int) -> List<(Unit, F64)> {
+  claim every unit: Unit {
+    if @is_occupied(unit) { old @is_occupied(unit) }
+  }
+
+  claim every left in result { old @is_occupied(left.0) and not @is_occupied(left.0) }
+
   var uses = List<(Unit, F64)>()
   for edit trip in @active {
     if trip.stage is :inside(unit, until) and now >= until {
@@ -59,9 +67,18 @@ pub fn Visitors.let_out(edit self, now: Int) -> List<(Unit, F64)> {
 }
 
 pub fn Visitors.advance(edit self, now: Int, network: Network, open: [Unit]) {
+  claim every unit: Unit { @is_occupied(unit) == old @is_occupied(unit) }
+
   ahead = @bound_for_each_unit()
-  for edit trip in @active { trip.advance(now, Choices { network, open, ahead }) }
+  for edit trip in @active {
+    invariant every unit: Unit { @is_occupied(unit) == old @is_occupied(unit) }
+
+    trip.advance(now, Choices { network, open, ahead })
+  }
+
   for unit in open {
+    invariant every other: Unit { @is_occupied(other) == old @is_occupied(other) }
+
     edit last = @active[@queue_at(unit).last() else continue]
     last.reconsider_queue(now, Choices { network, open, ahead })
   }
@@ -72,6 +89,10 @@ pub fn Visitors.advance(edit self, now: Int, network: Network, open: [Unit]) {
 
 // Each open unit that's free takes whoever has been in its queue longest.
 pub fn Visitors.let_in(edit self, now: Int, open: [Unit]) {
+  claim every unit: Unit {
+    if @is_occupied(unit) { old @is_occupied(unit) or open.has(unit) }
+  }
+
   for unit in open {
     if @is_occupied(unit) { continue }
     edit trip = @active[@queue_at(unit).first() else continue]
