@@ -2,7 +2,7 @@
 import ./plan { Path, Place }
 import ./routes { Network }
 
-pub data Leg { path: Path, metres_done: Int = 0 }
+pub data Leg { path: Path, metres_done: Size = 0 }
 
 // `place` is where the traveller is, or else the end of the leg that they're on. If a path closes
 // under someone, they finish it, so routes are always planned from `place`.
@@ -13,7 +13,12 @@ pub fn Traveller.new(place: Place) -> Traveller { Traveller { place } }
 
 pub fn Traveller.is_at(self, place: Place) -> Bool { @leg is none and @place == place }
 
-pub fn Traveller.roll(edit self, metres: Int) {
+// Whether they've just started on a path that isn't one of these.
+pub spec fn Traveller.is_straying(self, open: [Path]) -> Bool {
+  @leg is some(leg) and leg.metres_done == 0 and not open.has(leg.path)
+}
+
+pub fn Traveller.roll(edit self, metres: Size) {
   claim @place == old @place
   claim if @leg is some(leg) { old @leg?.path == leg.path }
 
@@ -26,7 +31,7 @@ pub fn Traveller.roll(edit self, metres: Int) {
 // Starts on the next path toward `goal`, and returns it. That's the only way onto a path.
 pub fn Traveller.set_out(edit self, network: Network, goal: Place) -> Path? {
   claim match result {
-    some(path) => network.open.has(path) and path.touches(old @place) and @leg?.path == path
+    some(path) => network.open.has(path) and path.touches(old @place) and @leg == Leg { path }
     none => identical(self, old self)
   }
 

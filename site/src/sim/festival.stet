@@ -46,6 +46,12 @@ pub fn Festival.ground(self) -> read Ground { @dispatch.facts.ground }
 
 // The truck acts between one person coming out and the next going in, so a queue can't keep it out.
 pub fn Festival.tick(edit self) {
+  // Nobody starts along a path that's closed to them.
+  claim if not old @is_over() {
+    @visitors.keep_to(@ground().network(:wheelchair).open)
+      and not @truck.traveller.is_straying(@ground().network(:truck).open)
+  }
+
   if @is_over() { return }
   @dispatch.weather(@rain())
   @now += 1

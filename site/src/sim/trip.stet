@@ -49,9 +49,18 @@ pub fn Trip.is_inside(self, unit: Unit) -> Bool { @stage is :inside(used, _) and
 
 pub fn Trip.is_over(self) -> Bool { @stage is :served(_) | :gave_up }
 
+// Only someone who's travelling is on a path, and nobody waits past their patience.
+pub spec fn Trip.fits_its_stage(self) -> Bool {
+  (@traveller.leg is none or @stage is :travelling(_))
+    and (@waited < patience or @stage == :gave_up)
+}
+
 // Spends one tick moving or waiting. Going in and coming out are visitors.stet's business.
 pub fn Trip.advance(edit self, now: Int, choices: Choices) {
   claim every unit: Unit { @is_inside(unit) == old @is_inside(unit) }
+  claim if old @fits_its_stage() {
+    @fits_its_stage() and not @traveller.is_straying(choices.network.open)
+  }
 
   match @stage {
     :travelling(_) => @traveller.roll(wheelchair_speed)

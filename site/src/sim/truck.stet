@@ -88,6 +88,8 @@ pub spec fn shuts_nobody_in(dispatch: Dispatch, visitors: Visitors) -> Bool {
 pub fn Truck.work(edit self, edit dispatch: Dispatch, edit tanks: Tanks, visitors: Visitors) {
   claim if knows_the_tanks(old dispatch, old tanks) { knows_the_tanks(dispatch, tanks) }
   claim if shuts_nobody_in(old dispatch, visitors) { shuts_nobody_in(dispatch, visitors) }
+  claim identical(dispatch.facts.ground, old dispatch.facts.ground)
+  claim not @traveller.is_straying(dispatch.facts.ground.network(:truck).open)
 
   @traveller.roll(truck_speed)
   if dispatch.visit is some(visit) and not dispatch.facts.can_drive(@place(), visit.unit) {

@@ -1,5 +1,5 @@
 // Everyone who has set out for a toilet today, and the queues that they make.
-import ../rules/plan { Area, Place, Unit }
+import ../rules/plan { Area, Path, Place, Unit }
 import ../rules/routes { Network }
 import ../rules/traveller { Traveller }
 import ./trip { Choices, Trip }
@@ -7,12 +7,18 @@ import ./trip { Choices, Trip }
 pub type Visitors { pub readonly active: List<Trip> = [], pub readonly finished: List<Trip> = [] }
   // A unit takes one person at a time.
   claim every unit: Unit { @active.count(trip => trip.is_inside(unit)) <= 1 }
+  claim every trip in @active { trip.fits_its_stage() }
 
 pub fn Visitors.new() -> Visitors { Visitors {} }
 
 pub fn Visitors.all(self) -> List<Trip> { @finished + @active }
 
 pub fn Visitors.is_occupied(self, unit: Unit) -> Bool { @active.any(trip => trip.is_inside(unit)) }
+
+// Whether everyone who has just started on a path has taken one of these.
+pub spec fn Visitors.keep_to(self, open: [Path]) -> Bool {
+  every trip in @active { not trip.traveller.is_straying(open) }
+}
 
 pub fn Visitors.queue_length(self, unit: Unit) -> Int { @queue_at(unit).size }
 
@@ -39,6 +45,7 @@ pub fn Visitors.add(
   open: [Unit],
 ) {
   claim every unit: Unit { @is_occupied(unit) == old @is_occupied(unit) }
+  claim if old @keep_to(network.open) { @keep_to(network.open) }
 
   id = @active.size + @finished.size
   var trip = Trip { id, area, began: now, stay, use, traveller: Traveller(area.place) }
@@ -68,16 +75,21 @@ pub fn Visitors.let_out(edit self, now: Int) -> List<(Unit, F64)> {
 
 pub fn Visitors.advance(edit self, now: Int, network: Network, open: [Unit]) {
   claim every unit: Unit { @is_occupied(unit) == old @is_occupied(unit) }
+  claim @keep_to(network.open)
 
   ahead = @bound_for_each_unit()
-  for edit trip in @active {
+  for at, edit trip in @active {
+    invariant every other in @active { other.fits_its_stage() }
     invariant every unit: Unit { @is_occupied(unit) == old @is_occupied(unit) }
+    invariant every moved in @active[..at] { not moved.traveller.is_straying(network.open) }
 
     trip.advance(now, Choices { network, open, ahead })
   }
 
   for unit in open {
+    invariant every trip in @active { trip.fits_its_stage() }
     invariant every other: Unit { @is_occupied(other) == old @is_occupied(other) }
+    invariant @keep_to(network.open)
 
     edit last = @active[@queue_at(unit).last() else continue]
     last.reconsider_queue(now, Choices { network, open, ahead })
@@ -92,6 +104,8 @@ pub fn Visitors.let_in(edit self, now: Int, open: [Unit]) {
   claim every unit: Unit {
     if @is_occupied(unit) { old @is_occupied(unit) or open.has(unit) }
   }
+
+  claim @active.map(trip => trip.traveller) == old @active.map(trip => trip.traveller)
 
   for unit in open {
     if @is_occupied(unit) { continue }
