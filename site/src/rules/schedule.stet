@@ -11,7 +11,11 @@ pub const due_percent = 60
 // A unit is working unless it has been reported full.
 pub data Facts { ground: Ground, gauges: [Gauge; Unit.all.size], working: List<Unit> }
 
-pub fn Facts.percent(self, unit: Unit) -> Int { @gauges[Int(unit)].percent() }
+pub fn Facts.percent(self, unit: Unit) -> Int {
+  claim result * 1500 <= @gauges[Int(unit)].estimate() < (result + 1) * 1500
+
+  @gauges[Int(unit)].percent()
+}
 
 pub fn Facts.can_spare(self, unit: Unit) -> Bool {
   spec network = @ground.network(:wheelchair)
@@ -38,6 +42,12 @@ pub fn Facts.can_drive(self, from: Place, unit: Unit) -> Bool {
 
 // A unit's users are its own area, and any other that has no nearer unit, if they can reach it.
 fn uses(network: Network, area: Area, unit: Unit, others: [Unit]) -> Bool {
+  claim result
+    == (network.distance(area.place, unit.place) is some(own)
+      and (unit.area == area or every rival in others {
+        if network.distance(area.place, rival.place) is some(theirs) { own <= theirs }
+      }))
+
   metres = distance(network, area, unit) else return false
   other = nearest(network, area, others) else return true
   unit.area == area or metres <= other.metres
@@ -76,6 +86,9 @@ pub fn fallback(network: Network, unit: Unit, working: [Unit]) -> Int? {
 pub data Call { unit: Unit, percent: Int, fallback: Int? }
 
 pub fn Facts.call_for(self, unit: Unit) -> Call {
+  claim result.unit == unit and result.percent == @percent(unit)
+  claim result.fallback == fallback(@ground.network(:wheelchair), unit, @working)
+
   Call {
     unit,
     percent: @percent(unit),
@@ -86,6 +99,9 @@ pub fn Facts.call_for(self, unit: Unit) -> Call {
 pub type Standing = scheduled | held | unreachable | not_due
 
 pub fn Facts.standing(self, unit: Unit, truck_at: Place) -> Standing {
+  claim (result == :not_due) == (@percent(unit) < 60)
+  claim (result == :held) == (@percent(unit) >= 60 and not @can_spare(unit))
+
   if @percent(unit) < due_percent { return :not_due }
   if not @can_spare(unit) { return :held }
   if @can_drive(truck_at, unit) { :scheduled } else { :unreachable }
@@ -96,14 +112,28 @@ spec fn is_in_order(first: Call, second: Call) -> Bool {
   first.fallback is none or (first.fallback is some(a) and second.fallback is some(b) and a > b)
 }
 
+// No visit on the schedule would take away an area's last unit, or its last within 150 m.
+pub proof fn scheduled_visits_leave_a_toilet(facts: Facts, truck_at: Place, area: Area) {
+  spec network = facts.ground.network(:wheelchair)
+  claim every call in facts.schedule(truck_at) {
+    spec rest = without(facts.working, call.unit)
+    (if has_route(network, area, facts.working) { has_route(network, area, rest) })
+      and (if has_one_near(network, area, facts.working) { has_one_near(network, area, rest) })
+  }
+}
+
 // The routine visits. The unit whose users would have furthest to go is first, and the fuller tank
 // breaks a tie.
 pub fn Facts.schedule(self, truck_at: Place) -> List<Call> {
   claim every call in result { call == @call_for(call.unit) }
   claim every unit: Unit {
     result.any(call => call.unit == unit)
-      == (@percent(unit) >= 60 and @can_spare(unit) and @can_drive(truck_at, unit))
+      == (@percent(unit) >= 60
+        and @can_spare(unit)
+        and @ground.network(:truck).distance(truck_at, unit.place) is not none)
   }
+
+  claim every unit: Unit { result.count(call => call.unit == unit) <= 1 }
 
   claim every at in 1..result.size { is_in_order(result[at - 1], result[at]) }
 
