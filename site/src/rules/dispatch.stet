@@ -33,6 +33,13 @@ pub type Dispatch { pub readonly facts: Facts, pub readonly visit: Visit? = none
       }
     }
   }
+  // Nothing but a door or a dip moves an estimate, and nothing but weather or mats changes a path.
+  claim every method except [count_door, report_full, report_pumping] {
+    @facts.gauges == old @facts.gauges
+  }
+  claim every method except [weather, lay_mats, lift_mats] {
+    identical(@facts.ground, old @facts.ground)
+  }
   // A door is only shut for pumping when the crew says so.
   claim every method except [report_pumping] {
     every unit: Unit {
@@ -184,7 +191,19 @@ pub fn Dispatch.lift_mats(edit self, path: Path) {
   reconsider(edit @visit, @facts)
 }
 
-pub fn Dispatch.count_door(edit self, unit: Unit) { @facts.gauges[Int(unit)].count_door() }
+spec fn other_gauges_match(before: Facts, after: Facts, unit: Unit) -> Bool {
+  every other: Unit {
+    other == unit or after.gauges[Int(other)] == before.gauges[Int(other)]
+  }
+}
+
+pub fn Dispatch.count_door(edit self, unit: Unit) {
+  claim @facts.gauges[Int(unit)].doors == old @facts.gauges[Int(unit)].doors + 1
+  claim @facts.percent(unit) >= old @facts.percent(unit)
+  claim other_gauges_match(old @facts, @facts, unit) and @visit == old @visit
+
+  @facts.gauges[Int(unit)].count_door()
+}
 
 // A steward has found the tank full, and locked the door.
 pub fn Dispatch.report_full(edit self, unit: Unit) {
@@ -192,6 +211,7 @@ pub fn Dispatch.report_full(edit self, unit: Unit) {
     @facts.working.has(other) == (other != unit and old @facts.working.has(other))
   }
 
+  claim @facts.percent(unit) == 100 and other_gauges_match(old @facts, @facts, unit)
   claim is_kept_if_allowed(old @visit, @visit, @facts)
 
   @facts.gauges[Int(unit)].dip(tank_size)
@@ -238,7 +258,13 @@ pub fn Dispatch.redirect(edit self, unit: Unit, reason: Reason) -> Bool {
 // The crew is at the unit with its door shut, and has measured this level.
 pub fn Dispatch.report_pumping(edit self, level: Level) {
   claim @visit?.unit == old @visit?.unit and @visit?.reason == old @visit?.reason
-  claim if @visit is some(visit) { visit.is_pumping }
+  claim if @visit is some(visit) {
+    visit.is_pumping
+      and @facts.gauges[Int(visit.unit)].estimate() == level
+      and other_gauges_match(old @facts, @facts, visit.unit)
+  } else {
+    identical(self, old self)
+  }
 
   if edit @visit is some(visit) {
     visit.is_pumping = true

@@ -20,6 +20,7 @@ pub fn Gauge.new(last_dip: Level) -> Gauge { Gauge { last_dip } }
 
 pub fn Gauge.estimate(self) -> Level {
   claim result >= @last_dip
+  claim result == min(150_000, @last_dip + @doors * @per_door)
 
   min(tank_size, @last_dip + @doors * @per_door)
 }
@@ -30,6 +31,7 @@ pub fn Gauge.percent(self) -> Int { percent_of_tank(@estimate()) }
 
 pub fn Gauge.count_door(edit self) {
   claim @doors == old @doors + 1 and @estimate() >= old @estimate()
+  claim @last_dip == old @last_dip and @per_door == old @per_door
 
   @doors += 1
 }

@@ -1,6 +1,6 @@
 // The state of the paths: their mud, their mats, and so who can use them.
 import ./plan { Path, Surface }
-import ./routes { Network }
+import ./routes { Network, length }
 
 pub type Wheels = wheelchair | truck
 
@@ -27,7 +27,11 @@ pub type Ground {
   for_wheelchairs: Network,
   for_truck: Network,
 }
-  claim @mats.sum(path => Int(path.metres)) <= stock_of_mats
+  claim @mats.sum(path => Int(path.metres)) <= 240
+  claim every path in @mats { path.surface is :grass | :trail }
+  // Only the weather changes the mud, and only the coordinator moves the mats.
+  claim every method except [weather] { @mud == old @mud }
+  claim every method except [lay_mats, lift_mats] { @mats == old @mats }
   // The networks are only a cache, and are never out of date.
   claim @for_wheelchairs.open == open_paths(:wheelchair, @mud, @mats)
   claim @for_truck.open == open_paths(:truck, @mud, @mats)
@@ -99,7 +103,10 @@ pub proof fn truck_uses_what_is_passable(ground: Ground, path: Path) {
 
 // Lets one tick of weather act on every path. The ground under a mat gets wet like any other.
 pub fn Ground.weather(edit self, rain: Rain) {
-  claim @mats == old @mats
+  // Rain never dries a path, and no path gets muddier without it.
+  claim every path: Path {
+    if rain == 0 { @mud_on(path) <= old @mud_on(path) } else { @mud_on(path) >= old @mud_on(path) }
+  }
 
   for path in Path.all {
     change = if rain == 0 { -drying_per_tick } else { rain * path.softness }
@@ -115,6 +122,11 @@ pub fn Ground.spare_mats(self) -> Int { stock_of_mats - @mats.sum(path => Int(pa
 pub fn takes_mats(path: Path) -> Bool { path.surface is :grass | :trail }
 
 pub fn Ground.can_lay_mats(self, path: Path) -> Bool {
+  claim result
+    == (path.surface is :grass | :trail
+      and not @mats.has(path)
+      and length(@mats) + path.metres <= 240)
+
   takes_mats(path) and not @mats.has(path) and path.metres <= @spare_mats()
 }
 
