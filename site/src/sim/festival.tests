@@ -1,4 +1,8 @@
+import ../rules/cover { Cover }
+import ../rules/plan { Place }
+import ../rules/traveller { Leg }
 import ./clock { at }
+import ./trip { Trip }
 import ./truck { truck_size }
 
 test "the truck drives to a unit, empties it, and opens it again" {
@@ -41,21 +45,23 @@ fn callers(festival: Festival) -> List<(Int, Area, Int)> {
   festival.visitors.all().sorted_by(trip => trip.id).map(trip => (trip.began, trip.area, trip.stay))
 }
 
-// Has the coordinator do something at random, about once in five minutes.
-fn meddle(edit festival: Festival, edit rng: Rng) {
+// Has the coordinator do something at random, about once in five minutes. Returns true if that was
+// a routine order for the truck, and it was accepted.
+fn meddle(edit festival: Festival, edit rng: Rng) -> Bool {
   path = Path.all[rng.below(Path.all.size)]
   unit = Unit.all[rng.below(Unit.all.size)]
   match rng.below(160) {
     0..=3 => festival.lay_mats(path)
     4 => if festival.ground().mats.first() is some(laid) { festival.lift_mats(copy laid) }
-    5 | 6 => _ = festival.send_truck(unit, :routine)
+    5 | 6 => return festival.send_truck(unit, :routine)
     7 => festival.unload_truck()
     else => {}
   }
+
+  false
 }
 
 fn expect_sane(festival: Festival) {
-  expect not festival.dispatch.is_emergency()
   expect 0 <= festival.truck.load <= truck_size
   for unit in Unit.all {
     inside = festival.visitors.active.count(trip => trip.stage is :inside(used, _) and used == unit)
@@ -77,12 +83,140 @@ test "through a day of meddling, nobody is in a shut unit or starts along a clos
   set_time_limit(120s)
   var festival = Festival(each(Forecast.fair, :showers, :washout), each(1, 2)), rng = random.new(9)
   while not festival.is_over() {
-    meddle(edit festival, edit rng)
+    _ = meddle(edit festival, edit rng)
     festival.tick()
     expect_sane(festival)
+    expect not festival.dispatch.is_emergency()
   }
 
   expect festival.visitors.finished.size > 600
+}
+
+// A day that's checked from outside. It has its own account of the emergencies that were called
+// and of the time that each area was flagged for.
+data Audit {
+  festival: Festival,
+  emergency: Unit? = none,
+  ticks_flagged: [Int; Area.all.size] = [0; Area.all.size],
+  ticks_with_last_unit_shut: Int = 0,
+}
+
+// How far a wheelchair is from each place. This reads only the plan, the mud and the mats, and
+// mustn't share code with the rules that it checks.
+fn plain_distances(ground: Ground, from: Place) -> List<Int> {
+  var metres = List.filled(Place.all.size, no_way), before = List<Int>()
+  metres[Int(from)] = 0
+  while metres != before {
+    before = metres
+    for path in Path.all {
+      if path.surface == :steps { continue }
+      if ground.mud_on(path) >= 5000 and not ground.mats.has(path) { continue }
+      (a, b) = (Int(path.from), Int(path.to))
+      metres[a] = min(metres[a], metres[b] + path.metres)
+      metres[b] = min(metres[b], metres[a] + path.metres)
+    }
+  }
+
+  metres
+}
+
+const no_way = 1_000_000
+
+fn plain_cover(metres: Int) -> Cover {
+  if metres <= 150 { :near } else if metres < no_way { :far } else { :cut_off }
+}
+
+fn Audit.check(edit self) {
+  dispatch = @festival.dispatch
+  if dispatch.visit?.unit != @emergency { @emergency = none }
+  expect dispatch.is_emergency() == (@emergency is not none)
+
+  pumped = Unit.all.first_where(unit => dispatch.is_pumping(unit))
+  if pumped is some(unit) { expect @festival.truck.traveller.is_at(unit.place) }
+  open = Unit.all.filter(unit => pumped != unit and @festival.tanks.level(unit) < tank_size)
+  for area in Area.all {
+    metres = plain_distances(@festival.ground(), area.place)
+    nearest = open.map(unit => metres[Int(unit.place)]).min() else no_way
+    expect (dispatch.nearest(area)?.metres else no_way) == nearest
+    expect dispatch.cover(area) == plain_cover(nearest)
+    expect dispatch.flagged().has(area) == (nearest > 150)
+
+    // The area is no worse off for the truck's being there, unless that's an emergency.
+    unit = pumped else continue
+    if not dispatch.facts.working.has(unit) { continue }
+    if plain_cover(min(nearest, metres[Int(unit.place)])) != plain_cover(nearest) {
+      expect @emergency == unit
+      @ticks_with_last_unit_shut += 1
+    }
+  }
+}
+
+// Now and then, sends the truck to an area's last unit, or gives its own visit again. Either may be
+// routine or an emergency.
+fn Audit.give_hard_order(edit self, edit rng: Rng) {
+  dispatch = @festival.dispatch
+  last_units = Unit.all.filter(unit => not dispatch.facts.can_spare(unit))
+  unit = match rng.below(60) {
+    0 if not last_units.is_empty() => last_units[rng.below(last_units.size)]
+    1 => dispatch.visit?.unit else return
+    else => return
+  }
+
+  reason = if rng.chance(0.5) { Reason.emergency } else { Reason.routine }
+  if @festival.send_truck(unit, reason) {
+    @emergency = if reason == :emergency { unit } else { none }
+  }
+}
+
+fn audited_day(forecast: Forecast, seed: Int) -> Audit {
+  var audit = Audit { festival: Festival(forecast, seed) }, rng = random.new(seed)
+  while not audit.festival.is_over() {
+    // A routine order for the emergency's own unit ends the emergency.
+    if meddle(edit audit.festival, edit rng) { audit.emergency = none }
+    audit.check()
+    audit.give_hard_order(edit rng)
+    audit.check()
+    for area in audit.festival.dispatch.flagged() { audit.ticks_flagged[Int(area)] += 1 }
+    audit.festival.tick()
+    expect_sane(audit.festival)
+    audit.check()
+  }
+
+  for area in Area.all {
+    expect audit.festival.diary.time_flagged(area, closing_time) == audit.ticks_flagged[Int(area)]
+  }
+
+  audit
+}
+
+test "through days with emergencies, flags are right, and only an emergency shuts a last unit" {
+  set_time_limit(120s)
+  days = [Forecast.showers, :washout].flat_map(sky => [audited_day(sky, 1), audited_day(sky, 2)])
+
+  // These make sure that the days met the hard cases.
+  expect days.all(day => day.ticks_with_last_unit_shut > 0)
+  expect days.any(day => day.festival.diary.entries.any(entry => entry.event is :called_off(_, _)))
+}
+
+test "the same holds for any crowd, in any weather" (forecast: Forecast, seed: Int) {
+  set_time_limit(120s)
+  _ = audited_day(forecast, seed)
+}
+
+test "someone who has just started along a matted path finishes it, though the mats are lifted" {
+  var festival = Festival(:washout, 1)
+  festival.lay_mats(:lantern_trail)
+  festival.run_until(at(16, 10))
+  while not festival.visitors.active.any(has_just_left_woodland) { festival.tick() }
+  id = festival.visitors.active.first_where(has_just_left_woodland)?.id
+  festival.lift_mats(:lantern_trail)
+  expect festival.dispatch.cover(:woodland) == :cut_off
+  festival.run_until(festival.now + 6)
+  expect festival.visitors.all().any(trip => id == trip.id and trip.traveller.is_at(:glade))
+}
+
+fn has_just_left_woodland(trip: Trip) -> Bool {
+  trip.traveller.place == :glade and trip.traveller.leg == Leg { path: :lantern_trail }
 }
 
 test "a truck that's on its way to unload early can be sent to a unit instead" {
