@@ -62,16 +62,24 @@ pub fn lay_mats(paths: [Path]) {
   for path in paths { @festival.lay_mats(path) }
 }
 
-pub fn lift_mats(path: Path) { @festival.lift_mats(path) }
+pub fn lift_mats(path: Path) {
+  flags_before = @festival.diary.flags_raised
+  @festival.lift_mats(path)
+  if pauses_since(flags_before) { @is_running = false }
+}
+
+// Whether the clock should stop for a flag that has gone up since there had been this many.
+fn pauses_since(flags_before: Int) -> Bool {
+  @pauses_for_flags and @festival.diary.flags_raised > flags_before
+}
 
 // Runs these ticks, unless the day ends or a new flag stops the clock first.
 fn advance(ticks: Int) {
   for _ in 0..ticks {
     flags_before = @festival.diary.flags_raised
     @festival.tick()
-    has_new_flag = @festival.diary.flags_raised > flags_before
     if @festival.is_over() { show_dialog(:report) }
-    if @festival.is_over() or (has_new_flag and @pauses_for_flags) {
+    if @festival.is_over() or pauses_since(flags_before) {
       @is_running = false
       return
     }

@@ -59,3 +59,20 @@ test "a visit that becomes an emergency in mid-pump is recorded as that, and isn
   diary.update(2, dispatch, :yard)
   expect diary.events() == [Event.dipped(:glade, 50, 60), :emergency(:glade)]
 }
+
+test "an amber flag that turns red counts as a new one, but a red one that turns amber doesn't" {
+  var amber = quiet_day()
+  for unit in Unit.all {
+    if unit != :market { amber.report_full(unit) }
+  }
+
+  var red = copy amber, diary = Diary(amber)
+  red.report_full(:market)
+
+  // The Market is in easy reach of the Front Gate and the Food Village, and far from the other
+  // four.
+  diary.update(1, red, :yard)
+  expect diary.flags_raised == 6
+  diary.update(2, amber, :yard)
+  expect diary.flags_raised == 6
+}

@@ -38,6 +38,22 @@ test "lifting mats flags an area at once, with the clock stopped" {
   expect text_of(tab, ".flags h2") == "Woodland has no reachable toilet"
 }
 
+test "lifting mats stops a running clock if that flags an area, unless it's told not to pause" {
+  pauses = each(true, false)
+  tab = open_tab("/")
+  tab.click("Lay mats on Lantern Trail, 65 m")
+  tab.click("Lay mats on Stall Row, 75 m")
+  skip(tab, 3)
+  if pauses { tab.click("Pause for flags") }
+  wait(1s)  // The map would take a quick second click on a path as a double click, and zoom.
+  tab.click("Play")
+  tab.click("Lift the mats from Stall Row, 75 m")
+  expect tab.is_visible("Pause")
+  tab.click("Lift the mats from Lantern Trail, 65 m")
+  expect text_of(tab, ".flags h2") == "Woodland has no reachable toilet"
+  expect tab.is_visible("Play") == pauses
+}
+
 test "every flagged area is listed, and the advice says when the mats won't stretch" {
   tab = open_tab("/")
   tab.click("Lay mats on Mill Trail, 95 m")
