@@ -48,3 +48,18 @@ test "a place is an island if it's cut off from every area and every open unit" 
   expect is_island(dispatch, :glade) and mats_off_island(dispatch, :glade) == [Path.brook_side]
   expect not is_island(dispatch, :woodland) and not is_island(dispatch, :camp_north)
 }
+
+test "a unit is worth reopening if wheelchairs can get to it, whether or not the truck can" {
+  // Only trails lead to the Woodland.
+  expect unit_to_reopen(after_rain(0, [Unit.glade, :hilltop]), :woodland) == :glade
+}
+
+test "a unit that's far off is only worth reopening for an area that's cut off" {
+  // The Big Top's only way out is over these mats, to the Food Village. That's 60 m short of both
+  // the Kitchens and the Cider Bar, which makes 215 m in all.
+  var dispatch = after_rain(200, [Unit.kitchens])
+  for path in [Path.mill_meadow, :mill_trail] { dispatch.lay_mats(path) }
+  expect dispatch.cover(:big_top) == :far and unit_to_reopen(dispatch, :big_top) is none
+  for unit in Unit.all { dispatch.report_full(unit) }
+  expect unit_to_reopen(dispatch, :big_top) == :kitchens
+}

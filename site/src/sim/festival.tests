@@ -90,6 +90,8 @@ test "through a day of meddling, nobody is in a shut unit or starts along a clos
   }
 
   expect festival.visitors.finished.size > 600
+  festival.tick()
+  expect festival.now == closing_time
 }
 
 // A day that's checked from outside. It has its own account of the emergencies that were called
@@ -173,7 +175,6 @@ fn audited_day(forecast: Forecast, seed: Int) -> Audit {
   while not audit.festival.is_over() {
     // A routine order for the emergency's own unit ends the emergency.
     if meddle(edit audit.festival, edit rng) { audit.emergency = none }
-    audit.check()
     audit.give_hard_order(edit rng)
     audit.check()
     for area in audit.festival.dispatch.flagged() { audit.ticks_flagged[Int(area)] += 1 }

@@ -55,3 +55,10 @@ test "the truck waits for whoever is inside" {
 
   expect round.activity() == :at_the_door(:market)
 }
+
+test "a truck that mud has cut off from the yard takes the calls that it can still get to" {
+  var round = Round(soaked(300))
+  round.truck = Truck { traveller: Traveller(:glade) }
+  round.work()
+  expect round.activity() == :pumping(:glade)
+}

@@ -1,5 +1,7 @@
-import test_tabs { css, open_tab, wait }
+import test_tabs { becomes_true, css, open_tab, wait }
 import ../helpers { skip, text_of }
+import ../sim/clock { at }
+import ../sim/festival { Festival }
 
 with test_tabs
 
@@ -76,6 +78,59 @@ test "an area whose last unit has filled is flagged, and the truck can be sent f
   tab.click("Send the truck to Market (F)")
   tab.click("Send truck to empty Stage Left (A)")
   expect text_of(tab, "[data-group=current] .name") == "Stage Left"
+}
+
+test "an amber flag alone is enough to take down the all-clear" {
+  tab = open_tab("/")
+  for order in ["Lantern Trail, 65 m", "Mill Meadow, 60 m", "Right Field, 70 m"] {
+    tab.click("Lay mats on {order}")
+  }
+
+  skip(tab, 5)
+  expect text_of(tab, ".flags h2") == all_clear
+  tab.click("Send the truck to Camp West (J)")
+  tab.click("Close it and pump")
+  tab.click("Play")
+  expect becomes_true(20s, () => text_of(tab, ".activity") == "Pumping Camp West (J)")
+  expect text_of(tab, ".flags h2") == "Campsite: the nearest toilet is 255 m away"
+}
+
+test "a full truck that mud has cut off from the yard is flagged, and has nothing up next" {
+  tab = open_tab("/")
+  skip(tab, 13)
+  tab.click("Send the truck to Glade (D)")
+  skip(tab, 3)
+  expect text_of(tab, ".activity") == "Full, and cut off from the yard"
+  expect tab.is_visible("The truck can't get to the yard to unload")
+  expect text_of(tab, "[data-group=next] .name") == ""
+
+  // It's at Camp North, so even the Cider Bar, which is on a hard track, is out of its reach.
+  expect text_of(tab, "[data-group=unreachable] .name") == "Stage Left | Hilltop | Cider Bar"
+  tab.click(css(".flag:last-child button"))
+  expect text_of(tab, ".activity") == "Driving to the yard to unload"
+  expect not tab.is_visible("The truck can't get to the yard to unload")
+}
+
+test "all through a washout, the flags and the map show what the rules have worked out" {
+  set_time_limit(120s)
+  tab = open_tab("/")
+  tab.click("New day")
+  tab.click("Washout")
+  tab.click("Open the gates")
+  var festival = Festival(:washout, 1)
+  for hour in 15..=22 {
+    skip(tab, 4)
+    festival.run_until(at(hour, 0))
+    flagged = festival.dispatch.flagged()
+    expect tab.count(css(".flag[data-area]")) == flagged.size
+    expect tab.is_visible(all_clear) == flagged.is_empty()
+    for area in Area.all {
+      cover = festival.dispatch.cover(area).name
+      expect tab.count(css(".area.is-{cover}[data-area={area.name}]")) == 1
+      expect tab.count(css(".flag.is-{cover}[data-area={area.name}]"))
+        == (if flagged.has(area) { 1 } else { 0 })
+    }
+  }
 }
 
 test "people whom mud has caught between areas are flagged too" {
