@@ -147,5 +147,13 @@ pub fn Facts.schedule(self, truck_at: Place) -> List<Call> {
     if @standing(unit, truck_at) == :scheduled { calls.push(@call_for(unit)) }
   }
 
-  calls.sorted_by(call => (call.fallback is not none, -(call.fallback else 0), -call.percent))
+  ordered =
+    calls.sorted_by(call => (call.fallback is not none, -(call.fallback else 0), -call.percent))
+
+  // Sorting neither adds a call nor drops one.
+  prove every unit: Unit {
+    ordered.any(call => call.unit == unit) == (@standing(unit, truck_at) == :scheduled)
+  }
+
+  ordered
 }

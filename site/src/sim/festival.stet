@@ -55,7 +55,16 @@ pub fn Festival.tick(edit self) {
   if @is_over() { return }
   @dispatch.weather(@rain())
   @now += 1
-  for (unit, use) in @visitors.let_out(@now) { @record_use(unit, use) }
+  uses = @visitors.let_out(@now)
+  for (unit, use) in uses {
+    // Whoever has just come out wasn't in the unit that's being pumped.
+    invariant every left in uses {
+      not @dispatch.is_pumping(left.0) and not @visitors.is_occupied(left.0)
+    }
+
+    @record_use(unit, use)
+  }
+
   @truck.work(edit @dispatch, edit @tanks, @visitors)
 
   open = @dispatch.open_units()
@@ -76,6 +85,9 @@ fn Festival.update_diary(edit self) { @diary.update(@now, @dispatch, @truck.plac
 
 fn Festival.record_use(edit self, unit: Unit, use: F64) {
   proved require not @dispatch.is_pumping(unit) and not @visitors.is_occupied(unit)
+  claim every other: Unit {
+    if @dispatch.is_pumping(other) { old @dispatch.is_pumping(other) }
+  }
 
   @tanks.fill(unit, use)
   @dispatch.count_door(unit)
