@@ -122,3 +122,10 @@ test "an area's last unit is held open though it's due, until mats give the area
   expect tab.texts(css(".log span"))[0]
     == "Visit called off: Stage Left (A) is now the last in reach of Main Stage."
 }
+
+test "Enter on an area's last unit asks about an emergency, and doesn't answer too" {
+  tab = open_tab("/")
+  skip(tab, 5)
+  tab.press_in(css(".cabin[data-unit=camp_west]"), "enter")
+  expect tab.is_visible("Close Camp West (J) as an emergency?")
+}
