@@ -1,5 +1,7 @@
-import test_tabs { css, open_tab }
+import test_tabs { BrowserTab, css, open_tab, wait }
 import ../helpers { first_day_at, skip, text_of }
+import ../rules/ground { takes_mats }
+import ../rules/plan { Path }
 import ../sim/clock { at }
 import ./geometry { outline }
 
@@ -44,4 +46,43 @@ test "a cabin is filled to its estimate" {
   tab = open_tab("/")
   expect text_of(tab, ".cabin[data-unit=welfare] .reading") == "~60%"
   expect tab.attribute(css(".cabin[data-unit=welfare] .level"), "height") == "22.8"  // Of 38.
+}
+
+// What the page says of the orders that it has been given.
+fn orders_shown(tab: BrowserTab) -> Text {
+  text_of(tab, ".activity, .mats-left, .flags h2, dialog[open] h2")
+}
+
+test "on every button that the page draws for itself, Enter and Space do just what a click does" {
+  set_time_limit(120s)
+  key = each("enter", "space")
+  (clicked, keyed) = (open_tab("/"), open_tab("/", browser: "keyboard"))
+  skip(clicked, 5)
+  skip(keyed, 5)
+  buttons = Unit.all.map(unit => css(".cabin[data-unit={unit.name}]"))
+    + Path.all.filter(takes_mats).map(path => css("[data-path={path.name}] .handle"))
+  expect clicked.count(css("[role=button]")) == buttons.size
+
+  var questions = 0
+  for button in buttons {
+    clicked.click(button)
+    keyed.press_in(button, key)
+    expect orders_shown(keyed) == orders_shown(clicked)
+    if clicked.is_visible("Keep it open") { questions += 1 }
+    back_out(clicked)
+    back_out(keyed)
+  }
+
+  expect questions > 0
+}
+
+// Declines any question and lifts any mats, so that the next button has its full effect.
+fn back_out(tab: BrowserTab) {
+  lift = css(".handle[aria-label^=Lift]")
+  if tab.is_visible("Keep it open") { tab.click("Keep it open") }
+  if tab.count(lift) > 0 { tab.press_in(lift, "space") }
+
+  // A tooltip or a toast could cover the next button.
+  tab.press("escape")
+  wait(10s)
 }
