@@ -67,7 +67,7 @@ view Handle(path: Path) {
     aria-label="{@order}, {path.metres} m"
     data-tip="{@order}, {path.metres} m. {surface_note(path.surface)}"
     on.click={toggle_mats(path)}
-    on.keydown.enter={toggle_mats(path)}
+    on.keydown.enter.prevent={toggle_mats(path)}
     on.keydown.space.prevent={toggle_mats(path)}
   />
 }

@@ -24,7 +24,7 @@ pub view Cabin(unit: Unit) {
     tabindex="0"
     aria-label="Toilet {unit_name(unit)}, {level_text(state.festival.dispatch, unit)}. Send the truck"
     on.click={orders.send_truck(unit)}
-    on.keydown.enter={orders.send_truck(unit)}
+    on.keydown.enter.prevent={orders.send_truck(unit)}
     on.keydown.space.prevent={orders.send_truck(unit)}
     transform="{moved_to(point_of(unit.place))} translate(0 -10)"
   >
