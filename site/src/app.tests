@@ -88,3 +88,14 @@ test "the timeline draws each shower, and the present, to scale" {
     and (shower.width - 50.0 * minute).abs() < 1.0
   expect (tab.bounding_box(css(".past div")).width - 90.0 * minute).abs() < 1.0
 }
+
+test "the keyboard can find out when the rain will stop" {
+  tab = open_tab("/")
+  tab.focus("Zoom in")
+  for _ in 0..15 {
+    if not tab.is_focused(css(".shower:first-child")) { tab.press("tab") }
+  }
+
+  wait(1s)
+  expect tab.texts(css("[role=tooltip]")) == ["Rain, 14:10 to 15:10"]
+}
