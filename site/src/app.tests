@@ -99,3 +99,17 @@ test "the keyboard can find out when the rain will stop" {
   wait(1s)
   expect tab.texts(css("[role=tooltip]")) == ["Rain, 14:10 to 15:10"]
 }
+
+test "on every screen, whatever has a tooltip is a stop for Tab" {
+  set_time_limit(120s)
+  mouse_only = css("[data-tip]:not(button:enabled, [tabindex='0']), [aria-hidden=true] [data-tip]")
+  tab = open_tab("/")
+  expect tab.count(mouse_only) == 0
+  skip(tab, 36)
+  for next in [
+    "Look over the site", "Mats", "Review", "Log", "Help", "Got it", "New day", "Cancel",
+  ] {
+    expect tab.count(mouse_only) == 0
+    tab.click(next)
+  }
+}
