@@ -21,7 +21,7 @@ path { fill: none; stroke-linecap: round; }
 .junction { fill: var(--track); stroke: #3c4a2440; stroke-width: 1.5; }
 .sign, .junction { pointer-events: none; }
 
-.reach { stroke: transparent; stroke-width: 28; }
-.handle { outline: none; cursor: pointer; }
+.reach { stroke: transparent; stroke-width: 28; outline: none; }
+.handle { cursor: pointer; }
 .handle:hover { stroke: #ffd23f77; }
-.handle:focus-visible { stroke: #1d5fc488; }
+.reach:focus-visible { stroke: #1d5fc488; }

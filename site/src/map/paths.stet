@@ -41,6 +41,9 @@ view Way(path: Path) {
       <path
         class="reach"
         d={@line}
+        role="img"
+        tabindex="0"
+        aria-label={path.label}
         data-tip="{path.label}, {path.metres} m. {surface_note(path.surface)}"
       />
     }

@@ -70,7 +70,7 @@ pub view Report() {
       <span class="is-cut_off">"no reachable toilet"</span>
     </p>
     <footer>
-      <button on.click={state.close_dialog()}>"Look over the site"</button>
+      <button autofocus on.click={state.close_dialog()}>"Look over the site"</button>
       <button class="primary" on.click={state.show_dialog(:new_day)}>"Play another day"</button>
     </footer>
   </Dialog>
@@ -90,12 +90,13 @@ view Strips(title: Str, festival: Festival) {
     for area in Area.all {
       <div class="strip" data-area={area.name}>
         <span>{area.label}</span>
-        <ol class="is-near" aria-hidden="true">
+        <ol class="is-near">
           for outage in festival.diary.outages(area, festival.now) key outage.from {
             <Span
               from={outage.from}
               to={outage.to}
               tip="Flagged"
+              aria-label={area.label}
               class="outage is-{outage.cover.name}"
             />
           }

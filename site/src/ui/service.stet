@@ -101,6 +101,7 @@ view UnitRow(unit: Unit) {
     </div>
     <div
       class="gauge"
+      tabindex="0"
       data-tip="Last dipped at {percent_of_tank(@gauge.last_dip)}%, plus {(F64(@gauge.per_door) / 1000.0).to_fixed(1)} litres for each door since"
     >
       <b class="level">{level_text(state.festival.dispatch, unit)}</b>

@@ -4,6 +4,7 @@ section { display: grid; grid-template: 2.2rem 1.35rem 1rem / auto minmax(44rem,
 .lane { position: relative; grid-column: 2; margin: 0; padding: 0; list-style: none; }
 .lane ~ .row-name, .lane ~ ol { grid-row: 2; }
 li { position: absolute; inset-block: 0; margin: 0; overflow: hidden; border-radius: 0.35rem; white-space: nowrap; }
+li:focus-visible { outline: 2px solid var(--foreground); outline-offset: -2px; }
 
 /* The hatching shows between the shows, which is when the crowd surges. */
 .shows { border-radius: 0.35rem; background: repeating-linear-gradient(135deg, #d9765c99 0 3px, transparent 3px 6px); }

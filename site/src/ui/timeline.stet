@@ -39,6 +39,7 @@ pub view Span(from: Int, to: Int, tip: Str, children: view() = view() {}, ...li)
   <li
     style.left="{percent_of_day(from)}%"
     style.width="{percent_of_day(to - from)}%"
+    tabindex="0"
     data-tip="{tip}, {time_text(from)} to {time_text(to)}"
     ...
   >
