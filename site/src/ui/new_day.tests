@@ -43,3 +43,12 @@ test "a new day forgets the trace from the last" {
   skip(tab, 1)
   expect tab.count(css(".trace")) == 0
 }
+
+test "the browser asks before a day that's under way is lost, and only then" {
+  set_time_limit(120s)
+  (quarters, questions) = each((0, 0), (1, 1), (36, 0))
+  tab = open_tab("/")
+  skip(tab, quarters)
+  tab.reload()
+  expect tab.browser_messages().count(message => message == "Leave site?") == questions
+}
