@@ -1,4 +1,5 @@
 // The day that's being played, and how fast its clock runs.
+import router
 import ./rules/dispatch { Reason }
 import ./rules/plan { Path, Unit }
 import ./sim/clock { minutes, ticks_per_minute }
@@ -84,6 +85,13 @@ fn advance(ticks: Int) {
       return
     }
   }
+}
+
+// Nothing is saved, so leaving the page ends the day.
+task guard_the_day {
+  run while @festival.is_under_way()
+
+  await router.ask_before_leaving("Leave, and end the day that you're playing?")
 }
 
 task keep_time {

@@ -40,6 +40,8 @@ pub fn Festival.new(forecast: Forecast, seed: Int) -> Festival {
 
 pub fn Festival.is_over(self) -> Bool { @now >= closing_time }
 
+pub fn Festival.is_under_way(self) -> Bool { @now > 0 and not @is_over() }
+
 pub fn Festival.rain(self) -> Rain { @forecast.rain_at(@now) }
 
 pub fn Festival.ground(self) -> read Ground { @dispatch.facts.ground }

@@ -26,7 +26,7 @@ pub view NewDay() {
         }
       </fieldset>
       <label><input type="checkbox" checked={edit @has_new_crowd}/>"Bring a different crowd"</label>
-      if state.festival.now > 0 and not state.festival.is_over() {
+      if state.festival.is_under_way() {
         <p class="warning">"This ends the day that you're playing."</p>
       }
       <footer>
