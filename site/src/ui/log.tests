@@ -22,12 +22,13 @@ test "the log sets the console's estimate beside what the dip found" {
   tab.click("Log")
 
   // The Hilltop is the busiest unit so far, so its estimate has had time to drift.
-  var festival = first_day_at(0), estimated = 0
-  while not festival.dispatch.is_pumping(:hilltop) {
-    estimated = festival.dispatch.facts.percent(:hilltop)
-    festival.tick()
-  }
+  var festival = first_day_at(0)
+  first_dip = festival.tanks.level(:hilltop)
+  while not festival.dispatch.is_pumping(:hilltop) { festival.tick() }
 
+  // The last of these came out as the truck was waiting.
+  doors = festival.visitors.finished.count(trip => trip.stage == :served(:hilltop))
+  estimated = (first_dip + 4000 * doors) / 1500
   found = festival.tanks.level(:hilltop) / 1500
   expect found != estimated
   expect tab.is_visible("Pumping Hilltop (C). Estimated {estimated}%, dipped at {found}%.")
