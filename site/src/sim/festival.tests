@@ -2,6 +2,7 @@ import ../rules/cover { Cover }
 import ../rules/plan { Place }
 import ../rules/traveller { Leg }
 import ./clock { at }
+import ./diary { Event }
 import ./trip { Trip }
 import ./truck { truck_size }
 
@@ -227,4 +228,32 @@ test "a truck that's on its way to unload early can be sent to a unit instead" {
   expect festival.truck.activity(festival.dispatch) == :returning
   expect festival.send_truck(:glade, :routine)
   expect festival.truck.activity(festival.dispatch) == :driving(:glade)
+}
+
+test "each visitor is one door, and every dip is logged beside an estimate that has them all" {
+  set_time_limit(120s)
+  var festival = Festival(each(Forecast.fair, :showers, :washout), each(1, 2)), rng = random.new(9)
+  while not festival.is_over() {
+    _ = meddle(edit festival, edit rng)
+    before = copy festival.dispatch
+    (finished, logged) = (festival.visitors.finished.size, festival.diary.entries.size)
+    festival.tick()
+
+    var dips = List<Event>()
+    for unit in Unit.all {
+      gauge = before.facts.gauges[Int(unit)]
+      served = festival.visitors.finished[finished..].count(trip => trip.stage == :served(unit))
+      level = festival.tanks.level(unit)
+      is_measured = level == 150_000 or festival.dispatch.is_pumping(unit)
+      expect festival.dispatch.facts.gauges[Int(unit)].doors
+        == (if is_measured { 0 } else { gauge.doors + served })
+
+      if before.is_pumping(unit) or not festival.dispatch.is_pumping(unit) { continue }
+      by_doors = min(100, (gauge.last_dip + (gauge.doors + served) * gauge.per_door) / 1500)
+      dips.push(:dipped(unit, if level == 150_000 { 100 } else { by_doors }, level / 1500))
+    }
+
+    events = festival.diary.entries[logged..].map(entry => entry.event)
+    expect events.filter(event => event is :dipped(_, _, _)) == dips
+  }
 }
