@@ -16,10 +16,12 @@ pub data Entry { time: Int, event: Event }
 
 data Snapshot { covers: List<Cover>, percents: List<Int>, working: List<Unit>, visit: Visit? }
 
+fn percents(dispatch: Dispatch) -> List<Int> { Unit.all.map(unit => dispatch.facts.percent(unit)) }
+
 fn Snapshot.new(dispatch: Dispatch) -> Snapshot {
   Snapshot {
     covers: Area.all.map(area => dispatch.cover(area)),
-    percents: Unit.all.map(unit => dispatch.facts.percent(unit)),
+    percents: percents(dispatch),
     working: dispatch.facts.working,
     visit: dispatch.visit,
   }
@@ -32,6 +34,9 @@ pub type Diary {
 }
 
 pub fn Diary.new(dispatch: Dispatch) -> Diary { Diary { last: Snapshot(dispatch) } }
+
+// A dip replaces an estimate, so the diary has to see the latest doors before the truck acts.
+pub fn Diary.note_estimates(edit self, dispatch: Dispatch) { @last.percents = percents(dispatch) }
 
 pub fn Diary.update(edit self, time: Int, dispatch: Dispatch, truck_at: Place) {
   latest = Snapshot(dispatch)

@@ -67,6 +67,7 @@ pub fn Festival.tick(edit self) {
     @record_use(unit, use)
   }
 
+  @diary.note_estimates(@dispatch)
   @truck.work(edit @dispatch, edit @tanks, @visitors)
 
   open = @dispatch.open_units()
