@@ -68,3 +68,10 @@ test "the back of a long queue moves to a unit that has just opened" {
   run(edit visitors, 7, 12, dry(), [Unit.welfare, :market])
   expect visitors.active.filter(trip => trip.unit() == :market).map(trip => trip.id) == [7, 8]
 }
+
+test "the first to reach a free unit goes in, however many are coming behind" {
+  var visitors = setting_out([Area.front_gate], dry(), [Unit.welfare])
+  for _ in 0..6 { visitors.add(:main_stage, 10, 1.0, 0, dry(), [Unit.welfare]) }
+  run(edit visitors, 1, 5, dry(), [Unit.welfare, :market])
+  expect visitors.active[0].is_inside(:welfare)
+}
