@@ -75,3 +75,28 @@ test "the first to reach a free unit goes in, however many are coming behind" {
   run(edit visitors, 1, 5, dry(), [Unit.welfare, :market])
   expect visitors.active[0].is_inside(:welfare)
 }
+
+type Few = Int where 0 <= it <= 15
+
+test "nobody leaves an open unit, unless those who are really ahead outweigh the way to another" (
+  groups: [(Area, Few); 3],
+  first: Unit,
+  others_open_at: Few,
+) {
+  network = dry()
+  areas = groups.flat_map(((area, size)) => List.filled(size, area))
+  var visitors = setting_out(areas, network, [first])
+  for now in 1..=60 {
+    before = copy visitors.active
+    open = Unit.all.filter(unit => unit == first or now >= others_open_at)
+    run(edit visitors, now, now, network, open)
+    for was in before {
+      left = was.unit() else continue
+      next = visitors.active.first_where(trip => trip.id == was.id)?.unit() else continue
+      if next == left { continue }
+      ahead =
+        visitors.active.count(trip => trip.unit() == left and trip.traveller.is_at(left.place))
+      expect network.distance(left.place, next.place) is some(metres) and metres < 45 * ahead
+    }
+  }
+}
