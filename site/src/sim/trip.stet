@@ -83,13 +83,14 @@ pub fn Trip.steer(edit self, now: Int, choices: Choices) {
   @head_for(goal, now, choices.network)
 }
 
-// Leaves the back of a queue, if another unit is clearly the better bet.
-pub fn Trip.reconsider_queue(edit self, now: Int, choices: Choices) {
+// Leaves the back of a queue, if another unit is clearly the better bet. `turn` is 1 for someone
+// who could go straight in.
+pub fn Trip.reconsider_queue(edit self, now: Int, turn: Int, choices: Choices) {
   claim every unit: Unit { @is_inside(unit) == old @is_inside(unit) }
 
   :queueing(unit, _) = @stage else return
   (other, effort) = @efforts(choices).min_by(((_, effort)) => effort) else return
-  if effort + worth_moving_for < metres_per_person_ahead * choices.ahead[Int(unit)] {
+  if effort + worth_moving_for < metres_per_person_ahead * turn {
     @head_for(other, now, choices.network)
   }
 }

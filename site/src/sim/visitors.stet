@@ -29,7 +29,7 @@ pub fn Visitors.stranded_at(self, place: Place) -> Int {
 fn Visitors.bound_for_each_unit(self) -> List<Int> {
   var counts = List.filled(Unit.all.size, 0)
   for trip in @active {
-    if trip.unit() is some(unit) { counts[Int(unit)] += 1 }
+    if not trip.is_over() and trip.unit() is some(unit) { counts[Int(unit)] += 1 }
   }
 
   counts
@@ -91,8 +91,10 @@ pub fn Visitors.advance(edit self, now: Int, network: Network, open: [Unit]) {
     invariant every other: Unit { @is_occupied(other) == old @is_occupied(other) }
     invariant @keep_to(network.open)
 
+    // People who are still on their way will join behind, so they don't count.
+    turn = @queue_length(unit) + (if @is_occupied(unit) { 1 } else { 0 })
     edit last = @active[@queue_at(unit).last() else continue]
-    last.reconsider_queue(now, Choices { network, open, ahead })
+    last.reconsider_queue(now, turn, Choices { network, open, ahead })
   }
 
   @finished.append(@active.filter(trip => trip.is_over()))

@@ -100,3 +100,11 @@ test "nobody leaves an open unit, unless those who are really ahead outweigh the
     }
   }
 }
+
+test "someone who has just come out is ahead of nobody" {
+  var visitors = setting_out([Area.front_gate], dry(), [Unit.welfare])
+  run(edit visitors, 1, 14, dry(), [Unit.welfare])
+  visitors.add(:front_gate, 10, 1.0, 14, Network([]), Unit.all)
+  run(edit visitors, 15, 15, dry(), Unit.all)
+  expect visitors.active.map(trip => trip.unit()) == [some(Unit.welfare)]
+}

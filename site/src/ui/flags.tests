@@ -105,7 +105,7 @@ test "a full truck that mud has cut off from the yard is flagged, and has nothin
   expect text_of(tab, "[data-group=next] .name") == ""
 
   // It's at Camp North, so even the Cider Bar, which is on a hard track, is out of its reach.
-  expect text_of(tab, "[data-group=unreachable] .name") == "Stage Left | Hilltop | Cider Bar"
+  expect text_of(tab, "[data-group=unreachable] .name") == "Stage Left | Cider Bar"
   tab.click(css(".flag:last-child button"))
   expect text_of(tab, ".activity") == "Driving to the yard to unload"
   expect not tab.is_visible("The truck can't get to the yard to unload")
