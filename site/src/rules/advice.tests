@@ -63,3 +63,13 @@ test "a unit that's far off is only worth reopening for an area that's cut off" 
   for unit in Unit.all { dispatch.report_full(unit) }
   expect unit_to_reopen(dispatch, :big_top) == :kitchens
 }
+
+test "advised mats that lead past the truck to another unit don't stop its pumping" {
+  var dispatch = after_rain(200, [Unit.hilltop])
+  expect dispatch.redirect(:glade, :routine)
+  dispatch.report_pumping(120_000)
+  advised = [Path.lantern_trail, :brook_side]
+  expect mats_for_area(dispatch, :woodland) == advised
+  for each_path in advised { dispatch.lay_mats(each_path) }  // As the flag's button does.
+  expect dispatch.facts.can_spare(:glade) and dispatch.is_pumping(:glade)
+}
