@@ -59,9 +59,7 @@ pub fn send_truck(unit: Unit, reason: Reason) -> Bool { @festival.send_truck(uni
 
 pub fn unload_truck() { @festival.unload_truck() }
 
-pub fn lay_mats(paths: [Path]) {
-  for path in paths { @festival.lay_mats(path) }
-}
+pub fn lay_mats(paths: [Path]) { @festival.lay_mats(paths) }
 
 pub fn lift_mats(path: Path) {
   flags_before = @festival.diary.flags_raised

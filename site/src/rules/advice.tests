@@ -39,7 +39,7 @@ test "laying the advised mats always improves an area's cover" (
   before = dispatch.cover(area)
   mats = mats_for_area(dispatch, area) else return
   if before == :near or length(mats) > dispatch.facts.ground.spare_mats() { return }
-  for path in mats { dispatch.lay_mats(path) }
+  dispatch.lay_mats(mats)
   expect Int(dispatch.cover(area)) < Int(before)
 }
 
@@ -58,7 +58,7 @@ test "a unit that's far off is only worth reopening for an area that's cut off" 
   // The Big Top's only way out is over these mats, to the Food Village. That's 60 m short of both
   // the Kitchens and the Cider Bar, which makes 215 m in all.
   var dispatch = after_rain(200, [Unit.kitchens])
-  for path in [Path.mill_meadow, :mill_trail] { dispatch.lay_mats(path) }
+  dispatch.lay_mats([:mill_meadow, :mill_trail])
   expect dispatch.cover(:big_top) == :far and unit_to_reopen(dispatch, :big_top) is none
   for unit in Unit.all { dispatch.report_full(unit) }
   expect unit_to_reopen(dispatch, :big_top) == :kitchens
@@ -70,6 +70,6 @@ test "advised mats that lead past the truck to another unit don't stop its pumpi
   dispatch.report_pumping(120_000)
   advised = [Path.lantern_trail, :brook_side]
   expect mats_for_area(dispatch, :woodland) == advised
-  for each_path in advised { dispatch.lay_mats(each_path) }  // As the flag's button does.
+  dispatch.lay_mats(advised)
   expect dispatch.facts.can_spare(:glade) and dispatch.is_pumping(:glade)
 }

@@ -46,7 +46,7 @@ test "pumping stops when mud closes the way to the other unit" {
 
 test "pumping stops when the mats to the other unit are lifted" {
   var dispatch = Dispatch(soaked(100), [0; Unit.all.size])
-  dispatch.lay_mats(:right_field)
+  dispatch.lay_mats([:right_field])
   dispatch = pumping(dispatch, :stage_left)
   dispatch.lift_mats(:right_field)
   expect dispatch.visit is none and dispatch.cover(:main_stage) == :near

@@ -103,8 +103,8 @@ fn Festival.add_visitor(edit self, area: Area, open: [Unit]) {
   @visitors.add(area, stay, use, @now, @dispatch.facts.ground.network(:wheelchair), open)
 }
 
-pub fn Festival.lay_mats(edit self, path: Path) {
-  @dispatch.lay_mats(path)
+pub fn Festival.lay_mats(edit self, paths: [Path]) {
+  @dispatch.lay_mats(paths)
   @update_diary()
 }
 

@@ -35,7 +35,7 @@ test "a truck that's sent to the yard unloads, and then goes back to work" {
 
 test "the coordinator's choices don't change who comes, or when" {
   var left_alone = Festival(:washout, 5), managed = Festival(:washout, 5)
-  managed.lay_mats(:pine_trail)
+  managed.lay_mats([:pine_trail])
   _ = managed.send_truck(:glade, :routine)
   left_alone.run_until(at(17, 0))
   managed.run_until(at(17, 0))
@@ -52,7 +52,7 @@ fn meddle(edit festival: Festival, edit rng: Rng) -> Bool {
   path = Path.all[rng.below(Path.all.size)]
   unit = Unit.all[rng.below(Unit.all.size)]
   match rng.below(160) {
-    0..=3 => festival.lay_mats(path)
+    0..=3 => festival.lay_mats([path])
     4 => if festival.ground().mats.first() is some(laid) { festival.lift_mats(copy laid) }
     5 | 6 => return festival.send_truck(unit, :routine)
     7 => festival.unload_truck()
@@ -207,7 +207,7 @@ test "the same holds for any crowd, in any weather" (forecast: Forecast, seed: I
 
 test "someone who has just started along a matted path finishes it, though the mats are lifted" {
   var festival = Festival(:washout, 1)
-  festival.lay_mats(:lantern_trail)
+  festival.lay_mats([:lantern_trail])
   festival.run_until(at(16, 10))
   while not festival.visitors.active.any(has_just_left_woodland) { festival.tick() }
   id = festival.visitors.active.first_where(has_just_left_woodland)?.id

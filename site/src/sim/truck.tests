@@ -38,7 +38,7 @@ test "a full truck that's cut off from the yard is stuck until there are mats" {
   round.truck = Truck { traveller: Traveller(:glade), load: truck_size }
   round.work()
   expect round.activity() == :stuck
-  round.dispatch.lay_mats(:badger_ride)
+  round.dispatch.lay_mats([:badger_ride])
   expect round.activity() == :returning
 }
 

@@ -25,7 +25,7 @@ test "the day ends with a report that compares it with one left alone" {
   skip(tab, 36)
 
   var ours = first_day_at(0), theirs = first_day_at(0)
-  ours.lay_mats(:right_field)
+  ours.lay_mats([:right_field])
   minutes = [watch_day(edit ours, :main_stage), watch_day(edit theirs, :main_stage)].map(
     ticks => (ticks + 3) / 4
   )
