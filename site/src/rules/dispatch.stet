@@ -180,10 +180,8 @@ pub fn Dispatch.weather(edit self, rain: Rain) {
 pub fn Dispatch.lay_mats(edit self, paths: [Path]) {
   claim is_kept_if_allowed(old @visit, @visit, @facts)
 
-  for path in paths {
-    @facts.ground.lay_mats(path)
-    reconsider(edit @visit, @facts)
-  }
+  for path in paths { @facts.ground.lay_mats(path) }
+  reconsider(edit @visit, @facts)
 }
 
 pub fn Dispatch.lift_mats(edit self, path: Path) {
