@@ -25,6 +25,7 @@ pub type Festival {
 }
   claim knows_the_tanks(@dispatch, @tanks)
   claim shuts_nobody_in(@dispatch, @visitors)
+  claim @truck.is_where_it_pumps(@dispatch)
   // An emergency never starts by itself.
   claim every method except [send_truck] {
     if @dispatch.is_emergency() { old @dispatch.is_emergency() }

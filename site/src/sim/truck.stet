@@ -84,12 +84,31 @@ pub spec fn shuts_nobody_in(dispatch: Dispatch, visitors: Visitors) -> Bool {
   }
 }
 
+pub spec fn Truck.is_where_it_pumps(self, dispatch: Dispatch) -> Bool {
+  every unit: Unit {
+    if dispatch.is_pumping(unit) { @traveller.leg is none and @traveller.place == unit.place }
+  }
+}
+
 // Does one tick's work.
 pub fn Truck.work(edit self, edit dispatch: Dispatch, edit tanks: Tanks, visitors: Visitors) {
   claim if knows_the_tanks(old dispatch, old tanks) { knows_the_tanks(dispatch, tanks) }
   claim if shuts_nobody_in(old dispatch, visitors) { shuts_nobody_in(dispatch, visitors) }
   claim identical(dispatch.facts.ground, old dispatch.facts.ground)
   claim not @traveller.is_straying(dispatch.facts.ground.network(:truck).open)
+  claim if old @is_where_it_pumps(dispatch) { @is_where_it_pumps(dispatch) }
+
+  // An idle truck takes the first call that it can get to from where it stands.
+  claim if old @activity(dispatch) == :idle {
+    dispatch.visit?.unit == old dispatch.facts.schedule(@traveller.place).first()?.unit
+  }
+
+  // The truck keeps to a visit until the tank is empty, unless mud closes its way.
+  claim if old dispatch.visit is some(given) and dispatch.visit?.unit != given.unit {
+    tanks.levels[Int(given.unit)] == 0
+      or dispatch.facts.ground.network(:truck).distance(old @traveller.place, given.unit.place)
+        is none
+  }
 
   @traveller.roll(truck_speed)
   if dispatch.visit is some(visit) and not dispatch.facts.can_drive(@place(), visit.unit) {
