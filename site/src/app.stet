@@ -4,6 +4,7 @@ import widgets/toasts { ToastList }
 import widgets/tooltips { Tooltips }
 import ./map/site_map { SiteMap }
 import ./rules/dispatch { Dispatch }
+import ./rules/plan { Unit }
 import ./state
 import ./ui/flags { Flags }
 import ./ui/help { Help, Welcome }
@@ -13,9 +14,15 @@ import ./ui/panels { Panels }
 import ./ui/report { Report }
 import ./ui/timeline { Timeline }
 import ./ui/toolbar { Toolbar }
+import ./ui/words { unit_name }
 
-// No handler, key or task can call an emergency unless the coordinator has said yes to one.
-claim before Dispatch.redirect(_, _, reason) { reason == :routine or dialog.confirm returned true }
+// No handler, key or task can call an emergency unless the coordinator has said yes to one at that
+// unit.
+claim before Dispatch.redirect(_, unit, reason) {
+  reason == :routine or dialog.confirm(title: question_about(unit)) returned true
+}
+
+spec fn question_about(unit: Unit) -> Text { "Close {unit_name(unit)} as an emergency?" }
 
 view Page() {
   <div class="console" on.keydown={keys.press(event)}>
