@@ -146,3 +146,20 @@ test "people whom mud has caught between areas are flagged too" {
   tab.click(css(".island button"))
   expect tab.count(css(".island")) == 0
 }
+
+test "even the Front Gate, which mud never cuts off, is flagged when its units have filled" {
+  set_time_limit(120s)
+  tab = open_tab("/")
+  tab.click("New day")
+  tab.click("Washout")
+  tab.click("Open the gates")
+
+  // After this start, the truck's round leaves the gate's units to fill by 19:45.
+  tab.click("Send the truck to Stage Left (A)")
+  skip(tab, 23)
+  expect tab.count(css(".cabin.is-full:is([data-unit=welfare], [data-unit=market])")) == 2
+
+  // To Kitchens: 60 + 110 + 85.
+  expect text_of(tab, ".flag[data-area=front_gate] h2")
+    == "Front Gate: the nearest toilet is 255 m away"
+}
