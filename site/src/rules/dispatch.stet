@@ -138,8 +138,8 @@ pub proof fn no_way_is_missed(dispatch: Dispatch, area: Area, unit: Unit, route:
 }
 
 // Outside an emergency, an area that could get to some working unit can get to an open one, and the
-// same goes for a unit within easy reach. So nobody is ever left without because of the truck.
-pub proof fn servicing_strands_nobody(dispatch: Dispatch, area: Area) {
+// same goes for a unit within easy reach. This says nothing of people who are between areas.
+pub proof fn servicing_strands_no_area(dispatch: Dispatch, area: Area) {
   require not dispatch.is_emergency()
 
   spec network = dispatch.facts.ground.network(:wheelchair)
