@@ -1,4 +1,4 @@
-import test_tabs { BrowserTab, css }
+import test_tabs { BrowserTab, becomes_true, css, open_tab }
 import ./sim/festival { Festival }
 
 // Skips ahead by this many quarters of an hour, without stopping for flags.
@@ -15,3 +15,22 @@ pub fn first_day_at(time: Int) -> Festival {
 }
 
 pub fn text_of(tab: BrowserTab, selector: Str) -> Text { tab.texts(css(selector)).join(" | ") }
+
+// Opens the page on a day of showers with this crowd. Each new crowd is the next after the last.
+pub fn open_showers(crowd: Int) -> BrowserTab {
+  tab = open_tab("/")
+  tab.set_frame_rate(4)
+  for _ in 1..crowd {
+    for step in ["New day", "Bring a different crowd", "Open the gates"] { tab.click(step) }
+  }
+
+  tab
+}
+
+// Plays at the slowest speed, through any flags, and stops as the clock turns to this time.
+pub fn play_until(tab: BrowserTab, time: Str) {
+  if tab.is_checked("Pause for flags") { tab.click("Pause for flags") }
+  tab.click("Play")
+  expect becomes_true(20s, () => text_of(tab, ".clock") == time)
+  tab.click("Pause")
+}

@@ -1,5 +1,5 @@
 import test_tabs { css, open_tab, wait }
-import ../helpers { first_day_at, skip, text_of }
+import ../helpers { first_day_at, open_showers, play_until, skip, text_of }
 import ../sim/clock { at }
 
 with test_tabs
@@ -128,4 +128,21 @@ test "Enter on an area's last unit asks about an emergency, and doesn't answer t
   skip(tab, 5)
   tab.press_in(css(".cabin[data-unit=camp_west]"), "enter")
   expect tab.is_visible("Close Camp West (J) as an emergency?")
+}
+
+test "a unit that mud has cut off from every area is held open for its queue" {
+  set_time_limit(120s)
+  tab = open_showers(29)
+  skip(tab, 4)
+  play_until(tab, "15:09")
+  expect text_of(tab, ".activity") == "Standing by" and tab.count(css(".island")) == 0
+  expect text_of(tab, "[data-group=held] [data-unit=stage_left] :is(.stake, .level)")
+    == "Last in reach of 10 people | ~61%"
+  expect text_of(tab, ".cabin[data-unit=stage_left] .queue") == "10"
+  expect tab.count(css(".cabin[data-unit=stage_left] .is-lit")) == 1
+
+  // Left Field has dried, and an area is named in place of the people.
+  play_until(tab, "15:24")
+  expect text_of(tab, "[data-group=held] [data-unit=stage_left] .stake")
+    == "Last in reach of Main Stage"
 }
