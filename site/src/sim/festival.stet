@@ -9,6 +9,7 @@ import ./diary { Diary }
 import ./forecast { Forecast }
 import ./programme
 import ./tanks { Tanks }
+import ./trip { Trip }
 import ./truck { Truck, knows_the_tanks, shuts_nobody_in }
 import ./visitors { Visitors }
 
@@ -37,6 +38,21 @@ pub fn Festival.new(forecast: Forecast, seed: Int) -> Festival {
   tanks = Tanks(edit rng)
   dispatch = Dispatch(Ground.dry(), tanks.levels)
   Festival { forecast, seed, diary: Diary(dispatch), dispatch, tanks, rng }
+}
+
+// Outside an emergency, anyone who's looking for a toilet and can reach a working one can reach an
+// open one. Someone on a path counts from the end that they're heading for.
+pub proof fn servicing_strands_nobody(festival: Festival, trip: Trip) {
+  require not festival.dispatch.is_emergency() and festival.visitors.active.has(trip)
+  require trip.stage is :travelling(_) | :queueing(_, _) | :stranded
+
+  spec network = festival.ground().network(:wheelchair)
+  spec from = trip.traveller.place
+  claim if festival.dispatch.facts.working.any(
+    unit => network.distance(from, unit.place) is not none
+  ) {
+    festival.dispatch.open_units().any(unit => network.distance(from, unit.place) is not none)
+  }
 }
 
 pub fn Festival.is_over(self) -> Bool { @now >= closing_time }

@@ -3,7 +3,6 @@ import ../rules/plan { Place }
 import ../rules/traveller { Leg }
 import ./clock { at }
 import ./diary { Event }
-import ./trip { Trip }
 import ./truck { truck_size }
 
 test "the truck drives to a unit, empties it, and opens it again" {
@@ -102,6 +101,7 @@ data Audit {
   emergency: Unit? = none,
   ticks_flagged: [Int; Area.all.size] = [0; Area.all.size],
   ticks_with_last_unit_shut: Int = 0,
+  ticks_held_for_people: Int = 0,
 }
 
 // How far a wheelchair is from each place. This reads only the plan, the mud and the mats, and
@@ -152,6 +152,31 @@ fn Audit.check(edit self) {
       @ticks_with_last_unit_shut += 1
     }
   }
+
+  @check_people()
+}
+
+// A unit that's someone's only one is shut by nothing but an emergency, and no other unit is kept
+// from the truck, unless an area relies on it.
+fn Audit.check_people(edit self) {
+  dispatch = @festival.dispatch
+  looking = @festival.visitors.active.filter(trip => trip.stage is not :inside(_, _))
+  var relying = [0; Unit.all.size]
+  for place in Place.all {
+    people = looking.count(trip => trip.traveller.place == place)
+    if people == 0 { continue }
+    metres = plain_distances(@festival.ground(), place)
+    [only] = dispatch.facts.working.filter(unit => metres[Int(unit.place)] < no_way) else continue
+    relying[Int(only)] += people
+  }
+
+  for unit in Unit.all {
+    people = relying[Int(unit)]
+    if people > 0 and dispatch.visit?.unit == unit { expect @emergency == unit }
+    if not dispatch.facts.relying_on(unit).is_empty() { continue }
+    expect dispatch.facts.can_spare(unit) == (people == 0)
+    if people > 0 and dispatch.facts.percent(unit) >= 60 { @ticks_held_for_people += 1 }
+  }
 }
 
 // Now and then, sends the truck to an area's last unit, or gives its own visit again. Either may be
@@ -197,6 +222,7 @@ test "through days with emergencies, flags are right, and only an emergency shut
 
   // These make sure that the days met the hard cases.
   expect days.all(day => day.ticks_with_last_unit_shut > 0)
+  expect days.any(day => day.ticks_held_for_people > 0)
   expect days.any(day => day.festival.diary.entries.any(entry => entry.event is :called_off(_, _)))
 }
 
