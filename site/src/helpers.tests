@@ -34,3 +34,9 @@ pub fn play_until(tab: BrowserTab, time: Str) {
   expect becomes_true(20s, () => text_of(tab, ".clock") == time)
   tab.click("Pause")
 }
+
+// Skips ahead until a flag stops the clock at this time.
+pub fn skip_to_flag_at(tab: BrowserTab, time: Str) {
+  while text_of(tab, ".clock") < time { tab.click("Skip 15 min") }
+  expect text_of(tab, ".clock") == time
+}

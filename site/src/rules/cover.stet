@@ -1,5 +1,5 @@
-// Whether each area has a toilet that a wheelchair user can reach.
-import ./plan { Area, Unit }
+// Whether each area, and each person, has a toilet that a wheelchair can reach.
+import ./plan { Area, Place, Unit }
 import ./routes { Network }
 
 pub const easy_reach = 150  // In metres.
@@ -69,6 +69,21 @@ pub fn relying_on(network: Network, unit: Unit, open: [Unit]) -> List<Area> {
 
 fn relies_on(network: Network, area: Area, unit: Unit, open: [Unit]) -> Bool {
   cover(network, area, without(open, unit)) != cover(network, area, open)
+}
+
+pub spec fn has_route_from(network: Network, place: Place, open: [Unit]) -> Bool {
+  any unit in open { network.distance(place, unit.place) is not none }
+}
+
+// Whether this is the only unit that someone at this place can reach, however far off it is.
+pub fn is_last_from(network: Network, place: Place, unit: Unit, open: [Unit]) -> Bool {
+  claim result
+    == (has_route_from(network, place, open)
+      and not has_route_from(network, place, without(open, unit)))
+
+  open.has(unit)
+    and network.distance(place, unit.place) is not none
+    and open.all(other => other == unit or network.distance(place, other.place) is none)
 }
 
 // Whether the unit can close and leave every area with the cover that it had.

@@ -7,7 +7,7 @@ import ./plan { Area, Path, Place, Unit }
 import ./routes { distance_is_shortest, leads, length }
 import ./schedule { Facts }
 
-// Only the coordinator can call an emergency, and only an emergency may close an area's last unit.
+// Only the coordinator can call an emergency, and only an emergency may close anyone's last unit.
 pub type Reason = routine | emergency
 
 pub data Visit { unit: Unit, reason: Reason, is_pumping: Bool = false }
@@ -40,6 +40,7 @@ pub type Dispatch { pub readonly facts: Facts, pub readonly visit: Visit? = none
   claim every method except [weather, lay_mats, lift_mats] {
     identical(@facts.ground, old @facts.ground)
   }
+  claim every method except [report_seekers] { @facts.seekers == old @facts.seekers }
   // A door is only shut for pumping when the crew says so.
   claim every method except [report_pumping] {
     every unit: Unit {
@@ -138,7 +139,7 @@ pub proof fn no_way_is_missed(dispatch: Dispatch, area: Area, unit: Unit, route:
 }
 
 // Outside an emergency, an area that could get to some working unit can get to an open one, and the
-// same goes for a unit within easy reach. This says nothing of people who are between areas.
+// same goes for a unit within easy reach.
 pub proof fn servicing_strands_no_area(dispatch: Dispatch, area: Area) {
   require not dispatch.is_emergency()
 
@@ -188,6 +189,13 @@ pub fn Dispatch.lift_mats(edit self, path: Path) {
   claim is_kept_if_allowed(old @visit, @visit, @facts)
 
   @facts.ground.lift_mats(path)
+  reconsider(edit @visit, @facts)
+}
+
+pub fn Dispatch.report_seekers(edit self, take places: List<Place>) {
+  claim @facts.seekers == places and is_kept_if_allowed(old @visit, @visit, @facts)
+
+  @facts.seekers = places
   reconsider(edit @visit, @facts)
 }
 

@@ -86,3 +86,14 @@ test "an order for the unit that's being pumped changes the reason, and pumping 
   expect dispatch.redirect(:stage_right, second)
   expect dispatch.visit == Visit { unit: :stage_right, reason: second, is_pumping: true }
 }
+
+test "pumping stops for someone who can reach no other unit, unless it's an emergency or full" {
+  (reason, is_full) = (each(Reason.routine, :emergency), each(false, true))
+  var dispatch = Dispatch(soaked(200), [0; Unit.all.size])
+  if is_full { dispatch.report_full(:glade) }
+  dispatch.lay_mats([:brook_side])
+  dispatch.report_seekers([Place.glade])
+  dispatch = pumping(dispatch, :glade, reason: reason)
+  dispatch.lift_mats(:brook_side)
+  expect dispatch.is_pumping(:glade) == (reason == :emergency or is_full)
+}

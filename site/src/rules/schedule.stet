@@ -1,5 +1,8 @@
 // Which units the truck should visit, and in what order.
-import ./cover { can_be_spared, distance, has_one_near, has_route, nearest, relying_on, without }
+import ./cover {
+  can_be_spared, distance, has_one_near, has_route, has_route_from, is_last_from, nearest,
+  relying_on, without,
+}
 import ./gauge { Gauge }
 import ./ground { Ground }
 import ./plan { Area, Place, Unit }
@@ -8,8 +11,17 @@ import ./routes { Network }
 pub const due_percent = 60
 
 // What the console knows. The tanks' true levels aren't here, so the schedule can't peek at them.
-// A unit is working unless it has been reported full.
-pub data Facts { ground: Ground, gauges: [Gauge; Unit.all.size], working: List<Unit> }
+// A unit is working unless it has been reported full. `seekers` has the place of each person who's
+// looking for a toilet.
+pub data Facts {
+  ground: Ground,
+  gauges: [Gauge; Unit.all.size],
+  working: List<Unit>,
+  seekers: List<Place> = [],
+}
+
+// Who a unit is the last in reach of. People are only counted where no area relies on it.
+pub type Reliance = areas(List<Area>) | people(Int)
 
 pub fn Facts.percent(self, unit: Unit) -> Int {
   claim result * 1500 <= @gauges[Int(unit)].estimate() < (result + 1) * 1500
@@ -20,20 +32,32 @@ pub fn Facts.percent(self, unit: Unit) -> Int {
 pub fn Facts.can_spare(self, unit: Unit) -> Bool {
   spec network = @ground.network(:wheelchair)
   spec rest = without(@working, unit)
-  claim result == every area: Area {
+  spec keeps_areas = every area: Area {
     has_route(network, area, rest) == has_route(network, area, @working)
       and has_one_near(network, area, rest) == has_one_near(network, area, @working)
   }
 
+  spec keeps_people = every place in @seekers {
+    has_route_from(network, place, rest) == has_route_from(network, place, @working)
+  }
+
+  claim result == (keeps_areas and keeps_people)
   claim if not @working.has(unit) { result }
 
-  can_be_spared(@ground.network(:wheelchair), unit, @working)
+  can_be_spared(@ground.network(:wheelchair), unit, @working) and @people_relying_on(unit) == 0
 }
 
-pub fn Facts.relying_on(self, unit: Unit) -> List<Area> {
-  claim result.is_empty() == @can_spare(unit)
+fn Facts.people_relying_on(self, unit: Unit) -> Int {
+  @seekers.count(place => is_last_from(@ground.network(:wheelchair), place, unit, @working))
+}
 
-  relying_on(@ground.network(:wheelchair), unit, @working)
+pub fn Facts.relying_on(self, unit: Unit) -> Reliance? {
+  claim (result is none) == @can_spare(unit)
+
+  areas = relying_on(@ground.network(:wheelchair), unit, @working)
+  if not areas.is_empty() { return :areas(areas) }
+  people = @people_relying_on(unit)
+  if people > 0 { :people(people) } else { none }
 }
 
 pub fn Facts.can_drive(self, from: Place, unit: Unit) -> Bool {

@@ -49,3 +49,14 @@ test "a unit that the truck can't get to isn't scheduled" {
   expect facts.standing(:glade, :yard) == :unreachable and order(facts).is_empty()
   expect facts.call_for(:glade).fallback == 0
 }
+
+test "a unit is held for those who can reach no other, however far off the other would be" {
+  var facts = facts_with(soaked(200), [(Unit.glade, 80), (:camp_north, 100)])
+  facts.seekers = [Place.glade, :camp_north, :camp_north, :woodland, :market]
+  facts.ground.lay_mats(:brook_side)
+  expect facts.standing(:glade, :glade) == :held and facts.relying_on(:glade) == Reliance.people(3)
+
+  // From the Glade to the Cider Bar is 175 m.
+  facts.ground.lay_mats(:badger_ride)
+  expect facts.standing(:glade, :glade) == :scheduled and facts.relying_on(:glade) is none
+}

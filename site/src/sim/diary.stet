@@ -2,26 +2,24 @@
 import ../rules/cover { Cover }
 import ../rules/dispatch { Dispatch, Visit }
 import ../rules/plan { Area, Place, Unit }
+import ../rules/schedule { Reliance }
 
 pub type Event =
   | cover_changed(Area, Cover)
   | filled(Unit)
   | dipped(unit: Unit, estimated_percent: Int, found_percent: Int)
   | emptied(Unit)
-  | called_off(unit: Unit, relying: List<Area>)
+  | called_off(unit: Unit, relying: Reliance)
   | turned_back(Unit)
   | emergency(Unit)
 
 pub data Entry { time: Int, event: Event }
 
-data Snapshot { covers: List<Cover>, percents: List<Int>, working: List<Unit>, visit: Visit? }
-
-fn percents(dispatch: Dispatch) -> List<Int> { Unit.all.map(unit => dispatch.facts.percent(unit)) }
+data Snapshot { percents: List<Int>, working: List<Unit>, visit: Visit? }
 
 fn Snapshot.new(dispatch: Dispatch) -> Snapshot {
   Snapshot {
-    covers: Area.all.map(area => dispatch.cover(area)),
-    percents: percents(dispatch),
+    percents: Unit.all.map(unit => dispatch.facts.percent(unit)),
     working: dispatch.facts.working,
     visit: dispatch.visit,
   }
@@ -31,14 +29,16 @@ pub type Diary {
   pub readonly entries: List<Entry> = [],
   pub readonly flags_raised: Int = 0,
   last: Snapshot,
+  covers: List<Cover>,
 }
 
-pub fn Diary.new(dispatch: Dispatch) -> Diary { Diary { last: Snapshot(dispatch) } }
+pub fn Diary.new(dispatch: Dispatch) -> Diary {
+  Diary { last: Snapshot(dispatch), covers: Area.all.map(area => dispatch.cover(area)) }
+}
 
-// A dip replaces an estimate, so the diary has to see the latest doors before the truck acts.
-pub fn Diary.note_estimates(edit self, dispatch: Dispatch) { @last.percents = percents(dispatch) }
-
-pub fn Diary.update(edit self, time: Int, dispatch: Dispatch, truck_at: Place) {
+// The diary has to see the units partway through a tick too. A dip replaces an estimate, and those
+// for whom a visit was called off may have gone in by the tick's end.
+pub fn Diary.note_units(edit self, time: Int, dispatch: Dispatch, truck_at: Place) {
   latest = Snapshot(dispatch)
   var events = List<Event>()
   for unit in @last.working {
@@ -47,14 +47,21 @@ pub fn Diary.update(edit self, time: Int, dispatch: Dispatch, truck_at: Place) {
 
   if ending_of(@last.visit, dispatch, truck_at) is some(event) { events.push(event) }
   if progress_of(@last, latest) is some(event) { events.push(event) }
-  for area in Area.all {
-    (before, after) = (@last.covers[Int(area)], latest.covers[Int(area)])
-    if after != before { events.push(:cover_changed(area, after)) }
-    if Int(after) > Int(before) { @flags_raised += 1 }
-  }
-
   @entries.append(events.map(event => Entry { time, event }))
   @last = latest
+}
+
+pub fn Diary.update(edit self, time: Int, dispatch: Dispatch, truck_at: Place) {
+  @note_units(time, dispatch, truck_at)
+  for area in Area.all {
+    (before, after) = (@covers[Int(area)], dispatch.cover(area))
+    if after != before {
+      @entries.push(Entry { time, event: :cover_changed(area, after) })
+    }
+
+    if Int(after) > Int(before) { @flags_raised += 1 }
+    @covers[Int(area)] = after
+  }
 }
 
 // Why the last visit has ended, if it has, and if that wasn't the coordinator's own doing.
@@ -65,8 +72,10 @@ fn ending_of(last_visit: Visit?, dispatch: Dispatch, truck_at: Place) -> Event? 
     return :emptied(visit.unit)
   }
 
-  relying = dispatch.facts.relying_on(visit.unit)
-  if visit.reason == :routine and not relying.is_empty() { return :called_off(visit.unit, relying) }
+  if visit.reason == :routine and dispatch.facts.relying_on(visit.unit) is some(relying) {
+    return :called_off(visit.unit, relying)
+  }
+
   if dispatch.facts.can_drive(truck_at, visit.unit) { none } else { :turned_back(visit.unit) }
 }
 

@@ -24,7 +24,7 @@ test "a visit that's called off is recorded with the area that needs the unit" {
   var diary = Diary(dispatch)
   dispatch.report_full(:hilltop)
   diary.update(1, dispatch, :yard)
-  expect diary.events() == [Event.filled(:hilltop), :called_off(:stage_right, [:big_top])]
+  expect diary.events() == [Event.filled(:hilltop), :called_off(:stage_right, :areas([:big_top]))]
 }
 
 test "an area's outages run from each flag to the next change, or to now" {

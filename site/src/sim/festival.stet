@@ -1,5 +1,6 @@
 // One day of the festival: the simulated world, and the console that watches over it.
 import random { Rng }
+import ../rules/cover { has_route_from }
 import ../rules/dispatch { Dispatch, Reason }
 import ../rules/gauge { tank_size }
 import ../rules/ground { Ground, Rain }
@@ -27,6 +28,7 @@ pub type Festival {
   claim knows_the_tanks(@dispatch, @tanks)
   claim shuts_nobody_in(@dispatch, @visitors)
   claim @truck.is_where_it_pumps(@dispatch)
+  claim @dispatch.facts.seekers == @visitors.seekers()
   // An emergency never starts by itself.
   claim every method except [send_truck] {
     if @dispatch.is_emergency() { old @dispatch.is_emergency() }
@@ -48,11 +50,11 @@ pub proof fn servicing_strands_nobody(festival: Festival, trip: Trip) {
 
   spec network = festival.ground().network(:wheelchair)
   spec from = trip.traveller.place
-  claim if festival.dispatch.facts.working.any(
-    unit => network.distance(from, unit.place) is not none
-  ) {
-    festival.dispatch.open_units().any(unit => network.distance(from, unit.place) is not none)
+  claim if has_route_from(network, from, festival.dispatch.facts.working) {
+    has_route_from(network, from, festival.dispatch.open_units())
   }
+
+  prove festival.dispatch.facts.seekers.has(from)
 }
 
 pub fn Festival.is_over(self) -> Bool { @now >= closing_time }
@@ -84,16 +86,23 @@ pub fn Festival.tick(edit self) {
     @record_use(unit, use)
   }
 
-  @diary.note_estimates(@dispatch)
+  @diary.note_units(@now, @dispatch, @truck.place())
   @truck.work(edit @dispatch, edit @tanks, @visitors)
 
   open = @dispatch.open_units()
   @visitors.advance(@now, @dispatch.facts.ground.network(:wheelchair), open)
   for area in Area.all {
-    if @rng.chance(programme.demand(area, @now)) { @add_visitor(area, open) }
+    invariant @visitors.keep_to(@dispatch.facts.ground.network(:wheelchair).open)
+
+    if not @rng.chance(programme.demand(area, @now)) { continue }
+    stay = @rng.between(7, 16)
+    use = 0.3 + 1.4 * @rng.float()
+    @visitors.add(area, stay, use, @now, @dispatch.facts.ground.network(:wheelchair), open)
   }
 
   @visitors.let_in(@now, open)
+  prove @visitors.keep_to(@dispatch.facts.ground.network(:wheelchair).open)
+  @dispatch.report_seekers(@visitors.seekers())
   @update_diary()
 }
 
@@ -114,12 +123,6 @@ fn Festival.record_use(edit self, unit: Unit, use: F64) {
   if @tanks.level(unit) == tank_size { @dispatch.report_full(unit) }
 }
 
-fn Festival.add_visitor(edit self, area: Area, open: [Unit]) {
-  stay = @rng.between(7, 16)
-  use = 0.3 + 1.4 * @rng.float()
-  @visitors.add(area, stay, use, @now, @dispatch.facts.ground.network(:wheelchair), open)
-}
-
 pub fn Festival.lay_mats(edit self, paths: [Path]) {
   @dispatch.lay_mats(paths)
   @update_diary()
@@ -130,7 +133,7 @@ pub fn Festival.lift_mats(edit self, path: Path) {
   @update_diary()
 }
 
-// Returns false if the truck can't get there, or a routine visit would close an area's last unit.
+// Returns false if the truck can't get there, or a routine visit would close anyone's last unit.
 pub fn Festival.send_truck(edit self, unit: Unit, reason: Reason) -> Bool {
   claim result
     == (old @dispatch.facts.can_drive(@truck.place(), unit)

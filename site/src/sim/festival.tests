@@ -1,8 +1,12 @@
 import ../rules/cover { Cover }
+import ../rules/gauge { Level }
+import ../rules/ground { soaked }
 import ../rules/plan { Place }
+import ../rules/schedule { Reliance }
 import ../rules/traveller { Leg }
 import ./clock { at }
 import ./diary { Event }
+import ./review { tally }
 import ./truck { truck_size }
 
 test "the truck drives to a unit, empties it, and opens it again" {
@@ -173,8 +177,12 @@ fn Audit.check_people(edit self) {
   for unit in Unit.all {
     people = relying[Int(unit)]
     if people > 0 and dispatch.visit?.unit == unit { expect @emergency == unit }
-    if not dispatch.facts.relying_on(unit).is_empty() { continue }
+    if dispatch.facts.relying_on(unit) is some(:areas(_)) { continue }
     expect dispatch.facts.can_spare(unit) == (people == 0)
+    if people > 0 {
+      expect dispatch.facts.relying_on(unit) == Reliance.people(people)
+    }
+
     if people > 0 and dispatch.facts.percent(unit) >= 60 { @ticks_held_for_people += 1 }
   }
 }
@@ -282,4 +290,59 @@ test "each visitor is one door, and every dip is logged beside an estimate that 
     events = festival.diary.entries[logged..].map(entry => entry.event)
     expect events.filter(event => event is :dipped(_, _, _)) == dips
   }
+}
+
+// A dry spell in which only the Glade is due. Mud has cut it off from every area and every other
+// unit, but not from the truck. These people have just got there, and the first has gone in.
+fn cut_off_at_the_glade(stays: [Int]) -> Festival {
+  var festival = Festival(:fair, 1), dips: [Level; Unit.all.size] = [0; Unit.all.size]
+  dry = Ground.dry().network(:wheelchair)
+  for stay in stays {
+    festival.visitors.add(:woodland, stay, 1.0, 0, dry, [Unit.glade])
+  }
+
+  for _ in 0..6 { festival.visitors.advance(0, dry, [Unit.glade]) }
+  festival.visitors.let_in(0, [Unit.glade])
+  dips[Int(Unit.glade)] = 90_000
+  festival.dispatch = Dispatch(soaked(116), dips)
+  festival.dispatch.report_seekers(festival.visitors.seekers())
+  festival.diary = Diary(festival.dispatch)
+  festival
+}
+
+test "a unit is held for its last person until they've gone in, and is shut when they come out" {
+  var festival = cut_off_at_the_glade([10, 20])
+  festival.run_until(9)
+  expect festival.dispatch.facts.standing(:glade, :yard) == :held
+    and festival.dispatch.visit is none
+  expect festival.dispatch.facts.relying_on(:glade) == Reliance.people(1)
+  festival.tick()
+  expect festival.dispatch.facts.standing(:glade, :yard) == :scheduled
+  festival.run_until(29)
+  expect festival.truck.activity(festival.dispatch) == :at_the_door(:glade)
+  festival.tick()
+  expect festival.dispatch.is_pumping(:glade)
+}
+
+test "the opening day, left alone, ends with the figures that it always has" {
+  var festival = Festival(:showers, 1)
+  festival.run_until(closing_time)
+  totals = tally(festival.visitors.all())
+  expect (totals.served, totals.gave_up, totals.longest_journey) == (682, 70, 560)
+}
+
+test "a visit that's called off for someone is logged, though they go in on the same tick" {
+  // Brook Side is the last way out of the Glade, and the washout's first rain closes it.
+  var festival = cut_off_at_the_glade([at(14, 5) + 1, 20])
+  festival.forecast = :washout
+  festival.now = at(14, 5)
+  var ground = soaked(99)
+  ground.weather(9)
+  festival.dispatch = Dispatch(ground, [0; Unit.all.size])
+  festival.dispatch.report_seekers(festival.visitors.seekers())
+  expect festival.send_truck(:glade, :routine)
+  logged = festival.diary.entries.size
+  festival.tick()
+  expect festival.visitors.queue_length(:glade) == 0
+  expect festival.diary.entries[logged].event == :called_off(:glade, :people(1))
 }

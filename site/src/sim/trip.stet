@@ -47,6 +47,8 @@ pub fn Trip.unit(self) -> Unit? {
 
 pub fn Trip.is_inside(self, unit: Unit) -> Bool { @stage is :inside(used, _) and used == unit }
 
+pub fn Trip.is_seeking(self) -> Bool { @stage is :stranded | :travelling(_) | :queueing(_, _) }
+
 pub fn Trip.is_over(self) -> Bool { @stage is :served(_) | :gave_up }
 
 // Only someone who's travelling is on a path, and nobody waits past their patience.

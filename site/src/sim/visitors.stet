@@ -26,6 +26,17 @@ pub fn Visitors.stranded_at(self, place: Place) -> Int {
   @active.count(trip => trip.stage == :stranded and trip.traveller.place == place)
 }
 
+// Where each person is who's looking for a toilet. On a path, that's the end they're heading for.
+pub fn Visitors.seekers(self) -> List<Place> {
+  claim every place: Place {
+    result.has(place) == any trip in @active {
+      trip.stage is :travelling(_) | :queueing(_, _) | :stranded and trip.traveller.place == place
+    }
+  }
+
+  @active.filter(trip => trip.is_seeking()).map(trip => trip.traveller.place)
+}
+
 fn Visitors.bound_for_each_unit(self) -> List<Int> {
   var counts = List.filled(Unit.all.size, 0)
   for trip in @active {
@@ -61,6 +72,7 @@ pub fn Visitors.let_out(edit self, now: Int) -> List<(Unit, F64)> {
   }
 
   claim every left in result { old @is_occupied(left.0) and not @is_occupied(left.0) }
+  claim @seekers() == old @seekers()
 
   var uses = List<(Unit, F64)>()
   for edit trip in @active {

@@ -41,7 +41,7 @@ pub view Help() {
           "Levels are estimated from door counts, so a tank can fill sooner than it seems. A unit is due at {due_percent}%, and the truck goes first to the one whose users would have furthest to go if it closed."
         </p>
         <p>
-          "Pumping shuts a unit, so the last one in reach of an area is held open. Lay mats to give the area a second, or send the truck as an emergency."
+          "Pumping shuts a unit, so the last one in reach of an area, or of anyone who's looking for a toilet, is held open. Lay mats to give them a second, or send the truck as an emergency."
         </p>
         <h3>"Mats"</h3>
         <p>

@@ -3,7 +3,7 @@ import ../rules/cover { easy_reach }
 import ../sim/clock { time_text }
 import ../sim/diary { Event }
 import ../state
-import ./words { area_names, unit_name }
+import ./words { reliance_text, unit_name }
 
 pub view LogPanel() {
   live entries = state.festival.diary.entries
@@ -30,8 +30,8 @@ fn event_text(event: Event) -> Text {
     :dipped(unit, estimated, found) =>
       "Pumping {unit_name(unit)}. Estimated {estimated}%, dipped at {found}%."
     :emptied(unit) => "{unit_name(unit)} is empty and open."
-    :called_off(unit, areas) =>
-      "Visit called off: {unit_name(unit)} is now the last in reach of {area_names(areas)}."
+    :called_off(unit, relying) =>
+      "Visit called off: {unit_name(unit)} is now the last in reach of {reliance_text(relying)}."
     :turned_back(unit) => "Visit called off: mud keeps the truck from {unit_name(unit)}."
     :emergency(unit) => "You called an emergency visit to {unit_name(unit)}."
   }

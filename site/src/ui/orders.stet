@@ -5,7 +5,7 @@ import widgets/toasts
 import ../rules/advice { mats_for_truck }
 import ../rules/plan { Path, Unit }
 import ../state
-import ./words { area_names, path_names, unit_name }
+import ./words { path_names, reliance_text, unit_name }
 
 pub action send_truck(unit: Unit) {
   skip if running
@@ -30,11 +30,12 @@ fn explain_mud(unit: Unit) {
 }
 
 fn confirm_emergency(unit: Unit) -> Bool {
-  areas = area_names(state.festival.dispatch.facts.relying_on(unit))
+  relying = state.festival.dispatch.facts.relying_on(unit)
+    else panic("a routine visit is only refused if someone relies on the unit")
   state.show_dialog(:emergency)
   is_confirmed = await dialog.confirm(
     "Close {unit_name(unit)} as an emergency?",
-    detail: "It's the last unit in reach of {areas}, so routine servicing leaves it open. Pumping takes up to ten minutes. A tank that fills stays shut until the truck has been.",
+    detail: "It's the last unit in reach of {reliance_text(relying)}, so routine servicing leaves it open. Pumping takes up to ten minutes. A tank that fills stays shut until the truck has been.",
     accept: "Close it and pump",
     decline: "Keep it open",
     is_destructive: true,

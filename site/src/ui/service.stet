@@ -6,7 +6,7 @@ import ../rules/schedule { Standing, due_percent }
 import ../sim/truck { truck_size }
 import ../state
 import ./orders
-import ./words { activity_text, area_names, level_text, unit_name }
+import ./words { activity_text, level_text, reliance_text, unit_name }
 
 var shows_true_levels = false
 
@@ -135,8 +135,7 @@ fn basis_text(unit: Unit) -> Text {
 
 // What it costs people for this unit to be closed.
 fn stake_text(unit: Unit) -> Text {
-  relying = @facts.relying_on(unit)
-  if not relying.is_empty() { return "Last in reach of {area_names(relying)}" }
+  if @facts.relying_on(unit) is some(relying) { return "Last in reach of {reliance_text(relying)}" }
   match @facts.call_for(unit).fallback {
     none => "Its users have no other toilet"
     some(0) => "Cut off from {unit.area.label}"

@@ -1,5 +1,5 @@
 import test_tabs { css, open_tab, wait }
-import ../helpers { first_day_at, open_showers, play_until, skip, text_of }
+import ../helpers { first_day_at, open_showers, play_until, skip, skip_to_flag_at, text_of }
 import ../sim/clock { at }
 
 with test_tabs
@@ -69,7 +69,9 @@ test "no key moves the clock behind the emergency's question, and Escape is a no
 test "the truck isn't sent where mud keeps it from" {
   tab = open_tab("/")
   skip(tab, 5)
-  expect text_of(tab, "[data-group=unreachable] .name") == "Stage Left"
+
+  // Mud has shut its queue in as well, so it's held.
+  expect text_of(tab, "[data-group=held] .name") == "Stage Left"
   tab.click("Send the truck to Stage Left (A)")
   expect tab.is_visible(
     "Mud keeps the truck from Stage Left (A). Mats on Right Field would let it through."
@@ -145,4 +147,26 @@ test "a unit that mud has cut off from every area is held open for its queue" {
   play_until(tab, "15:24")
   expect text_of(tab, "[data-group=held] [data-unit=stage_left] .stake")
     == "Last in reach of Main Stage"
+}
+
+test "closing the last unit of people between areas takes a confirmed emergency" {
+  set_time_limit(120s)
+  tab = open_showers(29)
+  skip_to_flag_at(tab, "15:02")
+  before = text_of(tab, ".side")
+  tab.click("Send the truck to Stage Left (A)")
+  expect tab.is_visible("Close Stage Left (A) as an emergency?")
+  expect tab.has_text(css("dialog"), "It's the last unit in reach of 12 people,")
+  tab.click("Keep it open")
+  expect text_of(tab, ".side") == before
+
+  // Mats give the queue a way to Welfare, so the visit is routine until they're lifted.
+  tab.click("Lay mats on Hedge Side, 75 m")
+  tab.click("Send the truck to Stage Left (A)")
+  expect text_of(tab, "[data-group=current] :is(h3, .name)") == "Current visit | Stage Left"
+  tab.click("Lift the mats from Hedge Side, 75 m")
+  expect text_of(tab, ".activity") == "Standing by"
+  tab.click("Log")
+  expect tab.texts(css(".log span"))[0]
+    == "Visit called off: Stage Left (A) is now the last in reach of 12 people."
 }

@@ -2,7 +2,8 @@
 import ../rules/cover { Nearest }
 import ../rules/dispatch { Dispatch }
 import ../rules/ground { Ground }
-import ../rules/plan { Area, Path, Unit }
+import ../rules/plan { Path, Unit }
+import ../rules/schedule { Reliance }
 import ../sim/trip { Stage }
 import ../sim/truck { Activity }
 
@@ -27,7 +28,14 @@ pub fn listed(names: [Text]) -> Text {
 
 expect listed(["a"]) == "a" and listed(["a", "b", "c"]) == "a, b and c"
 
-pub fn area_names(areas: [Area]) -> Text { listed(areas.map(area => "{area.label}")) }
+pub fn reliance_text(reliance: Reliance) -> Text {
+  match reliance {
+    :areas(areas) => listed(areas.map(area => "{area.label}"))
+    :people(count) => count.with_noun("person", "people")
+  }
+}
+
+expect reliance_text(:people(1)) == "1 person"
 
 pub fn path_names(paths: [Path]) -> Text { listed(paths.map(path => "{path.label}")) }
 
