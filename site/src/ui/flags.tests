@@ -1,11 +1,12 @@
 import test_tabs { becomes_true, css, open_tab, wait }
-import ../helpers { skip, text_of }
+import ../helpers { open_showers, skip, skip_to_flag_at, text_of }
 import ../sim/clock { at }
 import ../sim/festival { Festival }
 
 with test_tabs
 
 const all_clear = "Every area has an open toilet within 150 m"
+const truck_cut_off = "Mud has cut the truck off from the yard"
 
 test "the clock stops on the tick that an area is cut off, and the advice mends it" {
   tab = open_tab("/")
@@ -162,4 +163,36 @@ test "even the Front Gate, which mud never cuts off, is flagged when its units h
   // To Kitchens: 60 + 110 + 85.
   expect text_of(tab, ".flag[data-area=front_gate] h2")
     == "Front Gate: the nearest toilet is 255 m away"
+}
+
+test "a truck that's cut off with room to spare is flagged, and stops the clock just once" {
+  set_time_limit(120s)
+  tab = open_showers(29)
+  var stops = List<Text>()
+  for _ in 0..6 {
+    tab.click("Skip 15 min")
+    stops.push("{text_of(tab, ".clock")} {text_of(tab, ".flags h2")}")
+  }
+
+  woodland = "Woodland has no reachable toilet"
+  stages = "Main Stage has no reachable toilet | Big Top has no reachable toilet"
+  expect stops[2..] == [
+    "14:44 {woodland}",
+    "14:58 {woodland} | {truck_cut_off}",
+    "15:02 {stages} | {woodland} | {truck_cut_off}",
+    "15:17 {stages} | {woodland} | {truck_cut_off}",
+  ]
+}
+
+test "people who are stranded between areas stop the clock just once" {
+  set_time_limit(120s)
+  tab = open_showers(29)
+  skip_to_flag_at(tab, "15:02")
+  for step in ["Send the truck to Stage Left (A)", "Close it and pump", "Play"] { tab.click(step) }
+  wait(10s)
+  expect text_of(tab, ".clock") == "15:05" and tab.is_visible("Play")
+  expect text_of(tab, ".island h2") == "12 people are stranded between areas"
+  tab.click("Play")
+  expect becomes_true(10s, () => text_of(tab, ".activity") != "Pumping Stage Left (A)")
+  expect text_of(tab, ".clock") == "15:10" and tab.is_visible("Pause")
 }
