@@ -13,6 +13,10 @@ pub type Event =
   | turned_back(Unit)
   | emergency(Unit)
 
+// What's flagged apart from areas: people who are stranded at a place, or a truck with no way to
+// the yard.
+pub type Trouble = stranded(Place) | truck_cut_off
+
 pub data Entry { time: Int, event: Event }
 
 data Snapshot { percents: List<Int>, working: List<Unit>, visit: Visit? }

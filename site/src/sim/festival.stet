@@ -1,12 +1,13 @@
 // One day of the festival: the simulated world, and the console that watches over it.
 import random { Rng }
+import ../rules/advice { is_island }
 import ../rules/cover { has_route_from }
 import ../rules/dispatch { Dispatch, Reason }
 import ../rules/gauge { tank_size }
 import ../rules/ground { Ground, Rain }
-import ../rules/plan { Area, Path, Unit }
+import ../rules/plan { Area, Path, Place, Unit }
 import ./clock { closing_time }
-import ./diary { Diary }
+import ./diary { Diary, Trouble }
 import ./forecast { Forecast }
 import ./programme
 import ./tanks { Tanks }
@@ -64,6 +65,18 @@ pub fn Festival.is_under_way(self) -> Bool { @now > 0 and not @is_over() }
 pub fn Festival.rain(self) -> Rain { @forecast.rain_at(@now) }
 
 pub fn Festival.ground(self) -> read Ground { @dispatch.facts.ground }
+
+// People can be caught by mud on their way, even when every area is covered.
+pub fn Festival.troubles(self) -> List<Trouble> {
+  claim result.has(:truck_cut_off)
+    == (@ground().network(:truck).distance(@truck.traveller.place, :yard) is none)
+
+  var troubles = Place.all
+    .filter(place => @visitors.stranded_at(place) > 0 and is_island(@dispatch, place))
+    .map(place => Trouble.stranded(place))
+  if @truck.activity(@dispatch) == :stuck { troubles.push(:truck_cut_off) }
+  troubles
+}
 
 // The truck acts between one person coming out and the next going in, so a queue can't keep it out.
 pub fn Festival.tick(edit self) {

@@ -1,7 +1,6 @@
 import ../rules/cover { Cover }
 import ../rules/gauge { Level }
-import ../rules/ground { soaked }
-import ../rules/plan { Place }
+import ../rules/ground { Wheels, soaked }
 import ../rules/schedule { Reliance }
 import ../rules/traveller { Leg }
 import ./clock { at }
@@ -106,18 +105,24 @@ data Audit {
   ticks_flagged: [Int; Area.all.size] = [0; Area.all.size],
   ticks_with_last_unit_shut: Int = 0,
   ticks_held_for_people: Int = 0,
+  covers: [Cover; Area.all.size] = [Cover.near; Area.all.size],
+  troubles: List<Trouble> = [],
+  troubles_raised: List<Trouble> = [],
+  area_flags_raised: Int = 0,
 }
 
-// How far a wheelchair is from each place. This reads only the plan, the mud and the mats, and
+// How far it is to each place on these wheels. This reads only the plan, the mud and the mats, and
 // mustn't share code with the rules that it checks.
-fn plain_distances(ground: Ground, from: Place) -> List<Int> {
+fn plain_distances(ground: Ground, from: Place, wheels: Wheels = :wheelchair) -> List<Int> {
+  too_deep = if wheels == :truck { 7000 } else { 5000 }
   var metres = List.filled(Place.all.size, no_way), before = List<Int>()
   metres[Int(from)] = 0
   while metres != before {
     before = metres
     for path in Path.all {
       if path.surface == :steps { continue }
-      if ground.mud_on(path) >= 5000 and not ground.mats.has(path) { continue }
+      if wheels == :truck and path.surface is :boardwalk | :trail { continue }
+      if ground.mud_on(path) >= too_deep and not ground.mats.has(path) { continue }
       (a, b) = (Int(path.from), Int(path.to))
       metres[a] = min(metres[a], metres[b] + path.metres)
       metres[b] = min(metres[b], metres[a] + path.metres)
@@ -158,6 +163,38 @@ fn Audit.check(edit self) {
   }
 
   @check_people()
+  @check_flags()
+}
+
+fn plain_troubles(festival: Festival) -> List<Trouble> {
+  var troubles = List<Trouble>()
+  stranded = festival.visitors.active.filter(trip => trip.stage == :stranded)
+  for place in Place.all {
+    if not stranded.any(trip => trip.traveller.place == place) { continue }
+    metres = plain_distances(festival.ground(), place)
+    if Area.all.any(area => metres[Int(area.place)] < no_way) { continue }
+    if festival.dispatch.open_units().any(unit => metres[Int(unit.place)] < no_way) { continue }
+    troubles.push(:stranded(place))
+  }
+
+  to_yard = plain_distances(festival.ground(), :yard, wheels: :truck)
+  if to_yard[Int(festival.truck.traveller.place)] == no_way { troubles.push(:truck_cut_off) }
+  troubles
+}
+
+// The count that stops the clock goes up by one for each flag that's new, and for nothing else.
+fn Audit.check_flags(edit self) {
+  for area in Area.all {
+    cover = @festival.dispatch.cover(area)
+    if Int(cover) > Int(@covers[Int(area)]) { @area_flags_raised += 1 }
+    @covers[Int(area)] = cover
+  }
+
+  troubles = plain_troubles(@festival)
+  @troubles_raised.append(troubles.filter(trouble => not @troubles.has(trouble)))
+  @troubles = troubles
+  expect @festival.troubles() == @troubles
+  expect @festival.diary.flags_raised == @area_flags_raised + @troubles_raised.size
 }
 
 // A unit that's someone's only one is shut by nothing but an emergency, and no other unit is kept
@@ -209,6 +246,7 @@ fn audited_day(forecast: Forecast, seed: Int) -> Audit {
   while not audit.festival.is_over() {
     // A routine order for the emergency's own unit ends the emergency.
     if meddle(edit audit.festival, edit rng) { audit.emergency = none }
+    audit.check_flags()
     audit.give_hard_order(edit rng)
     audit.check()
     for area in audit.festival.dispatch.flagged() { audit.ticks_flagged[Int(area)] += 1 }
@@ -231,6 +269,8 @@ test "through days with emergencies, flags are right, and only an emergency shut
   // These make sure that the days met the hard cases.
   expect days.all(day => day.ticks_with_last_unit_shut > 0)
   expect days.any(day => day.ticks_held_for_people > 0)
+  expect days.any(day => day.troubles_raised.has(:truck_cut_off))
+  expect days.any(day => day.troubles_raised.any(trouble => trouble is :stranded(_)))
   expect days.any(day => day.festival.diary.entries.any(entry => entry.event is :called_off(_, _)))
 }
 

@@ -1,6 +1,6 @@
 // The areas that have no toilet in reach, each with what could be done about it.
 import icons { Icon }
-import ../rules/advice { is_island, mats_for_area, mats_for_truck, mats_off_island, unit_to_reopen }
+import ../rules/advice { mats_for_area, mats_for_truck, mats_off_island, unit_to_reopen }
 import ../rules/cover { easy_reach }
 import ../rules/plan { Area, Path, Place, Unit }
 import ../rules/routes { length }
@@ -10,12 +10,15 @@ import ./words { path_names, unit_name }
 
 pub view Flags() {
   live flagged = state.festival.dispatch.flagged()
-  live is_truck_stuck = state.festival.truck.activity(state.festival.dispatch) == :stuck
 
   <section class="flags" aria-label="Flags" tabindex="-1">
     for area in @flagged { <AreaFlag area={area}/> }
-    for place in Place.all { <IslandFlag place={place}/> }
-    if @is_truck_stuck { <TruckFlag/> }
+    for trouble in state.festival.troubles() key trouble {
+      match trouble {
+        :stranded(place) => <IslandFlag place={place}/>
+        :truck_cut_off => <TruckFlag/>
+      }
+    }
     if @flagged.is_empty() {
       <div class="flag is-near">
         <Icon name={icons.circle_check}/>
@@ -46,11 +49,9 @@ view AreaFlag(area: Area) {
   </div>
 }
 
-// People can be caught by mud on their way, even when every area is covered.
 view IslandFlag(place: Place) {
   live count = state.festival.visitors.stranded_at(place)
 
-  if @count == 0 or not is_island(state.festival.dispatch, place) { return }
   <div class="flag island is-cut_off">
     <Icon name={icons.accessibility}/>
     <div role="alert">
