@@ -34,6 +34,7 @@ pub type Diary {
   pub readonly flags_raised: Int = 0,
   last: Snapshot,
   covers: List<Cover>,
+  troubles: List<Trouble> = [],
 }
 
 pub fn Diary.new(dispatch: Dispatch) -> Diary {
@@ -66,6 +67,12 @@ pub fn Diary.update(edit self, time: Int, dispatch: Dispatch, truck_at: Place) {
     if Int(after) > Int(before) { @flags_raised += 1 }
     @covers[Int(area)] = after
   }
+}
+
+// A flag counts when it goes up, and not again while it stays up.
+pub fn Diary.note_troubles(edit self, take troubles: List<Trouble>) {
+  @flags_raised += troubles.count(trouble => not @troubles.has(trouble))
+  @troubles = troubles
 }
 
 // Why the last visit has ended, if it has, and if that wasn't the coordinator's own doing.

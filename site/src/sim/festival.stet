@@ -74,7 +74,7 @@ pub fn Festival.troubles(self) -> List<Trouble> {
   var troubles = Place.all
     .filter(place => @visitors.stranded_at(place) > 0 and is_island(@dispatch, place))
     .map(place => Trouble.stranded(place))
-  if @truck.activity(@dispatch) == :stuck { troubles.push(:truck_cut_off) }
+  if not @truck.can_reach_yard(@dispatch) { troubles.push(:truck_cut_off) }
   troubles
 }
 
@@ -123,7 +123,11 @@ pub fn Festival.run_until(edit self, time: Int) {
   while @now < time and not @is_over() { @tick() }
 }
 
-fn Festival.update_diary(edit self) { @diary.update(@now, @dispatch, @truck.place()) }
+fn Festival.update_diary(edit self) {
+  troubles = @troubles()
+  @diary.update(@now, @dispatch, @truck.place())
+  @diary.note_troubles(troubles)
+}
 
 fn Festival.record_use(edit self, unit: Unit, use: F64) {
   proved require not @dispatch.is_pumping(unit) and not @visitors.is_occupied(unit)

@@ -265,6 +265,7 @@ fn audited_day(forecast: Forecast, seed: Int) -> Audit {
 test "through days with emergencies, flags are right, and only an emergency shuts a last unit" {
   set_time_limit(120s)
   days = [Forecast.showers, :washout].flat_map(sky => [audited_day(sky, 1), audited_day(sky, 2)])
+    + [audited_day(:washout, 4)]
 
   // These make sure that the days met the hard cases.
   expect days.all(day => day.ticks_with_last_unit_shut > 0)

@@ -1,4 +1,5 @@
-// The areas that have no toilet in reach, each with what could be done about it.
+// The areas and people with no toilet in reach, and a truck that's cut off, each with what could be
+// done about it.
 import icons { Icon }
 import ../rules/advice { mats_for_area, mats_for_truck, mats_off_island, unit_to_reopen }
 import ../rules/cover { easy_reach }
@@ -65,9 +66,17 @@ view IslandFlag(place: Place) {
 }
 
 view TruckFlag() {
-  <div class="flag is-far">
+  <div class="flag truck-flag is-far">
     <Icon name={icons.truck}/>
-    <div role="alert"><h2>"The truck can't get to the yard to unload"</h2></div>
+    <div role="alert">
+      <h2>
+        if state.festival.truck.has_room() {
+          "Mud has cut the truck off from the yard"
+        } else {
+          "The truck can't get to the yard to unload"
+        }
+      </h2>
+    </div>
     if not state.festival.is_over()
         and mats_for_truck(state.festival.ground(), state.festival.truck.place(), :yard)
           is some(paths) {

@@ -196,3 +196,32 @@ test "people who are stranded between areas stop the clock just once" {
   expect becomes_true(10s, () => text_of(tab, ".activity") != "Pumping Stage Left (A)")
   expect text_of(tab, ".clock") == "15:10" and tab.is_visible("Pause")
 }
+
+test "the advised mats take the truck's flag down, and lifting them stops a running clock" {
+  set_time_limit(120s)
+  tab = open_showers(29)
+  skip_to_flag_at(tab, "14:58")
+  expect text_of(tab, ".truck-flag h2") == truck_cut_off
+  tab.click("Lay 70 m on Right Field")
+  expect tab.count(css(".truck-flag")) == 0
+  tab.click("Play")
+  tab.click("Lift the mats from Right Field, 70 m")
+  expect text_of(tab, ".flags h2") == "Woodland has no reachable toilet | {truck_cut_off}"
+  expect tab.is_visible("Play")
+}
+
+test "when it's told not to pause, the same flags go up at the same times, and the clock runs on" {
+  set_time_limit(120s)
+  tab = open_showers(29)
+  skip(tab, 2)
+  tab.click("Play")
+  for (flag, time) in [
+    ("[data-area=woodland]", "14:44"),
+    (".truck-flag", "14:58"),
+    ("[data-area=main_stage]", "15:02"),
+    ("[data-area=big_top]", "15:02"),
+  ] {
+    expect becomes_true(20s, () => tab.count(css(".flag{flag}")) == 1)
+    expect text_of(tab, ".clock") == time and tab.is_visible("Pause")
+  }
+}

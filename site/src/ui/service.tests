@@ -162,10 +162,11 @@ test "closing the last unit of people between areas takes a confirmed emergency"
 
   // Mats give the queue a way to Welfare, so the visit is routine until they're lifted.
   tab.click("Lay mats on Hedge Side, 75 m")
+  expect tab.count(css(".truck-flag")) == 0
   tab.click("Send the truck to Stage Left (A)")
   expect text_of(tab, "[data-group=current] :is(h3, .name)") == "Current visit | Stage Left"
   tab.click("Lift the mats from Hedge Side, 75 m")
-  expect text_of(tab, ".activity") == "Standing by"
+  expect text_of(tab, ".activity") == "Standing by" and tab.count(css(".truck-flag")) == 1
   tab.click("Log")
   expect tab.texts(css(".log span"))[0]
     == "Visit called off: Stage Left (A) is now the last in reach of 12 people."
