@@ -1,11 +1,13 @@
 import test_tabs { BrowserTab, css, open_tab, wait }
-import ../helpers { first_day_at, skip, text_of }
+import ../helpers { first_day_at, skip, skip_to_flag_at, text_of }
 import ../rules/ground { takes_mats }
 import ../rules/plan { Path }
 import ../sim/clock { at }
 import ./geometry { outline }
 
 with test_tabs
+
+const site = "The festival site"
 
 test "each area shows the way to its nearest toilet, and how far that is" {
   tab = open_tab("/")
@@ -85,4 +87,39 @@ fn back_out(tab: BrowserTab) {
   // A tooltip or a toast could cover the next button.
   tab.press("escape")
   wait(10s)
+}
+
+fn is_zoomed(tab: BrowserTab) -> Bool { tab.is_enabled("Zoom out") }
+
+test "a double click on a soft path or a toilet is one order, and only zooms elsewhere" {
+  tab = open_tab("/")
+  skip_to_flag_at(tab, "14:44")
+  tab.double_click(css("[data-path=lantern_trail] .handle"))
+  wait(1s)
+  expect text_of(tab, ".mats-left") == "175 m of mats left" and not is_zoomed(tab)
+  expect tab.count(css("[data-path=lantern_trail] .mats")) == 1
+  expect tab.count(css(".flag[data-area=woodland]")) == 0
+
+  before = orders_shown(tab)
+  tab.double_click(css(".cabin[data-unit=camp_west]"))
+  wait(1s)
+  expect tab.is_visible("Close Camp West (J) as an emergency?")
+  tab.click("Keep it open")
+  expect not is_zoomed(tab)
+
+  wait(1s)
+  tab.point_at(site, 620.0, 420.0)
+  tab.double_click(site)
+  wait(1s)
+  expect is_zoomed(tab) and orders_shown(tab) == before
+}
+
+test "a double click on a matted path lifts the mats, and doesn't lay them again" {
+  tab = open_tab("/")
+  skip_to_flag_at(tab, "14:44")
+  tab.click("Lay mats on Tent Row, 55 m")
+  tab.click("Send the truck to Camp West (J)")
+  wait(1s)
+  tab.double_click(css("[data-path=tent_row] .handle"))
+  expect text_of(tab, ".activity") == "Standing by" and tab.count(css(".mats")) == 0
 }
