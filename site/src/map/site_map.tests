@@ -55,18 +55,23 @@ fn orders_shown(tab: BrowserTab) -> Text {
   text_of(tab, ".activity, .mats-left, .flags h2, dialog[open] h2")
 }
 
+// Every button that the page draws for itself.
+fn map_buttons(tab: BrowserTab) -> List<Text> {
+  buttons = Unit.all.map(unit => css(".cabin[data-unit={unit.name}]"))
+    + Path.all.filter(takes_mats).map(path => css("[data-path={path.name}] .handle"))
+  expect tab.count(css("[role=button]")) == buttons.size
+  buttons
+}
+
 test "on every button that the page draws for itself, Enter and Space do just what a click does" {
   set_time_limit(120s)
   key = each("enter", "space")
   (clicked, keyed) = (open_tab("/"), open_tab("/", browser: "keyboard"))
   skip(clicked, 5)
   skip(keyed, 5)
-  buttons = Unit.all.map(unit => css(".cabin[data-unit={unit.name}]"))
-    + Path.all.filter(takes_mats).map(path => css("[data-path={path.name}] .handle"))
-  expect clicked.count(css("[role=button]")) == buttons.size
 
   var questions = 0
-  for button in buttons {
+  for button in map_buttons(clicked) {
     clicked.click(button)
     keyed.press_in(button, key)
     expect orders_shown(keyed) == orders_shown(clicked)
@@ -122,4 +127,29 @@ test "a double click on a matted path lifts the mats, and doesn't lay them again
   wait(1s)
   tab.double_click(css("[data-path=tent_row] .handle"))
   expect text_of(tab, ".activity") == "Standing by" and tab.count(css(".mats")) == 0
+}
+
+test "on every button of the map, a double click or tap does just what a click does" {
+  set_time_limit(240s)
+  by_finger = each(false, true)
+  (once, twice) = (open_tab("/"), open_tab("/", browser: "double"))
+  skip(once, 5)
+  skip(twice, 5)
+  for button in map_buttons(once) {
+    once.click(button)
+    if by_finger {
+      twice.tap(button)
+
+      // A question covers the map, so a second tap would land on that.
+      if not twice.is_visible("Keep it open") { twice.tap(button) }
+    } else {
+      twice.double_click(button)
+    }
+
+    expect orders_shown(twice) == orders_shown(once)
+    expect text_of(twice, ".toasts") == text_of(once, ".toasts")
+    back_out(once)
+    back_out(twice)
+    expect not is_zoomed(twice)
+  }
 }
