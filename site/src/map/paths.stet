@@ -3,8 +3,9 @@ import icons { Icon }
 import ../rules/ground { is_built_for, mud_limit, takes_mats }
 import ../rules/plan { Path, Place, Surface }
 import ../state
-import ../ui/orders { toggle_mats }
+import ../ui/orders { is_repeat, toggle_mats }
 import ../ui/words { mats_order }
+import ./frame { keep_zoom }
 import ./geometry { middle, moved_to, outline }
 
 pub view Paths() {
@@ -69,7 +70,8 @@ view Handle(path: Path) {
     tabindex="0"
     aria-label="{@order}, {path.metres} m"
     data-tip="{@order}, {path.metres} m. {surface_note(path.surface)}"
-    on.click={toggle_mats(path)}
+    on.pointerdown={keep_zoom()}
+    on.click={if not is_repeat(event) { toggle_mats(path) }}
     on.keydown.enter.prevent={toggle_mats(path)}
     on.keydown.space.prevent={toggle_mats(path)}
   />

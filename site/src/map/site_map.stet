@@ -1,17 +1,17 @@
 // The map of the site, drawn in layers from the ground up.
-import extra/zoomable { Zoomable }
 import ../rules/plan { Area, Unit }
 import ./areas { AreaMarker, WayToToilet }
 import ./movers { PumpTruck, TruckRoute, Wheelchairs }
 import ./trace { TraceCaption, TracedRoute }
 import ./units { Cabin }
 import ./atmosphere { Crowd, Dusk, Rainfall }
+import ./frame { Frame }
 import ./geometry { map_height, map_width }
 import ./paths { Paths, Signs }
 import ./scenery { Scenery }
 
 pub view SiteMap() {
-  <Zoomable label="Site map" class="map" fills most={4.0}>
+  <Frame class="map">
     <svg viewBox="0 0 {map_width} {map_height}" role="group" aria-label="The festival site">
       <Scenery/>
       <Dusk/>
@@ -26,7 +26,7 @@ pub view SiteMap() {
       for unit in Unit.all { <Cabin unit={unit}/> }
       <PumpTruck/>
     </svg>
-  </Zoomable>
+  </Frame>
   <Rainfall/>
   <TraceCaption/>
 }

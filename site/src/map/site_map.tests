@@ -7,8 +7,6 @@ import ./geometry { outline }
 
 with test_tabs
 
-const site = "The festival site"
-
 test "each area shows the way to its nearest toilet, and how far that is" {
   tab = open_tab("/")
   expect tab.texts(css(".area .nearest"))
@@ -94,6 +92,8 @@ fn back_out(tab: BrowserTab) {
   wait(10s)
 }
 
+fn site() -> Text { css("[aria-label='The festival site']") }
+
 fn is_zoomed(tab: BrowserTab) -> Bool { tab.is_enabled("Zoom out") }
 
 test "a double click on a soft path or a toilet is one order, and only zooms elsewhere" {
@@ -113,8 +113,8 @@ test "a double click on a soft path or a toilet is one order, and only zooms els
   expect not is_zoomed(tab)
 
   wait(1s)
-  tab.point_at(site, 620.0, 420.0)
-  tab.double_click(site)
+  tab.point_at(site(), 620.0, 420.0)
+  tab.double_click(site())
   wait(1s)
   expect is_zoomed(tab) and orders_shown(tab) == before
 }
@@ -152,4 +152,18 @@ test "on every button of the map, a double click or tap does just what a click d
     back_out(twice)
     expect not is_zoomed(twice)
   }
+}
+
+test "a zoomed map stays put for a double click on a path, and can still be dragged by one" {
+  tab = open_tab("/")
+  path = css("[data-path=mill_trail] .handle")
+  for _ in 0..each(1, 2) { tab.click("Zoom in") }
+  wait(1s)
+  before = tab.bounding_box(site())
+  tab.double_click(path)
+  wait(1s)
+  expect tab.bounding_box(site()) == before and tab.count(css(".mats")) == 1
+  tab.drag(path, "Zoom in")
+  wait(1s)
+  expect tab.bounding_box(site()).x > before.x + 100.0 and tab.count(css(".mats")) == 1
 }

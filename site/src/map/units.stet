@@ -5,6 +5,7 @@ import ../rules/schedule { due_percent }
 import ../state
 import ../ui/orders
 import ../ui/words { level_text, unit_name }
+import ./frame { keep_zoom }
 import ./geometry { moved_to, point_of }
 
 const cabin_height = 38.0
@@ -23,7 +24,8 @@ pub view Cabin(unit: Unit) {
     role="button"
     tabindex="0"
     aria-label="Toilet {unit_name(unit)}, {level_text(state.festival.dispatch, unit)}. Send the truck"
-    on.click={orders.send_truck(unit)}
+    on.pointerdown={keep_zoom()}
+    on.click={if not orders.is_repeat(event) { orders.send_truck(unit) }}
     on.keydown.enter.prevent={orders.send_truck(unit)}
     on.keydown.space.prevent={orders.send_truck(unit)}
     transform="{moved_to(point_of(unit.place))} translate(0 -10)"

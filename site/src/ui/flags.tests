@@ -48,7 +48,6 @@ test "lifting mats stops a running clock if that flags an area, unless it's told
   tab.click("Lay mats on Stall Row, 75 m")
   skip(tab, 3)
   if pauses { tab.click("Pause for flags") }
-  wait(1s)  // The map would take a quick second click on a path as a double click, and zoom.
   tab.click("Play")
   tab.click("Lift the mats from Stall Row, 75 m")
   expect tab.is_visible("Pause")

@@ -1,11 +1,14 @@
 // What the coordinator can ask for, from the map or from a panel. An order that can't be carried
 // out is answered with the reason.
+import extra/gestures { Taps }
 import widgets/dialog
 import widgets/toasts
 import ../rules/advice { mats_for_truck }
 import ../rules/plan { Path, Unit }
 import ../state
 import ./words { path_names, reliance_text, unit_name }
+
+var taps = Taps.new()
 
 pub action send_truck(unit: Unit) {
   skip if running
@@ -57,4 +60,12 @@ pub fn toggle_mats(path: Path) {
       kind: :warning,
     )
   }
+}
+
+// Whether a click is the rest of a double click, whose first has given the order already. A browser
+// may not count a finger's taps.
+pub fn is_repeat(click: PointerEvent) -> Bool {
+  is_double_tap =
+    click.touch and @taps.is_double(PointerEvent { ..click, x: click.client_x, y: click.client_y })
+  is_double_tap or click.click_count > 1
 }
