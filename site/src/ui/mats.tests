@@ -1,4 +1,4 @@
-import test_tabs { BrowserTab, css, open_tab }
+import test_tabs { BrowserTab, css, open_tab, wait }
 import ../helpers { skip, text_of }
 
 with test_tabs
@@ -40,4 +40,14 @@ test "mats can be laid from the map, by pointer or by key, until they run out" {
   tab.click("Lay mats on Tent Row, 55 m")
   expect tab.is_visible("Tent Row needs 55 m of mats, and you have 45 m. Lift some first.")
   expect tab.count(css(".mats")) == 2
+}
+
+test "a double click in the table lays or lifts mats just once" {
+  tab = open_tab("/")
+  tab.click("Mats")
+  tab.double_click("Lay mats on Lantern Trail")
+  expect text_of(tab, ".stock") == "175 m of 240 m left to lay"
+  wait(1s)
+  tab.double_click("Lift the mats from Lantern Trail")
+  expect text_of(tab, ".stock") == "240 m of 240 m left to lay"
 }
