@@ -4,7 +4,7 @@ import extra/data_table
 import ../rules/ground { Ground, deepest_mud, mud_limit, stock_of_mats, takes_mats }
 import ../rules/plan { Path }
 import ../state
-import ./orders { toggle_mats }
+import ./orders { is_repeat, toggle_mats }
 import ./words { mats_order, path_condition }
 
 data Row { path: Path, name: Text, mud: Int, condition: Text }
@@ -67,7 +67,7 @@ view Cell(row: Row, field: Str) {
         class="small"
         aria-label={mats_order(state.festival.ground(), row.path)}
         disabled={state.festival.is_over()}
-        on.click={toggle_mats(row.path)}
+        on.click={if not is_repeat(event) { toggle_mats(row.path) }}
       >
         "{if @has_mats { "Lift" } else { "Lay" }} {row.path.metres} m"
       </button>
