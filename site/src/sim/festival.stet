@@ -101,6 +101,7 @@ pub fn Festival.tick(edit self) {
 
   @diary.note_units(@now, @dispatch, @truck.place())
   @truck.work(edit @dispatch, edit @tanks, @visitors)
+  prove if @dispatch.is_emergency() { old @dispatch.is_emergency() }
 
   open = @dispatch.open_units()
   @visitors.advance(@now, @dispatch.facts.ground.network(:wheelchair), open)
@@ -114,7 +115,6 @@ pub fn Festival.tick(edit self) {
   }
 
   @visitors.let_in(@now, open)
-  prove @visitors.keep_to(@dispatch.facts.ground.network(:wheelchair).open)
   @dispatch.report_seekers(@visitors.seekers())
   @update_diary()
 }

@@ -95,6 +95,7 @@ pub fn Truck.work(edit self, edit dispatch: Dispatch, edit tanks: Tanks, visitor
   claim if knows_the_tanks(old dispatch, old tanks) { knows_the_tanks(dispatch, tanks) }
   claim if shuts_nobody_in(old dispatch, visitors) { shuts_nobody_in(dispatch, visitors) }
   claim identical(dispatch.facts.ground, old dispatch.facts.ground)
+  claim if dispatch.is_emergency() { old dispatch.is_emergency() }
   claim dispatch.facts.seekers == old dispatch.facts.seekers
   claim not @traveller.is_straying(dispatch.facts.ground.network(:truck).open)
   claim if old @is_where_it_pumps(dispatch) { @is_where_it_pumps(dispatch) }
