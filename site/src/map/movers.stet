@@ -17,15 +17,14 @@ pub view Wheelchairs() {
       </g>
     }
   }
-
-  for place in Place.all { <Stranded place={place}/> }
 }
 
-view Stranded(place: Place) {
+// The count goes below where the truck would stand.
+pub view Stranded(place: Place) {
   live count = state.festival.visitors.stranded_at(place)
 
   if @count > 0 {
-    <g class="stranded" transform={moved_to(point_of(place) + Point { y: 28.0 })}>
+    <g class="stranded" transform={moved_to(point_of(place) + Point { y: 39.0 })}>
       <rect x="-42" y="-11" width="84" height="22" rx="11"/>
       <text y="4.5">"{@count} stranded"</text>
     </g>

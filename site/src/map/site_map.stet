@@ -1,7 +1,7 @@
 // The map of the site, drawn in layers from the ground up.
-import ../rules/plan { Area, Unit }
+import ../rules/plan { Area, Place, Unit }
 import ./areas { AreaMarker, WayToToilet }
-import ./movers { PumpTruck, TruckRoute, Wheelchairs }
+import ./movers { PumpTruck, Stranded, TruckRoute, Wheelchairs }
 import ./trace { TraceCaption, TracedRoute }
 import ./units { Cabin }
 import ./atmosphere { Crowd, Dusk, Rainfall }
@@ -25,6 +25,7 @@ pub view SiteMap() {
       <Wheelchairs/>
       for unit in Unit.all { <Cabin unit={unit}/> }
       <PumpTruck/>
+      for place in Place.all { <Stranded place={place}/> }
     </svg>
   </Frame>
   <Rainfall/>

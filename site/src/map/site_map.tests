@@ -1,5 +1,5 @@
 import test_tabs { BrowserTab, css, open_tab, wait }
-import ../helpers { first_day_at, skip, skip_to_flag_at, text_of }
+import ../helpers { first_day_at, open_showers, skip, skip_to_flag_at, text_of }
 import ../rules/ground { takes_mats }
 import ../rules/plan { Path }
 import ../sim/clock { at }
@@ -166,4 +166,15 @@ test "a zoomed map stays put for a double click on a path, and can still be drag
   tab.drag(path, "Zoom in")
   wait(1s)
   expect tab.bounding_box(site()).x > before.x + 100.0 and tab.count(css(".mats")) == 1
+}
+
+test "the truck stands clear of the count of people who are stranded where it pumps" {
+  set_time_limit(120s)
+  tab = open_showers(29)
+  skip_to_flag_at(tab, "15:02")
+  for step in ["Send the truck to Stage Left (A)", "Close it and pump", "Play"] { tab.click(step) }
+  wait(10s)
+  expect text_of(tab, ".activity") == "Pumping Stage Left (A)"
+  truck = tab.bounding_box(css(".truck"))
+  expect truck.y + truck.height < tab.bounding_box(css(".stranded", text: "12 stranded")).y
 }

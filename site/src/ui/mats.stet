@@ -27,8 +27,8 @@ pub view MatsPanel() {
   live columns = [
     data_table.column("name", "Path", width: 108),
     data_table.column("mud", "Mud", width: 58, numeric: true),
-    data_table.column("condition", "State", width: 86),
-    data_table.column("path", "Mats", sortable: false, width: 96),
+    data_table.column("condition", "State", width: 94),
+    data_table.column("path", "Mats", sortable: false, width: 88),
   ]
   live table = data_table.table(
     @rows,
@@ -44,7 +44,7 @@ pub view MatsPanel() {
     "and the truck at {percent_of_deepest(mud_limit(:truck))}%. "
     "Mats keep a path open to both, though the truck never fits down a trail."
   </p>
-  <data_table.Table table={@table} label="Soft paths" cards={false} class="compact">
+  <data_table.Table table={@table} label="Soft paths" cards={false} class="compact soft-paths">
     view cell(row, field) { <Cell row={row} field={field}/> }
   </data_table.Table>
 }
@@ -54,7 +54,7 @@ view Cell(row: Row, field: Str) {
 
   match field {
     "name" => "{row.name}"
-    "mud" => "{row.mud}%"
+    "mud" => <span class="mud">"{row.mud}%"</span>
     "condition" => <span
       class="badge"
       class.warning={@has_mats}

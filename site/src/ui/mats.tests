@@ -51,3 +51,17 @@ test "a double click in the table lays or lifts mats just once" {
   tab.double_click("Lift the mats from Lantern Trail")
   expect text_of(tab, ".stock") == "240 m of 240 m left to lay"
 }
+
+test "the mud figure stands clear of the badge, and nothing is cut short, even on a phone" {
+  tab = open_tab("/")
+  tab.resize(each(1280, 390), 800)
+  skip(tab, 3)
+  tab.click("Mats")
+  expect row(tab, "Badger Ride") == "Badger Ride 58% Truck only Lay 95 m"
+  badger_ride = "tr:has([aria-label='Lay mats on Badger Ride'])"
+  mud = tab.bounding_box(css("{badger_ride} .mud"))
+  expect tab.bounding_box(css("{badger_ride} .badge")).x - (mud.x + mud.width) >= 10.0
+  for column in 2..=4 {
+    expect not tab.overflows_horizontally(css("{badger_ride} > :nth-child({column})"))
+  }
+}

@@ -12,6 +12,7 @@ li { --level: var(--fine); display: grid; grid-template-columns: 1.75rem minmax(
 .is-due { --level: var(--caution); }
 .is-full { --level: var(--alarm); }
 .name { font-weight: 600; }
+.metres { white-space: nowrap; }
 .letter { display: grid; place-items: center; height: 1.75rem; border-radius: 0.6rem 0.6rem 0.2rem 0.2rem; background: var(--access); color: white; font-weight: 700; }
 [data-group=current] .letter { background: var(--truck); }
 [data-group=held] .stake { color: var(--warning); font-weight: 600; }

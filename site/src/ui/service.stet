@@ -97,7 +97,7 @@ view UnitRow(unit: Unit) {
     <span class="letter">{unit.letter}</span>
     <div>
       <b class="name">{unit.label}</b>
-      <small class="stake">{stake_text(unit)}</small>
+      <small class="stake"><Stake unit={unit}/></small>
     </div>
     <div
       class="gauge"
@@ -134,11 +134,14 @@ fn basis_text(unit: Unit) -> Text {
 }
 
 // What it costs people for this unit to be closed.
-fn stake_text(unit: Unit) -> Text {
-  if @facts.relying_on(unit) is some(relying) { return "Last in reach of {reliance_text(relying)}" }
-  match @facts.call_for(unit).fallback {
-    none => "Its users have no other toilet"
-    some(0) => "Cut off from {unit.area.label}"
-    some(metres) => "If shut, users go {metres} m"
+view Stake(unit: Unit) {
+  if @facts.relying_on(unit) is some(relying) {
+    "Last in reach of {reliance_text(relying)}"
+  } else {
+    match @facts.call_for(unit).fallback {
+      none => "Its users have no other toilet"
+      some(0) => "Cut off from {unit.area.label}"
+      some(metres) => { "If shut, users go "<span class="metres">"{metres} m"</span> }
+    }
   }
 }

@@ -171,3 +171,12 @@ test "closing the last unit of people between areas takes a confirmed emergency"
   expect tab.texts(css(".log span"))[0]
     == "Visit called off: Stage Left (A) is now the last in reach of 12 people."
 }
+
+test "on a phone, a distance keeps to one line" {
+  tab = open_tab("/")
+  tab.resize(390, 800)
+  skip(tab, 3)
+  expect text_of(tab, "li[data-unit=market] .stake") == "If shut, users go 60 m"
+  height = tab.bounding_box(css("li[data-unit=market] .metres")).height
+  expect height < 0.6 * tab.bounding_box(css("li[data-unit=market] .stake")).height
+}
