@@ -18,31 +18,28 @@ spec fn keeps_to(route: [Path], open: [Path]) -> Bool {
 
 pub fn length(route: [Path]) -> Int { route.sum(path => Int(path.metres)) }
 
+type Posts = [Signpost?; Place.all.size]
+
 // The way to one goal from every place that has one.
-type Signposts { open: List<Path>, goal: Place, posts: Map<Place, Signpost> }
+type Signposts { open: List<Path>, goal: Place, posts: Posts }
   claim all_point_home(@posts, @open, @goal)
   claim every path in @open { is_no_shortcut(@posts, path) }
 
-spec fn all_point_home(posts: Map<Place, Signpost>, open: [Path], goal: Place) -> Bool {
-  posts.get(goal) == Signpost { metres: 0, path: none }
-    and every place, post in posts { points_home(posts, open, goal, place, post) }
+spec fn all_point_home(posts: Posts, open: [Path], goal: Place) -> Bool {
+  posts[Int(goal)] == Signpost { metres: 0, path: none } and every place: Place {
+    if posts[Int(place)] is some(post) { points_home(posts, open, goal, place, post) }
+  }
 }
 
 // A signpost points along an open path, to a place that's nearer by at least that path's length.
-spec fn points_home(
-  posts: Map<Place, Signpost>,
-  open: [Path],
-  goal: Place,
-  place: Place,
-  post: Signpost,
-) -> Bool {
+spec fn points_home(posts: Posts, open: [Path], goal: Place, place: Place, post: Signpost) -> Bool {
   path = post.path else return place == goal and post.metres == 0
-  next = posts.get(path.beyond(place)) else return false
+  next = posts[Int(path.beyond(place))] else return false
   open.has(path) and path.touches(place) and 0 <= next.metres <= post.metres - path.metres
 }
 
-spec fn is_no_shortcut(posts: Map<Place, Signpost>, path: Path) -> Bool {
-  match (posts.get(path.from), posts.get(path.to)) {
+spec fn is_no_shortcut(posts: Posts, path: Path) -> Bool {
+  match (posts[Int(path.from)], posts[Int(path.to)]) {
     (some(a), some(b)) => a.metres <= b.metres + path.metres and b.metres <= a.metres + path.metres
     (none, none) => true
     else => false
@@ -53,8 +50,8 @@ spec fn is_no_shortcut(posts: Map<Place, Signpost>, path: Path) -> Bool {
 fn Signposts.new(open: [Path], goal: Place) -> Signposts {
   claim result.open == open and result.goal == goal
 
-  var posts = Map<Place, Signpost>()
-  posts[goal] = Signpost { metres: 0, path: none }
+  var posts: Posts = [none; Place.all.size]
+  posts[Int(goal)] = Signpost { metres: 0, path: none }
   loop {
     invariant all_point_home(posts, open, goal)
 
@@ -72,20 +69,20 @@ fn Signposts.new(open: [Path], goal: Place) -> Signposts {
 }
 
 // Turns the signpost at `place` toward `path` if that's a shorter way, and says whether it was.
-fn shorten(edit posts: Map<Place, Signpost>, path: Path, place: Place) -> Bool {
-  metres = (posts.get(path.beyond(place))?.metres else return false) + path.metres
-  if posts.get(place) is some(post) and post.metres <= metres { return false }
-  posts[place] = Signpost { metres, path }
+fn shorten(edit posts: Posts, path: Path, place: Place) -> Bool {
+  metres = (posts[Int(path.beyond(place))]?.metres else return false) + path.metres
+  if posts[Int(place)] is some(post) and post.metres <= metres { return false }
+  posts[Int(place)] = Signpost { metres, path }
   true
 }
 
-fn Signposts.distance(self, from: Place) -> Int? { @posts.get(from)?.metres }
+fn Signposts.distance(self, from: Place) -> Int? { @posts[Int(from)]?.metres }
 
 fn Signposts.route(self, from: Place) -> List<Path> {
-  proved require @posts.has(from)
+  proved require @posts[Int(from)] is not none
   claim leads(result, from, @goal) and keeps_to(result, @open) and @distance(from) == length(result)
 
-  path = @posts.get(from)?.path else return []
+  path = @posts[Int(from)]?.path else return []
   [path] + @route(path.beyond(from))
 }
 
@@ -126,7 +123,7 @@ pub fn Network.route(self, from: Place, to: Place) -> List<Path>? {
 pub fn Network.first_path(self, from: Place, to: Place) -> Path? {
   claim if result is some(path) { @open.has(path) and path.touches(from) }
 
-  @signs[Int(to)].posts.get(from)?.path
+  @signs[Int(to)].posts[Int(from)]?.path
 }
 
 // No route over open paths is missed, and none is shorter than the distance that's given.
