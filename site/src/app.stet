@@ -10,6 +10,7 @@ import ./ui/flags { Flags }
 import ./ui/help { Help, Welcome }
 import ./ui/keys
 import ./ui/new_day { NewDay }
+import ./ui/outlook { Outlook }
 import ./ui/panels { Panels }
 import ./ui/report { Report }
 import ./ui/timeline { Timeline }
@@ -35,6 +36,7 @@ view Page() {
       <aside class="side">
         if state.festival.now == 0 { <Welcome/> }
         <Flags/>
+        <Outlook/>
         <Panels/>
       </aside>
     </main>

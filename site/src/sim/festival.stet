@@ -6,6 +6,7 @@ import ../rules/dispatch { Dispatch, Reason }
 import ../rules/gauge { tank_size }
 import ../rules/ground { Ground, Rain }
 import ../rules/plan { Area, Path, Place, Unit }
+import ../rules/warnings { Warning, warnings }
 import ./clock { closing_time }
 import ./diary { Diary, Trouble }
 import ./forecast { Forecast }
@@ -76,6 +77,10 @@ pub fn Festival.troubles(self) -> List<Trouble> {
     .map(place => Trouble.stranded(place))
   if not @truck.can_reach_yard(@dispatch) { troubles.push(:truck_cut_off) }
   troubles
+}
+
+pub fn Festival.warnings(self) -> List<Warning> {
+  warnings(@ground(), @dispatch.facts.working, @forecast.rain_ahead(@now))
 }
 
 // The truck acts between one person coming out and the next going in, so a queue can't keep it out.

@@ -387,3 +387,35 @@ test "a visit that's called off for someone is logged, though they go in on the 
   expect festival.visitors.queue_length(:glade) == 0
   expect festival.diary.entries[logged].event == :called_off(:glade, :people(1))
 }
+
+test "through days of meddling, an area gets its flag exactly when its warning said" {
+  set_time_limit(120s)
+  var festival = Festival(each(Forecast.showers, :washout), 3), rng = random.new(3), came_true = 0
+  var warned = festival.warnings()
+  while not festival.is_over() {
+    before = copy festival.dispatch
+    _ = meddle(edit festival, edit rng)
+    festival.tick()
+    (earlier, facts) = (replace(edit warned, festival.warnings()), festival.dispatch.facts)
+    if facts.ground.mats != before.facts.ground.mats or facts.working != before.facts.working {
+      continue
+    }
+
+    raised = festival.dispatch.flagged().filter(area => not before.flagged().has(area))
+    expect raised == earlier.filter(warning => warning.ticks_left == 1).map(warning => warning.area)
+    came_true += raised.size
+
+    // The rest keep their times, and a new one gives the full 30 minutes' notice.
+    expect warned.filter(warning => warning.ticks_left != 120)
+      .map(warning => Warning { ..warning, ticks_left: warning.ticks_left + 1 })
+      == earlier.filter(warning => warning.ticks_left != 1)
+  }
+
+  expect came_true >= 3
+}
+
+test "warnings look no further than closing time" {
+  expect Forecast.washout.rain_ahead(at(22, 20)) == List<Rain>.filled(40, 5) + List<Rain>.filled(80, 0)
+  expect Forecast.washout.rain_ahead(closing_time - 3).size == 3
+  expect Forecast.washout.rain_ahead(closing_time).is_empty()
+}

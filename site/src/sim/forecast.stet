@@ -1,6 +1,9 @@
 // The kinds of day that can be played. The forecast is always right.
 import ../rules/ground { Rain }
-import ./clock { at }
+import ./clock { at, closing_time, minutes }
+
+// How far ahead the warnings and the plan for the mats look.
+pub const minutes_ahead = 30
 
 pub table Forecast | label: Str | outlook: Str {
   fair             | "Fair"     | "One light shower. A day to learn the ropes."
@@ -28,6 +31,13 @@ pub fn Forecast.rainfall(self) -> List<Shower> {
 
 pub fn Forecast.rain_at(self, tick: Int) -> Rain {
   @rainfall().first_where(shower => shower.from <= tick < shower.to)?.rain else 0
+}
+
+// The rain for each tick that's soon to come.
+pub fn Forecast.rain_ahead(self, now: Int) -> List<Rain> {
+  var rains = List<Rain>()
+  for tick in now..min(now + minutes(minutes_ahead), closing_time) { rains.push(@rain_at(tick)) }
+  rains
 }
 
 expect Forecast.fair.rain_at(at(15, 20) - 1) == 0 and Forecast.fair.rain_at(at(15, 20)) == 4

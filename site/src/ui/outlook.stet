@@ -1,0 +1,23 @@
+// What mud will do in the next half hour, if nothing is done about it.
+import icons { Icon }
+import ../rules/cover { easy_reach }
+import ../sim/clock { time_text }
+import ../sim/festival { Festival }
+import ../state
+
+pub view Outlook() {
+  <section class="outlook" aria-label="Outlook"><Warnings festival={state.festival}/></section>
+}
+
+pub view Warnings(festival: Festival) {
+  live warnings = festival.warnings()
+
+  <ul class="warnings" aria-label="Warnings" aria-live="polite">
+    for warning in @warnings {
+      <li>
+        <Icon name={icons.clock_alert}/>
+        "{warning.area.label}: no toilet within {easy_reach} m from {time_text(festival.now + warning.ticks_left)}"
+      </li>
+    }
+  </ul>
+}
