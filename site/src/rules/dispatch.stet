@@ -2,7 +2,7 @@
 // either goes through this file, so the claim on Dispatch holds at every moment of the day.
 import ./cover { Cover, Nearest, cover, has_one_near, has_route, nearest, stays_spare, without }
 import ./gauge { Gauge, Level, tank_size }
-import ./ground { Ground, Rain }
+import ./ground { Ground, Layout, Rain }
 import ./plan { Area, Path, Place, Unit }
 import ./routes { distance_is_shortest, leads, length }
 import ./schedule { Facts }
@@ -37,7 +37,7 @@ pub type Dispatch { pub readonly facts: Facts, pub readonly visit: Visit? = none
   claim every method except [count_door, report_full, report_pumping] {
     @facts.gauges == old @facts.gauges
   }
-  claim every method except [weather, lay_mats, lift_mats] {
+  claim every method except [weather, lay_mats, lift_mats, move_mats] {
     identical(@facts.ground, old @facts.ground)
   }
   claim every method except [report_seekers] { @facts.seekers == old @facts.seekers }
@@ -189,6 +189,13 @@ pub fn Dispatch.lift_mats(edit self, path: Path) {
   claim is_kept_if_allowed(old @visit, @visit, @facts)
 
   @facts.ground.lift_mats(path)
+  reconsider(edit @visit, @facts)
+}
+
+pub fn Dispatch.move_mats(edit self, layout: Layout) {
+  claim @facts.ground.mats == layout.paths and is_kept_if_allowed(old @visit, @visit, @facts)
+
+  @facts.ground.move_mats(layout)
   reconsider(edit @visit, @facts)
 }
 

@@ -97,3 +97,13 @@ test "pumping stops for someone who can reach no other unit, unless it's an emer
   dispatch.lift_mats(:brook_side)
   expect dispatch.is_pumping(:glade) == (reason == :emergency or is_full)
 }
+
+test "a move of the mats calls a visit off only if the finished layout can't spare its unit" {
+  var dispatch = Dispatch(soaked(100), [0; Unit.all.size])
+  dispatch.lay_mats([:right_field])
+  dispatch = pumping(dispatch, :stage_left)
+  dispatch.move_mats(Layout([:hedge_side]))
+  expect dispatch.is_pumping(:stage_left) and dispatch.facts.ground.mats == [Path.hedge_side]
+  dispatch.move_mats(Layout([:tent_row]))
+  expect dispatch.visit is none and dispatch.cover(:main_stage) == :near
+}

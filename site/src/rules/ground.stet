@@ -31,7 +31,7 @@ pub type Ground {
   claim every path in @mats { path.surface is :grass | :trail }
   // Only the weather changes the mud, and only the coordinator moves the mats.
   claim every method except [weather] { @mud == old @mud }
-  claim every method except [lay_mats, lift_mats] { @mats == old @mats }
+  claim every method except [lay_mats, lift_mats, move_mats] { @mats == old @mats }
   // The networks are only a cache, and are never out of date.
   claim @for_wheelchairs.open == open_paths(:wheelchair, @mud, @mats)
   claim @for_truck.open == open_paths(:truck, @mud, @mats)
@@ -148,6 +148,25 @@ pub fn Ground.lift_mats(edit self, path: Path) {
   claim every other: Path { @mats.has(other) == (other != path and old @mats.has(other)) }
 
   @mats.retain(other => other != path)
+  refresh(edit @for_wheelchairs, open_paths(:wheelchair, @mud, @mats))
+  refresh(edit @for_truck, open_paths(:truck, @mud, @mats))
+}
+
+// Somewhere for all the mats to lie.
+pub type Layout { pub readonly paths: List<Path> }
+  claim length(@paths) <= 240
+  claim every path in @paths { path.surface is :grass | :trail }
+
+pub fn Layout.new(paths: [Path]) -> Layout {
+  proved require length(paths) <= stock_of_mats and paths.all(takes_mats)
+
+  Layout { paths }
+}
+
+pub fn Ground.move_mats(edit self, layout: Layout) {
+  claim @mats == layout.paths
+
+  @mats = layout.paths
   refresh(edit @for_wheelchairs, open_paths(:wheelchair, @mud, @mats))
   refresh(edit @for_truck, open_paths(:truck, @mud, @mats))
 }

@@ -4,7 +4,7 @@ import ../rules/advice { is_island }
 import ../rules/cover { has_route_from }
 import ../rules/dispatch { Dispatch, Reason }
 import ../rules/gauge { tank_size }
-import ../rules/ground { Ground, Rain }
+import ../rules/ground { Ground, Layout, Rain }
 import ../rules/plan { Area, Path, Place, Unit }
 import ../rules/warnings { Warning, warnings }
 import ./clock { closing_time }
@@ -152,6 +152,14 @@ pub fn Festival.lay_mats(edit self, paths: [Path]) {
 
 pub fn Festival.lift_mats(edit self, path: Path) {
   @dispatch.lift_mats(path)
+  @update_diary()
+}
+
+// Lifts and lays as one order, so the visit and the diary only ever see the finished layout.
+pub fn Festival.move_mats(edit self, layout: Layout) {
+  claim @ground().mats == layout.paths
+
+  @dispatch.move_mats(layout)
   @update_diary()
 }
 

@@ -406,8 +406,9 @@ test "through days of meddling, an area gets its flag exactly when its warning s
     came_true += raised.size
 
     // The rest keep their times, and a new one gives the full 30 minutes' notice.
-    expect warned.filter(warning => warning.ticks_left != 120)
-      .map(warning => Warning { ..warning, ticks_left: warning.ticks_left + 1 })
+    expect warned
+        .filter(warning => warning.ticks_left != 120)
+        .map(warning => Warning { ..warning, ticks_left: warning.ticks_left + 1 })
       == earlier.filter(warning => warning.ticks_left != 1)
   }
 
@@ -415,7 +416,26 @@ test "through days of meddling, an area gets its flag exactly when its warning s
 }
 
 test "warnings look no further than closing time" {
-  expect Forecast.washout.rain_ahead(at(22, 20)) == List<Rain>.filled(40, 5) + List<Rain>.filled(80, 0)
+  expect Forecast.washout.rain_ahead(at(22, 20))
+    == List<Rain>.filled(40, 5) + List<Rain>.filled(80, 0)
   expect Forecast.washout.rain_ahead(closing_time - 3).size == 3
   expect Forecast.washout.rain_ahead(closing_time).is_empty()
+}
+
+test "a move is judged only when it's done, where lifting by hand would flag and call off" {
+  var festival = Festival(:showers, 1)
+  festival.lay_mats([:left_field, :hedge_side])
+  festival.run_until(at(15, 15))
+  expect festival.dispatch.is_pumping(:stage_left)
+  (logged, raised) = (festival.diary.entries.size, festival.diary.flags_raised)
+
+  var by_hand = copy festival
+  for path in [Path.hedge_side, :left_field] { by_hand.lift_mats(path) }
+  expect by_hand.dispatch.visit is none and by_hand.troubles().has(:truck_cut_off)
+  expect by_hand.dispatch.flagged().has(:main_stage)
+
+  festival.move_mats(Layout([:mill_meadow, :pine_trail, :right_field]))
+  expect festival.dispatch.is_pumping(:stage_left) and festival.diary.flags_raised == raised
+  expect festival.diary.entries[logged..].map(entry => entry.event)
+    == [Event.cover_changed(:big_top, :near), :cover_changed(:woodland, :near)]
 }
