@@ -170,3 +170,25 @@ pub fn Ground.move_mats(edit self, layout: Layout) {
   refresh(edit @for_wheelchairs, open_paths(:wheelchair, @mud, @mats))
   refresh(edit @for_truck, open_paths(:truck, @mud, @mats))
 }
+
+// The routes that there would be if the mats were moved.
+pub fn Ground.network_with(self, layout: Layout, wheels: Wheels) -> Network {
+  Network(open_paths(wheels, @mud, layout.paths))
+}
+
+// This ground with each path at its muddiest, from now until these ticks of rain are over. So a
+// path is open on it only if it's open now, and stays so.
+pub fn Ground.at_its_worst(self, rains: [Rain]) -> Ground {
+  var ahead = copy self, mud = copy @mud
+  for rain in rains {
+    ahead.weather(rain)
+    for path in Path.all { mud[Int(path)] = max(mud[Int(path)], ahead.mud_on(path)) }
+  }
+
+  Ground {
+    for_wheelchairs: Network(open_paths(:wheelchair, mud, @mats)),
+    for_truck: Network(open_paths(:truck, mud, @mats)),
+    mud,
+    mats: @mats,
+  }
+}

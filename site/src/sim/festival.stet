@@ -5,6 +5,7 @@ import ../rules/cover { has_route_from }
 import ../rules/dispatch { Dispatch, Reason }
 import ../rules/gauge { tank_size }
 import ../rules/ground { Ground, Layout, Rain }
+import ../rules/layouts { Situation }
 import ../rules/plan { Area, Path, Place, Unit }
 import ../rules/warnings { Warning, warnings }
 import ./clock { closing_time }
@@ -81,6 +82,15 @@ pub fn Festival.troubles(self) -> List<Trouble> {
 
 pub fn Festival.warnings(self) -> List<Warning> {
   warnings(@ground(), @dispatch.facts.working, @forecast.rain_ahead(@now))
+}
+
+pub fn Festival.situation(self) -> Situation {
+  Situation {
+    facts: @dispatch.facts,
+    soon: @ground().at_its_worst(@forecast.rain_ahead(@now)),
+    truck_at: @truck.place(),
+    crowds: Area.all.map(area => programme.crowd_percent(area, @now)),
+  }
 }
 
 // The truck acts between one person coming out and the next going in, so a queue can't keep it out.

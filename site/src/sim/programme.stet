@@ -27,13 +27,30 @@ pub fn phase_at(tick: Int) -> Phase {
   :playing(shows[latest])
 }
 
-pub table usual_share(area: Area) -> F64 {
-  :woodland     => 0.06
-  :food_village => 0.14
-  else          => 0.10
+// The show that has drawn the crowd. They count as having moved on halfway through an interval.
+fn draw_at(tick: Int) -> Show {
+  match phase_at(tick) {
+    :playing(show) => show
+    :interval(last, next) => if tick < (last.to + next.from) / 2 { last } else { next }
+  }
 }
 
-pub const share_at_show = 0.4
+table usual_percent(area: Area) -> Int {
+  :woodland     => 6
+  :food_village => 14
+  else          => 10
+}
+
+const percent_at_show = 40
+
+// An area's share of the crowd, as a whole number so that equal crowds tie exactly.
+pub fn crowd_percent(area: Area, tick: Int) -> Int {
+  usual_percent(area) + (if area == draw_at(tick).area { percent_at_show } else { 0 })
+}
+
+pub fn usual_share(area: Area) -> F64 { F64(usual_percent(area)) / 100.0 }
+
+pub const share_at_show = F64(percent_at_show) / 100.0
 
 // The part of the whole crowd that's in an area during a show.
 pub fn share(area: Area, show: Show) -> F64 {
@@ -47,12 +64,9 @@ const calls_a_minute_between = 2.6
 // The chance that someone in this area sets out for a toilet during this tick.
 pub fn demand(area: Area, tick: Int) -> F64 {
   calls_a_minute = match phase_at(tick) {
-    :playing(show) => calls_a_minute_in_shows * share(area, show)
-    :interval(last, next) => {
-      is_early = tick < (last.to + next.from) / 2
-      calls_a_minute_between * share(area, if is_early { last } else { next })
-    }
+    :playing(_) => calls_a_minute_in_shows
+    :interval(_, _) => calls_a_minute_between
   }
 
-  calls_a_minute / F64(ticks_per_minute)
+  calls_a_minute * share(area, draw_at(tick)) / F64(ticks_per_minute)
 }

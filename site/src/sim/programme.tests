@@ -19,3 +19,9 @@ test "demand surges where a show has just ended, and then where the next one is"
   expect demand(:main_stage, at(14, 55)) > 2.5 * during
   expect demand(:main_stage, at(15, 0)) == during
 }
+
+test "the crowd moves halfway through an interval" {
+  expect Area.all.map(area => crowd_percent(area, at(14, 50) - 1)) == [10, 50, 6, 10, 14, 10]
+  expect Area.all.map(area => crowd_percent(area, at(14, 50))) == [50, 10, 6, 10, 14, 10]
+  expect Area.all.map(usual_share) == [0.1, 0.1, 0.06, 0.1, 0.14, 0.1] and share_at_show == 0.4
+}
