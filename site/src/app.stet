@@ -9,8 +9,9 @@ import ./state
 import ./ui/flags { Flags }
 import ./ui/help { Help, Welcome }
 import ./ui/keys
+import ./ui/mat_plan { MatPlan, PlanButton }
 import ./ui/new_day { NewDay }
-import ./ui/outlook { Outlook }
+import ./ui/outlook { Warnings }
 import ./ui/panels { Panels }
 import ./ui/report { Report }
 import ./ui/timeline { Timeline }
@@ -35,13 +36,15 @@ view Page() {
       </div>
       <aside class="side">
         if state.festival.now == 0 { <Welcome/> }
+        <PlanButton/>
         <Flags/>
-        <Outlook/>
+        <Warnings festival={state.festival}/>
         <Panels/>
       </aside>
     </main>
     if state.open_dialog == :help { <Help/> }
     if state.open_dialog == :new_day { <NewDay/> }
+    if state.open_dialog == :plan { <MatPlan/> }
     if state.open_dialog == :report { <Report/> }
     <ConfirmDialog/>
     <ToastList/>

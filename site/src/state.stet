@@ -1,6 +1,7 @@
 // The day that's being played, and how fast its clock runs.
 import router
 import ./rules/dispatch { Reason }
+import ./rules/ground { Layout }
 import ./rules/plan { Path, Unit }
 import ./sim/clock { minutes, ticks_per_minute }
 import ./sim/festival { Festival }
@@ -12,7 +13,7 @@ pub table Speed | minutes_a_second: Int {
   fast          | 12
 }
 
-pub type DialogKind = emergency | help | new_day | report
+pub type DialogKind = emergency | help | new_day | plan | report
 
 pub const skip_minutes = 15
 
@@ -65,6 +66,13 @@ pub fn lift_mats(path: Path) {
   flags_before = @festival.diary.flags_raised
   @festival.lift_mats(path)
   if pauses_since(flags_before) { @is_running = false }
+}
+
+pub fn move_mats(layout: Layout) {
+  flags_before = @festival.diary.flags_raised
+  @festival.move_mats(layout)
+  if pauses_since(flags_before) { @is_running = false }
+  close_dialog()
 }
 
 // Whether the clock should stop for a flag that has gone up since there had been this many.

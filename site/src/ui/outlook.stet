@@ -3,16 +3,12 @@ import icons { Icon }
 import ../rules/cover { easy_reach }
 import ../sim/clock { time_text }
 import ../sim/festival { Festival }
-import ../state
-
-pub view Outlook() {
-  <section class="outlook" aria-label="Outlook"><Warnings festival={state.festival}/></section>
-}
 
 pub view Warnings(festival: Festival) {
   live warnings = festival.warnings()
 
-  <ul class="warnings" aria-label="Warnings" aria-live="polite">
+  if @warnings.is_empty() { return }
+  <ul class="warnings" aria-label="Warnings">
     for warning in @warnings {
       <li>
         <Icon name={icons.clock_alert}/>
