@@ -3,6 +3,7 @@ import fields
 import icons { Icon }
 import extra/data_table
 import widgets/dialog { Dialog }
+import ../map/move_map { MoveMap }
 import ../rules/cover { easy_reach }
 import ../rules/ground { stock_of_mats }
 import ../rules/plan { Area, Path }
@@ -60,10 +61,11 @@ view Move(proposal: Proposal) {
   for drawback in proposal.drawbacks key drawback {
     <p class="drawback alert danger">{drawback_text(drawback)}</p>
   }
-  <div class="columns">
+  <div class="move">
     <section>
       <Order verb="Lift" paths={proposal.lifted}/>
       <Order verb="Lay" paths={proposal.laid}/>
+      <MoveMap proposal={proposal}/>
     </section>
     <section>
       <Distances proposal={proposal}/>

@@ -1,5 +1,6 @@
 import test_tabs { BrowserTab, css, open_tab, wait }
 import ../helpers { skip, skip_to_flag_at, text_of }
+import ../map/geometry { outline }
 
 with test_tabs
 
@@ -135,6 +136,27 @@ test "the plan says that an area would lose its last toilet, and that flag stops
   expect text_of(tab, ".mats-left") == "35 m of mats left"
   expect tab.count(css(".flag.is-cut_off[data-area=big_top]")) == 1
   expect tab.is_visible("Play") == pauses
+}
+
+test "the plan's map marks the paths to lift and to lay, and the mats that stay" {
+  tab = washout_at_five()
+  tab.click("Plan the mats")
+  expect tab.count(css(".move-map .mark")) == 2
+  expect tab.attribute(css(".mark.is-lift > path"), "d") == outline([:circus_walk])
+  expect tab.attribute(css(".mark.is-lay > path"), "d") == outline([:hedge_side])
+  expect tab.attribute(css(".move-map .kept"), "d") == outline([:left_field, :lantern_trail])
+  expect text_of(tab, ".move-map .is-full") == "A"
+}
+
+test "the plan fits a phone" {
+  tab = washout_at_five()
+  tab.resize(390, 800)
+  tab.click("Plan the mats")
+  box = tab.bounding_box(css(".mat-plan"))
+  expect box.x >= 0.0 and box.x + box.width <= 390.0
+  expect not tab.overflows_horizontally(css(".mat-plan"))
+  tab.click("Move the mats")
+  expect text_of(tab, ".mats-left") == "35 m of mats left"
 }
 
 test "while the plan is open, the clock waits and no key gives an order" {
