@@ -7,6 +7,8 @@
 .help .columns { --column-width: 17rem; --gap: 0 2rem; }
 h3 { margin: 0.9rem 0 0.25rem; font-size: 1rem; }
 .help p { margin: 0 0 0.5rem; }
+.about-the-plan ol { margin: 0 0 0.5rem; }
+.about-the-plan li { margin: 0; }
 
 .legend { margin: 0; padding: 0; list-style: none; }
 .legend li { display: grid; grid-template-columns: 2.4rem 1fr; align-items: center; gap: 0.6rem; min-height: 1.65rem; margin: 0; }

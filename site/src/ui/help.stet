@@ -6,6 +6,7 @@ import ../rules/cover { easy_reach }
 import ../rules/ground { stock_of_mats }
 import ../rules/schedule { due_percent }
 import ../sim/clock { time_text, whole_minutes }
+import ../sim/forecast { minutes_ahead }
 import ../sim/trip { patience }
 import ../state
 import ./keys
@@ -45,7 +46,7 @@ pub view Help() {
         </p>
         <h3>"Mats"</h3>
         <p>
-          "You have {stock_of_mats} m. Lift them from paths that have dried, and lay them where the crowd is going next."
+          "You have {stock_of_mats} m. Lift them from paths that have dried, and lay them where the crowd is going next. An area is warned up to {minutes_ahead} minutes before mud leaves it with no toilet within {easy_reach} m."
         </p>
       </section>
       <section>
@@ -55,8 +56,31 @@ pub view Help() {
         <shortcuts.Sheet commands={keys.commands} class="wide-only"/>
       </section>
     </div>
+    <AboutThePlan/>
     <footer><button class="primary" on.click={state.close_dialog()}>"Got it"</button></footer>
   </Dialog>
+}
+
+view AboutThePlan() {
+  <section class="about-the-plan">
+    <h3>"The plan"</h3>
+    <p>
+      <b>"Plan the mats"</b>
+      " tries every way of laying your {stock_of_mats} m, and shows you the best. Nothing moves unless you say so, and then it all moves at once. The best has the least of the first of these, and each later one breaks a tie:"
+    </p>
+    <ol>
+      <li>"People who are looking for a toilet, and can reach no working one now."</li>
+      <li>"The truck having no way to the yard, soon."</li>
+      <li>"The crowd in areas that can reach no working toilet now."</li>
+      <li>"The crowd in areas with no working toilet within {easy_reach} m, soon."</li>
+      <li>"Due or full units that the truck can't reach, or an area can't spare, soon."</li>
+      <li>"The crowd in areas that can reach fewer than two working toilets, soon."</li>
+      <li>"Metres laid and lifted."</li>
+    </ol>
+    <p>
+      "For “soon”, a bare path counts only if it's passable now and stays so for {minutes_ahead} minutes. The plan goes by the programme and the estimates, so ask again as the crowd moves and tanks fill."
+    </p>
+  </section>
 }
 
 view Legend() {

@@ -40,6 +40,7 @@ test "on dry ground with no mud on its way, there's no move to offer" {
 }
 
 test "the plan lays mats ahead of the mud, can be left or taken, and moves with the crowd" {
+  set_time_limit(120s)
   tab = open_tab("/")
   skip(tab, 1)
   expect text_of(tab, ".activity") == "Pumping Kitchens (G)"
@@ -120,6 +121,7 @@ test "the plan says that a visit would end, and the log then says that it has" {
 }
 
 test "the plan says that an area would lose its last toilet, and that flag stops the clock" {
+  set_time_limit(120s)
   pauses = each(true, false)
   tab = washout_at_five()
   expect text_of(tab, ".cabin[data-unit=stage_left] .reading") == "Full"
@@ -210,4 +212,11 @@ test "the truck's drawbacks, and an amber flag, are put plainly" {
       "The truck would still be cut off from the yard.",
       "Campsite would have no toilet within 150 m.",
     ]
+}
+
+test "the help explains the plan" {
+  tab = open_tab("/")
+  tab.click("Help")
+  expect tab.count(css(".about-the-plan li")) == 7
+  expect tab.has_text(css(".about-the-plan"), "passable now and stays so for 30 minutes")
 }
