@@ -152,15 +152,37 @@ pub fn Ground.lift_mats(edit self, path: Path) {
   refresh(edit @for_truck, open_paths(:truck, @mud, @mats))
 }
 
-// Somewhere for all the mats to lie.
+// Somewhere for all the mats to lie. It's a set, so its paths are always in the same order.
 pub type Layout { pub readonly paths: List<Path> }
+  claim @paths == Path.all.filter(path => @paths.has(path))
   claim length(@paths) <= 240
   claim every path in @paths { path.surface is :grass | :trail }
 
 pub fn Layout.new(paths: [Path]) -> Layout {
   proved require length(paths) <= stock_of_mats and paths.all(takes_mats)
+  claim every path: Path { result.paths.has(path) == paths.has(path) }
 
-  Layout { paths }
+  proof a_set_is_no_longer(Path.all, paths)
+  Layout { paths: Path.all.filter(path => paths.has(path)) }
+}
+
+proof fn a_set_is_no_longer(all: [Path], paths: [Path]) {
+  require every path: Path { all.count(other => other == path) <= 1 }
+  claim all.filter(path => paths.has(path)).sum(path => Int(path.metres))
+    <= paths.sum(path => Int(path.metres))
+
+  if all.first() is some(first) {
+    spec rest = paths.filter(path => path != first)
+    a_set_is_no_longer(all[1..], rest)
+    filter_same(all[1..], path => paths.has(path), path => rest.has(path))
+  }
+}
+
+pub proof fn a_layout_is_its_paths(one: Layout, other: Layout) {
+  require every path: Path { one.paths.has(path) == other.paths.has(path) }
+  claim one == other
+
+  filter_same(Path.all, path => one.paths.has(path), path => other.paths.has(path))
 }
 
 pub fn Ground.move_mats(edit self, layout: Layout) {
@@ -173,6 +195,12 @@ pub fn Ground.move_mats(edit self, layout: Layout) {
 
 // The routes that there would be if the mats were moved.
 pub fn Ground.network_with(self, layout: Layout, wheels: Wheels) -> Network {
+  claim every path: Path {
+    result.open.has(path)
+      == (is_built_for(wheels, path.surface)
+        and (@mud_on(path) < mud_limit(wheels) or layout.paths.has(path)))
+  }
+
   Network(open_paths(wheels, @mud, layout.paths))
 }
 

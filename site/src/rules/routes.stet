@@ -133,3 +133,25 @@ pub proof fn distance_is_shortest(network: Network, route: [Path], from: Place, 
 
   nothing_is_shorter(network.signs[Int(to)], route, from)
 }
+
+// A distance depends on nothing but which paths are open.
+pub proof fn distances_agree(one: Network, other: Network, from: Place, to: Place) {
+  require every path: Path { one.open.has(path) == other.open.has(path) }
+  claim one.distance(from, to) == other.distance(from, to)
+
+  is_no_further(one, other, from, to)
+  is_no_further(other, one, from, to)
+}
+
+proof fn is_no_further(fewer: Network, more: Network, from: Place, to: Place) {
+  require every path in fewer.open { more.open.has(path) }
+  claim if fewer.distance(from, to) is some(long) {
+    more.distance(from, to) is some(short) and short <= long
+  }
+
+  decreases fewer.distance(from, to) else 0
+
+  if fewer.signs[Int(to)].posts[Int(from)]?.path is some(path) {
+    is_no_further(fewer, more, path.beyond(from), to)
+  }
+}
