@@ -155,7 +155,7 @@ pub proof fn servicing_strands_no_area(dispatch: Dispatch, area: Area) {
 
 // Whether a visit has come through a change as it should: called off if it's routine and its unit
 // can no longer be spared, and otherwise left alone.
-spec fn is_kept_if_allowed(before: Visit?, after: Visit?, facts: Facts) -> Bool {
+pub spec fn is_kept_if_allowed(before: Visit?, after: Visit?, facts: Facts) -> Bool {
   given = before else return after is none
   if given.reason == :emergency or facts.can_spare(given.unit) {
     after == before

@@ -101,8 +101,24 @@ pub proof fn truck_uses_what_is_passable(ground: Ground, path: Path) {
   claim ground.network(:truck).open.has(path) == ground.is_drivable(path)
 }
 
+// How deep a path's mud is after these ticks of rain.
+pub spec fn mud_after(mud: Int, path: Path, rains: [Rain]) -> Int {
+  rain = rains.last() else return mud
+  before = mud_after(mud, path, rains[..rains.size - 1])
+  if rain == 0 { max(0, before - 14) } else { min(10_000, before + rain * path.softness) }
+}
+
+// Whether this is what an earlier ground becomes in that rain, if its mats are left alone.
+pub spec fn Ground.follows(self, earlier: Ground, rains: [Rain]) -> Bool {
+  @mats == earlier.mats and every path: Path {
+    @mud_on(path) == mud_after(earlier.mud_on(path), path, rains)
+  }
+}
+
 // Lets one tick of weather act on every path. The ground under a mat gets wet like any other.
 pub fn Ground.weather(edit self, rain: Rain) {
+  claim @follows(old self, [rain])
+
   // Rain never dries a path, and no path gets muddier without it.
   claim every path: Path {
     if rain == 0 { @mud_on(path) <= old @mud_on(path) } else { @mud_on(path) >= old @mud_on(path) }
@@ -207,8 +223,27 @@ pub fn Ground.network_with(self, layout: Layout, wheels: Wheels) -> Network {
 // This ground with each path at its muddiest, from now until these ticks of rain are over. So a
 // path is open on it only if it's open now, and stays so.
 pub fn Ground.at_its_worst(self, rains: [Rain]) -> Ground {
+  claim every path: Path {
+    (every ticks in 0..=rains.size {
+      mud_after(@mud_on(path), path, rains[..ticks]) <= result.mud_on(path)
+    })
+      and any ticks in 0..=rains.size {
+        mud_after(@mud_on(path), path, rains[..ticks]) == result.mud_on(path)
+      }
+  }
+
   var ahead = copy self, mud = copy @mud
-  for rain in rains {
+  for at, rain in rains {
+    invariant ahead.follows(self, rains[..at])
+    invariant every path: Path {
+      (every ticks in 0..=at {
+        mud_after(@mud_on(path), path, rains[..ticks]) <= mud[Int(path)]
+      })
+        and any ticks in 0..=at {
+          mud_after(@mud_on(path), path, rains[..ticks]) == mud[Int(path)]
+        }
+    }
+
     ahead.weather(rain)
     for path in Path.all { mud[Int(path)] = max(mud[Int(path)], ahead.mud_on(path)) }
   }

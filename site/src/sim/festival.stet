@@ -2,7 +2,7 @@
 import random { Rng }
 import ../rules/advice { is_island }
 import ../rules/cover { has_route_from }
-import ../rules/dispatch { Dispatch, Reason }
+import ../rules/dispatch { Dispatch, Reason, is_kept_if_allowed }
 import ../rules/gauge { tank_size }
 import ../rules/ground { Ground, Layout, Rain }
 import ../rules/layouts { Situation }
@@ -32,6 +32,10 @@ pub type Festival {
   claim shuts_nobody_in(@dispatch, @visitors)
   claim @truck.is_where_it_pumps(@dispatch)
   claim @dispatch.facts.seekers == @visitors.seekers()
+  // Mats never move by themselves.
+  claim every method except [lay_mats, lift_mats, move_mats] {
+    @dispatch.facts.ground.mats == old @dispatch.facts.ground.mats
+  }
   // An emergency never starts by itself.
   claim every method except [send_truck] {
     if @dispatch.is_emergency() { old @dispatch.is_emergency() }
@@ -101,6 +105,11 @@ pub fn Festival.tick(edit self) {
       and not @truck.traveller.is_straying(@ground().network(:truck).open)
   }
 
+  // The ground changes just as the warnings and the plan foresee.
+  claim if not old @is_over() {
+    @now == old @now + 1 and @ground().follows(old @ground(), [old @forecast.rain_at(@now)])
+  }
+
   if @is_over() { return }
   @dispatch.weather(@rain())
   @now += 1
@@ -168,6 +177,9 @@ pub fn Festival.lift_mats(edit self, path: Path) {
 // Lifts and lays as one order, so the visit and the diary only ever see the finished layout.
 pub fn Festival.move_mats(edit self, layout: Layout) {
   claim @ground().mats == layout.paths
+  claim is_kept_if_allowed(old @dispatch.visit, @dispatch.visit, @dispatch.facts)
+  claim before Diary.update(_, _, seen, _) { seen.facts.ground.mats == layout.paths }
+  claim Diary.update.calls.size == 1 and Diary.note_troubles.calls.size == 1
 
   @dispatch.move_mats(layout)
   @update_diary()

@@ -35,6 +35,9 @@ pub fn Forecast.rain_at(self, tick: Int) -> Rain {
 
 // The rain for each tick that's soon to come.
 pub fn Forecast.rain_ahead(self, now: Int) -> List<Rain> {
+  claim result.size == max(0, min(minutes(30), at(23, 0) - now))
+  claim every ticks, rain in result { rain == @rain_at(now + ticks) }
+
   var rains = List<Rain>()
   for tick in now..min(now + minutes(minutes_ahead), closing_time) { rains.push(@rain_at(tick)) }
   rains
