@@ -1,6 +1,8 @@
 // The console's picture of the site, and the visit that the truck has been given. Every change to
 // either goes through this file, so the claim on Dispatch holds at every moment of the day.
-import ./cover { Cover, Nearest, cover, has_one_near, has_route, nearest, stays_spare, without }
+import ./cover {
+  Cover, Nearest, cover, has_one_near, has_route, has_route_from, nearest, stays_spare, without,
+}
 import ./gauge { Gauge, Level, tank_size }
 import ./ground { Ground, Layout, Rain }
 import ./plan { Area, Path, Place, Unit }
@@ -264,6 +266,16 @@ pub fn Dispatch.redirect(edit self, unit: Unit, reason: Reason) -> Bool {
   @end_visit()
   if reason == :routine {
     proof stays_spare(@facts.ground.network(:wheelchair), unit, before, @facts.working)
+
+    // Nor does it stop anyone from doing without the unit.
+    spec network = @facts.ground.network(:wheelchair)
+    prove every place in @facts.seekers {
+      has_route_from(network, place, without(@facts.working, unit))
+        == has_route_from(network, place, @facts.working)
+    } by {
+      prove has_route_from(network, place, without(before, unit))
+        == has_route_from(network, place, before)
+    }
   }
 
   @visit = Visit { unit, reason }

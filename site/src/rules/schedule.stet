@@ -44,6 +44,9 @@ pub fn Facts.can_spare(self, unit: Unit) -> Bool {
   claim result == (keeps_areas and keeps_people)
   claim if not @working.has(unit) { result }
 
+  // Each half of the rule has its own test.
+  prove can_be_spared(network, unit, @working) == keeps_areas
+  prove (@people_relying_on(unit) == 0) == keeps_people
   can_be_spared(@ground.network(:wheelchair), unit, @working) and @people_relying_on(unit) == 0
 }
 
@@ -125,6 +128,8 @@ pub type Standing = scheduled | held | unreachable | not_due
 pub fn Facts.standing(self, unit: Unit, truck_at: Place) -> Standing {
   claim (result == :not_due) == (@percent(unit) < 60)
   claim (result == :held) == (@percent(unit) >= 60 and not @can_spare(unit))
+  claim (result == :scheduled)
+    == (@percent(unit) >= 60 and @can_spare(unit) and @can_drive(truck_at, unit))
 
   if @percent(unit) < due_percent { return :not_due }
   if not @can_spare(unit) { return :held }

@@ -112,6 +112,10 @@ pub fn Festival.tick(edit self) {
 
   if @is_over() { return }
   @dispatch.weather(@rain())
+
+  // Nothing else in a tick touches the ground.
+  spec weathered = @dispatch.facts.ground
+  prove weathered.follows(old @ground(), [old @forecast.rain_at(@now)])
   @now += 1
   uses = @visitors.let_out(@now)
   for (unit, use) in uses {
@@ -141,6 +145,7 @@ pub fn Festival.tick(edit self) {
   @visitors.let_in(@now, open)
   @dispatch.report_seekers(@visitors.seekers())
   @update_diary()
+  prove identical(@dispatch.facts.ground, weathered)
 }
 
 pub fn Festival.run_until(edit self, time: Int) {
