@@ -90,8 +90,6 @@ fn choices(paths: [Path], metres: Int) -> List<List<Path>> {
       prove every at, rest in rests {
         if are_the_same(rest, others) { are_the_same(found[bare_count + at], wanted) }
       }
-    } else {
-      prove fits(wanted, paths[1..], metres)
     }
   }
 

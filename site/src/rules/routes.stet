@@ -53,10 +53,12 @@ fn Signposts.new(open: [Path], goal: Place) -> Signposts {
   var posts: Posts = [none; Place.all.size]
   posts[Int(goal)] = Signpost { metres: 0, path: none }
   loop {
+    // A shortcut never leaves a signpost pointing astray.
     invariant all_point_home(posts, open, goal)
 
     var has_changed = false
     for at, path in open {
+      // A pass that changes nothing has found no shortcut.
       invariant all_point_home(posts, open, goal)
       invariant has_changed or every tried in open[..at] { is_no_shortcut(posts, tried) }
 

@@ -113,7 +113,6 @@ pub fn Festival.tick(edit self) {
   if @is_over() { return }
   @dispatch.weather(@rain())
 
-  // Nothing else in a tick touches the ground.
   spec weathered = @dispatch.facts.ground
   prove weathered.follows(old @ground(), [old @forecast.rain_at(@now)])
   @now += 1
@@ -145,6 +144,8 @@ pub fn Festival.tick(edit self) {
   @visitors.let_in(@now, open)
   @dispatch.report_seekers(@visitors.seekers())
   @update_diary()
+
+  // Nothing since the weather has touched the ground.
   prove identical(@dispatch.facts.ground, weathered)
 }
 
