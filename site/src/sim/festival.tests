@@ -1,6 +1,7 @@
 import ../rules/cover { Cover }
 import ../rules/gauge { Level }
-import ../rules/ground { Wheels, soaked }
+import ../rules/ground { Wheels, soaked, takes_mats }
+import ../rules/routes { length }
 import ../rules/schedule { Reliance }
 import ../rules/traveller { Leg }
 import ./clock { at }
@@ -58,6 +59,12 @@ fn meddle(edit festival: Festival, edit rng: Rng) -> Bool {
     4 => if festival.ground().mats.first() is some(laid) { festival.lift_mats(copy laid) }
     5 | 6 => return festival.send_truck(unit, :routine)
     7 => festival.unload_truck()
+    8 => {
+      // The first mats come up, and one order lays them somewhere else.
+      mats = festival.ground().mats
+      paths = mats[min(1, mats.size)..] + [path].filter(takes_mats)
+      if length(paths) <= 240 { festival.move_mats(Layout(paths)) }
+    }
     else => {}
   }
 
