@@ -40,3 +40,17 @@ pub fn skip_to_flag_at(tab: BrowserTab, time: Str) {
   while text_of(tab, ".clock") < time { tab.click("Skip 15 min") }
   expect text_of(tab, ".clock") == time
 }
+
+// A washout at 17:00, with three paths matted since the gates opened.
+pub fn washout_at_five() -> BrowserTab {
+  tab = open_tab("/")
+  for step in [
+    "New day", "Washout", "Open the gates", "Lay mats on Circus Walk, 65 m",
+    "Lay mats on Lantern Trail, 65 m", "Lay mats on Left Field, 65 m",
+  ] {
+    tab.click(step)
+  }
+
+  skip(tab, 12)
+  tab
+}

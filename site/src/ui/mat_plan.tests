@@ -1,5 +1,5 @@
 import test_tabs { BrowserTab, css, open_tab, wait }
-import ../helpers { skip, skip_to_flag_at, text_of }
+import ../helpers { skip, skip_to_flag_at, text_of, washout_at_five }
 import ../map/geometry { outline }
 
 with test_tabs
@@ -20,19 +20,6 @@ fn expect_no_move(tab: BrowserTab) {
 // Everything that an order could change.
 fn site_shown(tab: BrowserTab) -> Text {
   text_of(tab, ".clock, .mats-left, .activity, .flags h2, .side .warnings li, .area .nearest")
-}
-
-fn washout_at_five() -> BrowserTab {
-  tab = open_tab("/")
-  for step in [
-    "New day", "Washout", "Open the gates", "Lay mats on Circus Walk, 65 m",
-    "Lay mats on Lantern Trail, 65 m", "Lay mats on Left Field, 65 m",
-  ] {
-    tab.click(step)
-  }
-
-  skip(tab, 12)
-  tab
 }
 
 test "on dry ground with no mud on its way, there's no move to offer" {

@@ -140,8 +140,11 @@ view Stake(unit: Unit) {
   } else {
     match @facts.call_for(unit).fallback {
       none => "Its users have no other toilet"
-      some(0) => "Cut off from {unit.area.label}"
-      some(metres) => { "If shut, users go "<span class="metres">"{metres} m"</span> }
+      some(0) => "{unit.area.label} can't reach it"
+      some(metres) => {
+        if @facts.working.has(unit) { "If shut, users go " } else { "Its users go " }
+        <span class="metres">"{metres} m"</span>
+      }
     }
   }
 }

@@ -1,5 +1,7 @@
 import test_tabs { css, open_tab, wait }
-import ../helpers { first_day_at, open_showers, play_until, skip, skip_to_flag_at, text_of }
+import ../helpers {
+  first_day_at, open_showers, play_until, skip, skip_to_flag_at, text_of, washout_at_five,
+}
 import ../sim/clock { at }
 
 with test_tabs
@@ -179,4 +181,19 @@ test "on a phone, a distance keeps to one line" {
   expect text_of(tab, "li[data-unit=market] .stake") == "If shut, users go 60 m"
   height = tab.bounding_box(css("li[data-unit=market] .metres")).height
   expect height < 0.6 * tab.bounding_box(css("li[data-unit=market] .stake")).height
+}
+
+test "a unit that mud has cut off names the area that can't reach it" {
+  tab = open_tab("/")
+  skip(tab, 3)
+  expect text_of(tab, "li[data-unit=stage_right] .stake") == "Main Stage can't reach it"
+  expect text_of(tab, "li[data-unit=glade] .stake") == "Woodland can't reach it"
+}
+
+test "a full unit is shut already, so its row says how far its users go" {
+  set_time_limit(120s)
+  tab = washout_at_five()
+  for step in ["Plan the mats", "Move the mats"] { tab.click(step) }
+  expect text_of(tab, "li[data-unit=stage_left] :is(.stake, .level)") == "Its users go 140 m | Full"
+  expect text_of(tab, "li[data-unit=stage_right] .stake") == "If shut, users go 140 m"
 }
