@@ -446,3 +446,28 @@ test "a move is judged only when it's done, where lifting by hand would flag and
   expect festival.diary.entries[logged..].map(entry => entry.event)
     == [Event.cover_changed(:big_top, :near), :cover_changed(:woodland, :near)]
 }
+
+// Figures that would move if anything in a day of meddling came a tick sooner or later.
+fn fingerprint(forecast: Forecast, seed: Int) -> List<Int> {
+  var festival = Festival(forecast, seed), rng = random.new(seed)
+  while not festival.is_over() {
+    _ = meddle(edit festival, edit rng)
+    festival.tick()
+  }
+
+  (trips, entries) = (festival.visitors.all(), festival.diary.entries)
+  [
+    tally(trips).served,
+    trips.sum(trip => trip.waited),
+    trips.sum(trip => trip.metres()),
+    entries.size,
+    entries.sum(entry => entry.time),
+  ]
+}
+
+test "with no cleaning, days of meddling go as they did before there was any" {
+  set_time_limit(120s)
+  expect fingerprint(:fair, 1) == [757, 5403, 62740, 79, 88543]
+  expect fingerprint(:showers, 2) == [698, 21218, 72305, 98, 94716]
+  expect fingerprint(:washout, 3) == [410, 59148, 40065, 70, 70517]
+}
