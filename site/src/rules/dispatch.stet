@@ -1,5 +1,7 @@
-// The console's picture of the site, and the visit that the truck has been given. Every change to
-// either goes through this file, so the claim on Dispatch holds at every moment of the day.
+// The console's picture of the site, the visit that the truck has been given, and the cleans that
+// are under way. Every change to them goes through this file, so the claims on Dispatch hold at
+// every moment of the day.
+import ./cleaning { Clean, allowed, left_open }
 import ./cover {
   Cover, Nearest, cover, has_one_near, has_route, has_route_from, nearest, stays_spare, without,
 }
@@ -14,7 +16,11 @@ pub type Reason = routine | emergency
 
 pub data Visit { unit: Unit, reason: Reason, is_pumping: Bool = false }
 
-pub type Dispatch { pub readonly facts: Facts, pub readonly visit: Visit? = none }
+pub type Dispatch {
+  pub readonly facts: Facts,
+  pub readonly visit: Visit? = none,
+  pub readonly cleans: List<Clean> = [],
+}
   claim if @visit is some(visit) { visit.reason == :emergency or @facts.can_spare(visit.unit) }
   // Only an order can start an emergency, or move one to another unit.
   claim every method except [redirect] {
@@ -70,16 +76,20 @@ pub fn Dispatch.is_emergency(self) -> Bool {
   @visit is some(visit) and visit.reason == :emergency
 }
 
+pub fn Dispatch.is_cleaning(self, unit: Unit) -> Bool { @cleans.any(clean => clean.unit == unit) }
+
+// The units that would be open with no cleaning.
+fn unpumped(working: [Unit], visit: Visit?) -> List<Unit> {
+  if visit is some(given) and given.is_pumping { without(working, given.unit) } else { working }
+}
+
 pub fn Dispatch.open_units(self) -> List<Unit> {
   claim every unit: Unit {
-    result.has(unit) == (@facts.working.has(unit) and not @is_pumping(unit))
+    result.has(unit)
+      == (@facts.working.has(unit) and not @is_pumping(unit) and not @is_cleaning(unit))
   }
 
-  if @visit is some(visit) and visit.is_pumping {
-    without(@facts.working, visit.unit)
-  } else {
-    @facts.working
-  }
+  left_open(unpumped(@facts.working, @visit), @cleans)
 }
 
 pub fn Dispatch.nearest(self, area: Area) -> Nearest? {
@@ -166,46 +176,49 @@ pub spec fn is_kept_if_allowed(before: Visit?, after: Visit?, facts: Facts) -> B
   }
 }
 
-// A routine visit is called off the moment that its unit can't be spared, even in mid-pump.
-fn reconsider(edit visit: Visit?, facts: Facts) {
+// A routine visit is called off the moment that its unit can't be spared, even in mid-pump. So is
+// a clean, which is judged second, since a visit that's called off may open a unit.
+fn reconsider(edit visit: Visit?, edit cleans: List<Clean>, facts: Facts) {
   if visit is some(given) and given.reason == :routine and not facts.can_spare(given.unit) {
     visit = none
   }
+
+  cleans = allowed(cleans, facts, unpumped(facts.working, visit))
 }
 
 pub fn Dispatch.weather(edit self, rain: Rain) {
   claim is_kept_if_allowed(old @visit, @visit, @facts)
 
   @facts.ground.weather(rain)
-  reconsider(edit @visit, @facts)
+  reconsider(edit @visit, edit @cleans, @facts)
 }
 
 pub fn Dispatch.lay_mats(edit self, paths: [Path]) {
   claim is_kept_if_allowed(old @visit, @visit, @facts)
 
   for path in paths { @facts.ground.lay_mats(path) }
-  reconsider(edit @visit, @facts)
+  reconsider(edit @visit, edit @cleans, @facts)
 }
 
 pub fn Dispatch.lift_mats(edit self, path: Path) {
   claim is_kept_if_allowed(old @visit, @visit, @facts)
 
   @facts.ground.lift_mats(path)
-  reconsider(edit @visit, @facts)
+  reconsider(edit @visit, edit @cleans, @facts)
 }
 
 pub fn Dispatch.move_mats(edit self, layout: Layout) {
   claim @facts.ground.mats == layout.paths and is_kept_if_allowed(old @visit, @visit, @facts)
 
   @facts.ground.move_mats(layout)
-  reconsider(edit @visit, @facts)
+  reconsider(edit @visit, edit @cleans, @facts)
 }
 
 pub fn Dispatch.report_seekers(edit self, take places: List<Place>) {
   claim @facts.seekers == places and is_kept_if_allowed(old @visit, @visit, @facts)
 
   @facts.seekers = places
-  reconsider(edit @visit, @facts)
+  reconsider(edit @visit, edit @cleans, @facts)
 }
 
 spec fn other_gauges_match(before: Facts, after: Facts, unit: Unit) -> Bool {
@@ -233,7 +246,7 @@ pub fn Dispatch.report_full(edit self, unit: Unit) {
 
   @facts.gauges[Int(unit)].dip(tank_size)
   @facts.working = without(@facts.working, unit)
-  reconsider(edit @visit, @facts)
+  reconsider(edit @visit, edit @cleans, @facts)
 }
 
 // Gives an idle truck the first visit on the schedule.
@@ -247,15 +260,18 @@ pub fn Dispatch.take_next_call(edit self, truck_at: Place) {
   @visit = Visit { unit: call.unit, reason: :routine }
 }
 
-// Changes the truck's visit, unless that would be a routine visit to a unit that can't be spared.
+// Changes the truck's visit, unless the unit is being cleaned, or that would be a routine visit to
+// one that can't be spared.
 pub fn Dispatch.redirect(edit self, unit: Unit, reason: Reason) -> Bool {
-  claim result == (reason == :emergency or old @facts.can_spare(unit))
+  claim result
+    == (not old @is_cleaning(unit) and (reason == :emergency or old @facts.can_spare(unit)))
   claim if result {
     @visit == Visit { unit, reason, is_pumping: old @is_pumping(unit) }
   } else {
     identical(self, old self)
   }
 
+  if @is_cleaning(unit) { return false }
   if reason == :routine and not @facts.can_spare(unit) { return false }
   if @is_pumping(unit) {
     @visit = Visit { unit, reason, is_pumping: true }
@@ -297,6 +313,9 @@ pub fn Dispatch.report_pumping(edit self, level: Level) {
     visit.is_pumping = true
     @facts.gauges[Int(visit.unit)].dip(level)
   }
+
+  // The schedule counts a unit that's being cleaned as working, so it may be needed now.
+  @cleans = allowed(@cleans, @facts, unpumped(@facts.working, @visit))
 }
 
 // A unit that was full opens again if anything has been pumped out of it.
@@ -308,3 +327,12 @@ pub fn Dispatch.end_visit(edit self) {
     @facts.working.push(visit.unit)
   }
 }
+
+// Keeps a unit that has just been emptied shut until this tick, unless it can't be spared.
+pub fn Dispatch.start_clean(edit self, unit: Unit, until: Int) {
+  if @facts.can_spare_among(unit, @open_units()) { @cleans.push(Clean { unit, until }) }
+}
+
+pub fn Dispatch.finish_cleans(edit self, now: Int) { @cleans.retain(clean => now < clean.until) }
+
+pub fn Dispatch.stop_cleans(edit self) { @cleans.clear() }

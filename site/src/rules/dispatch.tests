@@ -107,3 +107,82 @@ test "a move of the mats calls a visit off only if the finished layout can't spa
   dispatch.move_mats(Layout([:tent_row]))
   expect dispatch.visit is none and dispatch.cover(:main_stage) == :near
 }
+
+fn cleaning(take dispatch: Dispatch, unit: Unit, until: Int = 20) -> Dispatch {
+  dispatch.start_clean(unit, until)
+  expect dispatch.is_cleaning(unit)
+  dispatch
+}
+
+test "a unit that's being cleaned is working, but shut to people and the truck until its time" {
+  var dispatch = cleaning(quiet_day(), :hilltop)
+  dispatch.finish_cleans(19)
+  expect dispatch.facts.working.has(:hilltop) and not dispatch.open_units().has(:hilltop)
+  expect dispatch.nearest(:big_top) == Nearest { unit: :stage_right, metres: 120 }
+  expect not dispatch.redirect(:hilltop, each(Reason.routine, :emergency))
+    and dispatch.visit is none
+  dispatch.finish_cleans(20)
+  expect dispatch.nearest(:big_top) == Nearest { unit: :hilltop, metres: 65 }
+}
+
+test "an area's last unit within 150 m gets no clean, though others are further off" {
+  var dispatch = quiet_day()
+  dispatch.report_full(:stage_right)
+  dispatch.start_clean(:hilltop, 20)
+  expect dispatch.cleans.is_empty() and dispatch.flagged().is_empty()
+}
+
+test "a clean ends when the area's other unit fills" {
+  var dispatch = cleaning(quiet_day(), :hilltop)
+  dispatch.report_full(:stage_right)
+  expect dispatch.cleans.is_empty() and dispatch.flagged().is_empty()
+}
+
+test "a clean ends when mud closes the way to the other unit" {
+  var dispatch = cleaning(Dispatch(soaked(82), [0; Unit.all.size]), :stage_left)
+  dispatch.weather(10)
+  expect dispatch.is_cleaning(:stage_left)
+  dispatch.weather(10)
+  expect dispatch.cleans.is_empty() and dispatch.cover(:main_stage) == :near
+}
+
+test "a clean ends when the truck starts to pump the other unit, and not before" {
+  var dispatch = cleaning(quiet_day(), :hilltop)
+  expect dispatch.redirect(:stage_right, each(Reason.routine, :emergency))
+  expect dispatch.is_cleaning(:hilltop)
+  dispatch.report_pumping(90_000)
+  expect dispatch.is_pumping(:stage_right) and dispatch.cleans.is_empty()
+  expect dispatch.flagged().is_empty()
+}
+
+test "a clean ends for someone who can reach no other unit" {
+  var dispatch = cleaning(Dispatch(soaked(200), [0; Unit.all.size]), :glade)
+  dispatch.report_seekers([Place.glade])
+  expect dispatch.cleans.is_empty()
+}
+
+test "a clean ends when mats bring an area to it that has no other unit" {
+  var dispatch = cleaning(Dispatch(soaked(200), [0; Unit.all.size]), :glade)
+  dispatch.lay_mats([:lantern_trail])
+  expect dispatch.cleans.is_empty() and dispatch.cover(:woodland) == :near
+}
+
+test "a move of the mats ends a clean only if the finished layout can't spare its unit" {
+  var dispatch = Dispatch(soaked(100), [0; Unit.all.size])
+  dispatch.lay_mats([:right_field])
+  dispatch = cleaning(dispatch, :stage_left)
+  dispatch.move_mats(Layout([:hedge_side]))
+  expect dispatch.is_cleaning(:stage_left)
+  if each(true, false) { dispatch.move_mats(Layout([])) } else { dispatch.lift_mats(:hedge_side) }
+  expect dispatch.cleans.is_empty() and dispatch.cover(:main_stage) == :near
+}
+
+test "of two cleans that can't both go on, the earlier does" {
+  // The Main Stage has Stage Left, Stage Right and Welfare within 150 m.
+  (first, second) = each((Unit.stage_left, Unit.welfare), (Unit.welfare, Unit.stage_left))
+  var dispatch = cleaning(cleaning(quiet_day(), first), second, until: 25)
+  dispatch.start_clean(:stage_right, 30)
+  expect dispatch.cleans.size == 2
+  dispatch.report_full(:stage_right)
+  expect dispatch.cleans == [Clean { unit: first, until: 20 }]
+}

@@ -44,14 +44,16 @@ pub fn Facts.can_spare(self, unit: Unit) -> Bool {
   claim result == (keeps_areas and keeps_people)
   claim if not @working.has(unit) { result }
 
-  // Each half of the rule has its own test.
-  prove can_be_spared(network, unit, @working) == keeps_areas
-  prove (@people_relying_on(unit) == 0) == keeps_people
-  can_be_spared(@ground.network(:wheelchair), unit, @working) and @people_relying_on(unit) == 0
+  @can_spare_among(unit, @working)
 }
 
-fn Facts.people_relying_on(self, unit: Unit) -> Int {
-  @seekers.count(place => is_last_from(@ground.network(:wheelchair), place, unit, @working))
+// Whether the unit could close, if these were all that people had.
+pub fn Facts.can_spare_among(self, unit: Unit, units: [Unit]) -> Bool {
+  can_be_spared(@ground.network(:wheelchair), unit, units) and @people_relying_on(unit, units) == 0
+}
+
+fn Facts.people_relying_on(self, unit: Unit, units: [Unit]) -> Int {
+  @seekers.count(place => is_last_from(@ground.network(:wheelchair), place, unit, units))
 }
 
 pub fn Facts.relying_on(self, unit: Unit) -> Reliance? {
@@ -59,7 +61,7 @@ pub fn Facts.relying_on(self, unit: Unit) -> Reliance? {
 
   areas = relying_on(@ground.network(:wheelchair), unit, @working)
   if not areas.is_empty() { return :areas(areas) }
-  people = @people_relying_on(unit)
+  people = @people_relying_on(unit, @working)
   if people > 0 { :people(people) } else { none }
 }
 
