@@ -1,4 +1,5 @@
 // A record of the day, kept by comparing the console's picture with how it last looked.
+import ../rules/cleaning { Clean }
 import ../rules/cover { Cover }
 import ../rules/dispatch { Dispatch, Visit }
 import ../rules/plan { Area, Place, Unit }
@@ -9,6 +10,9 @@ pub type Event =
   | filled(Unit)
   | dipped(unit: Unit, estimated_percent: Int, found_percent: Int)
   | emptied(Unit)
+  | clean_began(Unit)
+  | clean_finished(Unit)
+  | clean_cut_short(Unit)
   | called_off(unit: Unit, relying: Reliance)
   | turned_back(Unit)
   | emergency(Unit)
@@ -19,13 +23,14 @@ pub type Trouble = stranded(Place) | truck_cut_off
 
 pub data Entry { time: Int, event: Event }
 
-data Snapshot { percents: List<Int>, working: List<Unit>, visit: Visit? }
+data Snapshot { percents: List<Int>, working: List<Unit>, visit: Visit?, cleans: List<Clean> }
 
 fn Snapshot.new(dispatch: Dispatch) -> Snapshot {
   Snapshot {
     percents: Unit.all.map(unit => dispatch.facts.percent(unit)),
     working: dispatch.facts.working,
     visit: dispatch.visit,
+    cleans: dispatch.cleans,
   }
 }
 
@@ -52,6 +57,13 @@ pub fn Diary.note_units(edit self, time: Int, dispatch: Dispatch, truck_at: Plac
 
   if ending_of(@last.visit, dispatch, truck_at) is some(event) { events.push(event) }
   if progress_of(@last, latest) is some(event) { events.push(event) }
+  for clean in @last.cleans {
+    if latest.cleans.has(clean) { continue }
+    events.push(
+      if time < clean.until { :clean_cut_short(clean.unit) } else { :clean_finished(clean.unit) }
+    )
+  }
+
   @entries.append(events.map(event => Entry { time, event }))
   @last = latest
 }
@@ -80,7 +92,11 @@ fn ending_of(last_visit: Visit?, dispatch: Dispatch, truck_at: Place) -> Event? 
   visit = try last_visit
   if dispatch.visit?.unit == visit.unit { return none }
   if visit.is_pumping and dispatch.facts.gauges[Int(visit.unit)].estimate() == 0 {
-    return :emptied(visit.unit)
+    return if dispatch.is_cleaning(visit.unit) {
+      :clean_began(visit.unit)
+    } else {
+      :emptied(visit.unit)
+    }
   }
 
   if visit.reason == :routine and dispatch.facts.relying_on(visit.unit) is some(relying) {

@@ -8,7 +8,7 @@ import ../rules/ground { Ground, Layout, Rain }
 import ../rules/layouts { Situation }
 import ../rules/plan { Area, Path, Place, Unit }
 import ../rules/warnings { Warning, warnings }
-import ./clock { closing_time }
+import ./clock { closing_time, minutes }
 import ./diary { Diary, Trouble }
 import ./forecast { Forecast }
 import ./programme
@@ -16,6 +16,8 @@ import ./tanks { Tanks }
 import ./trip { Trip }
 import ./truck { Truck, knows_the_tanks, shuts_nobody_in }
 import ./visitors { Visitors }
+
+pub const clean_minutes = 5
 
 pub type Festival {
   pub readonly forecast: Forecast,
@@ -26,6 +28,7 @@ pub type Festival {
   pub readonly truck: Truck = Truck(),
   pub readonly visitors: Visitors = Visitors(),
   pub readonly diary: Diary,
+  pub readonly cleans_after_pumping: Bool = false,
   rng: Rng,
 }
   claim knows_the_tanks(@dispatch, @tanks)
@@ -111,6 +114,9 @@ pub fn Festival.tick(edit self) {
   }
 
   if @is_over() { return }
+
+  // This is first, so that a clean whose time is up can't make another give way.
+  @dispatch.finish_cleans(@now + 1)
   @dispatch.weather(@rain())
 
   spec weathered = @dispatch.facts.ground
@@ -127,7 +133,7 @@ pub fn Festival.tick(edit self) {
   }
 
   @diary.note_units(@now, @dispatch, @truck.place())
-  @truck.work(edit @dispatch, edit @tanks, @visitors)
+  @work_truck()
   prove if @dispatch.is_emergency() { old @dispatch.is_emergency() }
 
   open = @dispatch.open_units()
@@ -151,6 +157,15 @@ pub fn Festival.tick(edit self) {
 
 pub fn Festival.run_until(edit self, time: Int) {
   while @now < time and not @is_over() { @tick() }
+}
+
+// A unit that the truck empties goes straight to its clean, before anyone can go in.
+fn Festival.work_truck(edit self) {
+  activity = @truck.activity(@dispatch)
+  @truck.work(edit @dispatch, edit @tanks, @visitors)
+  if @cleans_after_pumping and activity is :pumping(unit) and @tanks.level(unit) == 0 {
+    @dispatch.start_clean(unit, @now + minutes(clean_minutes))
+  }
 }
 
 fn Festival.update_diary(edit self) {
@@ -191,10 +206,19 @@ pub fn Festival.move_mats(edit self, layout: Layout) {
   @update_diary()
 }
 
-// Returns false if the truck can't get there, or a routine visit would close anyone's last unit.
+pub fn Festival.set_cleans_after_pumping(edit self, is_on: Bool) {
+  @cleans_after_pumping = is_on
+  if is_on { return }
+  @dispatch.stop_cleans()
+  @update_diary()
+}
+
+// Returns false if the truck can't get there, the unit is being cleaned, or a routine visit would
+// close anyone's last unit.
 pub fn Festival.send_truck(edit self, unit: Unit, reason: Reason) -> Bool {
   claim result
     == (old @dispatch.facts.can_drive(@truck.place(), unit)
+      and not old @dispatch.is_cleaning(unit)
       and (reason == :emergency or old @dispatch.facts.can_spare(unit)))
   claim if result {
     @dispatch.visit?.unit == unit and @dispatch.visit?.reason == reason

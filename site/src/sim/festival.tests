@@ -471,3 +471,57 @@ test "with no cleaning, days of meddling go as they did before there was any" {
   expect fingerprint(:showers, 2) == [698, 21218, 72305, 98, 94716]
   expect fingerprint(:washout, 3) == [410, 59148, 40065, 70, 70517]
 }
+
+fn day_with_cleaning(forecast: Forecast) -> Festival {
+  var festival = Festival(forecast, 1)
+  festival.set_cleans_after_pumping(true)
+  festival
+}
+
+fn Festival.empty(edit self, unit: Unit, reason: Reason = :routine) {
+  expect @send_truck(unit, reason)
+  while @dispatch.visit?.unit == unit { @tick() }
+  expect @tanks.level(unit) == 0
+}
+
+fn Festival.times_of(self, event: Event) -> List<Int> {
+  @diary.entries.filter(entry => entry.event == event).map(entry => entry.time)
+}
+
+test "an emptied unit is shut for just five more minutes, and the truck doesn't stay" {
+  var festival = day_with_cleaning(:fair)
+  festival.empty(:market)
+  emptied_at = festival.now
+  for _ in 0..20 {
+    expect not festival.dispatch.open_units().has(:market)
+    expect not festival.send_truck(:market, :emergency)
+    festival.tick()
+    expect festival.dispatch.visit is not none
+  }
+
+  expect festival.dispatch.open_units().has(:market)
+  expect festival.times_of(:clean_began(:market)) == [emptied_at]
+  expect festival.times_of(:clean_finished(:market)) == [emptied_at + 20]
+  expect festival.times_of(:emptied(:market)).is_empty()
+}
+
+test "turning the switch off ends a clean on its last tick, and it isn't made up" {
+  var festival = day_with_cleaning(:fair)
+  festival.empty(:market)
+  stopped_at = festival.now + 19
+  festival.run_until(stopped_at)
+  for is_on in [false, true] { festival.set_cleans_after_pumping(is_on) }
+  expect festival.dispatch.open_units().has(:market)
+  festival.run_until(stopped_at + 5)
+  expect festival.times_of(:clean_cut_short(:market)) == [stopped_at]
+  expect festival.times_of(:clean_finished(:market)).is_empty()
+}
+
+test "an area's last unit opens as soon as an emergency has emptied it" {
+  var festival = Festival(:showers, 1)
+  festival.run_until(at(15, 15))
+  festival.set_cleans_after_pumping(true)
+  festival.empty(:camp_west, reason: :emergency)
+  expect festival.dispatch.cleans.is_empty() and festival.dispatch.cover(:campsite) == :near
+  expect festival.times_of(:emptied(:camp_west)).last() == festival.now
+}

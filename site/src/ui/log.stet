@@ -30,6 +30,9 @@ fn event_text(event: Event) -> Text {
     :dipped(unit, estimated, found) =>
       "Pumping {unit_name(unit)}. Estimated {estimated}%, dipped at {found}%."
     :emptied(unit) => "{unit_name(unit)} is empty and open."
+    :clean_began(unit) => "{unit_name(unit)} is empty, and is being cleaned."
+    :clean_finished(unit) => "{unit_name(unit)} is clean and open."
+    :clean_cut_short(unit) => "Cleaning of {unit_name(unit)} ended early."
     :called_off(unit, relying) =>
       "Visit called off: {unit_name(unit)} is now the last in reach of {reliance_text(relying)}."
     :turned_back(unit) => "Visit called off: mud keeps the truck from {unit_name(unit)}."
@@ -41,7 +44,11 @@ fn tone(event: Event) -> Literal {
   match event {
     :cover_changed(_, :near) => "success"
     :cover_changed(_, :cut_off) | :filled(_) => "danger"
-    :cover_changed(_, :far) | :called_off(_, _) | :turned_back(_) | :emergency(_) => "warning"
-    :dipped(_, _, _) | :emptied(_) => "routine"
+    :cover_changed(_, :far)
+      | :called_off(_, _)
+      | :turned_back(_)
+      | :emergency(_)
+      | :clean_cut_short(_) => "warning"
+    :dipped(_, _, _) | :emptied(_) | :clean_began(_) | :clean_finished(_) => "routine"
   }
 }
