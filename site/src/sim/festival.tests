@@ -104,8 +104,8 @@ test "through a day of meddling, nobody is in a shut unit or starts along a clos
   expect festival.now == closing_time
 }
 
-// A day that's checked from outside. It has its own account of the emergencies that were called
-// and of the time that each area was flagged for.
+// A day that's checked from outside. It has its own account of the emergencies that were called,
+// of when each clean began, and of the time that each area was flagged for.
 data Audit {
   festival: Festival,
   emergency: Unit? = none,
@@ -116,6 +116,20 @@ data Audit {
   troubles: List<Trouble> = [],
   troubles_raised: List<Trouble> = [],
   area_flags_raised: Int = 0,
+  is_switch_on: Bool = false,
+  cleans_began: Map<Unit, Int> = Map(),
+  cleans_missed: Int = 0,
+  cleans_given_way: Int = 0,
+  last: Glance = Glance {},
+}
+
+// How the site stood when the cleans were last checked.
+data Glance {
+  time: Int = 0,
+  pumped: Unit? = none,
+  open: List<Unit> = [],
+  people: List<Place> = [],
+  logged: Int = 0,
 }
 
 // How far it is to each place on these wheels. This reads only the plan, the mud and the mats, and
@@ -146,13 +160,14 @@ fn plain_cover(metres: Int) -> Cover {
 }
 
 fn Audit.check(edit self) {
+  @check_cleans()
   dispatch = @festival.dispatch
   if dispatch.visit?.unit != @emergency { @emergency = none }
   expect dispatch.is_emergency() == (@emergency is not none)
 
   pumped = Unit.all.first_where(unit => dispatch.is_pumping(unit))
   if pumped is some(unit) { expect @festival.truck.traveller.is_at(unit.place) }
-  open = Unit.all.filter(unit => pumped != unit and @festival.tanks.level(unit) < tank_size)
+  open = @last.open
   for area in Area.all {
     metres = plain_distances(@festival.ground(), area.place)
     nearest = open.map(unit => metres[Int(unit.place)]).min() else no_way
@@ -171,6 +186,79 @@ fn Audit.check(edit self) {
 
   @check_people()
   @check_flags()
+}
+
+// Whether an area, or someone at one of these places, would be worse off with just the others.
+fn is_needed(ground: Ground, unit: Unit, others: [Unit], people: [Place]) -> Bool {
+  Place.all.any(place => {
+    is_area = Area.all.any(area => area.place == place)
+    if not is_area and not people.has(place) { return false }
+    metres = plain_distances(ground, place)
+    (own, next) =
+      (metres[Int(unit.place)], others.map(other => metres[Int(other.place)]).min() else no_way)
+    (own < no_way and next == no_way) or (is_area and own <= 150 and next > 150)
+  })
+}
+
+// A clean follows each emptying while the switch is on, and lasts for 20 ticks. It gives way if its
+// unit is needed, and for nothing else but the switch.
+fn Audit.check_cleans(edit self) {
+  (dispatch, now) = (@festival.dispatch, @festival.now)
+  pumped = Unit.all.first_where(unit => dispatch.is_pumping(unit))
+  people = @festival.visitors.active
+    .filter(trip => trip.stage is not :inside(_, _))
+    .map(trip => trip.traveller.place)
+  open = Unit.all.filter(
+    unit => pumped != unit
+      and @festival.tanks.level(unit) < tank_size
+      and not dispatch.is_cleaning(unit)
+  )
+
+  // A tick has several steps, and a clean may have given way at any of them.
+  open_throughout = open.filter(unit => @last.open.has(unit))
+  var events = List<Event>()
+  for unit in Unit.all {
+    is_cleaning = dispatch.is_cleaning(unit)
+    is_emptied = now > @last.time and @last.pumped == unit and @festival.tanks.level(unit) == 0
+    began = @cleans_began.get(unit)
+    if began is some(time) and (now - time == 20 or not @is_switch_on) {
+      expect not is_cleaning
+      events.push(if @is_switch_on { :clean_finished(unit) } else { :clean_cut_short(unit) })
+    } else if began is none and not (is_emptied and @is_switch_on) {
+      expect not is_cleaning
+    } else if is_cleaning {
+      expect not is_needed(@festival.ground(), unit, open, people)
+      expect not @festival.visitors.is_occupied(unit) and dispatch.visit?.unit != unit
+      if began is none { events.push(:clean_began(unit)) }
+    } else if began is not none {
+      expect is_needed(@festival.ground(), unit, open_throughout, people + @last.people)
+      events.push(:clean_cut_short(unit))
+      @cleans_given_way += 1
+    } else {
+      expect is_needed(@festival.ground(), unit, open_throughout, people + @last.people)
+      @cleans_missed += 1
+    }
+
+    if is_cleaning {
+      _ = @cleans_began.get_or_insert(unit, now)
+    } else {
+      _ = @cleans_began.swap_remove(unit)
+    }
+  }
+
+  logged = @festival.diary.entries[@last.logged..]
+    .map(entry => entry.event)
+    .filter(event => event is :clean_began(_) | :clean_finished(_) | :clean_cut_short(_))
+  expect logged.size == events.size and events.all(event => logged.has(event))
+  @last = Glance { time: now, pumped, open, people, logged: @festival.diary.entries.size }
+}
+
+// Leaves the switch on for most of the day.
+fn Audit.work_the_switch(edit self, edit rng: Rng) {
+  if not rng.chance(if @is_switch_on { 0.005 } else { 0.2 }) { return }
+  @is_switch_on = not @is_switch_on
+  @festival.set_cleans_after_pumping(@is_switch_on)
+  @check()
 }
 
 fn plain_troubles(festival: Festival) -> List<Trouble> {
@@ -248,9 +336,11 @@ fn Audit.give_hard_order(edit self, edit rng: Rng) {
   }
 }
 
-fn audited_day(forecast: Forecast, seed: Int) -> Audit {
+fn audited_day(forecast: Forecast, seed: Int, has_cleaning: Bool = false) -> Audit {
   var audit = Audit { festival: Festival(forecast, seed) }, rng = random.new(seed)
   while not audit.festival.is_over() {
+    if has_cleaning { audit.work_the_switch(edit rng) }
+
     // A routine order for the emergency's own unit ends the emergency.
     if meddle(edit audit.festival, edit rng) { audit.emergency = none }
     audit.check_flags()
@@ -282,9 +372,23 @@ test "through days with emergencies, flags are right, and only an emergency shut
   expect days.any(day => day.festival.diary.entries.any(entry => entry.event is :called_off(_, _)))
 }
 
-test "the same holds for any crowd, in any weather" (forecast: Forecast, seed: Int) {
+test "through days with cleaning, a clean gives way just when its unit is needed" {
   set_time_limit(120s)
-  _ = audited_day(forecast, seed)
+  days =
+    Forecast.all.flat_map(sky => [1, 2].map(seed => audited_day(sky, seed, has_cleaning: true)))
+
+  // These make sure that the days met the hard cases.
+  expect days.any(day => day.cleans_missed > 0) and days.any(day => day.cleans_given_way > 0)
+  expect days.all(day => day.festival.diary.entries.any(entry => entry.event is :clean_finished(_)))
+}
+
+test "the same holds for any crowd, in any weather" (
+  forecast: Forecast,
+  seed: Int,
+  has_cleaning: Bool,
+) {
+  set_time_limit(120s)
+  _ = audited_day(forecast, seed, has_cleaning: has_cleaning)
 }
 
 test "someone who has just started along a matted path finishes it, though the mats are lifted" {
@@ -398,6 +502,7 @@ test "a visit that's called off for someone is logged, though they go in on the 
 test "through days of meddling, an area gets its flag exactly when its warning said" {
   set_time_limit(120s)
   var festival = Festival(each(Forecast.showers, :washout), 3), rng = random.new(3), came_true = 0
+  festival.set_cleans_after_pumping(each(false, true))
   var warned = festival.warnings()
   while not festival.is_over() {
     before = copy festival.dispatch
@@ -524,4 +629,17 @@ test "an area's last unit opens as soon as an emergency has emptied it" {
   festival.empty(:camp_west, reason: :emergency)
   expect festival.dispatch.cleans.is_empty() and festival.dispatch.cover(:campsite) == :near
   expect festival.times_of(:emptied(:camp_west)).last() == festival.now
+}
+
+test "a visit to a tank that was empty already brings a clean only if the truck sees it through" {
+  var festival = Festival(:fair, 1)
+  festival.empty(:market)
+  festival.set_cleans_after_pumping(true)
+  expect festival.send_truck(:market, :routine)
+  festival.tick()
+  expect festival.dispatch.is_pumping(:market) and festival.tanks.level(:market) == 0
+  is_called_away = each(false, true)
+  if is_called_away { expect festival.send_truck(:glade, :routine) }
+  festival.tick()
+  expect festival.dispatch.is_cleaning(:market) == not is_called_away
 }
