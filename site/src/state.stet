@@ -50,7 +50,9 @@ pub fn show_dialog(kind: DialogKind) { @open_dialog = kind }
 pub fn close_dialog() { @open_dialog = none }
 
 pub fn start_day(forecast: Forecast, has_new_crowd: Bool) {
+  was_cleaning = @festival.cleans_after_pumping
   @festival = Festival(forecast, if has_new_crowd { @festival.seed + 1 } else { @festival.seed })
+  set_cleans_after_pumping(was_cleaning)
   (@is_running, @part_tick) = (false, 0.0)
   @traced_id = none
   close_dialog()
@@ -59,6 +61,8 @@ pub fn start_day(forecast: Forecast, has_new_crowd: Bool) {
 pub fn send_truck(unit: Unit, reason: Reason) -> Bool { @festival.send_truck(unit, reason) }
 
 pub fn unload_truck() { @festival.unload_truck() }
+
+pub fn set_cleans_after_pumping(is_on: Bool) { @festival.set_cleans_after_pumping(is_on) }
 
 pub fn lay_mats(paths: [Path]) { @festival.lay_mats(paths) }
 

@@ -1,6 +1,7 @@
 .cabin { --level: #8fdcb6; --tag: #fffdf6; --ink: #26231f; }
 .is-due { --level: #ffc14d; }
 .is-full { --level: #f08a80; --tag: var(--alarm); --ink: white; }
+.is-cleaning { --tag: var(--access); --ink: white; }
 
 .walls { fill: white; stroke: #17407f; stroke-width: 2; }
 .level { fill: var(--level); }

@@ -14,16 +14,20 @@ pub view Cabin(unit: Unit) {
   live percent = state.festival.dispatch.facts.percent(unit)
   live depth = cabin_height * F64(@percent) / 100.0
   live queue = state.festival.visitors.queue_length(unit)
+  live is_cleaning = state.festival.dispatch.is_cleaning(unit)
+  live reading = if @is_cleaning { "Cleaning" } else { level_text(state.festival.dispatch, unit) }
+  live tag_width = if @is_cleaning { 72 } else { 46 }
 
   <g
     class="cabin"
     class.is-due={@percent >= due_percent}
     class.is-full={not state.festival.dispatch.facts.working.has(unit)}
+    class.is-cleaning={@is_cleaning}
     data-unit={unit.name}
     data-tip="{unit_name(unit)}. Click to send the truck."
     role="button"
     tabindex="0"
-    aria-label="Toilet {unit_name(unit)}, {level_text(state.festival.dispatch, unit)}. Send the truck"
+    aria-label="Toilet {unit_name(unit)}, {@reading}. Send the truck"
     on.pointerdown={keep_zoom()}
     on.click={if not orders.is_repeat(event) { orders.send_truck(unit) }}
     on.keydown.enter.prevent={orders.send_truck(unit)}
@@ -35,8 +39,8 @@ pub view Cabin(unit: Unit) {
     <path class="roof" d="M-18-37Q0-54 18-37Z"/>
     <circle class="lamp" class.is-lit={state.festival.visitors.is_occupied(unit)} cy="-41" r="2.5"/>
     <text class="letter" y="-13">{unit.letter}</text>
-    <rect class="tag" x="-23" y="-2" width="46" height="18" rx="9"/>
-    <text class="reading" y="11.5">{level_text(state.festival.dispatch, unit)}</text>
+    <rect class="tag" x={-@tag_width / 2} y="-2" width={@tag_width} height="18" rx="9"/>
+    <text class="reading" y="11.5">{@reading}</text>
     if @queue > 0 {
       <g class="queue" transform="translate(19 -32)">
         <rect width={if @queue < 10 { 33 } else { 40 }} height="20" rx="10"/>

@@ -16,6 +16,8 @@ pub action send_truck(unit: Unit) {
   if state.festival.is_over() { return }
   if state.festival.dispatch.visit?.unit == unit {
     toasts.show("The truck has {unit_name(unit)} in hand already.")
+  } else if state.festival.dispatch.is_cleaning(unit) {
+    toasts.show("{unit_name(unit)} is being cleaned.")
   } else if not state.festival.dispatch.facts.can_drive(state.festival.truck.place(), unit) {
     explain_mud(unit)
   } else if not state.send_truck(unit, :routine) and await confirm_emergency(unit) {

@@ -16,10 +16,12 @@ li { --level: var(--fine); display: grid; grid-template-columns: 1.75rem minmax(
 .letter { display: grid; place-items: center; height: 1.75rem; border-radius: 0.6rem 0.6rem 0.2rem 0.2rem; background: var(--access); color: white; font-weight: 700; }
 [data-group=current] .letter { background: var(--truck); }
 [data-group=held] .stake { color: var(--warning); font-weight: 600; }
+.is-cleaning .stake { color: var(--foreground); font-weight: 600; }
 
 .gauge { display: grid; grid-template-columns: auto auto; justify-content: space-between; align-items: baseline; gap: 0.2rem 0; font-variant-numeric: tabular-nums; }
 .basis { text-align: end; }
 .bar { position: relative; grid-column: 1 / 3; width: 7.6rem; height: 0.4rem; border-radius: 1rem; background: var(--accent); }
 .bar div { height: 100%; border-radius: inherit; background: var(--level); }
 .bar i { position: absolute; inset-block: -0.15rem; width: 2px; background: var(--foreground); }
+.cleaning { margin-top: 0.6rem; }
 .truth { margin-top: 0.75rem; }

@@ -3,6 +3,7 @@ import icons { Icon }
 import ../rules/gauge { percent_of_tank }
 import ../rules/plan { Unit }
 import ../rules/schedule { Standing, due_percent }
+import ../sim/clock { time_text }
 import ../sim/truck { truck_size }
 import ../state
 import ./orders
@@ -22,6 +23,15 @@ fn units_that_are(standing: Standing) -> List<Unit> {
 
 pub view ServicePanel() {
   <TruckStatus/>
+  <label class="cleaning">
+    <input
+      type="checkbox"
+      role="switch"
+      checked={state.festival.cleans_after_pumping}
+      on.change={state.set_cleans_after_pumping(checked)}
+    />
+    "Clean after pumping"
+  </label>
   if @visited is some(unit) {
     <Group
       name="current"
@@ -88,16 +98,24 @@ view Group(name: Literal, title: Str, units: [Unit], note: Str = "") {
 view UnitRow(unit: Unit) {
   live gauge = @facts.gauges[Int(unit)]
   live true_percent = percent_of_tank(state.festival.tanks.level(unit))
+  live clean = state.festival.dispatch.cleans.first_where(clean => clean.unit == unit)
 
   <li
     data-unit={unit.name}
     class.is-due={@gauge.percent() >= due_percent}
     class.is-full={not @facts.working.has(unit)}
+    class.is-cleaning={@clean is not none}
   >
     <span class="letter">{unit.letter}</span>
     <div>
       <b class="name">{unit.label}</b>
-      <small class="stake"><Stake unit={unit}/></small>
+      <small class="stake">
+        if @clean is some(clean) {
+          "Cleaning until {time_text(clean.until)}"
+        } else {
+          <Stake unit={unit}/>
+        }
+      </small>
     </div>
     <div
       class="gauge"
@@ -114,7 +132,7 @@ view UnitRow(unit: Unit) {
     <button
       class="small"
       aria-label="Send the truck to {unit_name(unit)}"
-      disabled={state.festival.is_over() or @visited == unit}
+      disabled={state.festival.is_over() or @visited == unit or @clean is not none}
       on.click={orders.send_truck(unit)}
     >
       "Send"
