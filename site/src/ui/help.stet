@@ -6,6 +6,7 @@ import ../rules/cover { easy_reach }
 import ../rules/ground { stock_of_mats }
 import ../rules/schedule { due_percent }
 import ../sim/clock { time_text, whole_minutes }
+import ../sim/festival { clean_minutes }
 import ../sim/forecast { minutes_ahead }
 import ../sim/trip { patience }
 import ../state
@@ -43,6 +44,11 @@ pub view Help() {
         </p>
         <p>
           "Pumping shuts a unit, so the last one in reach of an area, or of anyone who's looking for a toilet, is held open. Lay mats to give them a second, or send the truck as an emergency."
+        </p>
+        <p>
+          "With "
+          <b>"Clean after pumping"</b>
+          " on, each unit that's emptied stays shut for {clean_minutes} more minutes. A clean is cut short, or missed, if the unit is anyone's last in reach."
         </p>
         <h3>"Mats"</h3>
         <p>

@@ -305,3 +305,12 @@ test "a new day leaves the switch as it is" {
   for step in [cleaning, "New day", "Open the gates"] { tab.click(step) }
   expect not tab.is_checked(cleaning)
 }
+
+test "the help explains the switch" {
+  tab = open_tab("/")
+  tab.click("Help")
+  expect tab.has_text(
+    css(".help"),
+    "With Clean after pumping on, each unit that's emptied stays shut for 5 more minutes.",
+  )
+}
