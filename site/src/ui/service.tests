@@ -314,3 +314,14 @@ test "the help explains the switch" {
     "With Clean after pumping on, each unit that's emptied stays shut for 5 more minutes.",
   )
 }
+
+test "an area's last unit gets no clean, and nor does the report's day left alone" {
+  set_time_limit(120s)
+  tab = open_tab("/")
+  tab.click(cleaning)
+  skip(tab, 8)
+  expect log_of(tab, "15:55")
+    == ["15:55 Main Stage has a toilet in reach again.", "15:55 Stage Left (A) is empty and open."]
+  skip(tab, 28)
+  expect tab.texts(css(".report :is(.ours, .theirs)"))[..2] == ["74", "70 if left alone"]
+}
