@@ -1,7 +1,8 @@
 // Which cleans can go on. A clean shuts its unit and is routine, so it gives way to anyone who
 // needs that unit.
+import ./cover { without }
 import ./plan { Unit }
-import ./schedule { Facts }
+import ./schedule { Facts, stay_alike }
 
 // `until` is the tick on which the unit opens again.
 pub data Clean { unit: Unit, until: Int }
@@ -14,13 +15,61 @@ pub fn left_open(units: [Unit], cleans: [Clean]) -> List<Unit> {
   units.filter(unit => not cleans.any(clean => clean.unit == unit))
 }
 
+// Whether an area or a person would be worse off if this one of the open units were shut.
+pub spec fn is_needed(unit: Unit, facts: Facts, open: [Unit]) -> Bool {
+  not facts.serve_alike(without(open, unit), open)
+}
+
 // `units` are those that would be open with no cleaning. Two units that could each be spared may
 // not both be, and then the earlier clean goes on.
 pub fn allowed(cleans: [Clean], facts: Facts, units: [Unit]) -> List<Clean> {
+  claim result.size <= cleans.size and every clean in result { cleans.has(clean) }
+  claim facts.serve_alike(left_open(units, result), units)
+  claim every clean in cleans {
+    result.has(clean) or is_needed(clean.unit, facts, left_open(units, result))
+  }
+
   var kept = List<Clean>()
-  for clean in cleans {
-    if facts.can_spare_among(clean.unit, left_open(units, kept)) { kept.push(clean) }
+  for at, clean in cleans {
+    invariant kept.size <= at and every earlier in kept { cleans.has(earlier) }
+    invariant facts.serve_alike(left_open(units, kept), units)
+    invariant every earlier in cleans[..at] {
+      kept.has(earlier) or is_needed(earlier.unit, facts, left_open(units, kept))
+    }
+
+    open = left_open(units, kept)
+    if not facts.can_spare_among(clean.unit, open) { continue }
+    kept.push(clean)
+    proof shutting_a_spare_unit(facts, clean.unit, units, open, left_open(units, kept))
   }
 
   kept
+}
+
+// Shutting one more unit that isn't needed leaves everyone as well off, and needing what they did.
+pub proof fn shutting_a_spare_unit(
+  facts: Facts,
+  unit: Unit,
+  units: [Unit],
+  open: [Unit],
+  rest: [Unit],
+) {
+  require facts.serve_alike(open, units) and not is_needed(unit, facts, open)
+  require every other: Unit { rest.has(other) == (open.has(other) and other != unit) }
+  require every other in open { units.has(other) }
+  claim facts.serve_alike(rest, units)
+  claim every other: Unit {
+    if is_needed(other, facts, open) { is_needed(other, facts, rest) }
+  }
+
+  prove facts.serve_alike(without(open, unit), units)
+
+  stay_alike(facts, without(open, unit), units, rest, units)
+  prove every other: Unit {
+    if is_needed(other, facts, open) { is_needed(other, facts, rest) }
+  } by {
+    if other != unit and not is_needed(other, facts, rest) {
+      stay_alike(facts, without(rest, other), rest, without(open, other), open)
+    }
+  }
 }

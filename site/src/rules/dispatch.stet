@@ -1,7 +1,7 @@
 // The console's picture of the site, the visit that the truck has been given, and the cleans that
 // are under way. Every change to them goes through this file, so the claims on Dispatch hold at
 // every moment of the day.
-import ./cleaning { Clean, allowed, left_open }
+import ./cleaning { Clean, allowed, is_needed, left_open, shutting_a_spare_unit }
 import ./cover {
   Cover, Nearest, cover, has_one_near, has_route, has_route_from, nearest, stays_spare, without,
 }
@@ -9,7 +9,7 @@ import ./gauge { Gauge, Level, tank_size }
 import ./ground { Ground, Layout, Rain }
 import ./plan { Area, Path, Place, Unit }
 import ./routes { distance_is_shortest, leads, length }
-import ./schedule { Facts }
+import ./schedule { Facts, stay_alike }
 
 // Only the coordinator can call an emergency, and only an emergency may close anyone's last unit.
 pub type Reason = routine | emergency
@@ -22,6 +22,27 @@ pub type Dispatch {
   pub readonly cleans: List<Clean> = [],
 }
   claim if @visit is some(visit) { visit.reason == :emergency or @facts.can_spare(visit.unit) }
+  // Nobody is worse off for all the cleans together, given the unit that's being pumped.
+  claim @facts.serve_alike(
+    left_open(unpumped(@facts.working, @visit), @cleans),
+    unpumped(@facts.working, @visit),
+  )
+  // A unit that's being cleaned is empty, and the truck has no visit to it.
+  claim every clean in @cleans {
+    @facts.working.has(clean.unit)
+      and @facts.gauges[Int(clean.unit)].is_at_zero()
+      and @visit?.unit != clean.unit
+  }
+  // A clean is never put off or made up, and a change on the site ends it only for those who need
+  // it.
+  claim every method except [start_clean] {
+    @cleans.size <= old @cleans.size and every clean in @cleans { old @cleans.has(clean) }
+  }
+  claim every method except [finish_cleans, stop_cleans] {
+    every clean in old @cleans {
+      @cleans.has(clean) or is_needed(clean.unit, @facts, @open_units())
+    }
+  }
   // Only an order can start an emergency, or move one to another unit.
   claim every method except [redirect] {
     if @visit is some(visit) and visit.reason == :emergency {
@@ -57,6 +78,7 @@ pub type Dispatch {
   }
 
 pub fn Dispatch.new(take ground: Ground, dips: [Level; Unit.all.size]) -> Dispatch {
+  claim result.cleans.is_empty()
   claim result.visit is none and every unit: Unit { result.facts.working.has(unit) }
 
   var facts = Facts { ground, gauges: [Gauge(0); Unit.all.size], working: Unit.all }
@@ -165,6 +187,21 @@ pub proof fn servicing_strands_no_area(dispatch: Dispatch, area: Area) {
   }
 }
 
+// Even in an emergency, an area that can get to a unit that's being cleaned can get to an open one,
+// and the same goes for within easy reach, and for anyone who's looking for a toilet.
+pub proof fn a_clean_strands_nobody(dispatch: Dispatch, unit: Unit, area: Area, place: Place) {
+  require dispatch.is_cleaning(unit)
+
+  spec network = dispatch.facts.ground.network(:wheelchair)
+  claim if network.distance(area.place, unit.place) is some(metres) {
+    dispatch.cover(area) != :cut_off and (metres > 150 or dispatch.cover(area) == :near)
+  }
+
+  claim if dispatch.facts.seekers.has(place) and network.distance(place, unit.place) is not none {
+    has_route_from(network, place, dispatch.open_units())
+  }
+}
+
 // Whether a visit has come through a change as it should: called off if it's routine and its unit
 // can no longer be spared, and otherwise left alone.
 pub spec fn is_kept_if_allowed(before: Visit?, after: Visit?, facts: Facts) -> Bool {
@@ -228,6 +265,7 @@ spec fn other_gauges_match(before: Facts, after: Facts, unit: Unit) -> Bool {
 }
 
 pub fn Dispatch.count_door(edit self, unit: Unit) {
+  proved require not @is_cleaning(unit)
   claim @facts.gauges[Int(unit)].doors == old @facts.gauges[Int(unit)].doors + 1
   claim @facts.percent(unit) >= old @facts.percent(unit)
   claim other_gauges_match(old @facts, @facts, unit) and @visit == old @visit
@@ -237,6 +275,7 @@ pub fn Dispatch.count_door(edit self, unit: Unit) {
 
 // A steward has found the tank full, and locked the door.
 pub fn Dispatch.report_full(edit self, unit: Unit) {
+  proved require not @is_cleaning(unit)
   claim every other: Unit {
     @facts.working.has(other) == (other != unit and old @facts.working.has(other))
   }
@@ -309,10 +348,9 @@ pub fn Dispatch.report_pumping(edit self, level: Level) {
     identical(self, old self)
   }
 
-  if edit @visit is some(visit) {
-    visit.is_pumping = true
-    @facts.gauges[Int(visit.unit)].dip(level)
-  }
+  edit visit = @visit else return
+  visit.is_pumping = true
+  @facts.gauges[Int(visit.unit)].dip(level)
 
   // The schedule counts a unit that's being cleaned as working, so it may be needed now.
   @cleans = allowed(@cleans, @facts, unpumped(@facts.working, @visit))
@@ -322,17 +360,49 @@ pub fn Dispatch.report_pumping(edit self, level: Level) {
 pub fn Dispatch.end_visit(edit self) {
   claim @visit is none
 
+  spec (before, was_open) = (unpumped(@facts.working, @visit), @open_units())
   visit = @visit.take() else return
   if visit.is_pumping and @facts.percent(visit.unit) < 100 and not @facts.working.has(visit.unit) {
     @facts.working.push(visit.unit)
   }
+
+  spec after = unpumped(@facts.working, @visit)
+  proof stay_alike(@facts, was_open, before, left_open(after, @cleans), after)
 }
 
 // Keeps a unit that has just been emptied shut until this tick, unless it can't be spared.
 pub fn Dispatch.start_clean(edit self, unit: Unit, until: Int) {
-  if @facts.can_spare_among(unit, @open_units()) { @cleans.push(Clean { unit, until }) }
+  proved require @visit is none
+    and @facts.working.has(unit)
+    and @facts.gauges[Int(unit)].is_at_zero()
+  claim if is_needed(unit, @facts, old @open_units()) {
+    identical(self, old self)
+  } else {
+    @cleans == old @cleans + [Clean { unit, until }]
+  }
+
+  open = @open_units()
+  if not @facts.can_spare_among(unit, open) { return }
+  @cleans.push(Clean { unit, until })
+
+  spec units = unpumped(@facts.working, @visit)
+  proof shutting_a_spare_unit(@facts, unit, units, open, left_open(units, @cleans))
 }
 
-pub fn Dispatch.finish_cleans(edit self, now: Int) { @cleans.retain(clean => now < clean.until) }
+pub fn Dispatch.finish_cleans(edit self, now: Int) {
+  claim every clean: Clean {
+    @cleans.has(clean) == (old @cleans.has(clean) and now < clean.until)
+  }
 
-pub fn Dispatch.stop_cleans(edit self) { @cleans.clear() }
+  spec (units, was_open) = (unpumped(@facts.working, @visit), @open_units())
+  @cleans.retain(clean => now < clean.until)
+  proof stay_alike(@facts, was_open, units, left_open(units, @cleans), units)
+}
+
+pub fn Dispatch.stop_cleans(edit self) {
+  claim @cleans.is_empty()
+
+  spec (units, was_open) = (unpumped(@facts.working, @visit), @open_units())
+  @cleans.clear()
+  proof stay_alike(@facts, was_open, units, left_open(units, @cleans), units)
+}

@@ -29,6 +29,8 @@ pub fn percent_of_tank(level: Level) -> Int { level * 100 / tank_size }
 
 pub fn Gauge.percent(self) -> Int { percent_of_tank(@estimate()) }
 
+pub spec fn Gauge.is_at_zero(self) -> Bool { @last_dip == 0 and @doors == 0 }
+
 pub fn Gauge.count_door(edit self) {
   claim @doors == old @doors + 1 and @estimate() >= old @estimate()
   claim @last_dip == old @last_dip and @per_door == old @per_door

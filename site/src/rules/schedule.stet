@@ -47,8 +47,54 @@ pub fn Facts.can_spare(self, unit: Unit) -> Bool {
   @can_spare_among(unit, @working)
 }
 
+// Whether every area, and everyone who's looking for a toilet, is as well off with either list.
+pub spec fn Facts.serve_alike(self, these: [Unit], others: [Unit]) -> Bool {
+  network = @ground.network(:wheelchair)
+  keeps_areas = every area: Area {
+    has_route(network, area, these) == has_route(network, area, others)
+      and has_one_near(network, area, these) == has_one_near(network, area, others)
+  }
+
+  keeps_people = every place in @seekers {
+    has_route_from(network, place, these) == has_route_from(network, place, others)
+  }
+
+  keeps_areas and keeps_people
+}
+
+// If some units serve as well as more do, they still do when any of the rest are opened, and when
+// both lists gain a unit.
+pub proof fn stay_alike(facts: Facts, few: [Unit], many: [Unit], open: [Unit], all: [Unit]) {
+  require facts.serve_alike(few, many)
+  require every unit in few { open.has(unit) }
+  require every unit in open { all.has(unit) }
+  require every unit in all { many.has(unit) or open.has(unit) }
+  claim facts.serve_alike(open, all)
+
+  spec network = facts.ground.network(:wheelchair)
+  prove every area: Area {
+    has_route(network, area, open) == has_route(network, area, all)
+  } by {
+    prove has_route(network, area, few) == has_route(network, area, many)
+  }
+
+  prove every area: Area {
+    has_one_near(network, area, open) == has_one_near(network, area, all)
+  } by {
+    prove has_one_near(network, area, few) == has_one_near(network, area, many)
+  }
+
+  prove every place in facts.seekers {
+    has_route_from(network, place, open) == has_route_from(network, place, all)
+  } by {
+    prove has_route_from(network, place, few) == has_route_from(network, place, many)
+  }
+}
+
 // Whether the unit could close, if these were all that people had.
 pub fn Facts.can_spare_among(self, unit: Unit, units: [Unit]) -> Bool {
+  claim result == @serve_alike(without(units, unit), units)
+
   can_be_spared(@ground.network(:wheelchair), unit, units) and @people_relying_on(unit, units) == 0
 }
 

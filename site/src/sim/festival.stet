@@ -1,6 +1,7 @@
 // One day of the festival: the simulated world, and the console that watches over it.
 import random { Rng }
 import ../rules/advice { is_island }
+import ../rules/cleaning { Clean, is_needed }
 import ../rules/cover { has_route_from }
 import ../rules/dispatch { Dispatch, Reason, is_kept_if_allowed }
 import ../rules/gauge { tank_size }
@@ -35,6 +36,20 @@ pub type Festival {
   claim shuts_nobody_in(@dispatch, @visitors)
   claim @truck.is_where_it_pumps(@dispatch)
   claim @dispatch.facts.seekers == @visitors.seekers()
+  // There's no cleaning while the switch is off, and only the coordinator moves that.
+  claim @cleans_after_pumping or @dispatch.cleans.is_empty()
+  claim every method except [set_cleans_after_pumping] {
+    @cleans_after_pumping == old @cleans_after_pumping
+  }
+  // No clean has more than five minutes to go, or outlasts its time. A new one only comes straight
+  // from pumping, so none is ever put off, run on or made up.
+  claim every clean in @dispatch.cleans { @now < clean.until <= @now + 5 * 4 }
+  claim every method except [run_until] {
+    every clean in @dispatch.cleans {
+      old @dispatch.cleans.has(clean)
+        or (old @dispatch.is_pumping(clean.unit) and @tanks.level(clean.unit) == 0)
+    }
+  }
   // Mats never move by themselves.
   claim every method except [lay_mats, lift_mats, move_mats] {
     @dispatch.facts.ground.mats == old @dispatch.facts.ground.mats
@@ -46,6 +61,8 @@ pub type Festival {
 
 // A seed brings the same people at the same times, whatever the coordinator does.
 pub fn Festival.new(forecast: Forecast, seed: Int) -> Festival {
+  claim not result.cleans_after_pumping
+
   var rng = random.new(seed)
   tanks = Tanks(edit rng)
   dispatch = Dispatch(Ground.dry(), tanks.levels)
@@ -117,16 +134,25 @@ pub fn Festival.tick(edit self) {
 
   // This is first, so that a clean whose time is up can't make another give way.
   @dispatch.finish_cleans(@now + 1)
+  prove shuts_nobody_in(@dispatch, @visitors)
   @dispatch.weather(@rain())
+  prove shuts_nobody_in(@dispatch, @visitors)
 
   spec weathered = @dispatch.facts.ground
   prove weathered.follows(old @ground(), [old @forecast.rain_at(@now)])
   @now += 1
   uses = @visitors.let_out(@now)
   for (unit, use) in uses {
-    // Whoever has just come out wasn't in the unit that's being pumped.
+    // Whoever has just come out wasn't in a unit that's being pumped or cleaned.
     invariant every left in uses {
-      not @dispatch.is_pumping(left.0) and not @visitors.is_occupied(left.0)
+      not @dispatch.is_pumping(left.0)
+        and not @dispatch.is_cleaning(left.0)
+        and not @visitors.is_occupied(left.0)
+    }
+
+    invariant every clean in @dispatch.cleans { old @dispatch.cleans.has(clean) }
+    invariant every other: Unit {
+      if @dispatch.is_pumping(other) { old @dispatch.is_pumping(other) }
     }
 
     @record_use(unit, use)
@@ -161,6 +187,15 @@ pub fn Festival.run_until(edit self, time: Int) {
 
 // A unit that the truck empties goes straight to its clean, before anyone can go in.
 fn Festival.work_truck(edit self) {
+  claim not @truck.traveller.is_straying(@ground().network(:truck).open)
+  claim identical(@dispatch.facts.ground, old @dispatch.facts.ground)
+  claim every unit: Unit {
+    if @cleans_after_pumping and old @dispatch.is_pumping(unit) and @tanks.level(unit) == 0 {
+      @dispatch.cleans.has(Clean { unit, until: @now + 5 * 4 })
+        or is_needed(unit, @dispatch.facts, @dispatch.open_units())
+    }
+  }
+
   activity = @truck.activity(@dispatch)
   @truck.work(edit @dispatch, edit @tanks, @visitors)
   if @cleans_after_pumping and activity is :pumping(unit) and @tanks.level(unit) == 0 {
@@ -176,6 +211,8 @@ fn Festival.update_diary(edit self) {
 
 fn Festival.record_use(edit self, unit: Unit, use: F64) {
   proved require not @dispatch.is_pumping(unit) and not @visitors.is_occupied(unit)
+  proved require not @dispatch.is_cleaning(unit)
+  claim every clean in @dispatch.cleans { old @dispatch.cleans.has(clean) }
   claim every other: Unit {
     if @dispatch.is_pumping(other) { old @dispatch.is_pumping(other) }
   }
@@ -207,6 +244,8 @@ pub fn Festival.move_mats(edit self, layout: Layout) {
 }
 
 pub fn Festival.set_cleans_after_pumping(edit self, is_on: Bool) {
+  claim @cleans_after_pumping == is_on
+
   @cleans_after_pumping = is_on
   if is_on { return }
   @dispatch.stop_cleans()

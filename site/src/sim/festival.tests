@@ -189,7 +189,7 @@ fn Audit.check(edit self) {
 }
 
 // Whether an area, or someone at one of these places, would be worse off with just the others.
-fn is_needed(ground: Ground, unit: Unit, others: [Unit], people: [Place]) -> Bool {
+fn is_plainly_needed(ground: Ground, unit: Unit, others: [Unit], people: [Place]) -> Bool {
   Place.all.any(place => {
     is_area = Area.all.any(area => area.place == place)
     if not is_area and not people.has(place) { return false }
@@ -227,15 +227,15 @@ fn Audit.check_cleans(edit self) {
     } else if began is none and not (is_emptied and @is_switch_on) {
       expect not is_cleaning
     } else if is_cleaning {
-      expect not is_needed(@festival.ground(), unit, open, people)
+      expect not is_plainly_needed(@festival.ground(), unit, open, people)
       expect not @festival.visitors.is_occupied(unit) and dispatch.visit?.unit != unit
       if began is none { events.push(:clean_began(unit)) }
     } else if began is not none {
-      expect is_needed(@festival.ground(), unit, open_throughout, people + @last.people)
+      expect is_plainly_needed(@festival.ground(), unit, open_throughout, people + @last.people)
       events.push(:clean_cut_short(unit))
       @cleans_given_way += 1
     } else {
-      expect is_needed(@festival.ground(), unit, open_throughout, people + @last.people)
+      expect is_plainly_needed(@festival.ground(), unit, open_throughout, people + @last.people)
       @cleans_missed += 1
     }
 

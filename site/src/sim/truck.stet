@@ -63,7 +63,7 @@ pub fn Truck.goal(self, dispatch: Dispatch) -> Place? {
   }
 }
 
-// A unit is open exactly when its tank really has room and the truck isn't pumping it. One that's
+// A unit is open exactly when its tank really has room and it isn't being serviced. One that's
 // being pumped has just been dipped.
 pub spec fn knows_the_tanks(dispatch: Dispatch, tanks: Tanks) -> Bool {
   every unit: Unit {
@@ -79,7 +79,9 @@ pub spec fn knows_the_tanks(dispatch: Dispatch, tanks: Tanks) -> Bool {
 pub spec fn shuts_nobody_in(dispatch: Dispatch, visitors: Visitors) -> Bool {
   every unit: Unit {
     if visitors.is_occupied(unit) {
-      dispatch.facts.working.has(unit) and not dispatch.is_pumping(unit)
+      dispatch.facts.working.has(unit)
+        and not dispatch.is_pumping(unit)
+        and not dispatch.is_cleaning(unit)
     }
   }
 }
@@ -96,9 +98,20 @@ pub fn Truck.work(edit self, edit dispatch: Dispatch, edit tanks: Tanks, visitor
   claim if shuts_nobody_in(old dispatch, visitors) { shuts_nobody_in(dispatch, visitors) }
   claim identical(dispatch.facts.ground, old dispatch.facts.ground)
   claim if dispatch.is_emergency() { old dispatch.is_emergency() }
+  claim dispatch.cleans.size <= old dispatch.cleans.size
+  claim every clean in dispatch.cleans { old dispatch.cleans.has(clean) }
   claim dispatch.facts.seekers == old dispatch.facts.seekers
   claim not @traveller.is_straying(dispatch.facts.ground.network(:truck).open)
   claim if old @is_where_it_pumps(dispatch) { @is_where_it_pumps(dispatch) }
+
+  // It leaves a unit as soon as that's empty.
+  claim every unit: Unit {
+    if old @is_where_it_pumps(dispatch)
+        and old dispatch.is_pumping(unit)
+        and tanks.levels[Int(unit)] == 0 {
+      dispatch.visit is none and dispatch.facts.gauges[Int(unit)].is_at_zero()
+    }
+  }
 
   // An idle truck takes the first call that it can get to from where it stands.
   claim if old @activity(dispatch) == :idle {
