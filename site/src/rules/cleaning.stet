@@ -62,8 +62,6 @@ pub proof fn shutting_a_spare_unit(
     if is_needed(other, facts, open) { is_needed(other, facts, rest) }
   }
 
-  prove facts.serve_alike(without(open, unit), units)
-
   stay_alike(facts, without(open, unit), units, rest, units)
   prove every other: Unit {
     if is_needed(other, facts, open) { is_needed(other, facts, rest) }

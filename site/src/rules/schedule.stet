@@ -84,6 +84,7 @@ pub proof fn stay_alike(facts: Facts, few: [Unit], many: [Unit], open: [Unit], a
     prove has_one_near(network, area, few) == has_one_near(network, area, many)
   }
 
+  // People are as well off for the same reason that areas are.
   prove every place in facts.seekers {
     has_route_from(network, place, open) == has_route_from(network, place, all)
   } by {
