@@ -8,6 +8,7 @@ import ./schedule { Facts, stay_alike }
 pub data Clean { unit: Unit, until: Int }
 
 pub fn left_open(units: [Unit], cleans: [Clean]) -> List<Unit> {
+  claim if cleans.is_empty() { result == units }
   claim every unit: Unit {
     result.has(unit) == (units.has(unit) and not cleans.any(clean => clean.unit == unit))
   }

@@ -106,12 +106,14 @@ fn unpumped(working: [Unit], visit: Visit?) -> List<Unit> {
 }
 
 pub fn Dispatch.open_units(self) -> List<Unit> {
+  claim result == left_open(unpumped(@facts.working, @visit), @cleans)
   claim every unit: Unit {
     result.has(unit)
       == (@facts.working.has(unit) and not @is_pumping(unit) and not @is_cleaning(unit))
   }
 
-  left_open(unpumped(@facts.working, @visit), @cleans)
+  units = unpumped(@facts.working, @visit)
+  if @cleans.is_empty() { units } else { left_open(units, @cleans) }
 }
 
 pub fn Dispatch.nearest(self, area: Area) -> Nearest? {
@@ -220,7 +222,9 @@ fn reconsider(edit visit: Visit?, edit cleans: List<Clean>, facts: Facts) {
     visit = none
   }
 
-  cleans = allowed(cleans, facts, unpumped(facts.working, visit))
+  if not cleans.is_empty() {
+    cleans = allowed(cleans, facts, unpumped(facts.working, visit))
+  }
 }
 
 pub fn Dispatch.weather(edit self, rain: Rain) {
