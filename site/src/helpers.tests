@@ -1,4 +1,5 @@
-import test_tabs { BrowserTab, becomes_true, css, open_tab }
+import test_tabs { BrowserTab, becomes_true, css, open_blank_tab, open_tab }
+import ./rules/plan { Path }
 import ./sim/festival { Festival }
 
 // Skips ahead by this many quarters of an hour, without stopping for flags.
@@ -53,4 +54,20 @@ pub fn washout_at_five() -> BrowserTab {
 
   skip(tab, 12)
   tab
+}
+
+pub type Pointer = mouse | touch
+
+pub fn open_on_screen(width: Int, height: Int, pointer: Pointer) -> BrowserTab {
+  tab = open_blank_tab()
+  if pointer == :touch { tab.add_touch_screen() }
+  tab.resize(width, height)
+  tab.visit("/")
+  tab
+}
+
+// Starts a washout, and mats these paths as the gates open.
+pub fn start_washout(tab: BrowserTab, mats: [Path]) {
+  for step in ["New day", "Washout", "Open the gates"] { tab.click(step) }
+  for path in mats { tab.press_in("Lay mats on {path.label}, {path.metres} m", "space") }
 }

@@ -1,5 +1,7 @@
-import test_tabs { becomes_true, css, open_tab, wait }
-import ../helpers { open_showers, skip, skip_to_flag_at, text_of }
+import test_tabs { BrowserTab, becomes_true, css, open_tab, wait }
+import ../helpers {
+  Pointer, open_on_screen, open_showers, skip, skip_to_flag_at, start_washout, text_of,
+}
 import ../sim/clock { at }
 import ../sim/festival { Festival }
 
@@ -223,4 +225,28 @@ test "when it's told not to pause, the same flags go up at the same times, and t
     expect becomes_true(20s, () => tab.count(css(".flag{flag}")) == 1)
     expect text_of(tab, ".clock") == time and tab.is_visible("Pause")
   }
+}
+
+// Whether a flag that matches is whole within the box of flags, and within a window this high.
+fn is_on_screen(tab: BrowserTab, flag: Str, height: Int) -> Bool {
+  list = tab.bounding_box(css(".flags"))
+  (top, bottom) = (max(0.0, list.y), min(F64(height), list.y + list.height))
+
+  // Scrolling goes by whole pixels.
+  tab.bounding_boxes(css(".flag{flag}"))
+    .any(box => box.y > top - 1.0 and box.y + box.height < bottom + 1.0)
+}
+
+test "a fifth flag that stops the clock is on screen, and the skip keeps the focus" {
+  set_time_limit(120s)
+  (width, height, pointer) = each((1366, 650, Pointer.mouse), (390, 800, Pointer.touch))
+  tab = open_on_screen(width, height, pointer)
+  start_washout(tab, [:left_field, :stall_row])
+  skip_to_flag_at(tab, "19:23")
+  expect tab.count(css(".flag[data-area]")) == 4
+  expect text_of(tab, ".truck-flag :is(h2, button)")
+    == "The truck can't get to the yard to unload | Lay 70 m"
+  expect is_on_screen(tab, ".truck-flag", height)
+  expect tab.is_focused("Skip 15 min")
+  expect tab.bounding_box(css("header")).y == 0.0
 }
