@@ -17,14 +17,18 @@ pub fn first_day_at(time: Int) -> Festival {
 
 pub fn text_of(tab: BrowserTab, selector: Str) -> Text { tab.texts(css(selector)).join(" | ") }
 
-// Opens the page on a day of showers with this crowd. Each new crowd is the next after the last.
-pub fn open_showers(crowd: Int) -> BrowserTab {
-  tab = open_tab("/")
-  tab.set_frame_rate(4)
+// Goes from the first crowd to this one. Each new crowd is the next after the last.
+pub fn bring_crowd(tab: BrowserTab, crowd: Int) {
   for _ in 1..crowd {
     for step in ["New day", "Bring a different crowd", "Open the gates"] { tab.click(step) }
   }
+}
 
+// Opens the page on a day of showers with this crowd.
+pub fn open_showers(crowd: Int) -> BrowserTab {
+  tab = open_tab("/")
+  tab.set_frame_rate(4)
+  bring_crowd(tab, crowd)
   tab
 }
 

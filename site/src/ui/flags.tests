@@ -1,6 +1,6 @@
 import test_tabs { BrowserTab, becomes_true, css, open_tab, wait }
 import ../helpers {
-  Pointer, open_on_screen, open_showers, skip, skip_to_flag_at, start_washout, text_of,
+  Pointer, bring_crowd, open_on_screen, open_showers, skip, skip_to_flag_at, start_washout, text_of,
 }
 import ../sim/clock { at }
 import ../sim/festival { Festival }
@@ -249,4 +249,71 @@ test "a fifth flag that stops the clock is on screen, and the skip keeps the foc
   expect is_on_screen(tab, ".truck-flag", height)
   expect tab.is_focused("Skip 15 min")
   expect tab.bounding_box(css("header")).y == 0.0
+}
+
+// Each flag that's up, by its selector and what tells it from others like it. A red flag stands on
+// top of an amber one, so turning amber raises nothing.
+fn flags_up(festival: Festival) -> List<(Text, Text)> {
+  var flags = List<(Text, Text)>()
+  for area in festival.dispatch.flagged() {
+    flags.push(("[data-area={area.name}]", "amber"))
+    if festival.dispatch.cover(area) == :cut_off { flags.push(("[data-area={area.name}]", "red")) }
+  }
+
+  for trouble in festival.troubles() {
+    match trouble {
+      :stranded(place) => flags.push((".island", place.name))
+      :truck_cut_off => flags.push((".truck-flag", ""))
+    }
+  }
+
+  flags
+}
+
+// Skips, and returns the selectors of the flags that went up on the way and are still up.
+fn skip_for_flags(edit festival: Festival) -> List<Text> {
+  var throughout = flags_up(festival)
+  for _ in 0..60 {
+    festival.tick()
+    latest = flags_up(festival)
+    throughout.retain(flag => latest.has(flag))
+  }
+
+  flags_up(festival).filter(flag => not throughout.has(flag)).map(((selector, _)) => selector)
+}
+
+test "on any screen, however it's scrolled, a skip shows a flag that it raised and keeps the focus" {
+  set_time_limit(120s)
+  (width, height, pointer) = each(
+    (1366, 650, Pointer.mouse),
+    (1024, 520, Pointer.touch),
+    (360, 640, Pointer.touch),
+    (667, 320, Pointer.touch),
+  )
+
+  // With the first crowd, amber flags turn red. With the other, a flag comes down and goes up again
+  // within one skip.
+  crowd = each(1, 3)
+  mats = [Path.the_dip, :camp_green, :lantern_trail]
+  tab = open_on_screen(width, height, pointer)
+  bring_crowd(tab, crowd)
+  start_washout(tab, mats)
+  tab.click("Pause for flags")
+  var festival = Festival(:washout, crowd), shown = 0
+  festival.lay_mats(mats)
+  for quarter in 0..35 {
+    tab.focus("Skip 15 min")
+    if quarter % 3 > 0 {
+      tab.scroll_by(css(".flags"), 0.0, if quarter % 3 == 1 { 2000.0 } else { -2000.0 })
+    }
+
+    tab.press("s")
+    raised = skip_for_flags(edit festival)
+    expect tab.is_focused("Skip 15 min")
+    if raised.is_empty() { continue }
+    expect raised.any(flag => is_on_screen(tab, flag, height))
+    shown += 1
+  }
+
+  expect shown >= 5
 }
