@@ -33,6 +33,12 @@ body { background: var(--sidebar); }
 .compact tr { --row-background: var(--card); }
 .compact :is(th, td) { padding: 0.25rem 0.35rem; white-space: nowrap; }
 
+/* The flags get what room the panels can spare, but always enough for a whole flag. */
+@media (width >= 62rem) {
+  .console .flags { flex: 1000 0 12rem; max-height: max-content; }
+  .console .panels { flex: 1 1 14rem; min-height: 0; }
+}
+
 /* On a narrow screen everything is in one column, and the flags stay in view as it scrolls. */
 @media (width < 62rem) {
   .console { display: block; height: auto; }

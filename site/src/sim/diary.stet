@@ -21,6 +21,8 @@ pub type Event =
 // the yard.
 pub type Trouble = stranded(Place) | truck_cut_off
 
+pub type Flag = area(Area) | trouble(Trouble)
+
 pub data Entry { time: Int, event: Event }
 
 data Snapshot { percents: List<Int>, working: List<Unit>, visit: Visit?, cleans: List<Clean> }
@@ -40,6 +42,7 @@ pub type Diary {
   last: Snapshot,
   covers: List<Cover>,
   troubles: List<Trouble> = [],
+  flag_numbers: Map<Flag, Int> = Map(),
 }
 
 pub fn Diary.new(dispatch: Dispatch) -> Diary {
@@ -76,16 +79,28 @@ pub fn Diary.update(edit self, time: Int, dispatch: Dispatch, truck_at: Place) {
       @entries.push(Entry { time, event: :cover_changed(area, after) })
     }
 
-    if Int(after) > Int(before) { @flags_raised += 1 }
+    if Int(after) > Int(before) { @raise(:area(area)) }
     @covers[Int(area)] = after
   }
 }
 
 // A flag counts when it goes up, and not again while it stays up.
 pub fn Diary.note_troubles(edit self, take troubles: List<Trouble>) {
-  @flags_raised += troubles.count(trouble => not @troubles.has(trouble))
+  for trouble in troubles {
+    if not @troubles.has(trouble) { @raise(:trouble(trouble)) }
+  }
+
   @troubles = troubles
 }
+
+fn Diary.raise(edit self, flag: Flag) {
+  @flags_raised += 1
+  @flag_numbers[flag] = @flags_raised
+}
+
+// Flags are numbered from 1 as they go up, and get a new number each time. It's 0 for one that the
+// diary hasn't seen go up.
+pub fn Diary.number_of(self, flag: Flag) -> Int { @flag_numbers.get(flag) else 0 }
 
 // Why the last visit has ended, if it has, and if that wasn't the coordinator's own doing.
 fn ending_of(last_visit: Visit?, dispatch: Dispatch, truck_at: Place) -> Event? {

@@ -10,7 +10,7 @@ import ../rules/layouts { Situation }
 import ../rules/plan { Area, Path, Place, Unit }
 import ../rules/warnings { Warning, warnings }
 import ./clock { closing_time, minutes }
-import ./diary { Diary, Trouble }
+import ./diary { Diary, Flag, Trouble }
 import ./forecast { Forecast }
 import ./programme
 import ./tanks { Tanks }
@@ -102,6 +102,16 @@ pub fn Festival.troubles(self) -> List<Trouble> {
     .map(place => Trouble.stranded(place))
   if not @truck.can_reach_yard(@dispatch) { troubles.push(:truck_cut_off) }
   troubles
+}
+
+// Every flag that's up, with the newest first.
+pub fn Festival.flags(self) -> List<Flag> {
+  claim every area: Area { result.has(:area(area)) == @dispatch.flagged().has(area) }
+  claim every trouble: Trouble { result.has(:trouble(trouble)) == @troubles().has(trouble) }
+
+  areas = @dispatch.flagged().map(area => Flag.area(area))
+  flags = areas + @troubles().map(trouble => Flag.trouble(trouble))
+  flags.sorted_by(flag => -@diary.number_of(flag))
 }
 
 pub fn Festival.warnings(self) -> List<Warning> {

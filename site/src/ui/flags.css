@@ -1,4 +1,4 @@
-.flags { display: grid; flex: 0 1 auto; gap: 0.4rem; min-height: 0; overflow-y: auto; outline: none; }
+.flags { display: grid; gap: 0.4rem; overflow-y: auto; outline: none; }
 .flag { display: grid; grid-template-columns: 1.1rem 1fr; align-items: center; gap: 0.15rem 0.55rem; padding: 0.55rem 0.8rem; border: 1px solid color-mix(in srgb, currentColor 35%, transparent); border-radius: 0.7rem; }
 .is-near { background: var(--success-soft); color: var(--success); }
 .is-far { background: var(--warning-soft); color: var(--warning); }

@@ -10,17 +10,30 @@ import ./orders
 import ./words { path_names, unit_name }
 
 pub view Flags() {
-  live flagged = state.festival.dispatch.flagged()
+  live flags = state.festival.flags()
+  var flags_seen = 0
+
+  // The newest flag is at the top, but the box or the page may have been scrolled away from that.
+  task show_new_flag {
+    restart on state.festival.diary.flags_raised
+
+    await next_draw()
+    seen = replace(edit @flags_seen, state.festival.diary.flags_raised)
+    newest = state.festival.diary.number_of(@flags.first() else return)
+    if newest > seen { Window.scroll_into_view("flag-{newest}") }
+  }
 
   <section class="flags" aria-label="Flags" tabindex="-1">
-    for area in @flagged { <AreaFlag area={area}/> }
-    for trouble in state.festival.troubles() key trouble {
-      match trouble {
-        :stranded(place) => <IslandFlag place={place}/>
-        :truck_cut_off => <TruckFlag/>
-      }
+    for flag in @flags key flag {
+      <div id="flag-{state.festival.diary.number_of(flag)}">
+        match flag {
+          :area(area) => <AreaFlag area={area}/>
+          :trouble(:stranded(place)) => <IslandFlag place={place}/>
+          :trouble(:truck_cut_off) => <TruckFlag/>
+        }
+      </div>
     }
-    if @flagged.is_empty() {
+    if state.festival.dispatch.flagged().is_empty() {
       <div class="flag is-near">
         <Icon name={icons.circle_check}/>
         <h2 role="status">"Every area has an open toilet within {easy_reach} m"</h2>

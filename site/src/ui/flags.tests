@@ -1,6 +1,7 @@
 import test_tabs { BrowserTab, becomes_true, css, open_tab, wait }
 import ../helpers {
   Pointer, bring_crowd, open_on_screen, open_showers, skip, skip_to_flag_at, start_washout, text_of,
+  washout_at_five,
 }
 import ../sim/clock { at }
 import ../sim/festival { Festival }
@@ -64,8 +65,8 @@ test "every flagged area is listed, and the advice says when the mats won't stre
   tab.click("Lay mats on Badger Ride, 95 m")
   skip(tab, 5)
   expect tab.texts(css(".flag.is-cut_off h2")) == [
-    "Main Stage has no reachable toilet",
     "Big Top has no reachable toilet",
+    "Main Stage has no reachable toilet",
     "Woodland has no reachable toilet",
   ]
   expect text_of(tab, ".flag[data-area=big_top] .remedy")
@@ -108,7 +109,7 @@ test "a full truck that mud has cut off from the yard is flagged, and has nothin
 
   // It's at Camp North, so even the Cider Bar, which is on a hard track, is out of its reach.
   expect text_of(tab, "[data-group=unreachable] .name") == "Stage Left | Cider Bar"
-  tab.click(css(".flag:last-child button"))
+  tab.click(css(".truck-flag button"))
   expect text_of(tab, ".activity") == "Driving to the yard to unload"
   expect not tab.is_visible("The truck can't get to the yard to unload")
 }
@@ -176,12 +177,12 @@ test "a truck that's cut off with room to spare is flagged, and stops the clock 
   }
 
   woodland = "Woodland has no reachable toilet"
-  stages = "Main Stage has no reachable toilet | Big Top has no reachable toilet"
+  stages = "Big Top has no reachable toilet | Main Stage has no reachable toilet"
   expect stops[2..] == [
     "14:44 {woodland}",
-    "14:58 {woodland} | {truck_cut_off}",
-    "15:02 {stages} | {woodland} | {truck_cut_off}",
-    "15:17 {stages} | {woodland} | {truck_cut_off}",
+    "14:58 {truck_cut_off} | {woodland}",
+    "15:02 {stages} | {truck_cut_off} | {woodland}",
+    "15:17 {stages} | {truck_cut_off} | {woodland}",
   ]
 }
 
@@ -207,7 +208,7 @@ test "the advised mats take the truck's flag down, and lifting them stops a runn
   expect tab.count(css(".truck-flag")) == 0
   tab.click("Play")
   tab.click("Lift the mats from Right Field, 70 m")
-  expect text_of(tab, ".flags h2") == "Woodland has no reachable toilet | {truck_cut_off}"
+  expect text_of(tab, ".flags h2") == "{truck_cut_off} | Woodland has no reachable toilet"
   expect tab.is_visible("Play")
 }
 
@@ -316,4 +317,38 @@ test "on any screen, however it's scrolled, a skip shows a flag that it raised a
   }
 
   expect shown >= 5
+}
+
+test "a flag that turns red goes to the top, and its button keeps the focus" {
+  set_time_limit(120s)
+  tab = open_on_screen(1366, 650, :mouse)
+  start_washout(tab, [:the_dip, :camp_green, :lantern_trail])
+  skip(tab, 22)
+  expect tab.texts(css(".flags h2"))[2] == "Campsite: the nearest toilet is 275 m away"
+  tab.focus("Send truck to empty Camp West (J)")
+  tab.press("s")
+  expect tab.texts(css(".flags h2"))[0] == "Campsite has no reachable toilet"
+  expect tab.is_focused("Send truck to empty Camp West (J)")
+}
+
+test "a flag that an order raises is brought on screen too, but one that comes down moves nothing" {
+  tab = open_on_screen(667, 320, :touch)
+  tab.press_in("Lay mats on Lantern Trail, 65 m", "space")
+  skip(tab, 5)
+  tab.focus("Lay mats on Right Field, 70 m")
+  map = tab.bounding_box(css("#field"))
+  tab.press("space")
+  expect tab.count(css("[data-area=main_stage].flag")) == 0
+  expect tab.bounding_box(css("#field")) == map
+  tab.press("space")
+  expect is_on_screen(tab, "[data-area=main_stage]", 320)
+  expect tab.is_focused("Lay mats on Right Field, 70 m")
+}
+
+test "a flag that the plan's move raises is on screen once the plan has closed" {
+  set_time_limit(120s)
+  tab = washout_at_five()
+  tab.resize(667, 320)
+  for step in ["Plan the mats", "Move the mats"] { tab.click(step) }
+  expect is_on_screen(tab, "[data-area=big_top]", 320) and tab.is_focused("Plan the mats")
 }
