@@ -1,7 +1,7 @@
 import test_tabs { BrowserTab, becomes_true, css, open_tab, wait }
 import ../helpers {
-  Pointer, bring_crowd, open_on_screen, open_showers, skip, skip_to_flag_at, start_washout, text_of,
-  washout_at_five,
+  Pointer, bring_crowd, open_on_screen, open_showers, play_until, skip, skip_to_flag_at,
+  start_washout, text_of, washout_at_five,
 }
 import ../sim/clock { at }
 import ../sim/festival { Festival }
@@ -351,4 +351,66 @@ test "a flag that the plan's move raises is on screen once the plan has closed" 
   tab.resize(667, 320)
   for step in ["Plan the mats", "Move the mats"] { tab.click(step) }
   expect is_on_screen(tab, "[data-area=big_top]", 320) and tab.is_focused("Plan the mats")
+}
+
+fn advice_for(tab: BrowserTab, area: Str) -> Text {
+  text_of(tab, ".flag[data-area={area}] .remedy")
+}
+
+const circus_walk = "Mats on Circus Walk would help. Lay 65 m"
+
+test "a flag advises mats that lead to a unit that's being cleaned, and they end the clean" {
+  tab = open_tab("/")
+  start_washout(tab, [:hedge_side, :badger_ride])
+  tab.click("Clean after pumping")
+  skip(tab, 13)
+  expect tab.count(css("li.is-cleaning[data-unit=hilltop]")) == 1
+  expect text_of(tab, ".mats-left") == "70 m of mats left"
+  expect advice_for(tab, "big_top") == circus_walk
+  for step in ["Lay 65 m on Circus Walk", "Log"] { tab.click(step) }
+  expect tab.count(css(".flag[data-area=big_top]")) == 0
+  expect tab.is_visible("Cleaning of Hilltop (C) ended early.")
+}
+
+test "a flag advises mats that lead to a routine visit's unit, and they call the visit off" {
+  tab = open_tab("/")
+  start_washout(tab, [:right_field, :lantern_trail])
+  skip(tab, 13)
+  expect text_of(tab, ".activity") == "Pumping Hilltop (C)"
+  expect advice_for(tab, "big_top") == circus_walk
+  for step in ["Lay 65 m on Circus Walk", "Log"] { tab.click(step) }
+  expect tab.count(css(".flag[data-area=big_top]")) == 0
+  expect tab.is_visible("Visit called off: Hilltop (C) is now the last in reach of Big Top.")
+}
+
+test "a flag doesn't advise mats that lead only to a unit that's being pumped as an emergency" {
+  set_time_limit(120s)
+  tab = open_tab("/")
+  tab.set_frame_rate(4)
+  start_washout(tab, [:right_field, :lantern_trail])
+  skip(tab, 8)
+  for step in ["Send the truck to Stage Right (B)", "Close it and pump"] { tab.click(step) }
+  play_until(tab, "16:05")
+  expect text_of(tab, ".activity") == "Pumping Stage Right (B)"
+  expect advice_for(tab, "big_top") == circus_walk
+}
+
+test "an amber flag keeps its advice while the unit that it leads to is pumped and cleaned" {
+  set_time_limit(120s)
+  tab = open_showers(8)
+  start_washout(tab, [])
+  tab.click("Clean after pumping")
+  for quarter in 0..=22 {
+    if quarter > 0 { skip(tab, 1) }
+    tab.click("Plan the mats")
+    tab.click(if tab.is_visible("Move the mats") { "Move the mats" } else { "Leave them" })
+  }
+
+  advice = "Mats on Left Field and Hedge Side would help. Lift 115 m from somewhere else first."
+  play_until(tab, "19:31")
+  expect text_of(tab, ".activity") == "Pumping Welfare (E)"
+  expect advice_for(tab, "main_stage") == advice
+  play_until(tab, "19:39")
+  expect tab.count(css("li.is-cleaning[data-unit=welfare]")) == 1
+  expect advice_for(tab, "main_stage") == advice
 }
