@@ -1,4 +1,5 @@
-import ./ground { soaked }
+import ./dispatch { Reason }
+import ./ground { soaked, takes_mats }
 
 fn after_rain(ticks: Int, full: [Unit]) -> Dispatch {
   var dispatch = Dispatch(soaked(ticks), [0; Unit.all.size])
@@ -72,4 +73,114 @@ test "advised mats that lead past the truck to another unit don't stop its pumpi
   expect mats_for_area(dispatch, :woodland) == advised
   dispatch.lay_mats(advised)
   expect dispatch.facts.can_spare(:glade) and dispatch.is_pumping(:glade)
+}
+
+type DeepMud = Int where 70 <= it <= 200
+type Work = drive(Reason) | pump(Reason) | clean
+
+// Does this at a unit, if the rules allow it.
+fn work_at(edit dispatch: Dispatch, unit: Unit, work: Work) {
+  reason = match work {
+    :drive(given) | :pump(given) => given
+    :clean => Reason.routine
+  }
+
+  if not dispatch.redirect(unit, reason) or work is :drive(_) { return }
+  dispatch.report_pumping(0)
+  if work != :clean { return }
+  dispatch.end_visit()
+  dispatch.start_clean(unit, 20)
+}
+
+data Trial { metres: Int, after: Dispatch }
+
+fn Trial.new(dispatch: Dispatch, mats: [Path]) -> Trial {
+  var after = copy dispatch
+  after.lay_mats(mats)
+  Trial { metres: length(mats), after }
+}
+
+// Lays every set of mats that a route of 150 m could need. Any three soft paths come to more.
+fn trials(dispatch: Dispatch) -> List<Trial> {
+  closed = Path.all.filter(
+    path => takes_mats(path) and not dispatch.facts.ground.is_open(path, :wheelchair)
+  )
+  var sets = List<List<Path>>()
+  for at, path in closed {
+    sets.push([path])
+    for other in closed[..at] { sets.push([path, other]) }
+  }
+
+  sets.filter(mats => length(mats) <= 150).map(mats => Trial(dispatch, mats))
+}
+
+fn expect_fewest(
+  advice: List<Path>?,
+  dispatch: Dispatch,
+  tried: [Trial],
+  helps: fn(Dispatch) -> Bool,
+) {
+  fewest = tried.filter(trial => helps(trial.after)).map(trial => trial.metres).min()
+  mats = advice else {
+    expect fewest is none
+    return
+  }
+
+  expect helps(Trial(dispatch, mats).after)
+  if fewest is some(metres) { expect length(mats) == metres }
+}
+
+fn expect_the_best_advice(dispatch: Dispatch) {
+  tried = trials(dispatch)
+  for area in dispatch.flagged() {
+    can_come_down = tried.any(trial => trial.after.cover(area) == :near)
+    if can_come_down or dispatch.cover(area) == :far {
+      expect_fewest(
+        mats_for_area(dispatch, area),
+        dispatch,
+        tried,
+        after => after.cover(area) == :near,
+      )
+    } else {
+      expect_fewest(
+        mats_for_area(dispatch, area),
+        dispatch,
+        tried,
+        after => after.cover(area) != :cut_off,
+      )
+    }
+  }
+
+  for place in dispatch.facts.seekers.filter(place => is_island(dispatch, place)) {
+    expect_fewest(
+      mats_off_island(dispatch, place),
+      dispatch,
+      tried,
+      after => after.open_units().any(
+        unit => after.facts.ground.network(:wheelchair).distance(place, unit.place) is not none
+      ),
+    )
+  }
+}
+
+test "whatever the truck is doing, the advice is the fewest metres that work when they're laid" (
+  ticks: DeepMud,
+  full: List<Unit>,
+  jobs: List<(Unit, Work)>,
+) {
+  set_time_limit(120s)
+  var dispatch = after_rain(ticks, full)
+  dispatch.report_seekers(Place.all.filter(place => is_island(dispatch, place)))
+  for (unit, work) in jobs { work_at(edit dispatch, unit, work) }
+  expect_the_best_advice(dispatch)
+}
+
+test "people who are stranded are advised a way to a unit unless an emergency has shut it" {
+  work = each(Work.pump(:routine), :clean, :drive(:emergency), :pump(:emergency))
+  var dispatch = after_rain(200, [Unit.glade])
+  dispatch.report_seekers([:glade])
+  work_at(edit dispatch, :camp_north, work)
+  expect dispatch.open_units().has(:camp_north) == (work is :drive(_))
+  expect mats_off_island(dispatch, :glade)
+    == [if work == :pump(:emergency) { Path.badger_ride } else { Path.brook_side }]
 }
