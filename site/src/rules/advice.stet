@@ -38,10 +38,25 @@ fn least_mats(choices: [Attempt]) -> List<Path>? {
   choices.min_by(attempt => (length(attempt.mats), attempt.metres))?.mats
 }
 
+// The units that are worth laying mats to. A routine visit or a clean gives way to anyone who needs
+// the unit, but an emergency doesn't.
+fn usable_units(dispatch: Dispatch) -> List<Unit> {
+  claim every unit: Unit {
+    result.has(unit)
+      == (dispatch.facts.working.has(unit)
+        and not (dispatch.is_pumping(unit) and dispatch.visit?.reason == :emergency))
+  }
+
+  // Wherever the mats lie, whoever can get to one of these can get to an open one.
+  claim dispatch.facts.serve_alike(dispatch.open_units(), result)
+
+  dispatch.facts.working.filter(unit => not (dispatch.is_emergency() and dispatch.is_pumping(unit)))
+}
+
 fn ways_to_a_toilet(dispatch: Dispatch, from: Place) -> List<Attempt> {
-  open = dispatch.open_units()
+  usable = usable_units(dispatch)
   attempts(dispatch.facts.ground, :wheelchair, from)
-    .filter(attempt => open.any(unit => unit.place == attempt.place))
+    .filter(attempt => usable.any(unit => unit.place == attempt.place))
 }
 
 // The mats that would bring an open unit within an area's easy reach. If none would, and the area

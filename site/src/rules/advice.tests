@@ -65,13 +65,17 @@ test "a unit that's far off is only worth reopening for an area that's cut off" 
   expect unit_to_reopen(dispatch, :big_top) == :kitchens
 }
 
-test "advised mats that lead past the truck to another unit don't stop its pumping" {
+test "mats that lead past the truck to another unit don't stop its pumping" {
+  reason = each(Reason.routine, :emergency)
   var dispatch = after_rain(200, [Unit.hilltop])
-  expect dispatch.redirect(:glade, :routine)
+  expect dispatch.redirect(:glade, reason)
   dispatch.report_pumping(120_000)
-  advised = [Path.lantern_trail, :brook_side]
-  expect mats_for_area(dispatch, :woodland) == advised
-  dispatch.lay_mats(advised)
+  past_the_truck = [Path.lantern_trail, :brook_side]
+
+  // The advice only goes so far if the visit wouldn't give way.
+  expect mats_for_area(dispatch, :woodland)
+    == past_the_truck[..if reason == :emergency { 2 } else { 1 }]
+  dispatch.lay_mats(past_the_truck)
   expect dispatch.facts.can_spare(:glade) and dispatch.is_pumping(:glade)
 }
 
