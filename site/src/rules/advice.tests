@@ -188,3 +188,15 @@ test "people who are stranded are advised a way to a unit unless an emergency ha
   expect mats_off_island(dispatch, :glade)
     == [if work == :pump(:emergency) { Path.badger_ride } else { Path.brook_side }]
 }
+
+fn with_only(unit: Unit, ticks: Int) -> Dispatch {
+  after_rain(ticks, Unit.all.filter(other => other != unit))
+}
+
+test "a way that takes more mats than there are isn't advised, even if some of it is matted" {
+  // The least is Circus Walk, Hill Ride, Camp Green and Tent Row, which come to 265 m.
+  var dispatch = with_only(:camp_north, 200)
+  expect mats_for_area(dispatch, :big_top) is none
+  dispatch.lay_mats([:circus_walk, :hill_ride])
+  expect mats_for_area(dispatch, :big_top) is none
+}
