@@ -200,3 +200,27 @@ test "a way that takes more mats than there are isn't advised, even if some of i
   dispatch.lay_mats([:circus_walk, :hill_ride])
   expect mats_for_area(dispatch, :big_top) is none
 }
+
+fn subsets(paths: [Path]) -> List<List<Path>> {
+  var sets: List<List<Path>> = [[]]
+  for path in paths { sets.append(sets.map(set => set + [path])) }
+  sets
+}
+
+test "there are always mats to lift that make room for an area's advice, and leave it working" (
+  ticks: DeepMud,
+  unit: Unit,
+  laid: List<Path>,
+) {
+  var dispatch = with_only(unit, ticks)
+  dispatch.lay_mats(laid)
+  for area in dispatch.flagged() {
+    mats = mats_for_area(dispatch, area) else continue
+    expect subsets(dispatch.facts.ground.mats).any(lifted => {
+      var after = copy dispatch
+      for path in lifted { after.lift_mats(path) }
+      after.lay_mats(mats)
+      Int(after.cover(area)) < Int(dispatch.cover(area))
+    })
+  }
+}
