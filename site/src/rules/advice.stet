@@ -1,20 +1,29 @@
 // Finding the least matting that would open a way through the mud.
 import ./cover { easy_reach }
 import ./dispatch { Dispatch }
-import ./ground { Ground, Wheels, is_built_for }
+import ./ground { Ground, Wheels, is_built_for, mud_limit, stock_of_mats }
 import ./plan { Area, Path, Place, Unit }
 import ./routes { length }
 
 // One way of getting to a place: how far it is, and the paths on it that would need mats.
-data Attempt { place: Place, metres: Int = 0, mats: List<Path> = [] }
+// `muddy_metres` counts those, and the ones that only their mats keep open now.
+data Attempt { place: Place, metres: Int = 0, mats: List<Path> = [], muddy_metres: Int = 0 }
 
 fn Attempt.is_as_good_as(self, other: Attempt) -> Bool {
-  @place == other.place and @metres <= other.metres and length(@mats) <= length(other.mats)
+  @place == other.place
+    and @metres <= other.metres
+    and length(@mats) <= length(other.mats)
+    and @muddy_metres <= other.muddy_metres
 }
 
-fn Attempt.then(self, path: Path, is_open: Bool) -> Attempt {
-  mats = if is_open { @mats } else { @mats + [path] }
-  Attempt { place: path.beyond(@place), metres: @metres + path.metres, mats }
+fn Attempt.then(self, path: Path, ground: Ground, wheels: Wheels) -> Attempt {
+  is_muddy = ground.mud_on(path) >= mud_limit(wheels)
+  Attempt {
+    place: path.beyond(@place),
+    metres: @metres + path.metres,
+    mats: if ground.is_open(path, wheels) { @mats } else { @mats + [path] },
+    muddy_metres: if is_muddy { @muddy_metres + path.metres } else { @muddy_metres },
+  }
 }
 
 // Every way out from a place that's worth considering, as a trade of distance against mats.
@@ -24,7 +33,7 @@ fn attempts(ground: Ground, wheels: Wheels, from: Place) -> List<Attempt> {
     attempt = found[extended]
     for path in Path.all {
       if not path.touches(attempt.place) or not is_built_for(wheels, path.surface) { continue }
-      next = attempt.then(path, ground.is_open(path, wheels))
+      next = attempt.then(path, ground, wheels)
       if not found.any(other => other.is_as_good_as(next)) { found.push(next) }
     }
 
@@ -56,6 +65,7 @@ fn usable_units(dispatch: Dispatch) -> List<Unit> {
 fn ways_to_a_toilet(dispatch: Dispatch, from: Place) -> List<Attempt> {
   usable = usable_units(dispatch)
   attempts(dispatch.facts.ground, :wheelchair, from)
+    .filter(attempt => attempt.muddy_metres <= stock_of_mats)
     .filter(attempt => usable.any(unit => unit.place == attempt.place))
 }
 
