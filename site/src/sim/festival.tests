@@ -643,3 +643,17 @@ test "a visit to a tank that was empty already brings a clean only if the truck 
   festival.tick()
   expect festival.dispatch.is_cleaning(:market) == not is_called_away
 }
+
+test "an order isn't logged as mud's doing, though mud was about to turn the truck back" {
+  var festival = Festival(:washout, 1)
+  festival.lay_mats([:badger_ride])
+  festival.run_until(at(17, 45))
+  expect festival.send_truck(:glade, :emergency)
+  festival.lift_mats(:badger_ride)
+
+  var left_alone = copy festival
+  left_alone.tick()
+  expect left_alone.times_of(:turned_back(:glade)) == [at(17, 45) + 1]
+  expect festival.send_truck(:market, :routine)
+  expect festival.times_of(:turned_back(:glade)).is_empty()
+}

@@ -1,5 +1,5 @@
 import test_tabs { css, open_tab }
-import ../helpers { first_day_at, skip }
+import ../helpers { first_day_at, skip, text_of }
 
 with test_tabs
 
@@ -32,4 +32,17 @@ test "the log sets the console's estimate beside what the dip found" {
   found = festival.tanks.level(:hilltop) / 1500
   expect found != estimated
   expect tab.is_visible("Pumping Hilltop (C). Estimated {estimated}%, dipped at {found}%.")
+}
+
+test "taking the truck from a unit that had filled doesn't log that a rule called the visit off" {
+  set_time_limit(120s)
+  tab = open_tab("/")
+  skip(tab, 20)
+  expect text_of(tab, ".activity") == "Pumping Stage Left (A)"
+  tab.click("Log")
+  logged = tab.texts(css(".log span"))
+  for step in ["Servicing", each("Unload now", "Send the truck to Market (F)")] { tab.click(step) }
+  expect text_of(tab, "li[data-unit=stage_left] .level") == "~62%"
+  tab.click("Log")
+  expect tab.texts(css(".log span")) == ["Main Stage has a toilet in reach again."] + logged
 }
