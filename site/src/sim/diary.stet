@@ -133,6 +133,11 @@ fn progress_of(before: Snapshot, after: Snapshot) -> Event? {
   if visit.reason == :emergency { :emergency(visit.unit) } else { none }
 }
 
+// How many times the log has said that a visit was called off.
+pub spec fn Diary.call_offs(self) -> Int {
+  @entries.count(entry => entry.event is :called_off(_, _) | :turned_back(_))
+}
+
 // A stretch of time for which an area was flagged.
 pub data Outage { from: Int, to: Int, cover: Cover }
 

@@ -54,6 +54,16 @@ pub type Festival {
   claim every method except [lay_mats, lift_mats, move_mats] {
     @dispatch.facts.ground.mats == old @dispatch.facts.ground.mats
   }
+  // No order for the truck is ever logged as a visit that was called off.
+  claim every method except [
+    tick,
+    run_until,
+    lay_mats,
+    lift_mats,
+    move_mats,
+    set_cleans_after_pumping,
+    update_diary,
+  ] { @diary.call_offs() == old @diary.call_offs() }
   // An emergency never starts by itself.
   claim every method except [send_truck] {
     if @dispatch.is_emergency() { old @dispatch.is_emergency() }

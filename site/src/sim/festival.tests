@@ -1,4 +1,5 @@
 import ../rules/cover { Cover }
+import ../rules/dispatch { Visit }
 import ../rules/gauge { Level }
 import ../rules/ground { Wheels, soaked, takes_mats }
 import ../rules/routes { length }
@@ -121,7 +122,12 @@ data Audit {
   cleans_missed: Int = 0,
   cleans_given_way: Int = 0,
   last: Glance = Glance {},
+  last_step: Step = Step {},
+  called_away_from_needed_unit: Int = 0,
 }
+
+// How the site stood after the last tick or order.
+data Step { time: Int = 0, visit: Visit? = none, mats: List<Path> = [], logged: Int = 0 }
 
 // How the site stood when the cleans were last checked.
 data Glance {
@@ -185,7 +191,52 @@ fn Audit.check(edit self) {
   }
 
   @check_people()
+  @check_step()
+}
+
+// Checks the flags, and what was logged, after one tick or one order.
+fn Audit.check_step(edit self) {
+  entries = @festival.diary.entries
+  logged = entries[@last_step.logged..].map(entry => entry.event)
   @check_flags()
+  @check_ending(logged)
+  @last_step = Step {
+    time: @festival.now,
+    visit: @festival.dispatch.visit,
+    mats: @festival.ground().mats,
+    logged: entries.size,
+  }
+}
+
+// The log says that a visit was called off just when time or mats have ended it, and says why.
+fn Audit.check_ending(edit self, logged: [Event]) {
+  endings = logged.filter(
+    event => event is :emptied(_) | :clean_began(_) | :called_off(_, _) | :turned_back(_)
+  )
+  (ground, facts) = (@festival.ground(), @festival.dispatch.facts)
+  ended = @last_step.visit
+  if ended is none or ended?.unit == @festival.dispatch.visit?.unit {
+    expect endings.is_empty()
+    return
+  }
+
+  Visit { unit, reason, is_pumping } = ended else panic("there was a visit")
+  others = facts.working.filter(other => other != unit)
+  is_needed = reason == :routine and is_plainly_needed(ground, unit, others, @last.people)
+  if is_pumping and @festival.tanks.level(unit) == 0 {
+    expect endings == [Event.emptied(unit)] or endings == [Event.clean_began(unit)]
+  } else if @festival.now == @last_step.time and ground.mats == @last_step.mats {
+    expect endings.is_empty()
+    @called_away_from_needed_unit += Int(is_needed)
+  } else if is_needed and facts.working.has(unit) {
+    expect endings is [:called_off(named, _)] and named == unit
+  } else if plain_distances(ground, unit.place, wheels: :truck)[Int(@festival.truck.place())]
+      == no_way {
+    expect endings == [Event.turned_back(unit)]
+  } else {
+    // It came to be needed, and then filled on the same tick.
+    expect endings.is_empty() and logged.has(:filled(unit))
+  }
 }
 
 // Whether an area, or someone at one of these places, would be worse off with just the others.
@@ -343,7 +394,7 @@ fn audited_day(forecast: Forecast, seed: Int, has_cleaning: Bool = false) -> Aud
 
     // A routine order for the emergency's own unit ends the emergency.
     if meddle(edit audit.festival, edit rng) { audit.emergency = none }
-    audit.check_flags()
+    audit.check_step()
     audit.give_hard_order(edit rng)
     audit.check()
     for area in audit.festival.dispatch.flagged() { audit.ticks_flagged[Int(area)] += 1 }
@@ -367,6 +418,7 @@ test "through days with emergencies, flags are right, and only an emergency shut
   // These make sure that the days met the hard cases.
   expect days.all(day => day.ticks_with_last_unit_shut > 0)
   expect days.any(day => day.ticks_held_for_people > 0)
+  expect days.any(day => day.called_away_from_needed_unit > 0)
   expect days.any(day => day.troubles_raised.has(:truck_cut_off))
   expect days.any(day => day.troubles_raised.any(trouble => trouble is :stranded(_)))
   expect days.any(day => day.festival.diary.entries.any(entry => entry.event is :called_off(_, _)))
