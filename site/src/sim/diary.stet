@@ -50,15 +50,26 @@ pub fn Diary.new(dispatch: Dispatch) -> Diary {
 }
 
 // The diary has to see the units partway through a tick too. A dip replaces an estimate, and those
-// for whom a visit was called off may have gone in by the tick's end.
-pub fn Diary.note_units(edit self, time: Int, dispatch: Dispatch, truck_at: Place) {
+// for whom a visit was called off may have gone in by the tick's end. `is_called_away` says that
+// the coordinator has just given the truck an order, which can't be told from the console's
+// picture.
+pub fn Diary.note_units(
+  edit self,
+  time: Int,
+  dispatch: Dispatch,
+  truck_at: Place,
+  is_called_away: Bool = false,
+) {
   latest = Snapshot(dispatch)
   var events = List<Event>()
   for unit in @last.working {
     if not latest.working.has(unit) { events.push(:filled(unit)) }
   }
 
-  if ending_of(@last.visit, dispatch, truck_at) is some(event) { events.push(event) }
+  if ending_of(@last.visit, dispatch, truck_at, is_called_away) is some(event) {
+    events.push(event)
+  }
+
   if progress_of(@last, latest) is some(event) { events.push(event) }
   for clean in @last.cleans {
     if latest.cleans.has(clean) { continue }
@@ -71,8 +82,16 @@ pub fn Diary.note_units(edit self, time: Int, dispatch: Dispatch, truck_at: Plac
   @last = latest
 }
 
-pub fn Diary.update(edit self, time: Int, dispatch: Dispatch, truck_at: Place) {
-  @note_units(time, dispatch, truck_at)
+pub fn Diary.update(
+  edit self,
+  time: Int,
+  dispatch: Dispatch,
+  truck_at: Place,
+  is_called_away: Bool = false,
+) {
+  claim if is_called_away { @call_offs() == old @call_offs() }
+
+  @note_units(time, dispatch, truck_at, is_called_away: is_called_away)
   for area in Area.all {
     (before, after) = (@covers[Int(area)], dispatch.cover(area))
     if after != before {
@@ -103,7 +122,12 @@ fn Diary.raise(edit self, flag: Flag) {
 pub fn Diary.number_of(self, flag: Flag) -> Int { @flag_numbers.get(flag) else 0 }
 
 // Why the last visit has ended, if it has, and if that wasn't the coordinator's own doing.
-fn ending_of(last_visit: Visit?, dispatch: Dispatch, truck_at: Place) -> Event? {
+fn ending_of(
+  last_visit: Visit?,
+  dispatch: Dispatch,
+  truck_at: Place,
+  is_called_away: Bool,
+) -> Event? {
   visit = try last_visit
   if dispatch.visit?.unit == visit.unit { return none }
   if visit.is_pumping and dispatch.facts.gauges[Int(visit.unit)].estimate() == 0 {
@@ -114,6 +138,7 @@ fn ending_of(last_visit: Visit?, dispatch: Dispatch, truck_at: Place) -> Event? 
     }
   }
 
+  if is_called_away { return none }
   if visit.reason == :routine and dispatch.facts.relying_on(visit.unit) is some(relying) {
     return :called_off(visit.unit, relying)
   }

@@ -223,9 +223,9 @@ fn Festival.work_truck(edit self) {
   }
 }
 
-fn Festival.update_diary(edit self) {
+fn Festival.update_diary(edit self, is_called_away: Bool = false) {
   troubles = @troubles()
-  @diary.update(@now, @dispatch, @truck.place())
+  @diary.update(@now, @dispatch, @truck.place(), is_called_away: is_called_away)
   @diary.note_troubles(troubles)
 }
 
@@ -256,7 +256,7 @@ pub fn Festival.lift_mats(edit self, path: Path) {
 pub fn Festival.move_mats(edit self, layout: Layout) {
   claim @ground().mats == layout.paths
   claim is_kept_if_allowed(old @dispatch.visit, @dispatch.visit, @dispatch.facts)
-  claim before Diary.update(_, _, seen, _) { seen.facts.ground.mats == layout.paths }
+  claim before Diary.update(_, _, seen, _, _) { seen.facts.ground.mats == layout.paths }
   claim Diary.update.calls.size == 1 and Diary.note_troubles.calls.size == 1
 
   @dispatch.move_mats(layout)
@@ -288,7 +288,7 @@ pub fn Festival.send_truck(edit self, unit: Unit, reason: Reason) -> Bool {
   if not @dispatch.facts.can_drive(@truck.place(), unit) { return false }
   if not @dispatch.redirect(unit, reason) { return false }
   @truck.turn_back()
-  @update_diary()
+  @update_diary(is_called_away: true)
   true
 }
 
@@ -302,5 +302,5 @@ pub fn Festival.unload_truck(edit self) {
   if not @can_unload_truck() { return }
   @dispatch.end_visit()
   @truck.send_to_yard()
-  @update_diary()
+  @update_diary(is_called_away: true)
 }

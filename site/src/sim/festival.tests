@@ -625,7 +625,7 @@ fn fingerprint(forecast: Forecast, seed: Int) -> List<Int> {
 test "with no cleaning, days of meddling go as they did before there was any" {
   set_time_limit(120s)
   expect fingerprint(:fair, 1) == [757, 5403, 62740, 79, 88543]
-  expect fingerprint(:showers, 2) == [698, 21218, 72305, 98, 94716]
+  expect fingerprint(:showers, 2) == [698, 21218, 72305, 97, 94223]
   expect fingerprint(:washout, 3) == [410, 59148, 40065, 70, 70517]
 }
 
