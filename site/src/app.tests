@@ -1,5 +1,5 @@
 import test_tabs { css, open_tab, wait }
-import ./helpers { skip }
+import ./helpers { expect_whole_tables, open_on_screen, skip, text_of }
 
 with test_tabs
 
@@ -60,6 +60,27 @@ test "every panel fits a phone" {
     tab.click(panel)
     expect not tab.overflows_horizontally(css("html"))
   }
+}
+
+test "on a touch screen, the review's times, the plan's toilets and the mats' buttons are whole" {
+  set_time_limit(120s)
+  (width, height) = each((360, 800), (390, 800), (1180, 820))
+  tab = open_on_screen(width, height, :touch)
+  skip(tab, 12)
+  tab.click("Review")
+  expect text_of(tab, "[data-hardship=journey] td:nth-child(1)")
+    == "16:20 | 15:53 | 15:56 | 15:54 | 15:57"
+  expect text_of(tab, "[data-hardship=journey] td:nth-child(2)")
+    == "Campsite | Main Stage | Main Stage | Main Stage | Main Stage"
+  expect text_of(tab, "[data-hardship=wait] td:nth-child(1)")
+    == "14:54 | 14:55 | 14:58 | 15:04 | 15:07"
+  expect_whole_tables(tab)
+  tab.click("Mats")
+  expect tab.texts("Lay mats on Pine Trail") == ["Lay 100 m"]
+  expect_whole_tables(tab)
+  tab.click("Plan the mats")
+  expect tab.texts(css(".mat-plan tbody tr")).has("Woodland 100 m to C 100 m to C")
+  expect_whole_tables(tab)
 }
 
 test "nothing that's clicked or typed breaks the page" {
