@@ -1,5 +1,5 @@
 import test_tabs { css, open_tab, wait }
-import ./helpers { expect_whole_tables, open_on_screen, skip, text_of }
+import ./helpers { Pointer, expect_whole_tables, open_on_screen, skip, start_washout, text_of }
 
 with test_tabs
 
@@ -81,6 +81,38 @@ test "on a touch screen, the review's times, the plan's toilets and the mats' bu
   tab.click("Plan the mats")
   expect tab.texts(css(".mat-plan tbody tr")).has("Woodland 100 m to C 100 m to C")
   expect_whole_tables(tab)
+}
+
+test "every table is whole at every width, with touch or a mouse, and with its longest words" {
+  set_time_limit(120s)
+  tab = open_on_screen(360, 800, each(Pointer.mouse, :touch))
+  start_washout(tab, [:pine_trail])
+  var cells = List<Text>()
+  for quarters in [8, 1, 15] {
+    skip(tab, quarters)
+    for (step, rows) in [("Review", 10), ("Mats", 20), ("Plan the mats", 20 + 6)] {
+      tab.click(step)
+
+      // The layout changes at 640, 768 and 992 px, and is tightest just above each.
+      for width in [360, 390, 640, 768, 992, 1366] {
+        tab.resize(width, 800)
+        expect tab.count(css("tbody tr")) == rows
+        expect_whole_tables(tab)
+      }
+
+      cells.append(tab.texts(css("td")))
+    }
+
+    tab.click("Leave them")
+  }
+
+  for longest in [
+    "Food Village", "Still stranded", "Water Meadow", "100%", "Truck only", "Lift 100 m",
+  ] {
+    expect cells.has(longest)
+  }
+
+  expect cells.any(cell => cell.starts_with("Queueing at"))
 }
 
 test "nothing that's clicked or typed breaks the page" {

@@ -73,12 +73,14 @@ pub fn open_on_screen(width: Int, height: Int, pointer: Pointer) -> BrowserTab {
 // Starts a washout, and mats these paths as the gates open.
 pub fn start_washout(tab: BrowserTab, mats: [Path]) {
   for step in ["New day", "Washout", "Open the gates"] { tab.click(step) }
-  for path in mats { tab.press_in("Lay mats on {path.label}, {path.metres} m", "space") }
+  for path in mats {
+    tab.press_in("Lay mats on {path.label}, {path.metres} m", "space")
+  }
 }
 
 // Nothing in a table is cut short or has to be scrolled to, and the page doesn't scroll sideways.
 pub fn expect_whole_tables(tab: BrowserTab) {
   expect tab.count(css("td")) > 0
   expect not tab.overflows_horizontally(css("th, td, th *, td *"))
-  expect not tab.overflows_horizontally(css(":has(table)"))
+  expect not tab.overflows_horizontally(css("html, dialog, [role=tabpanel], :has(> table)"))
 }
