@@ -29,9 +29,11 @@ body { background: var(--sidebar); }
 /* Toasts go over the map, where they can't cover a button in the side panel. */
 .toasts { --toasts-inset: auto auto 7.5rem 1.75rem; }
 
-/* The side panel is narrow, so its tables are tighter than usual. */
+/* The side panel is narrow, so its tables are tighter than usual, and their words wrap. A touch
+   screen has larger type, so no column has a width in pixels. */
 .compact tr { --row-background: var(--card); }
-.compact :is(th, td) { padding: 0.25rem 0.35rem; white-space: nowrap; }
+.compact :is(th, td) { padding: 0.25rem; white-space: normal; }
+.compact th button { margin-inline: -0.25rem; padding-inline: 0.25rem; }
 
 /* The flags get what room the panels can spare, but always enough for a whole flag. */
 @media (width >= 62rem) {

@@ -9,6 +9,7 @@ h3 { margin: 0 0 0.25rem; font-size: 1rem; }
 .order { margin: 0 0 0.4rem; }
 .people { margin: 0.6rem 0; }
 .people b { white-space: nowrap; }
+.compact :global(td:not(:first-child)) { white-space: nowrap; }
 .is-changed { font-weight: 700; }
 
 @media (width < 48rem) { .move { grid-template-columns: minmax(0, 1fr); } }

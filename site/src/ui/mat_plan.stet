@@ -112,10 +112,10 @@ view Distances(proposal: Proposal) {
 
   live columns = [
     data_table.column("area", "Nearest open toilet", sortable: false),
-    data_table.column("now", "Now", sortable: false, width: 88),
-    data_table.column("after", "After", sortable: false, width: 88),
+    data_table.column("now", "Now", sortable: false),
+    data_table.column("after", "After", sortable: false),
   ]
-  live table = data_table.table(@rows, row => row.area, @columns, is_paged: false)
+  live table = data_table.table(@rows, row => row.area, @columns)
 
   <data_table.Table table={@table} label="Distances" cards={false} class="compact">
     view cell(row, field) {

@@ -25,18 +25,12 @@ pub view MatsPanel() {
   live ground = state.festival.ground()
   live rows = Path.all.filter(takes_mats).map(path => row_for(@ground, path))
   live columns = [
-    data_table.column("name", "Path", width: 108),
-    data_table.column("mud", "Mud", width: 58, numeric: true),
-    data_table.column("condition", "State", width: 94),
-    data_table.column("path", "Mats", sortable: false, width: 88),
+    data_table.column("name", "Path"),
+    data_table.column("mud", "Mud", numeric: true),
+    data_table.column("condition", "State"),
+    data_table.column("path", "Mats", sortable: false),
   ]
-  live table = data_table.table(
-    @rows,
-    row => "{row.path.name}",
-    @columns,
-    default_sort: "name",
-    is_paged: false,
-  )
+  live table = data_table.table(@rows, row => "{row.path.name}", @columns, default_sort: "name")
 
   <p class="stock"><b>"{@ground.spare_mats()} m"</b>" of {stock_of_mats} m left to lay"</p>
   <p class="muted">

@@ -56,13 +56,13 @@ pub view ReviewPanel() {
 view Worst(trips: [Trip], hardship: Hardship, title: Str, heading: Str, empty: Str) {
   live rows = worst(trips, hardship, rows_shown).map(trip => row_for(trip, hardship))
   live columns = [
-    data_table.column("time", "Left", sortable: false, width: 48),
-    data_table.column("from", "From", sortable: false, width: 88),
-    data_table.column("outcome", "Outcome", sortable: false, width: 100),
-    data_table.column("amount", heading, sortable: false, width: 64, numeric: true),
-    data_table.column("id", "Map", sortable: false, width: 48),
+    data_table.column("time", "Left", sortable: false),
+    data_table.column("from", "From", sortable: false),
+    data_table.column("outcome", "Outcome", sortable: false),
+    data_table.column("amount", heading, sortable: false, numeric: true),
+    data_table.column("id", "Map", sortable: false),
   ]
-  live table = data_table.table(@rows, row => "{row.id}", @columns, is_paged: false)
+  live table = data_table.table(@rows, row => "{row.id}", @columns)
 
   <section data-hardship={hardship.name}>
     <h3>{title}</h3>

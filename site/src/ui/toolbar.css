@@ -15,7 +15,8 @@ p { margin: 0; }
   header { justify-content: space-between; gap: 0.5rem; padding-inline: 0.6rem; }
   .clock { margin-inline-start: auto; }
   .sky { min-width: 0; }
-  .transport { flex: 1 0 100%; justify-content: space-between; }
+  .transport { flex: 1 0 100%; flex-wrap: wrap; justify-content: space-between; gap: 0.25rem; }
+  .transport button { padding-inline: 0.6rem; }
   .extras { margin-inline-start: 0; }
   .extras .ghost { padding-inline: 0.4rem; }
   .extras span { position: absolute; width: 1px; overflow: hidden; clip-path: inset(50%); }
