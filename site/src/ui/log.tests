@@ -1,5 +1,5 @@
-import test_tabs { css, open_tab }
-import ../helpers { first_day_at, skip, text_of }
+import test_tabs { BrowserTab, css, open_tab }
+import ../helpers { first_day_at, skip, skip_to_flag_at, start_washout, text_of }
 
 with test_tabs
 
@@ -45,4 +45,45 @@ test "taking the truck from a unit that had filled doesn't log that a rule calle
   expect text_of(tab, "li[data-unit=stage_left] .level") == "~62%"
   tab.click("Log")
   expect tab.texts(css(".log span")) == ["Main Stage has a toilet in reach again."] + logged
+}
+
+fn log_lines(tab: BrowserTab) -> List<Text> {
+  (times, lines) = (tab.texts(css(".log time")), tab.texts(css(".log span")))
+  List.filled_by(lines.size, at => "{times[at]} {lines[at]}")
+}
+
+test "the log has the truck's flag as it goes up and comes down, whatever the truck's load" {
+  set_time_limit(120s)
+  tab = open_tab("/")
+  start_washout(tab, [:left_field, :stall_row])
+  skip_to_flag_at(tab, "19:23")
+  expect text_of(tab, ".truck-flag h2") == "The truck can't get to the yard to unload"
+  tab.click("Log")
+  logged = log_lines(tab)
+  cut_off = "19:23 Mud has cut the truck off from the yard."
+  expect logged[0] == cut_off
+  tab.click(css(".truck-flag button"))
+  expect log_lines(tab)
+    == [
+      "19:23 The truck has a way to the yard again.",
+      "19:23 Main Stage has a toilet in reach again.",
+    ] + logged
+  tab.press_in("Lift the mats from Right Field, 70 m", "space")
+  expect log_lines(tab)[0] == cut_off
+  tab.click("Servicing")
+  expect text_of(tab, ".activity") == "Pumping Stage Left (A)"
+}
+
+test "the log has a flag for stranded people once, as it was when it went up" {
+  set_time_limit(120s)
+  tab = open_tab("/")
+  start_washout(tab, [])
+  skip(tab, 12)
+  expect text_of(tab, ".island h2") == "4 people are stranded between areas"
+  skip(tab, 24)
+  expect text_of(tab, "#report-title") == "383 people gave up waiting"
+  expect tab.has_text(css(".report"), "its toilets were used 346 times.")
+  for step in ["Look over the site", "Log"] { tab.click(step) }
+  expect log_lines(tab).filter(line => line.contains("stranded"))
+    == ["16:53 5 people are stranded between areas."]
 }
