@@ -16,6 +16,9 @@ pub type Event =
   | called_off(unit: Unit, relying: Reliance)
   | turned_back(Unit)
   | emergency(Unit)
+  | people_stranded(count: Int)
+  | truck_cut_off
+  | truck_freed
 
 // What's flagged apart from areas: people who are stranded at a place, or a truck with no way to
 // the yard.

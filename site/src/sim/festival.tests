@@ -198,7 +198,7 @@ fn Audit.check(edit self) {
 fn Audit.check_step(edit self) {
   entries = @festival.diary.entries
   logged = entries[@last_step.logged..].map(entry => entry.event)
-  @check_flags()
+  @check_flags(logged)
   @check_ending(logged)
   @last_step = Step {
     time: @festival.now,
@@ -329,15 +329,35 @@ fn plain_troubles(festival: Festival) -> List<Trouble> {
 }
 
 // The count that stops the clock goes up by one for each flag that's new, and for nothing else.
-fn Audit.check_flags(edit self) {
+// Each new flag has one line in the log, and so has an area's or the truck's that eases or comes
+// down.
+fn Audit.check_flags(edit self, logged: [Event]) {
+  var lines = List<Event>()
   for area in Area.all {
     cover = @festival.dispatch.cover(area)
     if Int(cover) > Int(@covers[Int(area)]) { @area_flags_raised += 1 }
+    if cover != @covers[Int(area)] { lines.push(:cover_changed(area, cover)) }
     @covers[Int(area)] = cover
   }
 
   troubles = plain_troubles(@festival)
-  @troubles_raised.append(troubles.filter(trouble => not @troubles.has(trouble)))
+  raised = troubles.filter(trouble => not @troubles.has(trouble))
+  for trouble in raised {
+    lines.push(match trouble {
+      :stranded(place) => :people_stranded(
+        @festival.visitors.active.count(
+          trip => trip.stage == :stranded and trip.traveller.place == place
+        )
+      )
+      :truck_cut_off => :truck_cut_off
+    })
+  }
+
+  if @troubles.has(:truck_cut_off) and not troubles.has(:truck_cut_off) { lines.push(:truck_freed) }
+  expect lines == logged.filter(
+    event => event is :cover_changed(_, _) | :people_stranded(_) | :truck_cut_off | :truck_freed
+  )
+  @troubles_raised.append(raised)
   @troubles = troubles
   expect @festival.troubles() == @troubles
   expect @festival.diary.flags_raised == @area_flags_raised + @troubles_raised.size

@@ -7,7 +7,7 @@ import ../rules/plan { Area, Path, Place, Unit }
 import ../rules/routes { length }
 import ../state
 import ./orders
-import ./words { path_names, unit_name }
+import ./words { path_names, stranded_text, unit_name }
 
 pub view Flags() {
   live flags = state.festival.flags()
@@ -69,7 +69,7 @@ view IslandFlag(place: Place) {
   <div class="flag island is-cut_off">
     <Icon name={icons.accessibility}/>
     <div role="alert">
-      <h2>"{@count.with_noun("person is", "people are")} stranded between areas"</h2>
+      <h2>{stranded_text(@count)}</h2>
     </div>
     if not state.festival.is_over()
         and mats_off_island(state.festival.dispatch, place) is some(paths) {

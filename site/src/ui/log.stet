@@ -3,7 +3,7 @@ import ../rules/cover { easy_reach }
 import ../sim/clock { time_text }
 import ../sim/diary { Event }
 import ../state
-import ./words { reliance_text, unit_name }
+import ./words { reliance_text, stranded_text, unit_name }
 
 pub view LogPanel() {
   live entries = state.festival.diary.entries
@@ -37,17 +37,21 @@ fn event_text(event: Event) -> Text {
       "Visit called off: {unit_name(unit)} is now the last in reach of {reliance_text(relying)}."
     :turned_back(unit) => "Visit called off: mud keeps the truck from {unit_name(unit)}."
     :emergency(unit) => "You called an emergency visit to {unit_name(unit)}."
+    :people_stranded(count) => "{stranded_text(count)}."
+    :truck_cut_off => "Mud has cut the truck off from the yard."
+    :truck_freed => "The truck has a way to the yard again."
   }
 }
 
 fn tone(event: Event) -> Literal {
   match event {
-    :cover_changed(_, :near) => "success"
-    :cover_changed(_, :cut_off) | :filled(_) => "danger"
+    :cover_changed(_, :near) | :truck_freed => "success"
+    :cover_changed(_, :cut_off) | :filled(_) | :people_stranded(_) => "danger"
     :cover_changed(_, :far)
       | :called_off(_, _)
       | :turned_back(_)
       | :emergency(_)
+      | :truck_cut_off
       | :clean_cut_short(_) => "warning"
     :dipped(_, _, _) | :emptied(_) | :clean_began(_) | :clean_finished(_) => "routine"
   }

@@ -37,6 +37,12 @@ pub fn reliance_text(reliance: Reliance) -> Text {
 
 expect reliance_text(:people(1)) == "1 person"
 
+pub fn stranded_text(count: Int) -> Text {
+  "{count.with_noun("person is", "people are")} stranded between areas"
+}
+
+expect stranded_text(1) == "1 person is stranded between areas"
+
 pub fn path_names(paths: [Path]) -> Text { listed(paths.map(path => "{path.label}")) }
 
 pub fn activity_text(activity: Activity) -> Text {
