@@ -4,6 +4,7 @@ import ../rules/cover { Cover }
 import ../rules/dispatch { Dispatch, Visit }
 import ../rules/plan { Area, Place, Unit }
 import ../rules/schedule { Reliance }
+import ./visitors { Visitors }
 
 pub type Event =
   | cover_changed(Area, Cover)
@@ -106,10 +107,23 @@ pub fn Diary.update(
   }
 }
 
-// A flag counts when it goes up, and not again while it stays up.
-pub fn Diary.note_troubles(edit self, take troubles: List<Trouble>) {
+// A flag is counted and logged when it goes up, and not again while it stays up.
+pub fn Diary.note_troubles(edit self, time: Int, take troubles: List<Trouble>, visitors: Visitors) {
+  claim @call_offs() == old @call_offs()
+
   for trouble in troubles {
-    if not @troubles.has(trouble) { @raise(:trouble(trouble)) }
+    if @troubles.has(trouble) { continue }
+    event: Event = match trouble {
+      :stranded(place) => :people_stranded(visitors.stranded_at(place))
+      :truck_cut_off => :truck_cut_off
+    }
+
+    @entries.push(Entry { time, event })
+    @raise(:trouble(trouble))
+  }
+
+  if @troubles.has(:truck_cut_off) and not troubles.has(:truck_cut_off) {
+    @entries.push(Entry { time, event: :truck_freed })
   }
 
   @troubles = troubles

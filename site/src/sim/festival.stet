@@ -226,7 +226,7 @@ fn Festival.work_truck(edit self) {
 fn Festival.update_diary(edit self, is_called_away: Bool = false) {
   troubles = @troubles()
   @diary.update(@now, @dispatch, @truck.place(), is_called_away: is_called_away)
-  @diary.note_troubles(troubles)
+  @diary.note_troubles(@now, troubles, @visitors)
 }
 
 fn Festival.record_use(edit self, unit: Unit, use: F64) {

@@ -624,7 +624,8 @@ test "a move is judged only when it's done, where lifting by hand would flag and
     == [Event.cover_changed(:big_top, :near), :cover_changed(:woodland, :near)]
 }
 
-// Figures that would move if anything in a day of meddling came a tick sooner or later.
+// Figures that would move if anything in a day of meddling came a tick sooner or later. The lines
+// for troubles are left to the audit.
 fn fingerprint(forecast: Forecast, seed: Int) -> List<Int> {
   var festival = Festival(forecast, seed), rng = random.new(seed)
   while not festival.is_over() {
@@ -632,7 +633,10 @@ fn fingerprint(forecast: Forecast, seed: Int) -> List<Int> {
     festival.tick()
   }
 
-  (trips, entries) = (festival.visitors.all(), festival.diary.entries)
+  trips = festival.visitors.all()
+  entries = festival.diary.entries.filter(
+    entry => entry.event is not :people_stranded(_) | :truck_cut_off | :truck_freed
+  )
   [
     tally(trips).served,
     trips.sum(trip => trip.waited),

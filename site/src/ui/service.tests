@@ -170,8 +170,10 @@ test "closing the last unit of people between areas takes a confirmed emergency"
   tab.click("Lift the mats from Hedge Side, 75 m")
   expect text_of(tab, ".activity") == "Standing by" and tab.count(css(".truck-flag")) == 1
   tab.click("Log")
-  expect tab.texts(css(".log span"))[0]
-    == "Visit called off: Stage Left (A) is now the last in reach of 12 people."
+  expect tab.texts(css(".log span"))[..2] == [
+    "Mud has cut the truck off from the yard.",
+    "Visit called off: Stage Left (A) is now the last in reach of 12 people.",
+  ]
 }
 
 test "on a phone, a distance keeps to one line" {
