@@ -64,9 +64,13 @@ pub fn Diary.note_units(
   truck_at: Place,
   is_called_away: Bool = false,
 ) {
+  claim if is_called_away { @call_offs() == old @call_offs() }
+
   latest = Snapshot(dispatch)
   var events = List<Event>()
   for unit in @last.working {
+    invariant not events.any(is_call_off)
+
     if not latest.working.has(unit) { events.push(:filled(unit)) }
   }
 
@@ -76,6 +80,8 @@ pub fn Diary.note_units(
 
   if progress_of(@last, latest) is some(event) { events.push(event) }
   for clean in @last.cleans {
+    invariant if is_called_away { not events.any(is_call_off) }
+
     if latest.cleans.has(clean) { continue }
     events.push(
       if time < clean.until { :clean_cut_short(clean.unit) } else { :clean_finished(clean.unit) }
@@ -97,6 +103,8 @@ pub fn Diary.update(
 
   @note_units(time, dispatch, truck_at, is_called_away: is_called_away)
   for area in Area.all {
+    invariant if is_called_away { @call_offs() == old @call_offs() }
+
     (before, after) = (@covers[Int(area)], dispatch.cover(area))
     if after != before {
       @entries.push(Entry { time, event: :cover_changed(area, after) })
@@ -175,10 +183,10 @@ fn progress_of(before: Snapshot, after: Snapshot) -> Event? {
   if visit.reason == :emergency { :emergency(visit.unit) } else { none }
 }
 
+spec fn is_call_off(event: Event) -> Bool { event is :called_off(_, _) | :turned_back(_) }
+
 // How many times the log has said that a visit was called off.
-pub spec fn Diary.call_offs(self) -> Int {
-  @entries.count(entry => entry.event is :called_off(_, _) | :turned_back(_))
-}
+pub spec fn Diary.call_offs(self) -> Int { @entries.count(entry => is_call_off(entry.event)) }
 
 // A stretch of time for which an area was flagged.
 pub data Outage { from: Int, to: Int, cover: Cover }
