@@ -69,8 +69,8 @@ fn ways_to_a_toilet(dispatch: Dispatch, from: Place) -> List<Attempt> {
     .filter(attempt => usable.any(unit => unit.place == attempt.place))
 }
 
-// The mats that would bring an open unit within an area's easy reach. If none would, and the area
-// is cut off, then those that would get it to any open unit.
+// The mats that would bring a usable unit within an area's easy reach. If none would, and the area
+// is cut off, then those that would get it to any usable unit.
 pub fn mats_for_area(dispatch: Dispatch, area: Area) -> List<Path>? {
   arrivals = ways_to_a_toilet(dispatch, area.place)
   if least_mats(arrivals.filter(attempt => attempt.metres <= easy_reach)) is some(mats) {
