@@ -1,10 +1,10 @@
-import test_tabs { css, open_tab, wait }
-import ./helpers { Pointer, expect_whole_tables, open_on_screen, skip, start_washout, text_of }
+import test_tabs { css, wait }
+import ./helpers { Pointer, Screen, expect_whole_tables, open_day, skip, text_of }
 
 with test_tabs
 
 test "the clock runs only while it's playing, at the chosen speed" {
-  tab = open_tab("/")
+  tab = open_day()
   wait(2s)
   expect tab.texts(css(".clock")) == ["14:00"]
   tab.click("Play")
@@ -18,7 +18,7 @@ test "the clock runs only while it's playing, at the chosen speed" {
 }
 
 test "rain puts signs on the paths that it closes" {
-  tab = open_tab("/")
+  tab = open_day()
   expect tab.is_visible("Dry") and tab.count(css(".barred")) == 0
 
   // Rain starts at 14:10, and closes the two softest paths to wheelchairs after 21 minutes.
@@ -30,7 +30,7 @@ test "rain puts signs on the paths that it closes" {
 }
 
 test "the timeline gives the times of the shows and the rain" {
-  tab = open_tab("/")
+  tab = open_day()
   expect tab.count(css(".show")) == 8
   expect tab.attribute(css(".show:nth-child(3)"), "data-tip")
     == "Moss Choir, Woodland, 16:10 to 17:00"
@@ -38,7 +38,7 @@ test "the timeline gives the times of the shows and the rain" {
 }
 
 test "the keys that the help lists work, but not behind a dialog" {
-  tab = open_tab("/")
+  tab = open_day()
   tab.set_frame_rate(10)
   expect tab.is_visible("You're today's coordinator")
   tab.press("?")
@@ -53,7 +53,7 @@ test "the keys that the help lists work, but not behind a dialog" {
 }
 
 test "every panel fits a phone" {
-  tab = open_tab("/")
+  tab = open_day()
   tab.resize(390, 800)
   skip(tab, 5)
   for panel in ["Servicing", "Mats", "Review", "Log"] {
@@ -65,7 +65,7 @@ test "every panel fits a phone" {
 test "on a touch screen, the review's times, the plan's toilets and the mats' buttons are whole" {
   set_time_limit(120s)
   (width, height) = each((360, 800), (390, 800), (1180, 820))
-  tab = open_on_screen(width, height, :touch)
+  tab = open_day(screen: Screen { width, height, pointer: :touch })
   skip(tab, 12)
   tab.click("Review")
   expect text_of(tab, "[data-hardship=journey] td:nth-child(1)")
@@ -85,8 +85,8 @@ test "on a touch screen, the review's times, the plan's toilets and the mats' bu
 
 test "every table is whole at every width, with touch or a mouse, and with its longest words" {
   set_time_limit(120s)
-  tab = open_on_screen(360, 800, each(Pointer.mouse, :touch))
-  start_washout(tab, [:pine_trail])
+  screen = Screen { width: 360, height: 800, pointer: each(Pointer.mouse, :touch) }
+  tab = open_day(:washout, mats: [:pine_trail], screen: screen)
   var cells = List<Text>()
   for quarters in [8, 1, 15] {
     skip(tab, quarters)
@@ -117,14 +117,14 @@ test "every table is whole at every width, with touch or a mouse, and with its l
 
 test "nothing that's clicked or typed breaks the page" {
   set_time_limit(120s)
-  tab = open_tab("/")
+  tab = open_day()
   tab.set_frame_rate(4)
   skip(tab, 6)
   tab.run_random_steps(60)
 }
 
 test "dragging a zoomed map by a path doesn't lay mats on it" {
-  tab = open_tab("/")
+  tab = open_day()
   tab.click("Zoom in")
   wait(1s)
   tab.drag("Lay mats on Mill Trail, 95 m", css(".cabin[data-unit=cider_bar]"))
@@ -132,7 +132,7 @@ test "dragging a zoomed map by a path doesn't lay mats on it" {
 }
 
 test "the timeline draws each shower, and the present, to scale" {
-  tab = open_tab("/")
+  tab = open_day()
   skip(tab, 6)
   day = tab.bounding_box(css(".shows"))
   shower = tab.bounding_box(css(".shower:nth-child(2)"))
@@ -143,7 +143,7 @@ test "the timeline draws each shower, and the present, to scale" {
 }
 
 test "the keyboard can find out when the rain will stop" {
-  tab = open_tab("/")
+  tab = open_day()
   tab.focus("Zoom in")
   for _ in 0..15 {
     if not tab.is_focused(css(".shower:first-child")) { tab.press("tab") }
@@ -156,7 +156,7 @@ test "the keyboard can find out when the rain will stop" {
 test "on every screen, whatever has a tooltip is a stop for Tab" {
   set_time_limit(120s)
   mouse_only = css("[data-tip]:not(button:enabled, [tabindex='0']), [aria-hidden=true] [data-tip]")
-  tab = open_tab("/")
+  tab = open_day()
   expect tab.count(mouse_only) == 0
   skip(tab, 36)
   for next in [

@@ -1,5 +1,5 @@
-import test_tabs { BrowserTab, css, open_tab, wait }
-import ../helpers { first_day_at, open_showers, skip, skip_to_flag_at, text_of }
+import test_tabs { BrowserTab, css, wait }
+import ../helpers { first_day_at, open_day, skip, skip_to_flag_at, text_of }
 import ../rules/ground { takes_mats }
 import ../rules/plan { Path }
 import ../sim/clock { at }
@@ -8,7 +8,7 @@ import ./geometry { outline }
 with test_tabs
 
 test "each area shows the way to its nearest toilet, and how far that is" {
-  tab = open_tab("/")
+  tab = open_day()
   expect tab.texts(css(".area .nearest"))
     == ["65 m to A", "65 m to C", "65 m to D", "60 m to E", "60 m to G", "55 m to K"]
   expect tab.attribute(css(".way-to-toilet[data-area=campsite]"), "d") == outline([:tent_row])
@@ -22,7 +22,7 @@ test "each area shows the way to its nearest toilet, and how far that is" {
 }
 
 test "a cabin shows what its door count implies, and not what's really in the tank" {
-  tab = open_tab("/")
+  tab = open_day()
   skip(tab, 3)
   festival = first_day_at(at(14, 45))
   gauge = festival.dispatch.facts.gauges[Int(Unit.cider_bar)]
@@ -33,7 +33,7 @@ test "a cabin shows what its door count implies, and not what's really in the ta
 }
 
 test "the map shows the queues, the people on their way, and the truck's route" {
-  tab = open_tab("/")
+  tab = open_day()
   skip(tab, 3)
   trips = first_day_at(at(14, 45)).visitors.active
   expect trips.count(trip => trip.stage is :queueing(:hilltop, _)) == 3
@@ -43,7 +43,7 @@ test "the map shows the queues, the people on their way, and the truck's route" 
 }
 
 test "a cabin is filled to its estimate" {
-  tab = open_tab("/")
+  tab = open_day()
   expect text_of(tab, ".cabin[data-unit=welfare] .reading") == "~60%"
   expect tab.attribute(css(".cabin[data-unit=welfare] .level"), "height") == "22.8"  // Of 38.
 }
@@ -64,7 +64,7 @@ fn map_buttons(tab: BrowserTab) -> List<Text> {
 test "on every button that the page draws for itself, Enter and Space do just what a click does" {
   set_time_limit(120s)
   key = each("enter", "space")
-  (clicked, keyed) = (open_tab("/"), open_tab("/", browser: "keyboard"))
+  (clicked, keyed) = (open_day(), open_day(browser: "keyboard"))
   skip(clicked, 5)
   skip(keyed, 5)
 
@@ -97,7 +97,7 @@ fn site() -> Text { css("[aria-label='The festival site']") }
 fn is_zoomed(tab: BrowserTab) -> Bool { tab.is_enabled("Zoom out") }
 
 test "a double click on a soft path or a toilet is one order, and only zooms elsewhere" {
-  tab = open_tab("/")
+  tab = open_day()
   skip_to_flag_at(tab, "14:44")
   tab.double_click(css("[data-path=lantern_trail] .handle"))
   wait(1s)
@@ -120,7 +120,7 @@ test "a double click on a soft path or a toilet is one order, and only zooms els
 }
 
 test "a double click on a matted path lifts the mats, and doesn't lay them again" {
-  tab = open_tab("/")
+  tab = open_day()
   skip_to_flag_at(tab, "14:44")
   tab.click("Lay mats on Tent Row, 55 m")
   tab.click("Send the truck to Camp West (J)")
@@ -132,7 +132,7 @@ test "a double click on a matted path lifts the mats, and doesn't lay them again
 test "on every button of the map, a double click or tap does just what a click does" {
   set_time_limit(240s)
   by_finger = each(false, true)
-  (once, twice) = (open_tab("/"), open_tab("/", browser: "double"))
+  (once, twice) = (open_day(), open_day(browser: "double"))
   skip(once, 5)
   skip(twice, 5)
   for button in map_buttons(once) {
@@ -155,7 +155,7 @@ test "on every button of the map, a double click or tap does just what a click d
 }
 
 test "a zoomed map stays put for a double click on a path, and can still be dragged by one" {
-  tab = open_tab("/")
+  tab = open_day()
   path = css("[data-path=mill_trail] .handle")
   for _ in 0..each(1, 2) { tab.click("Zoom in") }
   wait(1s)
@@ -170,7 +170,8 @@ test "a zoomed map stays put for a double click on a path, and can still be drag
 
 test "the truck stands clear of the count of people who are stranded where it pumps" {
   set_time_limit(120s)
-  tab = open_showers(29)
+  tab = open_day(crowd: 29)
+  tab.set_frame_rate(4)
   skip_to_flag_at(tab, "15:02")
   for step in ["Send the truck to Stage Left (A)", "Close it and pump", "Play"] { tab.click(step) }
   wait(10s)

@@ -1,7 +1,6 @@
-import test_tabs { BrowserTab, becomes_true, css, open_tab, wait }
+import test_tabs { BrowserTab, becomes_true, css, wait }
 import ../helpers {
-  Pointer, bring_crowd, open_on_screen, open_showers, play_until, skip, skip_to_flag_at,
-  start_washout, text_of, washout_at_five,
+  Pointer, Screen, open_day, play_until, skip, skip_to_flag_at, stage_paths, text_of,
 }
 import ../sim/clock { at }
 import ../sim/festival { Festival }
@@ -12,7 +11,7 @@ const all_clear = "Every area has an open toilet within 150 m"
 const truck_cut_off = "Mud has cut the truck off from the yard"
 
 test "the clock stops on the tick that an area is cut off, and the advice mends it" {
-  tab = open_tab("/")
+  tab = open_day()
   expect text_of(tab, ".flags h2") == all_clear
   tab.set_frame_rate(10)
   tab.click("12×")
@@ -28,7 +27,7 @@ test "the clock stops on the tick that an area is cut off, and the advice mends 
 }
 
 test "a skip stops at a new flag, but not at one that's already up" {
-  tab = open_tab("/")
+  tab = open_day()
   for _ in 0..3 { tab.click("Skip 15 min") }
   expect text_of(tab, ".clock") == "14:44"
   tab.click("Skip 15 min")
@@ -36,7 +35,7 @@ test "a skip stops at a new flag, but not at one that's already up" {
 }
 
 test "lifting mats flags an area at once, with the clock stopped" {
-  tab = open_tab("/")
+  tab = open_day()
   tab.click("Lay mats on Lantern Trail, 65 m")
   skip(tab, 3)
   expect text_of(tab, ".flags h2") == all_clear
@@ -46,7 +45,7 @@ test "lifting mats flags an area at once, with the clock stopped" {
 
 test "lifting mats stops a running clock if that flags an area, unless it's told not to pause" {
   pauses = each(true, false)
-  tab = open_tab("/")
+  tab = open_day()
   tab.click("Lay mats on Lantern Trail, 65 m")
   tab.click("Lay mats on Stall Row, 75 m")
   skip(tab, 3)
@@ -60,7 +59,7 @@ test "lifting mats stops a running clock if that flags an area, unless it's told
 }
 
 test "every flagged area is listed, and the advice says when the mats won't stretch" {
-  tab = open_tab("/")
+  tab = open_day()
   tab.click("Lay mats on Mill Trail, 95 m")
   tab.click("Lay mats on Badger Ride, 95 m")
   skip(tab, 5)
@@ -74,7 +73,7 @@ test "every flagged area is listed, and the advice says when the mats won't stre
 }
 
 test "an area whose last unit has filled is flagged, and the truck can be sent from the flag" {
-  tab = open_tab("/")
+  tab = open_day()
   skip(tab, 7)
   expect text_of(tab, "li[data-unit=stage_left] :is(.level, .basis)") == "Full | locked"
   expect tab.is_visible("Stage Left (A) is full, and is the truck's next visit.")
@@ -84,7 +83,7 @@ test "an area whose last unit has filled is flagged, and the truck can be sent f
 }
 
 test "an amber flag alone is enough to take down the all-clear" {
-  tab = open_tab("/")
+  tab = open_day()
   for order in ["Lantern Trail, 65 m", "Mill Meadow, 60 m", "Right Field, 70 m"] {
     tab.click("Lay mats on {order}")
   }
@@ -99,7 +98,7 @@ test "an amber flag alone is enough to take down the all-clear" {
 }
 
 test "a full truck that mud has cut off from the yard is flagged, and has nothing up next" {
-  tab = open_tab("/")
+  tab = open_day()
   skip(tab, 13)
   tab.click("Send the truck to Glade (D)")
   skip(tab, 3)
@@ -116,10 +115,7 @@ test "a full truck that mud has cut off from the yard is flagged, and has nothin
 
 test "all through a washout, the flags and the map show what the rules have worked out" {
   set_time_limit(120s)
-  tab = open_tab("/")
-  tab.click("New day")
-  tab.click("Washout")
-  tab.click("Open the gates")
+  tab = open_day(:washout)
   var festival = Festival(:washout, 1)
   for hour in 15..=22 {
     skip(tab, 4)
@@ -137,10 +133,7 @@ test "all through a washout, the flags and the map show what the rules have work
 }
 
 test "people whom mud has caught between areas are flagged too" {
-  tab = open_tab("/")
-  tab.click("New day")
-  tab.click("Washout")
-  tab.click("Open the gates")
+  tab = open_day(:washout)
   skip(tab, 12)
 
   // They were queueing at Stage Left when it filled, and both of its paths are closed.
@@ -152,10 +145,7 @@ test "people whom mud has caught between areas are flagged too" {
 
 test "even the Front Gate, which mud never cuts off, is flagged when its units have filled" {
   set_time_limit(120s)
-  tab = open_tab("/")
-  tab.click("New day")
-  tab.click("Washout")
-  tab.click("Open the gates")
+  tab = open_day(:washout)
 
   // After this start, the truck's round leaves the gate's units to fill by 19:45.
   tab.click("Send the truck to Stage Left (A)")
@@ -169,7 +159,7 @@ test "even the Front Gate, which mud never cuts off, is flagged when its units h
 
 test "a truck that's cut off with room to spare is flagged, and stops the clock just once" {
   set_time_limit(120s)
-  tab = open_showers(29)
+  tab = open_day(crowd: 29)
   var stops = List<Text>()
   for _ in 0..6 {
     tab.click("Skip 15 min")
@@ -188,7 +178,8 @@ test "a truck that's cut off with room to spare is flagged, and stops the clock 
 
 test "people who are stranded between areas stop the clock just once" {
   set_time_limit(120s)
-  tab = open_showers(29)
+  tab = open_day(crowd: 29)
+  tab.set_frame_rate(4)
   skip_to_flag_at(tab, "15:02")
   for step in ["Send the truck to Stage Left (A)", "Close it and pump", "Play"] { tab.click(step) }
   wait(10s)
@@ -201,7 +192,7 @@ test "people who are stranded between areas stop the clock just once" {
 
 test "the advised mats take the truck's flag down, and lifting them stops a running clock" {
   set_time_limit(120s)
-  tab = open_showers(29)
+  tab = open_day(crowd: 29)
   skip_to_flag_at(tab, "14:58")
   expect text_of(tab, ".truck-flag h2") == truck_cut_off
   tab.click("Lay 70 m on Right Field")
@@ -214,7 +205,8 @@ test "the advised mats take the truck's flag down, and lifting them stops a runn
 
 test "when it's told not to pause, the same flags go up at the same times, and the clock runs on" {
   set_time_limit(120s)
-  tab = open_showers(29)
+  tab = open_day(crowd: 29)
+  tab.set_frame_rate(4)
   skip(tab, 2)
   tab.click("Play")
   for (flag, time) in [
@@ -241,8 +233,12 @@ fn is_on_screen(tab: BrowserTab, flag: Str, height: Int) -> Bool {
 test "a fifth flag that stops the clock is on screen, and the skip keeps the focus" {
   set_time_limit(120s)
   (width, height, pointer) = each((1366, 650, Pointer.mouse), (390, 800, Pointer.touch))
-  tab = open_on_screen(width, height, pointer)
-  start_washout(tab, [:left_field, :stall_row])
+  tab = open_day(:washout, mats: [:left_field, :stall_row], screen: Screen {
+    width,
+    height,
+    pointer,
+  })
+
   skip_to_flag_at(tab, "19:23")
   expect tab.count(css(".flag[data-area]")) == 4
   expect text_of(tab, ".truck-flag :is(h2, button)")
@@ -295,10 +291,8 @@ test "on any screen, however it's scrolled, a skip shows a flag that it raised a
   // With the first crowd, amber flags turn red. With the other, a flag comes down and goes up again
   // within one skip.
   crowd = each(1, 3)
-  mats = [Path.the_dip, :camp_green, :lantern_trail]
-  tab = open_on_screen(width, height, pointer)
-  bring_crowd(tab, crowd)
-  start_washout(tab, mats)
+  mats: List<Path> = [:the_dip, :camp_green, :lantern_trail]
+  tab = open_day(:washout, crowd: crowd, mats: mats, screen: Screen { width, height, pointer })
   tab.click("Pause for flags")
   var festival = Festival(:washout, crowd), shown = 0
   festival.lay_mats(mats)
@@ -321,8 +315,8 @@ test "on any screen, however it's scrolled, a skip shows a flag that it raised a
 
 test "a flag that turns red goes to the top, and its button keeps the focus" {
   set_time_limit(120s)
-  tab = open_on_screen(1366, 650, :mouse)
-  start_washout(tab, [:the_dip, :camp_green, :lantern_trail])
+  screen = Screen { width: 1366, height: 650, pointer: :mouse }
+  tab = open_day(:washout, mats: [:the_dip, :camp_green, :lantern_trail], screen: screen)
   skip(tab, 22)
   expect tab.texts(css(".flags h2"))[2] == "Campsite: the nearest toilet is 275 m away"
   tab.focus("Send truck to empty Camp West (J)")
@@ -332,8 +326,12 @@ test "a flag that turns red goes to the top, and its button keeps the focus" {
 }
 
 test "a flag that an order raises is brought on screen too, but one that comes down moves nothing" {
-  tab = open_on_screen(667, 320, :touch)
-  tab.press_in("Lay mats on Lantern Trail, 65 m", "space")
+  tab = open_day(mats: [:lantern_trail], screen: Screen {
+    width: 667,
+    height: 320,
+    pointer: :touch,
+  })
+
   skip(tab, 5)
   tab.focus("Lay mats on Right Field, 70 m")
   map = tab.bounding_box(css("#field"))
@@ -347,7 +345,8 @@ test "a flag that an order raises is brought on screen too, but one that comes d
 
 test "a flag that the plan's move raises is on screen once the plan has closed" {
   set_time_limit(120s)
-  tab = washout_at_five()
+  tab = open_day(:washout, mats: stage_paths)
+  skip(tab, 12)
   tab.resize(667, 320)
   for step in ["Plan the mats", "Move the mats"] { tab.click(step) }
   expect is_on_screen(tab, "[data-area=big_top]", 320) and tab.is_focused("Plan the mats")
@@ -360,8 +359,7 @@ fn advice_for(tab: BrowserTab, area: Str) -> Text {
 const circus_walk = "Mats on Circus Walk would help. Lay 65 m"
 
 test "a flag advises mats that lead to a unit that's being cleaned, and they end the clean" {
-  tab = open_tab("/")
-  start_washout(tab, [:hedge_side, :badger_ride])
+  tab = open_day(:washout, mats: [:hedge_side, :badger_ride])
   tab.click("Clean after pumping")
   skip(tab, 13)
   expect tab.count(css("li.is-cleaning[data-unit=hilltop]")) == 1
@@ -373,8 +371,7 @@ test "a flag advises mats that lead to a unit that's being cleaned, and they end
 }
 
 test "a flag advises mats that lead to a routine visit's unit, and they call the visit off" {
-  tab = open_tab("/")
-  start_washout(tab, [:right_field, :lantern_trail])
+  tab = open_day(:washout, mats: [:right_field, :lantern_trail])
   skip(tab, 13)
   expect text_of(tab, ".activity") == "Pumping Hilltop (C)"
   expect advice_for(tab, "big_top") == circus_walk
@@ -385,9 +382,8 @@ test "a flag advises mats that lead to a routine visit's unit, and they call the
 
 test "a flag doesn't advise mats that lead only to a unit that's being pumped as an emergency" {
   set_time_limit(120s)
-  tab = open_tab("/")
+  tab = open_day(:washout, mats: [:right_field, :lantern_trail])
   tab.set_frame_rate(4)
-  start_washout(tab, [:right_field, :lantern_trail])
   skip(tab, 8)
   for step in ["Send the truck to Stage Right (B)", "Close it and pump"] { tab.click(step) }
   play_until(tab, "16:05")
@@ -397,8 +393,8 @@ test "a flag doesn't advise mats that lead only to a unit that's being pumped as
 
 test "an amber flag keeps its advice while the unit that it leads to is pumped and cleaned" {
   set_time_limit(120s)
-  tab = open_showers(8)
-  start_washout(tab, [])
+  tab = open_day(:washout, crowd: 8)
+  tab.set_frame_rate(4)
   tab.click("Clean after pumping")
   for quarter in 0..=22 {
     if quarter > 0 { skip(tab, 1) }

@@ -1,10 +1,10 @@
-import test_tabs { BrowserTab, css, open_tab }
-import ../helpers { first_day_at, skip, skip_to_flag_at, start_washout, text_of }
+import test_tabs { BrowserTab, css }
+import ../helpers { first_day_at, open_day, skip, skip_to_flag_at, text_of }
 
 with test_tabs
 
 test "the log lists flags as they're raised and cleared, with the latest first" {
-  tab = open_tab("/")
+  tab = open_day()
   tab.click("Log")
   expect tab.is_visible("Flags, full tanks and the truck's visits will be listed here.")
   skip(tab, 3)
@@ -17,7 +17,7 @@ test "the log lists flags as they're raised and cleared, with the latest first" 
 }
 
 test "the log sets the console's estimate beside what the dip found" {
-  tab = open_tab("/")
+  tab = open_day()
   skip(tab, 3)
   tab.click("Log")
 
@@ -36,7 +36,7 @@ test "the log sets the console's estimate beside what the dip found" {
 
 test "taking the truck from a unit that had filled doesn't log that a rule called the visit off" {
   set_time_limit(120s)
-  tab = open_tab("/")
+  tab = open_day()
   skip(tab, 20)
   expect text_of(tab, ".activity") == "Pumping Stage Left (A)"
   tab.click("Log")
@@ -54,8 +54,7 @@ fn log_lines(tab: BrowserTab) -> List<Text> {
 
 test "the log has the truck's flag as it goes up and comes down, whatever the truck's load" {
   set_time_limit(120s)
-  tab = open_tab("/")
-  start_washout(tab, [:left_field, :stall_row])
+  tab = open_day(:washout, mats: [:left_field, :stall_row])
   skip_to_flag_at(tab, "19:23")
   expect text_of(tab, ".truck-flag h2") == "The truck can't get to the yard to unload"
   tab.click("Log")
@@ -76,8 +75,7 @@ test "the log has the truck's flag as it goes up and comes down, whatever the tr
 
 test "the log has a flag for stranded people once, as it was when it went up" {
   set_time_limit(120s)
-  tab = open_tab("/")
-  start_washout(tab, [])
+  tab = open_day(:washout)
   skip(tab, 12)
   expect text_of(tab, ".island h2") == "4 people are stranded between areas"
   skip(tab, 24)

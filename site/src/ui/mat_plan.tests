@@ -1,5 +1,5 @@
-import test_tabs { BrowserTab, css, open_tab, wait }
-import ../helpers { skip, skip_to_flag_at, text_of, washout_at_five }
+import test_tabs { BrowserTab, css, wait }
+import ../helpers { open_day, skip, skip_to_flag_at, stage_paths, text_of }
 import ../map/geometry { outline }
 
 with test_tabs
@@ -22,13 +22,11 @@ fn site_shown(tab: BrowserTab) -> Text {
   text_of(tab, ".clock, .mats-left, .activity, .flags h2, .side .warnings li, .area .nearest")
 }
 
-test "on dry ground with no mud on its way, there's no move to offer" {
-  expect_no_move(open_tab("/"))
-}
+test "on dry ground with no mud on its way, there's no move to offer" { expect_no_move(open_day()) }
 
 test "the plan lays mats ahead of the mud, can be left or taken, and moves with the crowd" {
   set_time_limit(120s)
-  tab = open_tab("/")
+  tab = open_day()
   skip(tab, 1)
   expect text_of(tab, ".activity") == "Pumping Kitchens (G)"
   before = site_shown(tab)
@@ -60,7 +58,7 @@ test "the plan lays mats ahead of the mud, can be left or taken, and moves with 
 }
 
 test "one move takes down three flags" {
-  tab = open_tab("/")
+  tab = open_day()
   skip_to_flag_at(tab, "15:02")
   tab.click("Plan the mats")
   expect orders(tab) == "Lift nothing | Lay Right Field, Mill Meadow and Pine Trail (230 m)"
@@ -76,7 +74,7 @@ test "one move takes down three flags" {
 }
 
 test "nothing is flagged, logged or called off halfway through a move" {
-  tab = open_tab("/")
+  tab = open_day()
   for step in ["Lay mats on Left Field, 65 m", "Lay mats on Hedge Side, 75 m"] { tab.click(step) }
   skip(tab, 5)
   expect text_of(tab, ".activity, [data-group=current] .level") == "Pumping Stage Left (A) | 65%"
@@ -95,7 +93,7 @@ test "nothing is flagged, logged or called off halfway through a move" {
 }
 
 test "the plan says that a visit would end, and the log then says that it has" {
-  tab = open_tab("/")
+  tab = open_day()
   tab.click("Lay mats on Tent Row, 55 m")
   skip(tab, 14)
   expect text_of(tab, ".activity") == "Driving to Camp West (J)"
@@ -110,7 +108,8 @@ test "the plan says that a visit would end, and the log then says that it has" {
 test "the plan says that an area would lose its last toilet, and that flag stops the clock" {
   set_time_limit(120s)
   pauses = each(true, false)
-  tab = washout_at_five()
+  tab = open_day(:washout, mats: stage_paths)
+  skip(tab, 12)
   expect text_of(tab, ".cabin[data-unit=stage_left] .reading") == "Full"
   if pauses { tab.click("Pause for flags") }
   for step in ["Play", "Plan the mats"] { tab.click(step) }
@@ -128,7 +127,8 @@ test "the plan says that an area would lose its last toilet, and that flag stops
 }
 
 test "the plan's map marks the paths to lift and to lay, and the mats that stay" {
-  tab = washout_at_five()
+  tab = open_day(:washout, mats: stage_paths)
+  skip(tab, 12)
   tab.click("Plan the mats")
   expect tab.count(css(".move-map .mark")) == 2
   expect tab.attribute(css(".mark.is-lift > path"), "d") == outline([:circus_walk])
@@ -138,7 +138,8 @@ test "the plan's map marks the paths to lift and to lay, and the mats that stay"
 }
 
 test "the plan fits a phone" {
-  tab = washout_at_five()
+  tab = open_day(:washout, mats: stage_paths)
+  skip(tab, 12)
   tab.resize(390, 800)
   tab.click("Plan the mats")
   box = tab.bounding_box(css(".mat-plan"))
@@ -149,7 +150,7 @@ test "the plan fits a phone" {
 }
 
 test "while the plan is open, the clock waits and no key gives an order" {
-  tab = open_tab("/")
+  tab = open_day()
   tab.set_frame_rate(10)
   skip(tab, 1)
   for step in ["Play", "Plan the mats"] { tab.click(step) }
@@ -164,7 +165,7 @@ test "while the plan is open, the clock waits and no key gives an order" {
 }
 
 test "a double click opens the plan, and another moves the mats and gives no other order" {
-  tab = open_tab("/")
+  tab = open_day()
   skip(tab, 1)
   tab.double_click("Plan the mats")
   wait(1s)
@@ -174,7 +175,7 @@ test "a double click opens the plan, and another moves the mats and gives no oth
 
 test "with the plan taken every quarter of an hour, nobody gives up" {
   set_time_limit(240s)
-  tab = open_tab("/")
+  tab = open_day()
   for _ in 0..36 {
     tab.click("Plan the mats")
     tab.click(if tab.is_visible(no_move) { "Leave them" } else { "Move the mats" })
@@ -202,7 +203,7 @@ test "the truck's drawbacks, and an amber flag, are put plainly" {
 }
 
 test "the help explains the plan" {
-  tab = open_tab("/")
+  tab = open_day()
   tab.click("Help")
   expect tab.count(css(".about-the-plan li")) == 7
   expect tab.has_text(css(".about-the-plan"), "passable now and stays so for 30 minutes")

@@ -1,5 +1,5 @@
-import test_tabs { BrowserTab, css, open_tab, wait }
-import ../helpers { skip, text_of }
+import test_tabs { BrowserTab, css, wait }
+import ../helpers { open_day, skip, text_of }
 
 with test_tabs
 
@@ -8,7 +8,7 @@ fn row(tab: BrowserTab, name: Str) -> Text {
 }
 
 test "the table gives each soft path's mud, and who can use it" {
-  tab = open_tab("/")
+  tab = open_day()
   tab.click("Mats")
   skip(tab, 3)
 
@@ -20,7 +20,7 @@ test "the table gives each soft path's mud, and who can use it" {
 }
 
 test "mats reconnect an area, until they're lifted" {
-  tab = open_tab("/")
+  tab = open_day()
   skip(tab, 3)
   tab.click("Mats")
   tab.click("Lay mats on Lantern Trail")
@@ -34,7 +34,7 @@ test "mats reconnect an area, until they're lifted" {
 }
 
 test "mats can be laid from the map, by pointer or by key, until they run out" {
-  tab = open_tab("/")
+  tab = open_day()
   tab.click("Lay mats on Pine Trail, 100 m")
   tab.press_in("Lay mats on Mill Trail, 95 m", "space")
   tab.click("Lay mats on Tent Row, 55 m")
@@ -43,7 +43,7 @@ test "mats can be laid from the map, by pointer or by key, until they run out" {
 }
 
 test "a double click in the table lays or lifts mats just once" {
-  tab = open_tab("/")
+  tab = open_day()
   tab.click("Mats")
   tab.double_click("Lay mats on Lantern Trail")
   expect text_of(tab, ".stock") == "175 m of 240 m left to lay"
@@ -53,7 +53,7 @@ test "a double click in the table lays or lifts mats just once" {
 }
 
 test "the mud figure stands clear of the badge, and nothing is cut short, even on a phone" {
-  tab = open_tab("/")
+  tab = open_day()
   tab.resize(each(1280, 390), 800)
   skip(tab, 3)
   tab.click("Mats")

@@ -1,10 +1,10 @@
-import test_tabs { css, open_tab, wait }
-import ../helpers { skip, text_of }
+import test_tabs { css, wait }
+import ../helpers { open_day, skip, text_of }
 
 with test_tabs
 
 test "a new day has the chosen forecast, and the same crowd unless another is asked for" {
-  tab = open_tab("/")
+  tab = open_day()
   first_levels = text_of(tab, ".cabin .reading")
   skip(tab, 1)
   tab.click("New day")
@@ -21,7 +21,7 @@ test "a new day has the chosen forecast, and the same crowd unless another is as
 }
 
 test "the day waits behind the dialog, and goes on if that's cancelled" {
-  tab = open_tab("/")
+  tab = open_day()
   tab.set_frame_rate(10)
   tab.click("Play")
   tab.click("New day")
@@ -33,7 +33,7 @@ test "the day waits behind the dialog, and goes on if that's cancelled" {
 }
 
 test "a new day forgets the trace from the last" {
-  tab = open_tab("/")
+  tab = open_day()
   skip(tab, 1)
   tab.click("Review")
   tab.click(css("[data-hardship=journey] tr[aria-rowindex='2'] button"))
@@ -47,7 +47,7 @@ test "a new day forgets the trace from the last" {
 test "the browser asks before a day that's under way is lost, and only then" {
   set_time_limit(120s)
   (quarters, questions) = each((0, 0), (1, 1), (36, 0))
-  tab = open_tab("/")
+  tab = open_day()
   skip(tab, quarters)
   tab.reload()
   expect tab.browser_messages().count(message => message == "Leave site?") == questions

@@ -1,12 +1,12 @@
-import test_tabs { css, open_tab }
-import ../helpers { skip, text_of }
+import test_tabs { css }
+import ../helpers { open_day, skip, text_of }
 
 with test_tabs
 
 const woodland = "Woodland: no toilet within 150 m from 14:44"
 
 test "an area is warned until it's flagged" {
-  tab = open_tab("/")
+  tab = open_day()
   expect text_of(tab, ".warnings li") == ""
   skip(tab, 1)
   expect text_of(tab, ".warnings li") == woodland
@@ -19,7 +19,7 @@ test "an area is warned until it's flagged" {
 }
 
 test "a warning doesn't stop the clock, and its flag does" {
-  tab = open_tab("/")
+  tab = open_day()
   for time in ["14:15", "14:30"] {
     tab.click("Skip 15 min")
     expect text_of(tab, ".clock") == time and text_of(tab, ".warnings li") == woodland
@@ -30,7 +30,7 @@ test "a warning doesn't stop the clock, and its flag does" {
 }
 
 test "mats take a warning down, and lifting them brings it back with the clock still running" {
-  tab = open_tab("/")
+  tab = open_day()
   for step in ["Skip 15 min", "Lay mats on Lantern Trail, 65 m"] { tab.click(step) }
   expect text_of(tab, ".warnings li") == ""
   for step in ["Play", "Lift the mats from Lantern Trail, 65 m"] { tab.click(step) }

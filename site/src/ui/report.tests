@@ -1,5 +1,5 @@
-import test_tabs { css, open_tab }
-import ../helpers { first_day_at, skip, text_of }
+import test_tabs { css }
+import ../helpers { first_day_at, open_day, skip, text_of }
 
 with test_tabs
 
@@ -20,7 +20,7 @@ fn gave_up(festival: Festival) -> Int {
 
 test "the day ends with a report that compares it with one left alone" {
   set_time_limit(120s)
-  tab = open_tab("/")
+  tab = open_day()
   tab.click("Lay mats on Right Field, 70 m")
   skip(tab, 36)
 

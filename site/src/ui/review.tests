@@ -1,19 +1,19 @@
-import test_tabs { css, open_tab }
-import ../helpers { first_day_at, skip, text_of }
+import test_tabs { css }
+import ../helpers { first_day_at, open_day, skip, text_of }
 import ../map/geometry { outline }
 import ../sim/clock { at }
 
 with test_tabs
 
 test "before anyone has set out, the review says so" {
-  tab = open_tab("/")
+  tab = open_day()
   tab.click("Review")
   expect tab.is_visible("Nobody has set out yet.") and tab.is_visible("Nobody has had to wait yet.")
   expect text_of(tab, ".stats dd") == "0 | 0 | 0 min"
 }
 
 test "the review's figures agree with the day's trips" {
-  tab = open_tab("/")
+  tab = open_day()
   skip(tab, 7)
   tab.click("Review")
   visitors = first_day_at(at(15, 45)).visitors
@@ -32,7 +32,7 @@ test "the review's figures agree with the day's trips" {
 }
 
 test "a journey can be traced on the map, and hidden again" {
-  tab = open_tab("/")
+  tab = open_day()
   skip(tab, 7)
   tab.click("Review")
   trip = first_day_at(at(15, 45)).visitors.all().max_by(trip => (trip.metres(), -trip.id))

@@ -1,13 +1,13 @@
-import test_tabs { BrowserTab, css, open_tab, wait }
+import test_tabs { BrowserTab, css, wait }
 import ../helpers {
-  first_day_at, open_showers, play_until, skip, skip_to_flag_at, text_of, washout_at_five,
+  first_day_at, open_day, play_until, skip, skip_to_flag_at, stage_paths, text_of,
 }
 import ../sim/clock { at }
 
 with test_tabs
 
 test "the due units are listed by how far their users would have to go, and visited in that order" {
-  tab = open_tab("/")
+  tab = open_day()
 
   // Welfare is the emptiest of the three, but the Front Gate's other unit is 5 m further off.
   expect text_of(tab, "[data-group=next] .name") == "Welfare | Market | Kitchens"
@@ -22,7 +22,7 @@ test "the due units are listed by how far their users would have to go, and visi
 }
 
 test "the truck can be redirected from the list, or from the map" {
-  tab = open_tab("/")
+  tab = open_day()
   tab.click("Send the truck to Glade (D)")
   expect text_of(tab, ".activity") == "Driving to Glade (D)"
   expect tab.is_disabled("Send the truck to Glade (D)")
@@ -33,7 +33,7 @@ test "the truck can be redirected from the list, or from the map" {
 }
 
 test "closing an area's last unit takes a confirmed emergency, and the clock waits for the answer" {
-  tab = open_tab("/")
+  tab = open_day()
   skip(tab, 5)
   expect text_of(tab, "li[data-unit=camp_west] .stake") == "Last in reach of Campsite"
   tab.click("Play")
@@ -54,7 +54,7 @@ test "closing an area's last unit takes a confirmed emergency, and the clock wai
 }
 
 test "no key moves the clock behind the emergency's question, and Escape is a no" {
-  tab = open_tab("/")
+  tab = open_day()
   skip(tab, 5)
   tab.click("Send the truck to Camp West (J)")
   expect tab.is_visible("Close Camp West (J) as an emergency?")
@@ -69,7 +69,7 @@ test "no key moves the clock behind the emergency's question, and Escape is a no
 }
 
 test "the truck isn't sent where mud keeps it from" {
-  tab = open_tab("/")
+  tab = open_day()
   skip(tab, 5)
 
   // Mud has shut its queue in as well, so it's held.
@@ -82,7 +82,7 @@ test "the truck isn't sent where mud keeps it from" {
 }
 
 test "the truck can be unloaded early, if it's carrying anything" {
-  tab = open_tab("/")
+  tab = open_day()
   expect tab.is_disabled("Unload now")
   skip(tab, 5)
   litres = first_day_at(at(15, 15)).truck.load / 1000
@@ -95,7 +95,7 @@ test "the truck can be unloaded early, if it's carrying anything" {
 }
 
 test "a peek shows the true level beside the estimate" {
-  tab = open_tab("/")
+  tab = open_day()
   skip(tab, 5)
 
   // It was dipped at 51%, and nine doors of four litres add 24%.
@@ -108,7 +108,7 @@ test "a peek shows the true level beside the estimate" {
 }
 
 test "an area's last unit is held open though it's due, until mats give the area another" {
-  tab = open_tab("/")
+  tab = open_day()
   skip(tab, 6)
   expect text_of(tab, "[data-group=held] :is(.name, .stake)")
     == "Stage Left | Last in reach of Main Stage"
@@ -128,7 +128,7 @@ test "an area's last unit is held open though it's due, until mats give the area
 }
 
 test "Enter on an area's last unit asks about an emergency, and doesn't answer too" {
-  tab = open_tab("/")
+  tab = open_day()
   skip(tab, 5)
   tab.press_in(css(".cabin[data-unit=camp_west]"), "enter")
   expect tab.is_visible("Close Camp West (J) as an emergency?")
@@ -136,7 +136,8 @@ test "Enter on an area's last unit asks about an emergency, and doesn't answer t
 
 test "a unit that mud has cut off from every area is held open for its queue" {
   set_time_limit(120s)
-  tab = open_showers(29)
+  tab = open_day(crowd: 29)
+  tab.set_frame_rate(4)
   skip(tab, 4)
   play_until(tab, "15:09")
   expect text_of(tab, ".activity") == "Standing by" and tab.count(css(".island")) == 0
@@ -153,7 +154,7 @@ test "a unit that mud has cut off from every area is held open for its queue" {
 
 test "closing the last unit of people between areas takes a confirmed emergency" {
   set_time_limit(120s)
-  tab = open_showers(29)
+  tab = open_day(crowd: 29)
   skip_to_flag_at(tab, "15:02")
   before = text_of(tab, ".side")
   tab.click("Send the truck to Stage Left (A)")
@@ -177,7 +178,7 @@ test "closing the last unit of people between areas takes a confirmed emergency"
 }
 
 test "on a phone, a distance keeps to one line" {
-  tab = open_tab("/")
+  tab = open_day()
   tab.resize(390, 800)
   skip(tab, 3)
   expect text_of(tab, "li[data-unit=market] .stake") == "If shut, users go 60 m"
@@ -186,7 +187,7 @@ test "on a phone, a distance keeps to one line" {
 }
 
 test "a unit that mud has cut off names the area that can't reach it" {
-  tab = open_tab("/")
+  tab = open_day()
   skip(tab, 3)
   expect text_of(tab, "li[data-unit=stage_right] .stake") == "Main Stage can't reach it"
   expect text_of(tab, "li[data-unit=glade] .stake") == "Woodland can't reach it"
@@ -194,7 +195,8 @@ test "a unit that mud has cut off names the area that can't reach it" {
 
 test "a full unit is shut already, so its row says how far its users go" {
   set_time_limit(120s)
-  tab = washout_at_five()
+  tab = open_day(:washout, mats: stage_paths)
+  skip(tab, 12)
   for step in ["Plan the mats", "Move the mats"] { tab.click(step) }
   expect text_of(tab, "li[data-unit=stage_left] :is(.stake, .level)") == "Its users go 140 m | Full"
   expect text_of(tab, "li[data-unit=stage_right] .stake") == "If shut, users go 140 m"
@@ -218,7 +220,7 @@ fn log_of(tab: BrowserTab, unit: Str) -> List<Text> {
 
 // The opening day at 14:30, with the switch turned on while the Kitchens were being pumped.
 fn cleaning_the_hilltop() -> BrowserTab {
-  tab = open_tab("/")
+  tab = open_day()
   skip(tab, 1)
   expect text_of(tab, ".activity") == "Pumping Kitchens (G)"
   tab.click(cleaning)
@@ -228,7 +230,8 @@ fn cleaning_the_hilltop() -> BrowserTab {
 
 test "with the switch on, an emptied unit is cleaned while the truck drives on" {
   set_time_limit(120s)
-  tab = open_showers(1)
+  tab = open_day()
+  tab.set_frame_rate(4)
   expect not tab.is_checked(cleaning)
   tab.click(cleaning)
   play_until(tab, "14:10")
@@ -283,7 +286,7 @@ test "turning the switch off ends a clean at once, and it's never made up" {
 }
 
 test "a visit that ends before the tank is empty brings no clean" {
-  tab = open_tab("/")
+  tab = open_day()
   tab.click(cleaning)
   skip(tab, 1)
   expect text_of(tab, ".activity, [data-group=current] .level") == "Pumping Kitchens (G) | 41%"
@@ -294,7 +297,7 @@ test "a visit that ends before the tank is empty brings no clean" {
 
 test "a new day leaves the switch as it is" {
   set_time_limit(120s)
-  tab = open_tab("/")
+  tab = open_day()
   skip(tab, 35)
   tab.click(cleaning)
   skip(tab, 1)
@@ -309,7 +312,7 @@ test "a new day leaves the switch as it is" {
 }
 
 test "the help explains the switch" {
-  tab = open_tab("/")
+  tab = open_day()
   tab.click("Help")
   expect tab.has_text(
     css(".help"),
@@ -319,7 +322,7 @@ test "the help explains the switch" {
 
 test "an area's last unit gets no clean, and nor does the report's day left alone" {
   set_time_limit(120s)
-  tab = open_tab("/")
+  tab = open_day()
   tab.click(cleaning)
   skip(tab, 8)
   expect log_of(tab, "15:55")
