@@ -4,6 +4,8 @@ import ./rules/plan { Path }
 import ./sim/festival { Festival }
 import ./sim/forecast { Forecast }
 
+pub const all_clear = "Every area has an open toilet within 150 m"
+
 pub type Pointer = mouse | touch
 
 pub data Screen { width: Int, height: Int, pointer: Pointer }
@@ -72,7 +74,23 @@ pub fn play_until(tab: BrowserTab, time: Str) {
   tab.click("Pause")
 }
 
+// Opens the plan, and takes its move if it offers one.
+pub fn follow_the_plan(tab: BrowserTab) {
+  tab.click("Plan the mats")
+  has_no_move = tab.is_visible("The mats are where they should be")
+  tab.click(if has_no_move { "Leave them" } else { "Move the mats" })
+}
+
 pub fn text_of(tab: BrowserTab, selector: Str) -> Text { tab.texts(css(selector)).join(" | ") }
+
+// The log's lines with their times, latest first. This goes back to the panel that was showing.
+pub fn log_lines(tab: BrowserTab) -> List<Text> {
+  panel = text_of(tab, "[role=tab][aria-selected=true]")
+  tab.click("Log")
+  (times, lines) = (tab.texts(css(".log time")), tab.texts(css(".log span")))
+  tab.click(panel)
+  List.filled_by(lines.size, at => "{times[at]} {lines[at]}")
+}
 
 // Nothing in a table is cut short or has to be scrolled to, and the page doesn't scroll sideways.
 pub fn expect_whole_tables(tab: BrowserTab) {

@@ -1,17 +1,15 @@
-import ./ground { Ground }
+import ./ground { dry_network }
 import ./plan { Path }
 
-fn dry() -> Network { Ground.dry().network(:wheelchair) }
-
 test "on a dry day, every unit can be spared" {
-  network = dry()
+  network = dry_network()
   for area in Area.all { expect cover(network, area, Unit.all) == :near }
   for unit in Unit.all { expect can_be_spared(network, unit, Unit.all) }
 }
 
 test "the nearest unit is the nearest without steps" {
   // The Cider Bar is 65 m from the Big Top by the steps.
-  found = nearest(dry(), :big_top, [Unit.cider_bar, :stage_right])
+  found = nearest(dry_network(), :big_top, [Unit.cider_bar, :stage_right])
   expect found == Nearest { unit: :stage_right, metres: 120 }
 }
 
@@ -19,22 +17,22 @@ test "a unit that's over 150 m away isn't within easy reach" {
   by_the_oak = Network([Path.the_dip, :oak_ride])
   expect distance(by_the_oak, :main_stage, :stage_right) == 160
   expect cover(by_the_oak, :main_stage, Unit.all) == :far
-  expect distance(dry(), :food_village, :stage_right) == 155
-  expect cover(dry(), :food_village, [Unit.stage_right]) == :far
-  expect cover(dry(), :front_gate, [Unit.kitchens]) == :near  // That's 140 m.
-  expect cover(dry(), :front_gate, []) == :cut_off
+  expect distance(dry_network(), :food_village, :stage_right) == 155
+  expect cover(dry_network(), :food_village, [Unit.stage_right]) == :far
+  expect cover(dry_network(), :front_gate, [Unit.kitchens]) == :near  // That's 140 m.
+  expect cover(dry_network(), :front_gate, []) == :cut_off
 }
 
 test "an area relies on its last unit within easy reach, even if that stands in another area" {
   open = without(Unit.all, :hilltop)
-  expect relying_on(dry(), :stage_right, open) == [Area.big_top]
+  expect relying_on(dry_network(), :stage_right, open) == [Area.big_top]
 }
 
 test "an area relies on its last unit of all, however far off that is" {
-  expect relying_on(dry(), :market, [Unit.market]) == Area.all
+  expect relying_on(dry_network(), :market, [Unit.market]) == Area.all
 }
 
 test "a unit that's closed already can be spared, as can one that nobody can reach" {
-  expect can_be_spared(dry(), :glade, [Unit.market])
+  expect can_be_spared(dry_network(), :glade, [Unit.market])
   expect can_be_spared(Network([]), :market, [Unit.market])
 }

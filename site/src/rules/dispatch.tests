@@ -1,6 +1,9 @@
 import ./ground { soaked }
 
-fn quiet_day() -> Dispatch { Dispatch(Ground.dry(), [0; Unit.all.size]) }
+// The console on dry ground, with every tank just dipped at this level.
+pub fn dry_site(each_tank: Level = 0) -> Dispatch {
+  Dispatch(Ground.dry(), [each_tank; Unit.all.size])
+}
 
 fn pumping(take dispatch: Dispatch, unit: Unit, reason: Reason = :routine) -> Dispatch {
   expect dispatch.redirect(unit, reason)
@@ -9,7 +12,7 @@ fn pumping(take dispatch: Dispatch, unit: Unit, reason: Reason = :routine) -> Di
 }
 
 test "an idle truck is given the first visit, and a busy one keeps its own" {
-  var dispatch = quiet_day()
+  var dispatch = dry_site()
   dispatch.take_next_call(:yard)
   expect dispatch.visit is none
   for _ in 0..23 { dispatch.count_door(:market) }
@@ -21,7 +24,7 @@ test "an idle truck is given the first visit, and a busy one keeps its own" {
 }
 
 test "a routine visit to an area's last unit is refused, but an emergency isn't" {
-  var dispatch = quiet_day()
+  var dispatch = dry_site()
   dispatch.report_full(:hilltop)
   expect not dispatch.redirect(:stage_right, :routine) and dispatch.visit is none
   expect dispatch.flagged().is_empty()
@@ -29,7 +32,7 @@ test "a routine visit to an area's last unit is refused, but an emergency isn't"
 }
 
 test "pumping stops when the area's other unit fills" {
-  var dispatch = pumping(quiet_day(), :stage_right)
+  var dispatch = pumping(dry_site(), :stage_right)
   expect not dispatch.open_units().has(:stage_right)
   dispatch.report_full(:hilltop)
   expect dispatch.visit is none and dispatch.open_units().has(:stage_right)
@@ -53,7 +56,7 @@ test "pumping stops when the mats to the other unit are lifted" {
 }
 
 test "a full unit stays shut while it's pumped, and opens if the truck is then called away" {
-  var dispatch = quiet_day()
+  var dispatch = dry_site()
   dispatch.report_full(:market)
   expect dispatch.redirect(:market, :routine) and dispatch.redirect(:glade, :routine)
   expect not dispatch.open_units().has(:market)
@@ -63,8 +66,8 @@ test "a full unit stays shut while it's pumped, and opens if the truck is then c
 }
 
 test "an area's way takes a trail that the truck can't, and no mud that only the truck can" {
-  expect quiet_day().nearest(:woodland) == Nearest { unit: :glade, metres: 65 }
-  expect quiet_day().way_to_toilet(:woodland) == [Path.lantern_trail]
+  expect dry_site().nearest(:woodland) == Nearest { unit: :glade, metres: 65 }
+  expect dry_site().way_to_toilet(:woodland) == [Path.lantern_trail]
 
   // Tent Row, which is 55 m, is at 60%.
   muddy = Dispatch(soaked(100), [0; Unit.all.size])
@@ -75,14 +78,14 @@ test "an area's way takes a trail that the truck can't, and no mud that only the
 
 test "a routine order is called off when its unit becomes an area's last, and an emergency isn't" {
   reason = each(Reason.routine, :emergency)
-  var dispatch = pumping(quiet_day(), :stage_right, reason: reason)
+  var dispatch = pumping(dry_site(), :stage_right, reason: reason)
   dispatch.report_full(:hilltop)
   expect dispatch.is_pumping(:stage_right) == (reason == :emergency)
 }
 
 test "an order for the unit that's being pumped changes the reason, and pumping goes on" {
   (first, second) = each((Reason.emergency, Reason.routine), (Reason.routine, Reason.emergency))
-  var dispatch = pumping(quiet_day(), :stage_right, reason: first)
+  var dispatch = pumping(dry_site(), :stage_right, reason: first)
   expect dispatch.redirect(:stage_right, second)
   expect dispatch.visit == Visit { unit: :stage_right, reason: second, is_pumping: true }
 }
@@ -115,7 +118,7 @@ fn cleaning(take dispatch: Dispatch, unit: Unit, until: Int = 20) -> Dispatch {
 }
 
 test "a unit that's being cleaned is working, but shut to people and the truck until its time" {
-  var dispatch = cleaning(quiet_day(), :hilltop)
+  var dispatch = cleaning(dry_site(), :hilltop)
   dispatch.finish_cleans(19)
   expect dispatch.facts.working.has(:hilltop) and not dispatch.open_units().has(:hilltop)
   expect dispatch.nearest(:big_top) == Nearest { unit: :stage_right, metres: 120 }
@@ -126,14 +129,14 @@ test "a unit that's being cleaned is working, but shut to people and the truck u
 }
 
 test "an area's last unit within 150 m gets no clean, though others are further off" {
-  var dispatch = quiet_day()
+  var dispatch = dry_site()
   dispatch.report_full(:stage_right)
   dispatch.start_clean(:hilltop, 20)
   expect dispatch.cleans.is_empty() and dispatch.flagged().is_empty()
 }
 
 test "a clean ends when the area's other unit fills" {
-  var dispatch = cleaning(quiet_day(), :hilltop)
+  var dispatch = cleaning(dry_site(), :hilltop)
   dispatch.report_full(:stage_right)
   expect dispatch.cleans.is_empty() and dispatch.flagged().is_empty()
 }
@@ -147,7 +150,7 @@ test "a clean ends when mud closes the way to the other unit" {
 }
 
 test "a clean ends when the truck starts to pump the other unit, and not before" {
-  var dispatch = cleaning(quiet_day(), :hilltop)
+  var dispatch = cleaning(dry_site(), :hilltop)
   expect dispatch.redirect(:stage_right, each(Reason.routine, :emergency))
   expect dispatch.is_cleaning(:hilltop)
   dispatch.report_pumping(90_000)
@@ -180,7 +183,7 @@ test "a move of the mats ends a clean only if the finished layout can't spare it
 test "of two cleans that can't both go on, the earlier does" {
   // The Main Stage has Stage Left, Stage Right and Welfare within 150 m.
   (first, second) = each((Unit.stage_left, Unit.welfare), (Unit.welfare, Unit.stage_left))
-  var dispatch = cleaning(cleaning(quiet_day(), first), second, until: 25)
+  var dispatch = cleaning(cleaning(dry_site(), first), second, until: 25)
   dispatch.start_clean(:stage_right, 30)
   expect dispatch.cleans.size == 2
   dispatch.report_full(:stage_right)

@@ -8,6 +8,9 @@ pub fn soaked(ticks: Int) -> Ground {
   ground
 }
 
+// A wheelchair's routes when there's no mud.
+pub fn dry_network() -> Network { Ground.dry().network(:wheelchair) }
+
 test "on dry ground, wheelchairs go round steps, and the truck keeps to wide paths" {
   ground = Ground.dry()
   expect ground.network(:wheelchair).distance(:big_top, :cider_bar) == 65 + 70 + 80

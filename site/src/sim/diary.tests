@@ -1,11 +1,12 @@
-import ../rules/ground { Ground, soaked }
+import ../rules/dispatch { dry_site }
+import ../rules/ground { soaked }
 
-fn quiet_day() -> Dispatch { Dispatch(Ground.dry(), [75_000; Unit.all.size]) }
+const half_full = 75_000
 
 fn Diary.events(self) -> List<Event> { @entries.map(entry => entry.event) }
 
 test "a visit is recorded with the estimate and what the dip found" {
-  var dispatch = quiet_day(), diary = Diary(dispatch)
+  var dispatch = dry_site(each_tank: half_full), diary = Diary(dispatch)
   _ = dispatch.redirect(:glade, :routine)
   for time, level in [90_000, 45_000] {
     dispatch.report_pumping(level)
@@ -19,7 +20,7 @@ test "a visit is recorded with the estimate and what the dip found" {
 }
 
 test "a visit that's called off is recorded with the area that needs the unit" {
-  var dispatch = quiet_day()
+  var dispatch = dry_site(each_tank: half_full)
   _ = dispatch.redirect(:stage_right, :routine)
   var diary = Diary(dispatch)
   dispatch.report_full(:hilltop)
@@ -28,11 +29,11 @@ test "a visit that's called off is recorded with the area that needs the unit" {
 }
 
 test "an area's outages run from each flag to the next change, or to now" {
-  var dispatch = quiet_day(), diary = Diary(dispatch)
+  var dispatch = dry_site(each_tank: half_full), diary = Diary(dispatch)
   dispatch.report_full(:hilltop)
   dispatch.report_full(:stage_right)
   diary.update(10, dispatch, :yard)
-  diary.update(25, quiet_day(), :yard)
+  diary.update(25, dry_site(each_tank: half_full), :yard)
   for unit in Unit.all { dispatch.report_full(unit) }
   diary.update(40, dispatch, :yard)
   expect diary.outages(:big_top, 100)
@@ -51,7 +52,7 @@ test "a visit that mud has put out of reach is recorded" {
 }
 
 test "a visit that becomes an emergency in mid-pump is recorded as that, and isn't dipped twice" {
-  var dispatch = quiet_day(), diary = Diary(dispatch)
+  var dispatch = dry_site(each_tank: half_full), diary = Diary(dispatch)
   _ = dispatch.redirect(:glade, :routine)
   dispatch.report_pumping(90_000)
   diary.update(1, dispatch, :yard)
@@ -61,7 +62,7 @@ test "a visit that becomes an emergency in mid-pump is recorded as that, and isn
 }
 
 test "an amber flag that turns red counts as a new one, but a red one that turns amber doesn't" {
-  var amber = quiet_day()
+  var amber = dry_site(each_tank: half_full)
   for unit in Unit.all {
     if unit != :market { amber.report_full(unit) }
   }

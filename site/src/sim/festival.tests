@@ -1,7 +1,7 @@
 import ../rules/cover { Cover }
 import ../rules/dispatch { Visit }
 import ../rules/gauge { Level }
-import ../rules/ground { Wheels, soaked, takes_mats }
+import ../rules/ground { Wheels, dry_network, soaked, takes_mats }
 import ../rules/routes { length }
 import ../rules/schedule { Reliance }
 import ../rules/traveller { Leg }
@@ -520,7 +520,7 @@ test "each visitor is one door, and every dip is logged beside an estimate that 
 // unit, but not from the truck. These people have just got there, and the first has gone in.
 fn cut_off_at_the_glade(stays: [Int]) -> Festival {
   var festival = Festival(:fair, 1), dips: [Level; Unit.all.size] = [0; Unit.all.size]
-  dry = Ground.dry().network(:wheelchair)
+  dry = dry_network()
   for stay in stays {
     festival.visitors.add(:woodland, stay, 1.0, 0, dry, [Unit.glade])
   }

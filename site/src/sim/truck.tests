@@ -1,5 +1,5 @@
 import random
-import ../rules/ground { Ground, soaked }
+import ../rules/ground { Ground, dry_network, soaked }
 
 // A truck, the console and the tanks, with no visitors and no weather unless a test brings some.
 data Round { truck: Truck, dispatch: Dispatch, tanks: Tanks }
@@ -44,7 +44,7 @@ test "a full truck that's cut off from the yard is stuck until there are mats" {
 
 test "the truck waits for whoever is inside" {
   var round = Round(Ground.dry()), visitors = Visitors()
-  network = Ground.dry().network(:wheelchair)
+  network = dry_network()
   visitors.add(:front_gate, 99, 1.0, 0, network, [Unit.market])
   for now in 1..=6 { visitors.advance(now, network, [Unit.market]) }
   visitors.let_in(6, [Unit.market])

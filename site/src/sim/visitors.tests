@@ -1,4 +1,4 @@
-import ../rules/ground { Ground }
+import ../rules/ground { dry_network }
 import ../rules/plan { Path }
 
 // People set out from these areas at tick 0, and each takes ten ticks inside.
@@ -16,14 +16,12 @@ fn run(edit visitors: Visitors, from: Int, to: Int, network: Network, open: [Uni
   }
 }
 
-fn dry() -> Network { Ground.dry().network(:wheelchair) }
-
 test "people at one unit take turns, and only their time in the queue is a wait" {
   open = [Unit.hilltop]
-  var visitors = setting_out([Area.big_top, :big_top, :woodland], dry(), open)
-  run(edit visitors, 1, 10, dry(), open)
+  var visitors = setting_out([Area.big_top, :big_top, :woodland], dry_network(), open)
+  run(edit visitors, 1, 10, dry_network(), open)
   expect visitors.is_occupied(:hilltop) and visitors.queue_length(:hilltop) == 2
-  run(edit visitors, 11, 40, dry(), open)
+  run(edit visitors, 11, 40, dry_network(), open)
 
   // Two arrive at tick 6 and one at tick 9, and they go in at ticks 6, 16 and 26.
   expect visitors.finished.map(trip => (trip.metres(), trip.waited))
@@ -31,13 +29,13 @@ test "people at one unit take turns, and only their time in the queue is a wait"
 }
 
 test "a crowd spreads to a unit that's further off" {
-  visitors = setting_out([Area.big_top, :big_top, :big_top], dry(), Unit.all)
+  visitors = setting_out([Area.big_top, :big_top, :big_top], dry_network(), Unit.all)
   expect visitors.active.filter_map(trip => trip.unit()) == [Unit.hilltop, :hilltop, :stage_right]
 }
 
 test "someone whose unit closes goes on to another, and the whole way counts" {
-  var visitors = setting_out([Area.big_top], dry(), Unit.all)
-  run(edit visitors, 1, 40, dry(), [Unit.cider_bar])
+  var visitors = setting_out([Area.big_top], dry_network(), Unit.all)
+  run(edit visitors, 1, 40, dry_network(), [Unit.cider_bar])
   expect visitors.finished[0].route == [Path.circus_walk, :hill_ride, :wood_road]
   expect visitors.finished[0].stage == :served(:cider_bar)
 }
@@ -46,33 +44,36 @@ test "someone with no route waits, and sets out when there is one" {
   var visitors = setting_out([Area.woodland], Network([]), Unit.all)
   run(edit visitors, 1, 19, Network([]), Unit.all)
   expect visitors.active[0].stage == :stranded
-  run(edit visitors, 20, 60, dry(), Unit.all)
+  run(edit visitors, 20, 60, dry_network(), Unit.all)
   expect visitors.finished[0].waited == 20 and visitors.finished[0].stage == :served(:glade)
 }
 
 test "someone gives up after waiting for forty minutes" {
-  var visitors = setting_out([Area.woodland], dry(), [])
-  run(edit visitors, 1, 159, dry(), [])
+  var visitors = setting_out([Area.woodland], dry_network(), [])
+  run(edit visitors, 1, 159, dry_network(), [])
   expect visitors.finished.is_empty()
-  run(edit visitors, 160, 160, dry(), [])
+  run(edit visitors, 160, 160, dry_network(), [])
   expect visitors.finished[0].stage == :gave_up and visitors.active.is_empty()
 }
 
 test "the back of a long queue moves to a unit that has just opened" {
-  var visitors = setting_out([Area.front_gate; 9], dry(), [Unit.welfare])
-  run(edit visitors, 1, 6, dry(), [Unit.welfare])
+  var visitors = setting_out([Area.front_gate; 9], dry_network(), [Unit.welfare])
+  run(edit visitors, 1, 6, dry_network(), [Unit.welfare])
   expect visitors.queue_length(:welfare) == 8
 
   // The Market is 125 m away. With nine at Welfare, that saves 280 m, then 190 m, and then too
   // little.
-  run(edit visitors, 7, 12, dry(), [Unit.welfare, :market])
+  run(edit visitors, 7, 12, dry_network(), [Unit.welfare, :market])
   expect visitors.active.filter(trip => trip.unit() == :market).map(trip => trip.id) == [7, 8]
 }
 
 test "the first to reach a free unit goes in, however many are coming behind" {
-  var visitors = setting_out([Area.front_gate], dry(), [Unit.welfare])
-  for _ in 0..6 { visitors.add(:main_stage, 10, 1.0, 0, dry(), [Unit.welfare]) }
-  run(edit visitors, 1, 5, dry(), [Unit.welfare, :market])
+  var visitors = setting_out([Area.front_gate], dry_network(), [Unit.welfare])
+  for _ in 0..6 {
+    visitors.add(:main_stage, 10, 1.0, 0, dry_network(), [Unit.welfare])
+  }
+
+  run(edit visitors, 1, 5, dry_network(), [Unit.welfare, :market])
   expect visitors.active[0].is_inside(:welfare)
 }
 
@@ -83,7 +84,7 @@ test "nobody leaves an open unit, unless those who are really ahead outweigh the
   first: Unit,
   others_open_at: Few,
 ) {
-  network = dry()
+  network = dry_network()
   areas = groups.flat_map(((area, size)) => List.filled(size, area))
   var visitors = setting_out(areas, network, [first])
   for now in 1..=60 {
@@ -102,9 +103,9 @@ test "nobody leaves an open unit, unless those who are really ahead outweigh the
 }
 
 test "someone who has just come out is ahead of nobody" {
-  var visitors = setting_out([Area.front_gate], dry(), [Unit.welfare])
-  run(edit visitors, 1, 14, dry(), [Unit.welfare])
+  var visitors = setting_out([Area.front_gate], dry_network(), [Unit.welfare])
+  run(edit visitors, 1, 14, dry_network(), [Unit.welfare])
   visitors.add(:front_gate, 10, 1.0, 14, Network([]), Unit.all)
-  run(edit visitors, 15, 15, dry(), Unit.all)
+  run(edit visitors, 15, 15, dry_network(), Unit.all)
   expect visitors.active.map(trip => trip.unit()) == [some(Unit.welfare)]
 }

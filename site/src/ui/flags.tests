@@ -1,13 +1,13 @@
 import test_tabs { BrowserTab, becomes_true, css, wait }
 import ../helpers {
-  Pointer, Screen, open_day, play_until, skip, skip_to_flag_at, stage_paths, text_of,
+  Pointer, Screen, all_clear, follow_the_plan, open_day, play_until, skip, skip_to_flag_at,
+  stage_paths, text_of,
 }
 import ../sim/clock { at }
 import ../sim/festival { Festival }
 
 with test_tabs
 
-const all_clear = "Every area has an open toilet within 150 m"
 const truck_cut_off = "Mud has cut the truck off from the yard"
 
 test "the clock stops on the tick that an area is cut off, and the advice mends it" {
@@ -398,8 +398,7 @@ test "an amber flag keeps its advice while the unit that it leads to is pumped a
   tab.click("Clean after pumping")
   for quarter in 0..=22 {
     if quarter > 0 { skip(tab, 1) }
-    tab.click("Plan the mats")
-    tab.click(if tab.is_visible("Move the mats") { "Move the mats" } else { "Leave them" })
+    follow_the_plan(tab)
   }
 
   advice = "Mats on Left Field and Hedge Side would help. Lift 115 m from somewhere else first."

@@ -1,5 +1,5 @@
-import test_tabs { BrowserTab, css }
-import ../helpers { first_day_at, open_day, skip, skip_to_flag_at, text_of }
+import test_tabs { css }
+import ../helpers { first_day_at, log_lines, open_day, skip, skip_to_flag_at, text_of }
 
 with test_tabs
 
@@ -47,11 +47,6 @@ test "taking the truck from a unit that had filled doesn't log that a rule calle
   expect tab.texts(css(".log span")) == ["Main Stage has a toilet in reach again."] + logged
 }
 
-fn log_lines(tab: BrowserTab) -> List<Text> {
-  (times, lines) = (tab.texts(css(".log time")), tab.texts(css(".log span")))
-  List.filled_by(lines.size, at => "{times[at]} {lines[at]}")
-}
-
 test "the log has the truck's flag as it goes up and comes down, whatever the truck's load" {
   set_time_limit(120s)
   tab = open_day(:washout, mats: [:left_field, :stall_row])
@@ -81,7 +76,7 @@ test "the log has a flag for stranded people once, as it was when it went up" {
   skip(tab, 24)
   expect text_of(tab, "#report-title") == "383 people gave up waiting"
   expect tab.has_text(css(".report"), "its toilets were used 346 times.")
-  for step in ["Look over the site", "Log"] { tab.click(step) }
+  tab.click("Look over the site")
   expect log_lines(tab).filter(line => line.contains("stranded"))
     == ["16:53 5 people are stranded between areas."]
 }

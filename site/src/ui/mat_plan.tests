@@ -1,11 +1,10 @@
 import test_tabs { BrowserTab, css, wait }
-import ../helpers { open_day, skip, skip_to_flag_at, stage_paths, text_of }
+import ../helpers {
+  all_clear, follow_the_plan, open_day, skip, skip_to_flag_at, stage_paths, text_of,
+}
 import ../map/geometry { outline }
 
 with test_tabs
-
-const all_clear = "Every area has an open toilet within 150 m"
-const no_move = "The mats are where they should be"
 
 fn orders(tab: BrowserTab) -> Text { text_of(tab, ".order") }
 
@@ -13,7 +12,8 @@ fn distances(tab: BrowserTab) -> List<Text> { tab.texts(css(".mat-plan tbody tr"
 
 fn expect_no_move(tab: BrowserTab) {
   tab.click("Plan the mats")
-  expect text_of(tab, "#plan-title") == no_move and not tab.is_visible("Move the mats")
+  expect text_of(tab, "#plan-title") == "The mats are where they should be"
+  expect not tab.is_visible("Move the mats")
   tab.click("Leave them")
 }
 
@@ -177,8 +177,7 @@ test "with the plan taken every quarter of an hour, nobody gives up" {
   set_time_limit(240s)
   tab = open_day()
   for _ in 0..36 {
-    tab.click("Plan the mats")
-    tab.click(if tab.is_visible(no_move) { "Leave them" } else { "Move the mats" })
+    follow_the_plan(tab)
     skip(tab, 1)
   }
 

@@ -1,6 +1,7 @@
 import test_tabs { BrowserTab, css, wait }
 import ../helpers {
-  first_day_at, open_day, play_until, skip, skip_to_flag_at, stage_paths, text_of,
+  all_clear, first_day_at, log_lines, open_day, play_until, skip, skip_to_flag_at, stage_paths,
+  text_of,
 }
 import ../sim/clock { at }
 
@@ -208,14 +209,9 @@ fn nearest_to(tab: BrowserTab, area: Str) -> Text {
   text_of(tab, ".area[data-area={area}] .nearest")
 }
 
-// The log's lines about a unit, other than its dips, with the latest first.
-fn log_of(tab: BrowserTab, unit: Str) -> List<Text> {
-  tab.click("Log")
-  (times, lines) = (tab.texts(css(".log time")), tab.texts(css(".log span")))
-  tab.click("Servicing")
-  List
-    .filled_by(lines.size, at => "{times[at]} {lines[at]}")
-    .filter(line => line.contains(unit) and not line.contains("dipped"))
+// The log's lines that have these words, other than the dips.
+fn lines_with(tab: BrowserTab, words: Str) -> List<Text> {
+  log_lines(tab).filter(line => line.contains(words) and not line.contains("dipped"))
 }
 
 // The opening day at 14:30, with the switch turned on while the Kitchens were being pumped.
@@ -242,20 +238,20 @@ test "with the switch on, an emptied unit is cleaned while the truck drives on" 
   play_until(tab, "14:15")
   expect nearest_to(tab, "front_gate") == "60 m to E"
   expect text_of(tab, ".cabin[data-unit=welfare] .reading") == "~0%"
-  expect log_of(tab, "(E)")
+  expect lines_with(tab, "(E)")
     == ["14:13 Welfare (E) is clean and open.", "14:08 Welfare (E) is empty, and is being cleaned."]
 }
 
 test "the switch counts from when it's turned on, and the truck can't be sent to a clean" {
   tab = cleaning_the_hilltop()
-  expect log_of(tab, "(E)") == ["14:08 Welfare (E) is empty and open."]
-  expect log_of(tab, "(G)") == [
+  expect lines_with(tab, "(E)") == ["14:08 Welfare (E) is empty and open."]
+  expect lines_with(tab, "(G)") == [
     "14:24 Kitchens (G) is clean and open.",
     "14:19 Kitchens (G) is empty, and is being cleaned.",
   ]
   expect text_of(tab, "li[data-unit=hilltop] .stake") == "Cleaning until 14:34"
   expect nearest_to(tab, "big_top") == "120 m to B"
-  expect text_of(tab, ".flags h2") == "Every area has an open toilet within 150 m"
+  expect text_of(tab, ".flags h2") == all_clear
   expect tab.is_disabled("Send the truck to Hilltop (C)")
   tab.click(css(".cabin[data-unit=hilltop]"))
   expect tab.is_visible("Hilltop (C) is being cleaned.")
@@ -276,13 +272,13 @@ test "turning the switch off ends a clean at once, and it's never made up" {
   tab = cleaning_the_hilltop()
   tab.click(cleaning)
   expect nearest_to(tab, "big_top") == "65 m to C"
-  logged = log_of(tab, "(C)")
+  logged = lines_with(tab, "(C)")
   expect logged[0] == "14:30 Cleaning of Hilltop (C) ended early."
   tab.click(cleaning)
   expect nearest_to(tab, "big_top") == "65 m to C"
   skip(tab, 1)
   expect text_of(tab, "li[data-unit=market] .stake") == "Cleaning until 14:47"
-  expect log_of(tab, "(C)") == logged
+  expect lines_with(tab, "(C)") == logged
 }
 
 test "a visit that ends before the tank is empty brings no clean" {
@@ -292,7 +288,7 @@ test "a visit that ends before the tank is empty brings no clean" {
   expect text_of(tab, ".activity, [data-group=current] .level") == "Pumping Kitchens (G) | 41%"
   tab.click("Send the truck to Market (F)")
   expect nearest_to(tab, "food_village") == "60 m to G"
-  expect log_of(tab, "(G)").is_empty()
+  expect lines_with(tab, "(G)").is_empty()
 }
 
 test "a new day leaves the switch as it is" {
@@ -306,7 +302,7 @@ test "a new day leaves the switch as it is" {
   for step in ["Play another day", "Open the gates"] { tab.click(step) }
   expect tab.is_checked(cleaning)
   skip(tab, 1)
-  expect log_of(tab, "(E)")[0] == "14:13 Welfare (E) is clean and open."
+  expect lines_with(tab, "(E)")[0] == "14:13 Welfare (E) is clean and open."
   for step in [cleaning, "New day", "Open the gates"] { tab.click(step) }
   expect not tab.is_checked(cleaning)
 }
@@ -325,7 +321,7 @@ test "an area's last unit gets no clean, and nor does the report's day left alon
   tab = open_day()
   tab.click(cleaning)
   skip(tab, 8)
-  expect log_of(tab, "15:55")
+  expect lines_with(tab, "15:55")
     == ["15:55 Main Stage has a toilet in reach again.", "15:55 Stage Left (A) is empty and open."]
   skip(tab, 28)
   expect tab.texts(css(".report :is(.ours, .theirs)"))[..2] == ["74", "70 if left alone"]
