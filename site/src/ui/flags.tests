@@ -1,8 +1,5 @@
 import test_tabs { BrowserTab, becomes_true, css, wait }
-import ../helpers {
-  Pointer, Screen, all_clear, follow_the_plan, open_day, play_until, skip, skip_to_flag_at,
-  stage_paths, text_of,
-}
+import ../helpers { Pointer, Screen, all_clear, follow_the_plan, open_day, play_until, skip, skip_to_flag_at, stage_paths, text_of }
 import ../sim/clock { at }
 import ../sim/festival { Festival }
 
