@@ -1,5 +1,8 @@
 import test_tabs { BrowserTab, becomes_true, css, wait }
-import ../helpers { Pointer, Screen, all_clear, follow_the_plan, open_day, play_until, skip, skip_to_flag_at, stage_paths, text_of }
+import ../helpers {
+  Pointer, Screen, all_clear, follow_the_plan, log_lines, open_day, play_until, skip,
+  skip_to_flag_at, stage_paths, text_of,
+}
 import ../sim/clock { at }
 import ../sim/festival { Festival }
 
@@ -349,6 +352,18 @@ test "a flag that the plan's move raises is on screen once the plan has closed" 
   expect is_on_screen(tab, "[data-area=big_top]", 320) and tab.is_focused("Plan the mats")
 }
 
+test "a new day has none of the last one's flags, and its first is brought on screen" {
+  set_time_limit(120s)
+  tab = open_day(:washout, screen: Screen { width: 667, height: 320, pointer: :touch })
+  skip(tab, 12)
+  expect tab.count(css(".flag:not(.is-near)")) == 4
+  for step in ["New day", "Showers", "Open the gates", "Pause for flags"] { tab.click(step) }
+  expect text_of(tab, ".flags h2") == all_clear
+  skip_to_flag_at(tab, "14:44")
+  expect text_of(tab, ".flag :is(h2, button)") == "Woodland has no reachable toilet | Lay 65 m"
+  expect is_on_screen(tab, "[data-area=woodland]", 320) and tab.is_focused("Skip 15 min")
+}
+
 fn advice_for(tab: BrowserTab, area: Str) -> Text {
   text_of(tab, ".flag[data-area={area}] .remedy")
 }
@@ -388,16 +403,21 @@ test "a flag doesn't advise mats that lead only to a unit that's being pumped as
   expect advice_for(tab, "big_top") == circus_walk
 }
 
+// Turns cleaning on, and follows the plan at each quarter of an hour, the last time at 19:30.
+fn follow_the_plan_until_half_past_seven(tab: BrowserTab) {
+  tab.click("Clean after pumping")
+  follow_the_plan(tab)
+  for _ in 0..22 {
+    skip(tab, 1)
+    follow_the_plan(tab)
+  }
+}
+
 test "an amber flag keeps its advice while the unit that it leads to is pumped and cleaned" {
   set_time_limit(120s)
   tab = open_day(:washout, crowd: 8)
   tab.set_frame_rate(4)
-  tab.click("Clean after pumping")
-  for quarter in 0..=22 {
-    if quarter > 0 { skip(tab, 1) }
-    follow_the_plan(tab)
-  }
-
+  follow_the_plan_until_half_past_seven(tab)
   advice = "Mats on Left Field and Hedge Side would help. Lift 115 m from somewhere else first."
   play_until(tab, "19:31")
   expect text_of(tab, ".activity") == "Pumping Welfare (E)"
@@ -405,4 +425,26 @@ test "an amber flag keeps its advice while the unit that it leads to is pumped a
   play_until(tab, "19:39")
   expect tab.count(css("li.is-cleaning[data-unit=welfare]")) == 1
   expect advice_for(tab, "main_stage") == advice
+}
+
+test "people who are stranded in two places have a flag, advice and a line in the log for each" {
+  set_time_limit(120s)
+  tab = open_day(:washout, crowd: 8)
+  tab.set_frame_rate(4)
+  follow_the_plan_until_half_past_seven(tab)
+  play_until(tab, "19:39")
+  expect tab.count(css(".flag")) == 6 and tab.count(css(".flag[data-area]")) == 4
+  expect tab.texts(css(".flag :is(h2, .remedy)"))[..4] == [
+    "4 people are stranded between areas",
+    "Mats on Brook Side would help. Lift 40 m from somewhere else first.",
+    "2 people are stranded between areas",
+    "Mats on Right Field would help. Lift 45 m from somewhere else first.",
+  ]
+
+  // The oldest of these is for a flag that has since come down.
+  expect log_lines(tab).filter(line => line.contains("stranded")) == [
+    "19:31 4 people are stranded between areas.",
+    "19:30 2 people are stranded between areas.",
+    "17:16 3 people are stranded between areas.",
+  ]
 }

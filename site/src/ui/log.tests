@@ -80,3 +80,37 @@ test "the log has a flag for stranded people once, as it was when it went up" {
   expect log_lines(tab).filter(line => line.contains("stranded"))
     == ["16:53 5 people are stranded between areas."]
 }
+
+test "an emergency is logged with the flag that it raises, and the gauge learns from its dip" {
+  tab = open_day()
+  skip(tab, 5)
+  for step in ["Send the truck to Camp West (J)", "Close it and pump"] { tab.click(step) }
+  skip(tab, 1)
+  lines = log_lines(tab).reversed()
+  called = lines.find("15:15 You called an emergency visit to Camp West (J).")
+    else panic("the emergency wasn't logged")
+  expect lines[called + 1..called + 5] == [
+    "15:18 Pumping Camp West (J). Estimated 40%, dipped at 45%.",
+    "15:18 Campsite's nearest toilet is over 150 m away.",
+    "15:23 Camp West (J) is empty and open.",
+    "15:23 Campsite has a toilet in reach again.",
+  ]
+  expect tab.attribute(css("li[data-unit=camp_west] .gauge"), "data-tip")
+    == "Last dipped at 0%, plus 4.5 litres for each door since"
+}
+
+test "when mud turns the truck back from a full unit, the log, the list and the flag all say so" {
+  tab = open_day(:washout, mats: [:left_field])
+  skip(tab, 11)
+  expect log_lines(tab)[..3].reversed() == [
+    "16:43 Stage Left (A) is full, and has been locked.",
+    "16:43 Main Stage has no reachable toilet.",
+    "16:45 Visit called off: mud keeps the truck from Stage Left (A).",
+  ]
+  expect text_of(tab, ".activity") == "Standing by"
+  expect tab.has_text(css("[data-group=unreachable] h3"), "Out of the truck's reach")
+  expect text_of(tab, "[data-group=unreachable] [data-unit=stage_left] .stake")
+    == "Its users have no other toilet"
+  expect text_of(tab, ".flag[data-area=main_stage] .remedy span")
+    == "Mats on Right Field would help. | Stage Left (A) is full."
+}

@@ -1,5 +1,5 @@
 import test_tabs { css }
-import ../helpers { first_day_at, open_day, skip, text_of }
+import ../helpers { first_day_at, log_lines, open_day, skip, text_of }
 
 with test_tabs
 
@@ -55,4 +55,23 @@ test "the day ends with a report that compares it with one left alone" {
   tab.click("Play another day")
   tab.click("Open the gates")
   expect text_of(tab, ".clock") == "14:00" and tab.count(css(".mats")) == 0
+}
+
+test "on a fair day left alone, the rain is light, one flag goes up, and nobody gives up" {
+  set_time_limit(120s)
+  tab = open_day(:fair)
+  skip(tab, 6)
+  expect text_of(tab, ".clock, .sky") == "15:30 | Light rain"
+  skip(tab, 30)
+  expect text_of(tab, "#report-title") == "Nobody had to give up"
+  expect tab.has_text(css(".report"), "its toilets were used 757 times.")
+  figures: List<Text> = ["0", "22 min", "27 min", "285 m"]
+  expect tab.texts(css(".report .ours")) == figures
+  expect tab.texts(css(".report .theirs")) == figures.map(figure => "{figure} if left alone")
+
+  tab.click("Look over the site")
+  about_flags = log_lines(tab)
+    .filter(line => ["toilet", "stranded", "the yard"].any(words => line.contains(words)))
+  expect about_flags
+    == ["16:33 Woodland has a toilet in reach again.", "16:12 Woodland has no reachable toilet."]
 }

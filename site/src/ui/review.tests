@@ -1,5 +1,5 @@
 import test_tabs { css }
-import ../helpers { first_day_at, open_day, skip, text_of }
+import ../helpers { Screen, first_day_at, open_day, skip, text_of }
 import ../map/geometry { outline }
 import ../sim/clock { at }
 
@@ -43,4 +43,18 @@ test "a journey can be traced on the map, and hidden again" {
   expect text_of(tab, ".trace-caption b").starts_with("{trip.metres()} m, ")
   tab.click("Hide the trace")
   expect tab.count(css(".trace")) == 0 and tab.attribute(button, "aria-pressed") == "false"
+}
+
+test "a trace's caption tells of the wait or the way, and a second trace replaces the first" {
+  tab = open_day(screen: Screen { width: 1366, height: 800, pointer: :mouse })
+  skip(tab, 12)
+  tab.click("Review")
+  tab.click(css("[data-hardship=wait] tr[aria-rowindex='2'] button"))
+  expect text_of(tab, ".trace-caption p")
+    == "0 m, and a wait of 40 min. Gave up. Had no way out of Woodland from 14:54."
+  tab.click(css("[data-hardship=journey] tr[aria-rowindex='2'] button"))
+  expect tab.count(css(".trace")) == 1
+  expect text_of(tab, ".trace-caption p")
+    == "375 m, and a wait of 0 min. Used H. Set out from Campsite at 16:20, and took Camp Green, "
+      + "Camp Road, Yard Road, High Street and Cider Street."
 }

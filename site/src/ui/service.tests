@@ -1,4 +1,4 @@
-import test_tabs { css, wait }
+import test_tabs { becomes_true, css, wait }
 import ../helpers {
   first_day_at, open_day, play_until, skip, skip_to_flag_at, stage_paths, text_of,
 }
@@ -92,6 +92,27 @@ test "the truck can be unloaded early, if it's carrying anything" {
     and tab.is_disabled("Unload now")
   skip(tab, 1)
   expect text_of(tab, ".truck-status .load") == "Carrying 0 of 750 litres"
+}
+
+test "the truck says when it's waiting at a door, and when it's unloading" {
+  set_time_limit(120s)
+  tab = open_day()
+  tab.set_frame_rate(4)
+  skip(tab, 1)
+  play_until(tab, "14:22")
+  tab.click("Play")
+  expect becomes_true(1s, () => text_of(tab, ".activity") == "Waiting for Hilltop (C) to be free")
+  expect text_of(tab, ".clock") == "14:22"
+  expect becomes_true(1s, () => text_of(tab, ".clock") == "14:23")
+  expect text_of(tab, ".activity") == "Pumping Hilltop (C)"
+  tab.click("Pause")
+
+  // At this frame rate each frame is one tick, so the clock stops on the very start of a minute.
+  play_until(tab, "14:30")
+  skip(tab, 6)
+  expect text_of(tab, ".clock, .activity, .truck-status .load")
+    == "16:00 | Unloading at the yard | Carrying 553 of 750 litres"
+  expect tab.is_disabled("Unload now")
 }
 
 test "a peek shows the true level beside the estimate" {
