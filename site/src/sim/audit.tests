@@ -1,141 +1,157 @@
-// Whole days of random orders, checked after every step against a plain model.
+// Whole days of random orders, checked after every tick and every order against the plain model in
+// glance.tests.
 import random { Rng }
-import ../rules/cover { Cover }
 import ../rules/dispatch { Reason, Visit }
-import ../rules/gauge { tank_size }
-import ../rules/ground { Ground, Wheels }
-import ../rules/plan { Area, Path, Place, Unit }
+import ../rules/plan { Area, Place, Unit }
 import ../rules/schedule { Reliance }
 import ./clock { closing_time }
-import ./diary { Event, Trouble }
+import ./diary { Event }
 import ./festival { Festival }
 import ./forecast { Forecast }
+import ./glance {
+  Glance, is_plainly_needed, no_way, plain_cover, plain_distances, plainly_stranded_at,
+}
 import ./meddling { expect_sane, meddle }
 
-// A day that's checked from outside. It has its own account of the emergencies that were called,
-// of when each clean began, and of the time that each area was flagged for.
+// A day that's checked from outside. It has its own account of the emergency and the switch, of
+// when each clean began, and of the flags. `last` is how the day stood at the last check.
 data Audit {
   festival: Festival,
+  last: Glance,
   emergency: Unit? = none,
-  ticks_flagged: [Int; Area.all.size] = [0; Area.all.size],
-  ticks_with_last_unit_shut: Int = 0,
-  ticks_held_for_people: Int = 0,
-  covers: [Cover; Area.all.size] = [Cover.near; Area.all.size],
-  troubles: List<Trouble> = [],
-  troubles_raised: List<Trouble> = [],
-  area_flags_raised: Int = 0,
   is_switch_on: Bool = false,
   cleans_began: Map<Unit, Int> = Map(),
-  cleans_missed: Int = 0,
-  cleans_given_way: Int = 0,
-  last: Glance = Glance {},
-  last_step: Step = Step {},
-  called_away_from_needed_unit: Int = 0,
+  flags_raised: Int = 0,
+  ticks_flagged: [Int; Area.all.size] = [0; Area.all.size],
+  met: Set<HardCase> = Set(),
 }
 
-// How the site stood after the last tick or order.
-data Step { time: Int = 0, visit: Visit? = none, mats: List<Path> = [], logged: Int = 0 }
+// What a day has to meet for the audit of it to show much.
+type HardCase =
+  | last_unit_shut
+  | held_for_people
+  | called_away_from_needed_unit
+  | truck_cut_off
+  | people_stranded
+  | clean_missed
+  | clean_gave_way
 
-// How the site stood when the cleans were last checked.
-data Glance {
-  time: Int = 0,
-  pumped: Unit? = none,
-  open: List<Unit> = [],
-  people: List<Place> = [],
-  logged: Int = 0,
-}
-
-// How far it is to each place on these wheels. This reads only the plan, the mud and the mats, and
-// mustn't share code with the rules that it checks.
-fn plain_distances(ground: Ground, from: Place, wheels: Wheels = :wheelchair) -> List<Int> {
-  too_deep = if wheels == :truck { 7000 } else { 5000 }
-  var metres = List.filled(Place.all.size, no_way), before = List<Int>()
-  metres[Int(from)] = 0
-  while metres != before {
-    before = metres
-    for path in Path.all {
-      if path.surface == :steps { continue }
-      if wheels == :truck and path.surface is :boardwalk | :trail { continue }
-      if ground.mud_on(path) >= too_deep and not ground.mats.has(path) { continue }
-      (a, b) = (Int(path.from), Int(path.to))
-      metres[a] = min(metres[a], metres[b] + path.metres)
-      metres[b] = min(metres[b], metres[a] + path.metres)
-    }
-  }
-
-  metres
-}
-
-const no_way = 1_000_000
-
-fn plain_cover(metres: Int) -> Cover {
-  if metres <= 150 { :near } else if metres < no_way { :far } else { :cut_off }
-}
-
+// Checks what one tick or one order has done. No part changes `last`, so they can run in any order.
 fn Audit.check(edit self) {
-  @check_cleans()
-  dispatch = @festival.dispatch
-  if dispatch.visit?.unit != @emergency { @emergency = none }
-  expect dispatch.is_emergency() == (@emergency is not none)
+  now = Glance(@festival)
+  logged = @festival.diary.entries[@last.logged..].map(entry => entry.event)
+  if now.visit?.unit != @emergency { @emergency = none }
+  expect @festival.dispatch.is_emergency() == (@emergency is not none)
+  if now.pumped is some(unit) { expect @festival.truck.traveller.is_at(unit.place) }
 
-  pumped = Unit.all.first_where(unit => dispatch.is_pumping(unit))
-  if pumped is some(unit) { expect @festival.truck.traveller.is_at(unit.place) }
-  open = @last.open
+  @check_areas(now)
+  @check_people(now)
+  @check_flags(now, logged)
+  @check_ending(now, logged)
+  @check_cleans(now, logged)
+  @last = now
+}
+
+fn Audit.check_areas(edit self, now: Glance) {
+  dispatch = @festival.dispatch
   for area in Area.all {
-    metres = plain_distances(@festival.ground(), area.place)
-    nearest = open.map(unit => metres[Int(unit.place)]).min() else no_way
+    nearest = now.nearest(area)
     expect (dispatch.nearest(area)?.metres else no_way) == nearest
     expect dispatch.cover(area) == plain_cover(nearest)
     expect dispatch.flagged().has(area) == (nearest > 150)
 
     // The area is no worse off for the truck's being there, unless that's an emergency.
-    unit = pumped else continue
+    unit = now.pumped else continue
     if not dispatch.facts.working.has(unit) { continue }
-    if plain_cover(min(nearest, metres[Int(unit.place)])) != plain_cover(nearest) {
+    if plain_cover(min(nearest, now.metres(area, unit))) != plain_cover(nearest) {
       expect @emergency == unit
-      @ticks_with_last_unit_shut += 1
+      @met.add(:last_unit_shut)
+    }
+  }
+}
+
+// A unit that's someone's only one is shut by nothing but an emergency, and no other unit is kept
+// from the truck, unless an area relies on it.
+fn Audit.check_people(edit self, now: Glance) {
+  facts = @festival.dispatch.facts
+  var relying = [0; Unit.all.size]
+  for place in Place.all {
+    people = now.people.count(theirs => theirs == place)
+    if people == 0 { continue }
+    metres = plain_distances(@festival.ground(), place)
+    [only] = facts.working.filter(unit => metres[Int(unit.place)] < no_way) else continue
+    relying[Int(only)] += people
+  }
+
+  for unit in Unit.all {
+    people = relying[Int(unit)]
+    if people > 0 and now.visit?.unit == unit { expect @emergency == unit }
+    if facts.relying_on(unit) is some(:areas(_)) { continue }
+    expect facts.can_spare(unit) == (people == 0)
+    if people == 0 { continue }
+    expect facts.relying_on(unit) == Reliance.people(people)
+    if facts.percent(unit) >= 60 { @met.add(:held_for_people) }
+  }
+}
+
+// The count that stops the clock goes up by one for each flag that's new, and for nothing else.
+// Each new flag has one line in the log, and so has an area's or the truck's that eases or comes
+// down.
+fn Audit.check_flags(edit self, now: Glance, logged: [Event]) {
+  var lines = List<Event>()
+  for area in Area.all {
+    (before, after) = (@last.cover(area), now.cover(area))
+    if after == before { continue }
+    lines.push(:cover_changed(area, after))
+    if before == :near or after == :cut_off { @flags_raised += 1 }
+  }
+
+  for trouble in now.troubles {
+    if @last.troubles.has(trouble) { continue }
+    @flags_raised += 1
+    match trouble {
+      :stranded(place) => {
+        lines.push(:people_stranded(plainly_stranded_at(@festival, place)))
+        @met.add(:people_stranded)
+      }
+      :truck_cut_off => {
+        lines.push(:truck_cut_off)
+        @met.add(:truck_cut_off)
+      }
     }
   }
 
-  @check_people()
-  @check_step()
-}
-
-// Checks the flags, and what was logged, after one tick or one order.
-fn Audit.check_step(edit self) {
-  entries = @festival.diary.entries
-  logged = entries[@last_step.logged..].map(entry => entry.event)
-  @check_flags(logged)
-  @check_ending(logged)
-  @last_step = Step {
-    time: @festival.now,
-    visit: @festival.dispatch.visit,
-    mats: @festival.ground().mats,
-    logged: entries.size,
+  if @last.troubles.has(:truck_cut_off) and not now.troubles.has(:truck_cut_off) {
+    lines.push(:truck_freed)
   }
+
+  expect lines == logged.filter(
+    event => event is :cover_changed(_, _) | :people_stranded(_) | :truck_cut_off | :truck_freed
+  )
+  expect @festival.troubles() == now.troubles
+  expect @festival.diary.flags_raised == @flags_raised
 }
 
 // The log says that a visit was called off just when time or mats have ended it, and says why.
-fn Audit.check_ending(edit self, logged: [Event]) {
+fn Audit.check_ending(edit self, now: Glance, logged: [Event]) {
   endings = logged.filter(
     event => event is :emptied(_) | :clean_began(_) | :called_off(_, _) | :turned_back(_)
   )
-  (ground, facts) = (@festival.ground(), @festival.dispatch.facts)
-  ended = @last_step.visit
-  if ended is none or ended?.unit == @festival.dispatch.visit?.unit {
+  if @last.visit is none or @last.visit?.unit == now.visit?.unit {
     expect endings.is_empty()
     return
   }
 
-  Visit { unit, reason, is_pumping } = ended else panic("there was a visit")
-  others = facts.working.filter(other => other != unit)
-  is_needed = reason == :routine and is_plainly_needed(ground, unit, others, @last.people)
+  Visit { unit, reason, is_pumping } = @last.visit else panic("there was a visit")
+  (ground, working) = (@festival.ground(), @festival.dispatch.facts.working)
+  others = working.filter(other => other != unit)
+  is_needed = reason == :routine and is_plainly_needed(ground, unit, others, now.people)
   if is_pumping and @festival.tanks.level(unit) == 0 {
     expect endings == [Event.emptied(unit)] or endings == [Event.clean_began(unit)]
-  } else if @festival.now == @last_step.time and ground.mats == @last_step.mats {
+  } else if now.time == @last.time and now.mats == @last.mats {
     expect endings.is_empty()
-    @called_away_from_needed_unit += Int(is_needed)
-  } else if is_needed and facts.working.has(unit) {
+    if is_needed { @met.add(:called_away_from_needed_unit) }
+  } else if is_needed and working.has(unit) {
     expect endings is [:called_off(named, _)] and named == unit
   } else if plain_distances(ground, unit.place, wheels: :truck)[Int(@festival.truck.place())]
       == no_way {
@@ -146,69 +162,43 @@ fn Audit.check_ending(edit self, logged: [Event]) {
   }
 }
 
-// Whether an area, or someone at one of these places, would be worse off with just the others.
-fn is_plainly_needed(ground: Ground, unit: Unit, others: [Unit], people: [Place]) -> Bool {
-  Place.all.any(place => {
-    is_area = Area.all.any(area => area.place == place)
-    if not is_area and not people.has(place) { return false }
-    metres = plain_distances(ground, place)
-    (own, next) =
-      (metres[Int(unit.place)], others.map(other => metres[Int(other.place)]).min() else no_way)
-    (own < no_way and next == no_way) or (is_area and own <= 150 and next > 150)
-  })
-}
-
 // A clean follows each emptying while the switch is on, and lasts for 20 ticks. It gives way if its
 // unit is needed, and for nothing else but the switch.
-fn Audit.check_cleans(edit self) {
-  (dispatch, now) = (@festival.dispatch, @festival.now)
-  pumped = Unit.all.first_where(unit => dispatch.is_pumping(unit))
-  people = @festival.visitors.active
-    .filter(trip => trip.stage is not :inside(_, _))
-    .map(trip => trip.traveller.place)
-  open = Unit.all.filter(
-    unit => pumped != unit
-      and @festival.tanks.level(unit) < tank_size
-      and not dispatch.is_cleaning(unit)
-  )
-
+fn Audit.check_cleans(edit self, now: Glance, logged: [Event]) {
   // A tick has several steps, and a clean may have given way at any of them.
-  open_throughout = open.filter(unit => @last.open.has(unit))
-  var events = List<Event>()
+  open_throughout = now.open.filter(unit => @last.open.has(unit))
+  people_at_any_step = now.people + @last.people
+
+  var lines = List<Event>()
   for unit in Unit.all {
-    is_cleaning = dispatch.is_cleaning(unit)
-    is_emptied = now > @last.time and @last.pumped == unit and @festival.tanks.level(unit) == 0
+    is_cleaning = @festival.dispatch.is_cleaning(unit)
+    is_emptied = now.time > @last.time and @last.pumped == unit and @festival.tanks.level(unit) == 0
     began = @cleans_began.get(unit)
-    if began is some(time) and (now - time == 20 or not @is_switch_on) {
+    if began is some(time) and (now.time - time == 20 or not @is_switch_on) {
       expect not is_cleaning
-      events.push(if @is_switch_on { :clean_finished(unit) } else { :clean_cut_short(unit) })
+      lines.push(if @is_switch_on { :clean_finished(unit) } else { :clean_cut_short(unit) })
     } else if began is none and not (is_emptied and @is_switch_on) {
       expect not is_cleaning
     } else if is_cleaning {
-      expect not is_plainly_needed(@festival.ground(), unit, open, people)
-      expect not @festival.visitors.is_occupied(unit) and dispatch.visit?.unit != unit
-      if began is none { events.push(:clean_began(unit)) }
-    } else if began is not none {
-      expect is_plainly_needed(@festival.ground(), unit, open_throughout, people + @last.people)
-      events.push(:clean_cut_short(unit))
-      @cleans_given_way += 1
+      expect not is_plainly_needed(@festival.ground(), unit, now.open, now.people)
+      expect not @festival.visitors.is_occupied(unit) and now.visit?.unit != unit
+      if began is none { lines.push(:clean_began(unit)) }
     } else {
-      expect is_plainly_needed(@festival.ground(), unit, open_throughout, people + @last.people)
-      @cleans_missed += 1
+      expect is_plainly_needed(@festival.ground(), unit, open_throughout, people_at_any_step)
+      if began is not none { lines.push(:clean_cut_short(unit)) }
+      @met.add(if began is none { :clean_missed } else { :clean_gave_way })
     }
 
     if is_cleaning {
-      _ = @cleans_began.get_or_insert(unit, now)
+      _ = @cleans_began.get_or_insert(unit, now.time)
     } else {
       _ = @cleans_began.swap_remove(unit)
     }
   }
 
-  logged = @festival.diary.entries[@last.logged..]
-    .map(entry => entry.event)
-    .filter(event => event is :clean_began(_) | :clean_finished(_) | :clean_cut_short(_))
-  expect logged.size == events.size and events.all(event => logged.has(event))
-  @last = Glance { time: now, pumped, open, people, logged: @festival.diary.entries.size }
+  about_cleans =
+    logged.filter(event => event is :clean_began(_) | :clean_finished(_) | :clean_cut_short(_))
+  expect about_cleans.size == lines.size and lines.all(line => about_cleans.has(line))
 }
 
 // Leaves the switch on for most of the day.
@@ -219,82 +209,10 @@ fn Audit.work_the_switch(edit self, edit rng: Rng) {
   @check()
 }
 
-fn plain_troubles(festival: Festival) -> List<Trouble> {
-  var troubles = List<Trouble>()
-  stranded = festival.visitors.active.filter(trip => trip.stage == :stranded)
-  for place in Place.all {
-    if not stranded.any(trip => trip.traveller.place == place) { continue }
-    metres = plain_distances(festival.ground(), place)
-    if Area.all.any(area => metres[Int(area.place)] < no_way) { continue }
-    if festival.dispatch.open_units().any(unit => metres[Int(unit.place)] < no_way) { continue }
-    troubles.push(:stranded(place))
-  }
-
-  to_yard = plain_distances(festival.ground(), :yard, wheels: :truck)
-  if to_yard[Int(festival.truck.traveller.place)] == no_way { troubles.push(:truck_cut_off) }
-  troubles
-}
-
-// The count that stops the clock goes up by one for each flag that's new, and for nothing else.
-// Each new flag has one line in the log, and so has an area's or the truck's that eases or comes
-// down.
-fn Audit.check_flags(edit self, logged: [Event]) {
-  var lines = List<Event>()
-  for area in Area.all {
-    cover = @festival.dispatch.cover(area)
-    if Int(cover) > Int(@covers[Int(area)]) { @area_flags_raised += 1 }
-    if cover != @covers[Int(area)] { lines.push(:cover_changed(area, cover)) }
-    @covers[Int(area)] = cover
-  }
-
-  troubles = plain_troubles(@festival)
-  raised = troubles.filter(trouble => not @troubles.has(trouble))
-  for trouble in raised {
-    lines.push(match trouble {
-      :stranded(place) => :people_stranded(
-        @festival.visitors.active.count(
-          trip => trip.stage == :stranded and trip.traveller.place == place
-        )
-      )
-      :truck_cut_off => :truck_cut_off
-    })
-  }
-
-  if @troubles.has(:truck_cut_off) and not troubles.has(:truck_cut_off) { lines.push(:truck_freed) }
-  expect lines == logged.filter(
-    event => event is :cover_changed(_, _) | :people_stranded(_) | :truck_cut_off | :truck_freed
-  )
-  @troubles_raised.append(raised)
-  @troubles = troubles
-  expect @festival.troubles() == @troubles
-  expect @festival.diary.flags_raised == @area_flags_raised + @troubles_raised.size
-}
-
-// A unit that's someone's only one is shut by nothing but an emergency, and no other unit is kept
-// from the truck, unless an area relies on it.
-fn Audit.check_people(edit self) {
-  dispatch = @festival.dispatch
-  looking = @festival.visitors.active.filter(trip => trip.stage is not :inside(_, _))
-  var relying = [0; Unit.all.size]
-  for place in Place.all {
-    people = looking.count(trip => trip.traveller.place == place)
-    if people == 0 { continue }
-    metres = plain_distances(@festival.ground(), place)
-    [only] = dispatch.facts.working.filter(unit => metres[Int(unit.place)] < no_way) else continue
-    relying[Int(only)] += people
-  }
-
-  for unit in Unit.all {
-    people = relying[Int(unit)]
-    if people > 0 and dispatch.visit?.unit == unit { expect @emergency == unit }
-    if dispatch.facts.relying_on(unit) is some(:areas(_)) { continue }
-    expect dispatch.facts.can_spare(unit) == (people == 0)
-    if people > 0 {
-      expect dispatch.facts.relying_on(unit) == Reliance.people(people)
-    }
-
-    if people > 0 and dispatch.facts.percent(unit) >= 60 { @ticks_held_for_people += 1 }
-  }
+fn Audit.give_random_order(edit self, edit rng: Rng) {
+  // A routine order for the emergency's own unit ends the emergency.
+  if meddle(edit @festival, edit rng) { @emergency = none }
+  @check()
 }
 
 // Now and then, sends the truck to an area's last unit, or gives its own visit again. Either may be
@@ -312,22 +230,28 @@ fn Audit.give_hard_order(edit self, edit rng: Rng) {
   if @festival.send_truck(unit, reason) {
     @emergency = if reason == :emergency { unit } else { none }
   }
+
+  @check()
+}
+
+fn Audit.tick(edit self) {
+  for area in Area.all {
+    if @last.cover(area) != :near { @ticks_flagged[Int(area)] += 1 }
+  }
+
+  @festival.tick()
+  expect_sane(@festival)
+  @check()
 }
 
 fn audited_day(forecast: Forecast, seed: Int, has_cleaning: Bool = false) -> Audit {
-  var audit = Audit { festival: Festival(forecast, seed) }, rng = random.new(seed)
+  festival = Festival(forecast, seed)
+  var audit = Audit { last: Glance(festival), festival }, rng = random.new(seed)
   while not audit.festival.is_over() {
     if has_cleaning { audit.work_the_switch(edit rng) }
-
-    // A routine order for the emergency's own unit ends the emergency.
-    if meddle(edit audit.festival, edit rng) { audit.emergency = none }
-    audit.check_step()
+    audit.give_random_order(edit rng)
     audit.give_hard_order(edit rng)
-    audit.check()
-    for area in audit.festival.dispatch.flagged() { audit.ticks_flagged[Int(area)] += 1 }
-    audit.festival.tick()
-    expect_sane(audit.festival)
-    audit.check()
+    audit.tick()
   }
 
   for area in Area.all {
@@ -343,11 +267,11 @@ test "through days with emergencies, flags are right, and only an emergency shut
     + [audited_day(:washout, 4)]
 
   // These make sure that the days met the hard cases.
-  expect days.all(day => day.ticks_with_last_unit_shut > 0)
-  expect days.any(day => day.ticks_held_for_people > 0)
-  expect days.any(day => day.called_away_from_needed_unit > 0)
-  expect days.any(day => day.troubles_raised.has(:truck_cut_off))
-  expect days.any(day => day.troubles_raised.any(trouble => trouble is :stranded(_)))
+  expect days.all(day => day.met.has(:last_unit_shut))
+  expect days.any(day => day.met.has(:held_for_people))
+  expect days.any(day => day.met.has(:called_away_from_needed_unit))
+  expect days.any(day => day.met.has(:truck_cut_off))
+  expect days.any(day => day.met.has(:people_stranded))
   expect days.any(day => day.festival.diary.entries.any(entry => entry.event is :called_off(_, _)))
 }
 
@@ -357,7 +281,8 @@ test "through days with cleaning, a clean gives way just when its unit is needed
     Forecast.all.flat_map(sky => [1, 2].map(seed => audited_day(sky, seed, has_cleaning: true)))
 
   // These make sure that the days met the hard cases.
-  expect days.any(day => day.cleans_missed > 0) and days.any(day => day.cleans_given_way > 0)
+  expect days.any(day => day.met.has(:clean_missed))
+    and days.any(day => day.met.has(:clean_gave_way))
   expect days.all(day => day.festival.diary.entries.any(entry => entry.event is :clean_finished(_)))
 }
 
