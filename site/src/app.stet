@@ -4,18 +4,18 @@ import widgets/toasts { ToastList }
 import widgets/tooltips { Tooltips }
 import ./map/site_map { SiteMap }
 import ./rules/dispatch { Dispatch }
-import ./rules/plan { Unit }
+import ./rules/site { Unit }
 import ./state
 import ./ui/flags { Flags }
 import ./ui/help { Help, Welcome }
 import ./ui/keys
 import ./ui/mat_plan { MatPlan, PlanButton }
 import ./ui/new_day { NewDay }
-import ./ui/outlook { Warnings }
 import ./ui/panels { Panels }
 import ./ui/report { Report }
 import ./ui/timeline { Timeline }
 import ./ui/toolbar { Toolbar }
+import ./ui/warnings { Warnings }
 import ./ui/words { unit_name }
 
 // No handler, key or task can call an emergency unless the coordinator has said yes to one at that

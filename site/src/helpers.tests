@@ -1,6 +1,6 @@
 // What the page's tests share.
 import test_tabs { BrowserTab, becomes_true, css, open_blank_tab }
-import ./rules/plan { Path }
+import ./rules/site { Path }
 import ./sim/festival { Festival }
 import ./sim/forecast { Forecast }
 

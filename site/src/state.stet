@@ -2,7 +2,7 @@
 import router
 import ./rules/dispatch { Reason }
 import ./rules/ground { Layout }
-import ./rules/plan { Path, Unit }
+import ./rules/site { Path, Unit }
 import ./sim/clock { minutes, ticks_per_minute }
 import ./sim/festival { Festival }
 import ./sim/forecast { Forecast }

@@ -1,6 +1,6 @@
 // Each area's name, its meeting point, and the way from there to its nearest open toilet.
 import icons { Icon }
-import ../rules/plan { Area }
+import ../rules/site { Area }
 import ../state
 import ../ui/words { nearest_text }
 import ./geometry { Point, moved_to, outline, point_of }

@@ -1,7 +1,7 @@
 // The crowd on foot. It's only there to show the surges, so it's worked out from the clock alone.
 import math { tau }
 import random
-import ../rules/plan { Area, Path }
+import ../rules/site { Area, Path }
 import ../rules/routes { Network }
 import ../sim/programme { phase_at, share_at_show, usual_share }
 import ./geometry { Point, along, point_of }

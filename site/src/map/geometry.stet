@@ -1,5 +1,5 @@
 // Where things are on the map. Paths are drawn with a slight bend, as trodden paths have.
-import ../rules/plan { Path, Place }
+import ../rules/site { Path, Place }
 import ../rules/traveller { Traveller }
 
 pub const map_width = 1000

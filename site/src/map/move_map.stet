@@ -1,6 +1,6 @@
 // A small, plain map of the site, which marks the paths that a move would lift and lay.
 import icons { Icon }
-import ../rules/plan { Area, Path, Unit }
+import ../rules/site { Area, Path, Unit }
 import ../sim/proposal { Proposal }
 import ./geometry { Point, middle, moved_to, outline, point_of }
 

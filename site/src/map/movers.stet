@@ -1,6 +1,6 @@
 // The wheelchair users who are out and about, and the truck.
 import icons { Icon }
-import ../rules/plan { Place }
+import ../rules/site { Place }
 import ../sim/trip { wheelchair_speed }
 import ../sim/truck { truck_size, truck_speed }
 import ../state

@@ -1,7 +1,7 @@
 // The paths on the map, with their mud, their mats, and signs on those that are closed.
 import icons { Icon }
 import ../rules/ground { is_built_for, mud_limit, takes_mats }
-import ../rules/plan { Path, Place, Surface }
+import ../rules/site { Path, Place, Surface }
 import ../state
 import ../ui/orders { is_repeat, toggle_mats }
 import ../ui/words { mats_order }

@@ -1,5 +1,5 @@
 // The map of the site, drawn in layers from the ground up.
-import ../rules/plan { Area, Place, Unit }
+import ../rules/site { Area, Place, Unit }
 import ./areas { AreaMarker, WayToToilet }
 import ./movers { PumpTruck, Stranded, TruckRoute, Wheelchairs }
 import ./trace { TraceCaption, TracedRoute }

@@ -1,7 +1,7 @@
 import test_tabs { BrowserTab, css, wait }
 import ../helpers { first_day_at, open_day, skip, skip_to_flag_at, text_of }
 import ../rules/ground { takes_mats }
-import ../rules/plan { Path }
+import ../rules/site { Path }
 import ../sim/clock { at }
 import ./geometry { outline }
 

@@ -1,6 +1,6 @@
 // Each toilet, drawn as a cabin that fills up, with its queue beside it.
 import icons { Icon }
-import ../rules/plan { Unit }
+import ../rules/site { Unit }
 import ../rules/schedule { due_percent }
 import ../state
 import ../ui/orders

@@ -2,7 +2,7 @@
 import ./cover { easy_reach }
 import ./dispatch { Dispatch }
 import ./ground { Ground, Wheels, is_built_for, mud_limit, stock_of_mats }
-import ./plan { Area, Path, Place, Unit }
+import ./site { Area, Path, Place, Unit }
 import ./routes { length }
 
 // One way of getting to a place: how far it is, and the paths on it that would need mats.

@@ -1,5 +1,5 @@
 // Whether each area, and each person, has a toilet that a wheelchair can reach.
-import ./plan { Area, Place, Unit }
+import ./site { Area, Place, Unit }
 import ./routes { Network }
 
 pub const easy_reach = 150  // In metres.

@@ -1,5 +1,5 @@
 import ./ground { dry_network }
-import ./plan { Path }
+import ./site { Path }
 
 test "on a dry day, every unit can be spared" {
   network = dry_network()

@@ -7,7 +7,7 @@ import ./cover {
 }
 import ./gauge { Gauge, Level, tank_size }
 import ./ground { Ground, Layout, Rain }
-import ./plan { Area, Path, Place, Unit }
+import ./site { Area, Path, Place, Unit }
 import ./routes { distance_is_shortest, leads, length }
 import ./schedule { Facts, stay_alike }
 

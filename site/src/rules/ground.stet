@@ -1,5 +1,5 @@
 // The state of the paths: their mud, their mats, and so who can use them.
-import ./plan { Path, Surface }
+import ./site { Path, Surface }
 import ./routes { Network, length }
 
 pub type Wheels = wheelchair | truck

@@ -1,4 +1,4 @@
-import ./plan { Unit }
+import ./site { Unit }
 
 // The ground after this many ticks of the heaviest rain, each of which adds 10 for each point of
 // a path's softness.

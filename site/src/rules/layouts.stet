@@ -1,8 +1,8 @@
-// Finding the best layout of mats for the whole site. There are only about a thousand, so each one
-// is tried.
+// Finding the plan, which is the best layout of mats for the whole site. There are only about a
+// thousand layouts, so each one is tried.
 import ./cover { can_be_spared, cover, distance, has_route_from }
 import ./ground { Ground, Layout, a_layout_is_its_paths, stock_of_mats, takes_mats }
-import ./plan { Area, Path, Place, Unit }
+import ./site { Area, Path, Place, Unit }
 import ./routes { Network, distances_agree, length }
 import ./schedule { Facts, due_percent }
 
@@ -32,7 +32,7 @@ pub fn people_cut_off(facts: Facts, network: Network) -> Int {
   )
 }
 
-// The paths of one list that aren't in the other, in the order of the site's plan.
+// The paths of one list that aren't in the other, in the order of `Path.all`.
 pub fn only_in(these: [Path], others: [Path]) -> List<Path> {
   Path.all.filter(path => these.has(path) and not others.has(path))
 }

@@ -43,8 +43,8 @@ test "a tie goes to the same layout, whatever order the mats were laid in" {
   expect plans[0] == plans[1]
 }
 
-// What follows is a plain model of the ticket's words. It reads only the site's plan, the programme
-// and the day itself, and mustn't share code with the rules that it checks.
+// What follows is a plain model of the seven counts in README.md. It reads only the site, the
+// programme and the day itself, and mustn't share code with the rules that it checks.
 const no_way = 1_000_000
 
 fn plain_layouts() -> List<List<Path>> {

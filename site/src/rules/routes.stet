@@ -1,11 +1,11 @@
 // Shortest routes over a given list of paths. Which paths are open is ground.stet's business.
-import ./plan { Path, Place }
+import ./site { Path, Place }
 
 // How far a place is from the goal, and the path to leave it by. At the goal there's no path.
 pub data Signpost { metres: Int, path: Path? }
 
-// Whether taking the paths of `route` in turn leads from one place to another. It reads the plan
-// for itself, so that a slip in `Path.beyond` can't change the claims too.
+// Whether taking the paths of `route` in turn leads from one place to another. It reads each
+// path's ends for itself, so that a slip in `Path.beyond` can't change the claims too.
 pub spec fn leads(route: [Path], from: Place, to: Place) -> Bool {
   first = route.first() else return from == to
   next = if first.from == from { first.to } else { first.from }

@@ -5,7 +5,7 @@ import ./cover {
 }
 import ./gauge { Gauge }
 import ./ground { Ground }
-import ./plan { Area, Place, Unit }
+import ./site { Area, Place, Unit }
 import ./routes { Network }
 
 pub const due_percent = 60

@@ -1,5 +1,5 @@
 // Someone on wheels, who goes from place to place along the paths.
-import ./plan { Path, Place }
+import ./site { Path, Place }
 import ./routes { Network }
 
 pub data Leg { path: Path, metres_done: Size = 0 }

@@ -2,7 +2,7 @@
 import ./cover { cover, has_one_near }
 import ./dispatch { Dispatch, servicing_strands_no_area }
 import ./ground { Ground, Rain }
-import ./plan { Area, Place, Unit }
+import ./site { Area, Place, Unit }
 import ./routes { distances_agree }
 
 pub data Warning { key area: Area, ticks_left: Int }

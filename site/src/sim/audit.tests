@@ -2,7 +2,7 @@
 // glance.tests.
 import random { Rng }
 import ../rules/dispatch { Reason, Visit }
-import ../rules/plan { Area, Place, Unit }
+import ../rules/site { Area, Place, Unit }
 import ../rules/schedule { Reliance }
 import ./clock { closing_time }
 import ./diary { Event }

@@ -1,6 +1,6 @@
 // When a day's cleans start and end.
 import ../rules/dispatch { Reason }
-import ../rules/plan { Unit }
+import ../rules/site { Unit }
 import ./clock { at }
 import ./festival { Festival, times_of }
 import ./forecast { Forecast }

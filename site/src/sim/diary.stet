@@ -2,7 +2,7 @@
 import ../rules/cleaning { Clean }
 import ../rules/cover { Cover }
 import ../rules/dispatch { Dispatch, Visit }
-import ../rules/plan { Area, Place, Unit }
+import ../rules/site { Area, Place, Unit }
 import ../rules/schedule { Reliance }
 import ./visitors { Visitors }
 

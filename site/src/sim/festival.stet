@@ -7,7 +7,7 @@ import ../rules/dispatch { Dispatch, Reason, is_kept_if_allowed }
 import ../rules/gauge { tank_size }
 import ../rules/ground { Ground, Layout, Rain }
 import ../rules/layouts { Situation }
-import ../rules/plan { Area, Path, Place, Unit }
+import ../rules/site { Area, Path, Place, Unit }
 import ../rules/warnings { Warning, warnings }
 import ./clock { closing_time, minutes }
 import ./diary { Diary, Flag, Trouble }

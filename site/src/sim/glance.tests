@@ -4,7 +4,7 @@ import ../rules/cover { Cover }
 import ../rules/dispatch { Visit }
 import ../rules/gauge { tank_size }
 import ../rules/ground { Ground, Wheels }
-import ../rules/plan { Area, Path, Place, Unit }
+import ../rules/site { Area, Path, Place, Unit }
 import ./diary { Trouble }
 import ./festival { Festival }
 
@@ -48,7 +48,9 @@ pub fn Glance.new(festival: Festival) -> Glance {
   }
 }
 
-pub fn Glance.metres(self, area: Area, unit: Unit) -> Int { @from_areas[Int(area)][Int(unit.place)] }
+pub fn Glance.metres(self, area: Area, unit: Unit) -> Int {
+  @from_areas[Int(area)][Int(unit.place)]
+}
 
 pub fn Glance.nearest(self, area: Area) -> Int {
   @open.map(unit => @metres(area, unit)).min() else no_way

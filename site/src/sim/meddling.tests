@@ -2,7 +2,7 @@
 import random { Rng }
 import ../rules/gauge { tank_size }
 import ../rules/ground { Layout, takes_mats }
-import ../rules/plan { Path, Unit }
+import ../rules/site { Path, Unit }
 import ../rules/routes { length }
 import ../rules/warnings { Warning }
 import ./clock { closing_time }

@@ -1,6 +1,6 @@
 // What the coordinator's orders for the truck and the mats do to a day.
 import ../rules/ground { Layout }
-import ../rules/plan { Path }
+import ../rules/site { Path }
 import ../rules/traveller { Leg }
 import ./clock { at }
 import ./diary { Event }

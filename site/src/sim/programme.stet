@@ -1,5 +1,5 @@
 // What's on, where that draws the crowd, and how many people need a toilet as a result.
-import ../rules/plan { Area }
+import ../rules/site { Area }
 import ./clock { at, ticks_per_minute }
 
 pub data Show { key act: Text, area: Area, from: Int, to: Int }

@@ -2,7 +2,7 @@
 import ../rules/cover { Cover }
 import ../rules/ground { Layout }
 import ../rules/layouts { only_in, people_cut_off }
-import ../rules/plan { Area, Path, Unit }
+import ../rules/site { Area, Path, Unit }
 import ./festival { Festival }
 
 // What the coordinator should know before taking a move.

@@ -1,4 +1,4 @@
-import ../rules/plan { Path }
+import ../rules/site { Path }
 import ../rules/traveller { Traveller }
 import ./trip { Stage }
 

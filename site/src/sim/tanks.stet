@@ -1,7 +1,7 @@
 // What's really in the tanks. The console only learns this from a dip, or when a tank is full.
 import random { Rng }
 import ../rules/gauge { Level, tank_size, usual_per_door }
-import ../rules/plan { Unit }
+import ../rules/site { Unit }
 
 // Some units get more for each door than others, which is the main reason that estimates drift.
 pub type Tanks { pub readonly levels: [Level; Unit.all.size], per_door: [F64; Unit.all.size] }

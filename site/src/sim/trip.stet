@@ -1,5 +1,5 @@
 // One wheelchair user's trip to a toilet.
-import ../rules/plan { Area, Path, Unit }
+import ../rules/site { Area, Path, Unit }
 import ../rules/routes { Network, length }
 import ../rules/traveller { Traveller }
 import ./clock { minutes }

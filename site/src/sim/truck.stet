@@ -1,7 +1,7 @@
 // The pump truck, which carries out the visits that it's given, and unloads at the yard.
 import ../rules/dispatch { Dispatch }
 import ../rules/gauge { tank_size }
-import ../rules/plan { Place, Unit }
+import ../rules/site { Place, Unit }
 import ../rules/traveller { Traveller }
 import ./tanks { Tanks }
 import ./visitors { Visitors }

@@ -1,5 +1,5 @@
 // Everyone who has set out for a toilet today, and the queues that they make.
-import ../rules/plan { Area, Path, Place, Unit }
+import ../rules/site { Area, Path, Place, Unit }
 import ../rules/routes { Network }
 import ../rules/traveller { Traveller }
 import ./trip { Choices, Trip }

@@ -1,5 +1,5 @@
 import ../rules/ground { dry_network }
-import ../rules/plan { Path }
+import ../rules/site { Path }
 
 // People set out from these areas at tick 0, and each takes ten ticks inside.
 fn setting_out(areas: [Area], network: Network, open: [Unit]) -> Visitors {

@@ -3,7 +3,7 @@
 import icons { Icon }
 import ../rules/advice { mats_for_area, mats_for_truck, mats_off_island, unit_to_reopen }
 import ../rules/cover { easy_reach }
-import ../rules/plan { Area, Path, Place, Unit }
+import ../rules/site { Area, Path, Place, Unit }
 import ../rules/routes { length }
 import ../state
 import ./orders

@@ -6,11 +6,11 @@ import widgets/dialog { Dialog }
 import ../map/move_map { MoveMap }
 import ../rules/cover { easy_reach }
 import ../rules/ground { stock_of_mats }
-import ../rules/plan { Area, Path }
+import ../rules/site { Area, Path }
 import ../rules/routes { length }
 import ../sim/proposal { Drawback, Proposal, people_with_no_toilet }
 import ../state
-import ./outlook { Warnings }
+import ./warnings { Warnings }
 import ./words { nearest_text, path_names, unit_name }
 
 pub view PlanButton() {

@@ -1,5 +1,7 @@
 import test_tabs { BrowserTab, css, wait }
-import ../helpers { all_clear, follow_the_plan, open_day, skip, skip_to_flag_at, stage_paths, text_of }
+import ../helpers {
+  all_clear, follow_the_plan, open_day, skip, skip_to_flag_at, stage_paths, text_of,
+}
 import ../map/geometry { outline }
 
 with test_tabs

@@ -2,7 +2,7 @@
 import fields
 import extra/data_table
 import ../rules/ground { Ground, deepest_mud, mud_limit, stock_of_mats, takes_mats }
-import ../rules/plan { Path }
+import ../rules/site { Path }
 import ../state
 import ./orders { is_repeat, toggle_mats }
 import ./words { mats_order, path_condition }

@@ -4,7 +4,7 @@ import extra/gestures { Taps }
 import widgets/dialog
 import widgets/toasts
 import ../rules/advice { mats_for_truck }
-import ../rules/plan { Path, Unit }
+import ../rules/site { Path, Unit }
 import ../state
 import ./words { path_names, reliance_text, unit_name }
 

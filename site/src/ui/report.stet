@@ -1,7 +1,7 @@
 // The report at the end of the day, which compares it with the same day left to run by itself.
 import widgets/dialog { Dialog }
 import ../rules/cover { easy_reach }
-import ../rules/plan { Area }
+import ../rules/site { Area }
 import ../sim/clock { closing_time, whole_minutes }
 import ../sim/festival { Festival }
 import ../sim/review { tally }

@@ -1,7 +1,7 @@
 // The truck, and every unit in the order that the truck will get to it.
 import icons { Icon }
 import ../rules/gauge { percent_of_tank }
-import ../rules/plan { Unit }
+import ../rules/site { Unit }
 import ../rules/schedule { Standing, due_percent }
 import ../sim/clock { time_text }
 import ../sim/truck { truck_size }

@@ -2,7 +2,7 @@
 import ../rules/cover { Nearest }
 import ../rules/dispatch { Dispatch }
 import ../rules/ground { Ground }
-import ../rules/plan { Path, Unit }
+import ../rules/site { Path, Unit }
 import ../rules/schedule { Reliance }
 import ../sim/trip { Stage }
 import ../sim/truck { Activity }

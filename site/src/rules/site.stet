@@ -1,4 +1,4 @@
-// The plan of the festival's site: its places, the paths between them, its areas and its toilets.
+// The festival's site: its places, the paths between them, its areas and its toilets.
 
 // The map is drawn at two points to the metre, with y pointing down.
 pub table Place | x: F64 | y: F64 {
