@@ -21,20 +21,17 @@ pub table mud_limit(wheels: Wheels) -> Int {
 pub const stock_of_mats = 240  // In metres.
 const drying_per_tick = 14
 
-pub type Ground {
-  mud: Depths,
-  pub readonly mats: List<Path>,
-  for_wheelchairs: Network,
-  for_truck: Network,
-}
+data Networks { for_wheelchairs: Network, for_truck: Network }
+
+pub type Ground { mud: Depths, pub readonly mats: List<Path>, networks: Networks }
   claim @mats.sum(path => Int(path.metres)) <= 240
   claim every path in @mats { path.surface is :grass | :trail }
   // Only the weather changes the mud, and only the coordinator moves the mats.
   claim every method except [weather] { @mud == old @mud }
   claim every method except [lay_mats, lift_mats, move_mats] { @mats == old @mats }
   // The networks are only a cache, and are never out of date.
-  claim @for_wheelchairs.open == open_paths(:wheelchair, @mud, @mats)
-  claim @for_truck.open == open_paths(:truck, @mud, @mats)
+  claim @networks.for_wheelchairs.open == open_paths(:wheelchair, @mud, @mats)
+  claim @networks.for_truck.open == open_paths(:truck, @mud, @mats)
 
 pub table is_built_for(wheels: Wheels, surface: Surface) -> Bool {
   _      | :steps               => false
@@ -52,6 +49,18 @@ fn open_paths(wheels: Wheels, mud: Depths, mats: [Path]) -> List<Path> {
   Path.all.filter(path => is_passable(path, wheels, mud, mats))
 }
 
+fn Networks.new(mud: Depths, mats: [Path]) -> Networks {
+  Networks {
+    for_wheelchairs: Network(open_paths(:wheelchair, mud, mats)),
+    for_truck: Network(open_paths(:truck, mud, mats)),
+  }
+}
+
+fn Networks.refresh(edit self, mud: Depths, mats: [Path]) {
+  refresh(edit @for_wheelchairs, open_paths(:wheelchair, mud, mats))
+  refresh(edit @for_truck, open_paths(:truck, mud, mats))
+}
+
 // Routes are only worked out again if a path has opened or closed.
 fn refresh(edit network: Network, open: [Path]) {
   claim network.open == open
@@ -61,20 +70,15 @@ fn refresh(edit network: Network, open: [Path]) {
 
 pub fn Ground.dry() -> Ground {
   mud: Depths = [0; Path.all.size]
-  Ground {
-    for_wheelchairs: Network(open_paths(:wheelchair, mud, [])),
-    for_truck: Network(open_paths(:truck, mud, [])),
-    mud,
-    mats: [],
-  }
+  Ground { networks: Networks(mud, []), mud, mats: [] }
 }
 
 pub fn Ground.mud_on(self, path: Path) -> Mud { @mud[Int(path)] }
 
 pub fn Ground.network(self, wheels: Wheels) -> read Network {
   match wheels {
-    :wheelchair => @for_wheelchairs
-    :truck => @for_truck
+    :wheelchair => @networks.for_wheelchairs
+    :truck => @networks.for_truck
   }
 }
 
@@ -129,8 +133,7 @@ pub fn Ground.weather(edit self, rain: Rain) {
     @mud[Int(path)] = (@mud[Int(path)] + change).clamp(0, deepest_mud)
   }
 
-  refresh(edit @for_wheelchairs, open_paths(:wheelchair, @mud, @mats))
-  refresh(edit @for_truck, open_paths(:truck, @mud, @mats))
+  @networks.refresh(@mud, @mats)
 }
 
 pub fn Ground.spare_mats(self) -> Int { stock_of_mats - @mats.sum(path => Int(path.metres)) }
@@ -156,16 +159,14 @@ pub fn Ground.lay_mats(edit self, path: Path) {
 
   if not @can_lay_mats(path) { return }
   @mats.push(path)
-  refresh(edit @for_wheelchairs, open_paths(:wheelchair, @mud, @mats))
-  refresh(edit @for_truck, open_paths(:truck, @mud, @mats))
+  @networks.refresh(@mud, @mats)
 }
 
 pub fn Ground.lift_mats(edit self, path: Path) {
   claim every other: Path { @mats.has(other) == (other != path and old @mats.has(other)) }
 
   @mats.retain(other => other != path)
-  refresh(edit @for_wheelchairs, open_paths(:wheelchair, @mud, @mats))
-  refresh(edit @for_truck, open_paths(:truck, @mud, @mats))
+  @networks.refresh(@mud, @mats)
 }
 
 // Somewhere for all the mats to lie. It's a set, so its paths are always in the same order.
@@ -205,8 +206,7 @@ pub fn Ground.move_mats(edit self, layout: Layout) {
   claim @mats == layout.paths
 
   @mats = layout.paths
-  refresh(edit @for_wheelchairs, open_paths(:wheelchair, @mud, @mats))
-  refresh(edit @for_truck, open_paths(:truck, @mud, @mats))
+  @networks.refresh(@mud, @mats)
 }
 
 // The routes that there would be if the mats were moved.
@@ -248,10 +248,5 @@ pub fn Ground.at_its_worst(self, rains: [Rain]) -> Ground {
     for path in Path.all { mud[Int(path)] = max(mud[Int(path)], ahead.mud_on(path)) }
   }
 
-  Ground {
-    for_wheelchairs: Network(open_paths(:wheelchair, mud, @mats)),
-    for_truck: Network(open_paths(:truck, mud, @mats)),
-    mud,
-    mats: @mats,
-  }
+  Ground { networks: Networks(mud, @mats), mud, mats: @mats }
 }
