@@ -3,10 +3,10 @@ import math { tau }
 import random
 import ../rules/site { Area, Path }
 import ../rules/routes { Network }
-import ../sim/programme { phase_at, share_at_show, usual_share }
+import ../sim/programme { percent_at_show, phase_at, usual_percent }
 import ./geometry { Point, along, point_of }
 
-const crowd_size = 520.0
+const crowd_size = 520
 pub const colors = 3
 
 // People on foot don't mind mud or steps.
@@ -22,14 +22,15 @@ const walkers = gather()
 fn gather() -> List<Walker> {
   var rng = random.new(7), gathered = List<Walker>()
   for area in Area.all {
-    for _ in 0..heads(usual_share(area)) { gathered.push(Walker(area, edit rng)) }
+    for _ in 0..heads(usual_percent(area)) { gathered.push(Walker(area, edit rng)) }
   }
 
-  for _ in 0..heads(share_at_show) { gathered.push(Walker(none, edit rng)) }
+  for _ in 0..heads(percent_at_show) { gathered.push(Walker(none, edit rng)) }
   gathered
 }
 
-fn heads(share: F64) -> Int { (share * crowd_size).round().to_int_clamped(0, 1000) }
+// This rounds to the nearest person.
+fn heads(percent: Int) -> Int { (percent * crowd_size + 50) / 100 }
 
 fn Walker.new(home: Area?, edit rng: random.Rng) -> Walker {
   (angle, reach) = (tau * rng.float(), rng.float().sqrt())

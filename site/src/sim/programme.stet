@@ -35,26 +35,18 @@ fn draw_at(tick: Int) -> Show {
   }
 }
 
-table usual_percent(area: Area) -> Int {
+// The part of the crowd that stays in an area all day. The rest is at the show.
+pub table usual_percent(area: Area) -> Int {
   :woodland     => 6
   :food_village => 14
   else          => 10
 }
 
-const percent_at_show = 40
+pub const percent_at_show = 40
 
 // An area's share of the crowd, as a whole number so that equal crowds tie exactly.
 pub fn crowd_percent(area: Area, tick: Int) -> Int {
   usual_percent(area) + (if area == draw_at(tick).area { percent_at_show } else { 0 })
-}
-
-pub fn usual_share(area: Area) -> F64 { F64(usual_percent(area)) / 100.0 }
-
-pub const share_at_show = F64(percent_at_show) / 100.0
-
-// The part of the whole crowd that's in an area during a show.
-pub fn share(area: Area, show: Show) -> F64 {
-  usual_share(area) + (if area == show.area { share_at_show } else { 0.0 })
 }
 
 // These are for the whole site, and count only people who need an accessible toilet.
@@ -68,5 +60,6 @@ pub fn demand(area: Area, tick: Int) -> F64 {
     :interval(_, _) => calls_a_minute_between
   }
 
-  calls_a_minute * share(area, draw_at(tick)) / F64(ticks_per_minute)
+  share = F64(crowd_percent(area, tick)) / 100.0
+  calls_a_minute * share / F64(ticks_per_minute)
 }

@@ -8,7 +8,7 @@ test "the shows are in order, and run until closing time" {
 
 test "the whole crowd is always somewhere" {
   for show in shows {
-    expect (Area.all.sum(area => share(area, show)) - 1.0).abs() < 0.0001
+    expect Area.all.sum(area => crowd_percent(area, show.from)) == 100
   }
 }
 
@@ -23,5 +23,5 @@ test "demand surges where a show has just ended, and then where the next one is"
 test "the crowd moves halfway through an interval" {
   expect Area.all.map(area => crowd_percent(area, at(14, 50) - 1)) == [10, 50, 6, 10, 14, 10]
   expect Area.all.map(area => crowd_percent(area, at(14, 50))) == [50, 10, 6, 10, 14, 10]
-  expect Area.all.map(usual_share) == [0.1, 0.1, 0.06, 0.1, 0.14, 0.1] and share_at_show == 0.4
+  expect Area.all.map(usual_percent) == [10, 10, 6, 10, 14, 10] and percent_at_show == 40
 }
