@@ -6,7 +6,9 @@ import ./site { Area, Path, Place, Unit }
 import ./routes { length }
 
 // One way of getting to a place: how far it is, and the paths on it that would need mats.
-// `muddy_metres` counts those, and the ones that only their mats keep open now.
+// `muddy_metres` is all the matting that the way takes, since it also counts the paths that only
+// their mats keep open now. Those mats can't be lifted to lay the rest, so a way to a toilet is no
+// use if this is more than the whole stock.
 data Attempt { place: Place, metres: Int = 0, mats: List<Path> = [], muddy_metres: Int = 0 }
 
 fn Attempt.is_as_good_as(self, other: Attempt) -> Bool {

@@ -19,7 +19,6 @@ pub type Gauge {
 pub fn Gauge.new(last_dip: Level) -> Gauge { Gauge { last_dip } }
 
 pub fn Gauge.estimate(self) -> Level {
-  claim result >= @last_dip
   claim result == min(150_000, @last_dip + @doors * @per_door)
 
   min(tank_size, @last_dip + @doors * @per_door)

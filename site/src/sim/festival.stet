@@ -42,7 +42,8 @@ pub type Festival {
     @cleans_after_pumping == old @cleans_after_pumping
   }
   // No clean has more than five minutes to go, or outlasts its time. A new one only comes straight
-  // from pumping, so none is ever put off, run on or made up.
+  // from pumping, so none is ever put off, run on or made up. The claims spell out five minutes of
+  // four ticks, so that a slip in `clean_minutes` or the clock can't change them too.
   claim every clean in @dispatch.cleans { @now < clean.until <= @now + 5 * 4 }
   claim every method except [run_until] {
     every clean in @dispatch.cleans {

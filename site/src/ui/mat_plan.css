@@ -8,8 +8,10 @@ h3 { margin: 0 0 0.25rem; font-size: 1rem; }
 .drawback { margin: 0.4rem 0 0; font-weight: 600; }
 .order { margin: 0 0 0.4rem; }
 .people { margin: 0.6rem 0; }
+.is-changed { font-weight: 700; }
+
+/* "3 now, 0 after" and "100 m to C" each read as one figure, so only the words before them wrap. */
 .people b { white-space: nowrap; }
 .compact :global(td:not(:first-child)) { white-space: nowrap; }
-.is-changed { font-weight: 700; }
 
 @media (width < 48rem) { .move { grid-template-columns: minmax(0, 1fr); } }
