@@ -1,8 +1,8 @@
 // Which cleans can go on. A clean shuts its unit and is routine, so it gives way to anyone who
 // needs that unit.
 import ./cover { without }
+import ./facts { Facts, stay_alike }
 import ./site { Unit }
-import ./schedule { Facts, stay_alike }
 
 // `until` is the tick on which the unit opens again.
 pub data Clean { unit: Unit, until: Int }

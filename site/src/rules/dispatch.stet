@@ -5,11 +5,12 @@ import ./cleaning { Clean, allowed, is_needed, left_open, shutting_a_spare_unit 
 import ./cover {
   Cover, Nearest, cover, has_one_near, has_route, has_route_from, nearest, stays_spare, without,
 }
+import ./facts { Facts, stay_alike }
 import ./gauge { Gauge, Level, tank_size }
 import ./ground { Ground, Layout, Rain }
-import ./site { Area, Path, Place, Unit }
 import ./routes { distance_is_shortest, leads, length }
-import ./schedule { Facts, stay_alike }
+import ./schedule { schedule }
+import ./site { Area, Path, Place, Unit }
 
 // Only the coordinator can call an emergency, and only an emergency may close anyone's last unit.
 pub type Reason = routine | emergency
@@ -295,11 +296,11 @@ pub fn Dispatch.report_full(edit self, unit: Unit) {
 // Gives an idle truck the first visit on the schedule.
 pub fn Dispatch.take_next_call(edit self, truck_at: Place) {
   claim @is_emergency() == old @is_emergency()
-  claim if old @visit is none { @visit?.unit == old @facts.schedule(truck_at).first()?.unit }
+  claim if old @visit is none { @visit?.unit == old schedule(@facts, truck_at).first()?.unit }
   claim if old @visit is not none { identical(self, old self) }
 
   if @visit is not none { return }
-  call = @facts.schedule(truck_at).first() else return
+  call = schedule(@facts, truck_at).first() else return
   @visit = Visit { unit: call.unit, reason: :routine }
 }
 

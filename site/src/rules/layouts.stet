@@ -1,10 +1,11 @@
 // Finding the plan, which is the best layout of mats for the whole site. There are only about a
 // thousand layouts, so each one is tried.
 import ./cover { can_be_spared, cover, distance, has_route_from }
+import ./facts { Facts }
 import ./ground { Ground, Layout, a_layout_is_its_paths, stock_of_mats, takes_mats }
-import ./site { Area, Path, Place, Unit }
 import ./routes { Network, distances_agree, length }
-import ./schedule { Facts, due_percent }
+import ./schedule { due_percent }
+import ./site { Area, Path, Place, Unit }
 
 // All that the plan can see. `soon` is the ground with each path at its muddiest in the next half
 // hour, and `crowds` has the percentage of the crowd that's in each area.

@@ -1,120 +1,10 @@
 // Which units the truck should visit, and in what order.
-import ./cover {
-  can_be_spared, distance, has_one_near, has_route, has_route_from, is_last_from, nearest,
-  relying_on, without,
-}
-import ./gauge { Gauge }
-import ./ground { Ground }
-import ./site { Area, Place, Unit }
+import ./cover { distance, has_one_near, has_route, nearest, without }
+import ./facts { Facts }
 import ./routes { Network }
+import ./site { Area, Place, Unit }
 
 pub const due_percent = 60
-
-// What the console knows. The tanks' true levels aren't here, so the schedule can't peek at them.
-// A unit is working unless it has been reported full. `seekers` has the place of each person who's
-// looking for a toilet.
-pub data Facts {
-  ground: Ground,
-  gauges: [Gauge; Unit.all.size],
-  working: List<Unit>,
-  seekers: List<Place> = [],
-}
-
-// Who a unit is the last in reach of. People are only counted where no area relies on it.
-pub type Reliance = areas(List<Area>) | people(Int)
-
-pub fn Facts.percent(self, unit: Unit) -> Int {
-  claim result * 1500 <= @gauges[Int(unit)].estimate() < (result + 1) * 1500
-
-  @gauges[Int(unit)].percent()
-}
-
-pub fn Facts.can_spare(self, unit: Unit) -> Bool {
-  spec network = @ground.network(:wheelchair)
-  spec rest = without(@working, unit)
-  spec keeps_areas = every area: Area {
-    has_route(network, area, rest) == has_route(network, area, @working)
-      and has_one_near(network, area, rest) == has_one_near(network, area, @working)
-  }
-
-  spec keeps_people = every place in @seekers {
-    has_route_from(network, place, rest) == has_route_from(network, place, @working)
-  }
-
-  claim result == (keeps_areas and keeps_people)
-  claim if not @working.has(unit) { result }
-
-  @can_spare_among(unit, @working)
-}
-
-// Whether every area, and everyone who's looking for a toilet, is as well off with either list.
-pub spec fn Facts.serve_alike(self, these: [Unit], others: [Unit]) -> Bool {
-  network = @ground.network(:wheelchair)
-  keeps_areas = every area: Area {
-    has_route(network, area, these) == has_route(network, area, others)
-      and has_one_near(network, area, these) == has_one_near(network, area, others)
-  }
-
-  keeps_people = every place in @seekers {
-    has_route_from(network, place, these) == has_route_from(network, place, others)
-  }
-
-  keeps_areas and keeps_people
-}
-
-// If some units serve as well as more do, they still do when any of the rest are opened, and when
-// both lists gain a unit.
-pub proof fn stay_alike(facts: Facts, few: [Unit], many: [Unit], open: [Unit], all: [Unit]) {
-  require facts.serve_alike(few, many)
-  require every unit in few { open.has(unit) }
-  require every unit in open { all.has(unit) }
-  require every unit in all { many.has(unit) or open.has(unit) }
-  claim facts.serve_alike(open, all)
-
-  spec network = facts.ground.network(:wheelchair)
-  prove every area: Area {
-    has_route(network, area, open) == has_route(network, area, all)
-  } by {
-    prove has_route(network, area, few) == has_route(network, area, many)
-  }
-
-  prove every area: Area {
-    has_one_near(network, area, open) == has_one_near(network, area, all)
-  } by {
-    prove has_one_near(network, area, few) == has_one_near(network, area, many)
-  }
-
-  // People are as well off for the same reason that areas are.
-  prove every place in facts.seekers {
-    has_route_from(network, place, open) == has_route_from(network, place, all)
-  } by {
-    prove has_route_from(network, place, few) == has_route_from(network, place, many)
-  }
-}
-
-// Whether the unit could close, if these were all that people had.
-pub fn Facts.can_spare_among(self, unit: Unit, units: [Unit]) -> Bool {
-  claim result == @serve_alike(without(units, unit), units)
-
-  can_be_spared(@ground.network(:wheelchair), unit, units) and @people_relying_on(unit, units) == 0
-}
-
-fn Facts.people_relying_on(self, unit: Unit, units: [Unit]) -> Int {
-  @seekers.count(place => is_last_from(@ground.network(:wheelchair), place, unit, units))
-}
-
-pub fn Facts.relying_on(self, unit: Unit) -> Reliance? {
-  claim (result is none) == @can_spare(unit)
-
-  areas = relying_on(@ground.network(:wheelchair), unit, @working)
-  if not areas.is_empty() { return :areas(areas) }
-  people = @people_relying_on(unit, @working)
-  if people > 0 { :people(people) } else { none }
-}
-
-pub fn Facts.can_drive(self, from: Place, unit: Unit) -> Bool {
-  @ground.network(:truck).distance(from, unit.place) is not none
-}
 
 // A unit's users are its own area, and any other that has no nearer unit, if they can reach it.
 fn uses(network: Network, area: Area, unit: Unit, others: [Unit]) -> Bool {
@@ -161,28 +51,28 @@ pub fn fallback(network: Network, unit: Unit, working: [Unit]) -> Int? {
 
 pub data Call { unit: Unit, percent: Int, fallback: Int? }
 
-pub fn Facts.call_for(self, unit: Unit) -> Call {
-  claim result.unit == unit and result.percent == @percent(unit)
-  claim result.fallback == fallback(@ground.network(:wheelchair), unit, @working)
+pub fn call_for(facts: Facts, unit: Unit) -> Call {
+  claim result.unit == unit and result.percent == facts.percent(unit)
+  claim result.fallback == fallback(facts.ground.network(:wheelchair), unit, facts.working)
 
   Call {
     unit,
-    percent: @percent(unit),
-    fallback: fallback(@ground.network(:wheelchair), unit, @working),
+    percent: facts.percent(unit),
+    fallback: fallback(facts.ground.network(:wheelchair), unit, facts.working),
   }
 }
 
 pub type Standing = scheduled | held | unreachable | not_due
 
-pub fn Facts.standing(self, unit: Unit, truck_at: Place) -> Standing {
-  claim (result == :not_due) == (@percent(unit) < 60)
-  claim (result == :held) == (@percent(unit) >= 60 and not @can_spare(unit))
+pub fn standing(facts: Facts, unit: Unit, truck_at: Place) -> Standing {
+  claim (result == :not_due) == (facts.percent(unit) < 60)
+  claim (result == :held) == (facts.percent(unit) >= 60 and not facts.can_spare(unit))
   claim (result == :scheduled)
-    == (@percent(unit) >= 60 and @can_spare(unit) and @can_drive(truck_at, unit))
+    == (facts.percent(unit) >= 60 and facts.can_spare(unit) and facts.can_drive(truck_at, unit))
 
-  if @percent(unit) < due_percent { return :not_due }
-  if not @can_spare(unit) { return :held }
-  if @can_drive(truck_at, unit) { :scheduled } else { :unreachable }
+  if facts.percent(unit) < due_percent { return :not_due }
+  if not facts.can_spare(unit) { return :held }
+  if facts.can_drive(truck_at, unit) { :scheduled } else { :unreachable }
 }
 
 spec fn is_in_order(first: Call, second: Call) -> Bool {
@@ -193,7 +83,7 @@ spec fn is_in_order(first: Call, second: Call) -> Bool {
 // No visit on the schedule would take away an area's last unit, or its last within 150 m.
 pub proof fn scheduled_visits_leave_a_toilet(facts: Facts, truck_at: Place, area: Area) {
   spec network = facts.ground.network(:wheelchair)
-  claim every call in facts.schedule(truck_at) {
+  claim every call in schedule(facts, truck_at) {
     spec rest = without(facts.working, call.unit)
     (if has_route(network, area, facts.working) { has_route(network, area, rest) })
       and (if has_one_near(network, area, facts.working) { has_one_near(network, area, rest) })
@@ -202,13 +92,13 @@ pub proof fn scheduled_visits_leave_a_toilet(facts: Facts, truck_at: Place, area
 
 // The routine visits. The unit whose users would have furthest to go is first, and the fuller tank
 // breaks a tie.
-pub fn Facts.schedule(self, truck_at: Place) -> List<Call> {
-  claim every call in result { call == @call_for(call.unit) }
+pub fn schedule(facts: Facts, truck_at: Place) -> List<Call> {
+  claim every call in result { call == call_for(facts, call.unit) }
   claim every unit: Unit {
     result.any(call => call.unit == unit)
-      == (@percent(unit) >= 60
-        and @can_spare(unit)
-        and @ground.network(:truck).distance(truck_at, unit.place) is not none)
+      == (facts.percent(unit) >= 60
+        and facts.can_spare(unit)
+        and facts.ground.network(:truck).distance(truck_at, unit.place) is not none)
   }
 
   claim every unit: Unit { result.count(call => call.unit == unit) <= 1 }
@@ -219,10 +109,10 @@ pub fn Facts.schedule(self, truck_at: Place) -> List<Call> {
   for at, unit in Unit.all {
     invariant every other: Unit {
       calls.any(call => call.unit == other)
-        == (Int(other) < at and @standing(other, truck_at) == :scheduled)
+        == (Int(other) < at and standing(facts, other, truck_at) == :scheduled)
     }
 
-    if @standing(unit, truck_at) == :scheduled { calls.push(@call_for(unit)) }
+    if standing(facts, unit, truck_at) == :scheduled { calls.push(call_for(facts, unit)) }
   }
 
   ordered =
@@ -230,7 +120,7 @@ pub fn Facts.schedule(self, truck_at: Place) -> List<Call> {
 
   // Sorting neither adds a call nor drops one.
   prove every unit: Unit {
-    ordered.any(call => call.unit == unit) == (@standing(unit, truck_at) == :scheduled)
+    ordered.any(call => call.unit == unit) == (standing(facts, unit, truck_at) == :scheduled)
   }
 
   ordered

@@ -1,4 +1,6 @@
-import ./ground { soaked }
+import ./facts { Reliance }
+import ./gauge { Gauge }
+import ./ground { Ground, soaked }
 
 // Facts in which the units that are listed are this full, and the rest are empty.
 pub fn facts_with(take ground: Ground, percents: [(Unit, Int)]) -> Facts {
@@ -12,7 +14,7 @@ pub fn facts_with(take ground: Ground, percents: [(Unit, Int)]) -> Facts {
 }
 
 fn order(facts: Facts) -> List<(Unit, Int?)> {
-  facts.schedule(:yard).map(call => (call.unit, call.fallback))
+  schedule(facts, :yard).map(call => (call.unit, call.fallback))
 }
 
 test "the longest fallback goes first, even ahead of a fuller tank" {
@@ -33,8 +35,8 @@ test "an area's last unit is held, and the full ones that would relieve it are s
     (:stage_left, 100),
     (:market, 90),
   ])
-  expect facts.standing(:market, :yard) == :held
-  expect facts.schedule(:yard).map(call => call.unit) == [Unit.stage_left, :welfare, :kitchens]
+  expect standing(facts, :market, :yard) == :held
+  expect schedule(facts, :yard).map(call => call.unit) == [Unit.stage_left, :welfare, :kitchens]
 }
 
 test "a full unit whose users have nowhere to go comes before all others" {
@@ -46,17 +48,17 @@ test "a full unit whose users have nowhere to go comes before all others" {
 
 test "a unit that the truck can't get to isn't scheduled" {
   facts = facts_with(soaked(300), [(Unit.glade, 80)])
-  expect facts.standing(:glade, :yard) == :unreachable and order(facts).is_empty()
-  expect facts.call_for(:glade).fallback == 0
+  expect standing(facts, :glade, :yard) == :unreachable and order(facts).is_empty()
+  expect call_for(facts, :glade).fallback == 0
 }
 
 test "a unit is held for those who can reach no other, however far off the other would be" {
   var facts = facts_with(soaked(200), [(Unit.glade, 80), (:camp_north, 100)])
   facts.seekers = [Place.glade, :camp_north, :camp_north, :woodland, :market]
   facts.ground.lay_mats(:brook_side)
-  expect facts.standing(:glade, :glade) == :held and facts.relying_on(:glade) == Reliance.people(3)
+  expect standing(facts, :glade, :glade) == :held and facts.relying_on(:glade) == Reliance.people(3)
 
   // From the Glade to the Cider Bar is 175 m.
   facts.ground.lay_mats(:badger_ride)
-  expect facts.standing(:glade, :glade) == :scheduled and facts.relying_on(:glade) is none
+  expect standing(facts, :glade, :glade) == :scheduled and facts.relying_on(:glade) is none
 }

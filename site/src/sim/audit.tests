@@ -2,8 +2,8 @@
 // glance.tests.
 import random { Rng }
 import ../rules/dispatch { Reason, Visit }
+import ../rules/facts { Reliance }
 import ../rules/site { Area, Place, Unit }
-import ../rules/schedule { Reliance }
 import ./clock { closing_time }
 import ./diary { Event }
 import ./festival { Festival }

@@ -2,8 +2,8 @@
 import ../rules/cleaning { Clean }
 import ../rules/cover { Cover }
 import ../rules/dispatch { Dispatch, Visit }
+import ../rules/facts { Reliance }
 import ../rules/site { Area, Place, Unit }
-import ../rules/schedule { Reliance }
 import ./visitors { Visitors }
 
 pub type Event =

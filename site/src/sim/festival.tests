@@ -1,7 +1,8 @@
 // How the parts of a day fit together. Orders, cleans, meddling and the audit have their own files.
+import ../rules/facts { Reliance }
 import ../rules/gauge { Level }
 import ../rules/ground { dry_network, soaked }
-import ../rules/schedule { Reliance }
+import ../rules/schedule { standing }
 import ./clock { at }
 import ./diary { Event }
 import ./review { tally }
@@ -52,11 +53,11 @@ fn cut_off_at_the_glade(stays: [Int]) -> Festival {
 test "a unit is held for its last person until they've gone in, and is shut when they come out" {
   var festival = cut_off_at_the_glade([10, 20])
   festival.run_until(9)
-  expect festival.dispatch.facts.standing(:glade, :yard) == :held
+  expect standing(festival.dispatch.facts, :glade, :yard) == :held
     and festival.dispatch.visit is none
   expect festival.dispatch.facts.relying_on(:glade) == Reliance.people(1)
   festival.tick()
-  expect festival.dispatch.facts.standing(:glade, :yard) == :scheduled
+  expect standing(festival.dispatch.facts, :glade, :yard) == :scheduled
   festival.run_until(29)
   expect festival.truck.activity(festival.dispatch) == :at_the_door(:glade)
   festival.tick()

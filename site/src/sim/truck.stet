@@ -1,6 +1,7 @@
 // The pump truck, which carries out the visits that it's given, and unloads at the yard.
 import ../rules/dispatch { Dispatch }
 import ../rules/gauge { tank_size }
+import ../rules/schedule { schedule }
 import ../rules/site { Place, Unit }
 import ../rules/traveller { Traveller }
 import ./tanks { Tanks }
@@ -115,7 +116,7 @@ pub fn Truck.work(edit self, edit dispatch: Dispatch, edit tanks: Tanks, visitor
 
   // An idle truck takes the first call that it can get to from where it stands.
   claim if old @activity(dispatch) == :idle {
-    dispatch.visit?.unit == old dispatch.facts.schedule(@traveller.place).first()?.unit
+    dispatch.visit?.unit == old schedule(dispatch.facts, @traveller.place).first()?.unit
   }
 
   // The truck keeps to a visit until the tank is empty, unless mud closes its way.

@@ -1,8 +1,8 @@
 // The truck, and every unit in the order that the truck will get to it.
 import icons { Icon }
 import ../rules/gauge { percent_of_tank }
+import ../rules/schedule { Standing, call_for, due_percent, schedule, standing }
 import ../rules/site { Unit }
-import ../rules/schedule { Standing, due_percent }
 import ../sim/clock { time_text }
 import ../sim/truck { truck_size }
 import ../state
@@ -15,10 +15,10 @@ live facts = state.festival.dispatch.facts
 live visited = state.festival.dispatch.visit?.unit
 live truck_at = state.festival.truck.place()
 
-live up_next = @facts.schedule(@truck_at).map(call => call.unit).filter(unit => @visited != unit)
+live up_next = schedule(@facts, @truck_at).map(call => call.unit).filter(unit => @visited != unit)
 
-fn units_that_are(standing: Standing) -> List<Unit> {
-  Unit.all.filter(unit => @visited != unit and @facts.standing(unit, @truck_at) == standing)
+fn units_that_are(wanted: Standing) -> List<Unit> {
+  Unit.all.filter(unit => @visited != unit and standing(@facts, unit, @truck_at) == wanted)
 }
 
 pub view ServicePanel() {
@@ -156,7 +156,7 @@ view Stake(unit: Unit) {
   if @facts.relying_on(unit) is some(relying) {
     "Last in reach of {reliance_text(relying)}"
   } else {
-    match @facts.call_for(unit).fallback {
+    match call_for(@facts, unit).fallback {
       none => "Its users have no other toilet"
       some(0) => "{unit.area.label} can't reach it"
       some(metres) => {

@@ -1,9 +1,9 @@
 // Wording that the map and the panels share.
 import ../rules/cover { Nearest }
 import ../rules/dispatch { Dispatch }
+import ../rules/facts { Reliance }
 import ../rules/ground { Ground }
 import ../rules/site { Path, Unit }
-import ../rules/schedule { Reliance }
 import ../sim/trip { Stage }
 import ../sim/truck { Activity }
 

@@ -1,0 +1,112 @@
+// What the console knows of the site, and so whether a unit can be spared.
+import ./cover {
+  can_be_spared, has_one_near, has_route, has_route_from, is_last_from, relying_on, without,
+}
+import ./gauge { Gauge }
+import ./ground { Ground }
+import ./site { Area, Place, Unit }
+
+// The tanks' true levels aren't here, so no rule can peek at them. A unit is working unless it has
+// been reported full. `seekers` has the place of each person who's looking for a toilet.
+pub data Facts {
+  ground: Ground,
+  gauges: [Gauge; Unit.all.size],
+  working: List<Unit>,
+  seekers: List<Place> = [],
+}
+
+// Who a unit is the last in reach of. People are only counted where no area relies on it.
+pub type Reliance = areas(List<Area>) | people(Int)
+
+pub fn Facts.percent(self, unit: Unit) -> Int {
+  claim result * 1500 <= @gauges[Int(unit)].estimate() < (result + 1) * 1500
+
+  @gauges[Int(unit)].percent()
+}
+
+pub fn Facts.can_spare(self, unit: Unit) -> Bool {
+  spec network = @ground.network(:wheelchair)
+  spec rest = without(@working, unit)
+  spec keeps_areas = every area: Area {
+    has_route(network, area, rest) == has_route(network, area, @working)
+      and has_one_near(network, area, rest) == has_one_near(network, area, @working)
+  }
+
+  spec keeps_people = every place in @seekers {
+    has_route_from(network, place, rest) == has_route_from(network, place, @working)
+  }
+
+  claim result == (keeps_areas and keeps_people)
+  claim if not @working.has(unit) { result }
+
+  @can_spare_among(unit, @working)
+}
+
+// Whether every area, and everyone who's looking for a toilet, is as well off with either list.
+pub spec fn Facts.serve_alike(self, these: [Unit], others: [Unit]) -> Bool {
+  network = @ground.network(:wheelchair)
+  keeps_areas = every area: Area {
+    has_route(network, area, these) == has_route(network, area, others)
+      and has_one_near(network, area, these) == has_one_near(network, area, others)
+  }
+
+  keeps_people = every place in @seekers {
+    has_route_from(network, place, these) == has_route_from(network, place, others)
+  }
+
+  keeps_areas and keeps_people
+}
+
+// If some units serve as well as more do, they still do when any of the rest are opened, and when
+// both lists gain a unit.
+pub proof fn stay_alike(facts: Facts, few: [Unit], many: [Unit], open: [Unit], all: [Unit]) {
+  require facts.serve_alike(few, many)
+  require every unit in few { open.has(unit) }
+  require every unit in open { all.has(unit) }
+  require every unit in all { many.has(unit) or open.has(unit) }
+  claim facts.serve_alike(open, all)
+
+  spec network = facts.ground.network(:wheelchair)
+  prove every area: Area {
+    has_route(network, area, open) == has_route(network, area, all)
+  } by {
+    prove has_route(network, area, few) == has_route(network, area, many)
+  }
+
+  prove every area: Area {
+    has_one_near(network, area, open) == has_one_near(network, area, all)
+  } by {
+    prove has_one_near(network, area, few) == has_one_near(network, area, many)
+  }
+
+  // People are as well off for the same reason that areas are.
+  prove every place in facts.seekers {
+    has_route_from(network, place, open) == has_route_from(network, place, all)
+  } by {
+    prove has_route_from(network, place, few) == has_route_from(network, place, many)
+  }
+}
+
+// Whether the unit could close, if these were all that people had.
+pub fn Facts.can_spare_among(self, unit: Unit, units: [Unit]) -> Bool {
+  claim result == @serve_alike(without(units, unit), units)
+
+  can_be_spared(@ground.network(:wheelchair), unit, units) and @people_relying_on(unit, units) == 0
+}
+
+fn Facts.people_relying_on(self, unit: Unit, units: [Unit]) -> Int {
+  @seekers.count(place => is_last_from(@ground.network(:wheelchair), place, unit, units))
+}
+
+pub fn Facts.relying_on(self, unit: Unit) -> Reliance? {
+  claim (result is none) == @can_spare(unit)
+
+  areas = relying_on(@ground.network(:wheelchair), unit, @working)
+  if not areas.is_empty() { return :areas(areas) }
+  people = @people_relying_on(unit, @working)
+  if people > 0 { :people(people) } else { none }
+}
+
+pub fn Facts.can_drive(self, from: Place, unit: Unit) -> Bool {
+  @ground.network(:truck).distance(from, unit.place) is not none
+}
