@@ -76,7 +76,7 @@ test "mats that lead past the truck to another unit don't stop its pumping" {
   expect mats_for_area(dispatch, :woodland)
     == past_the_truck[..if reason == :emergency { 2 } else { 1 }]
   dispatch.lay_mats(past_the_truck)
-  expect dispatch.facts.can_spare(:glade) and dispatch.is_pumping(:glade)
+  expect dispatch.facts.everyone_can_spare(:glade) and dispatch.is_pumping(:glade)
 }
 
 type DeepMud = Int where 70 <= it <= 200

@@ -16,18 +16,13 @@ pub fn left_open(units: [Unit], cleans: [Clean]) -> List<Unit> {
   units.filter(unit => not cleans.any(clean => clean.unit == unit))
 }
 
-// Whether an area or a person would be worse off if this one of the open units were shut.
-pub spec fn is_needed(unit: Unit, facts: Facts, open: [Unit]) -> Bool {
-  not facts.serve_alike(without(open, unit), open)
-}
-
 // `units` are those that would be open with no cleaning. Two units that could each be spared may
 // not both be, and then the earlier clean goes on.
 pub fn allowed(cleans: [Clean], facts: Facts, units: [Unit]) -> List<Clean> {
   claim result.size <= cleans.size and every clean in result { cleans.has(clean) }
   claim facts.serve_alike(left_open(units, result), units)
   claim every clean in cleans {
-    result.has(clean) or is_needed(clean.unit, facts, left_open(units, result))
+    result.has(clean) or facts.anyone_needs(clean.unit, left_open(units, result))
   }
 
   var kept = List<Clean>()
@@ -35,11 +30,11 @@ pub fn allowed(cleans: [Clean], facts: Facts, units: [Unit]) -> List<Clean> {
     invariant kept.size <= at and every earlier in kept { cleans.has(earlier) }
     invariant facts.serve_alike(left_open(units, kept), units)
     invariant every earlier in cleans[..at] {
-      kept.has(earlier) or is_needed(earlier.unit, facts, left_open(units, kept))
+      kept.has(earlier) or facts.anyone_needs(earlier.unit, left_open(units, kept))
     }
 
     open = left_open(units, kept)
-    if not facts.can_spare_among(clean.unit, open) { continue }
+    if not facts.everyone_can_spare_among(clean.unit, open) { continue }
     kept.push(clean)
     proof shutting_a_spare_unit(facts, clean.unit, units, open, left_open(units, kept))
   }
@@ -55,19 +50,19 @@ pub proof fn shutting_a_spare_unit(
   open: [Unit],
   rest: [Unit],
 ) {
-  require facts.serve_alike(open, units) and not is_needed(unit, facts, open)
+  require facts.serve_alike(open, units) and not facts.anyone_needs(unit, open)
   require every other: Unit { rest.has(other) == (open.has(other) and other != unit) }
   require every other in open { units.has(other) }
   claim facts.serve_alike(rest, units)
   claim every other: Unit {
-    if is_needed(other, facts, open) { is_needed(other, facts, rest) }
+    if facts.anyone_needs(other, open) { facts.anyone_needs(other, rest) }
   }
 
   stay_alike(facts, without(open, unit), units, rest, units)
   prove every other: Unit {
-    if is_needed(other, facts, open) { is_needed(other, facts, rest) }
+    if facts.anyone_needs(other, open) { facts.anyone_needs(other, rest) }
   } by {
-    if other != unit and not is_needed(other, facts, rest) {
+    if other != unit and not facts.anyone_needs(other, rest) {
       stay_alike(facts, without(rest, other), rest, without(open, other), open)
     }
   }

@@ -61,7 +61,7 @@ pub fn without(units: [Unit], closed: Unit) -> List<Unit> {
 
 // The areas for which this is the last unit within easy reach, or the last that can be reached at
 // all.
-pub fn relying_on(network: Network, unit: Unit, open: [Unit]) -> List<Area> {
+pub fn areas_relying_on(network: Network, unit: Unit, open: [Unit]) -> List<Area> {
   claim every area: Area { result.has(area) == relies_on(network, area, unit, open) }
 
   Area.all.filter(area => relies_on(network, area, unit, open))
@@ -87,23 +87,23 @@ pub fn is_last_from(network: Network, place: Place, unit: Unit, open: [Unit]) ->
 }
 
 // Whether the unit can close and leave every area with the cover that it had.
-pub fn can_be_spared(network: Network, unit: Unit, open: [Unit]) -> Bool {
+pub fn areas_can_spare(network: Network, unit: Unit, open: [Unit]) -> Bool {
   claim result == every area: Area {
     cover(network, area, without(open, unit)) == cover(network, area, open)
   }
 
-  relying_on(network, unit, open).is_empty()
+  areas_relying_on(network, unit, open).is_empty()
 }
 
-// Opening more units never stops one from being spared.
-pub proof fn stays_spare(network: Network, unit: Unit, fewer: [Unit], more: [Unit]) {
-  require can_be_spared(network, unit, fewer)
+// Opening more units never stops the areas from sparing one.
+pub proof fn areas_can_still_spare(network: Network, unit: Unit, fewer: [Unit], more: [Unit]) {
+  require areas_can_spare(network, unit, fewer)
   require every other: Unit {
     if fewer.has(other) { more.has(other) }
   }
 
   require more.has(unit) == fewer.has(unit)
-  claim can_be_spared(network, unit, more)
+  claim areas_can_spare(network, unit, more)
 
   prove every area: Area {
     cover(network, area, without(more, unit)) == cover(network, area, more)

@@ -4,7 +4,7 @@ import ./site { Path }
 test "on a dry day, every unit can be spared" {
   network = dry_network()
   for area in Area.all { expect cover(network, area, Unit.all) == :near }
-  for unit in Unit.all { expect can_be_spared(network, unit, Unit.all) }
+  for unit in Unit.all { expect areas_can_spare(network, unit, Unit.all) }
 }
 
 test "the nearest unit is the nearest without steps" {
@@ -25,14 +25,14 @@ test "a unit that's over 150 m away isn't within easy reach" {
 
 test "an area relies on its last unit within easy reach, even if that stands in another area" {
   open = without(Unit.all, :hilltop)
-  expect relying_on(dry_network(), :stage_right, open) == [Area.big_top]
+  expect areas_relying_on(dry_network(), :stage_right, open) == [Area.big_top]
 }
 
 test "an area relies on its last unit of all, however far off that is" {
-  expect relying_on(dry_network(), :market, [Unit.market]) == Area.all
+  expect areas_relying_on(dry_network(), :market, [Unit.market]) == Area.all
 }
 
 test "a unit that's closed already can be spared, as can one that nobody can reach" {
-  expect can_be_spared(dry_network(), :glade, [Unit.market])
-  expect can_be_spared(Network([]), :market, [Unit.market])
+  expect areas_can_spare(dry_network(), :glade, [Unit.market])
+  expect areas_can_spare(Network([]), :market, [Unit.market])
 }

@@ -1,9 +1,10 @@
 // The console's picture of the site, the visit that the truck has been given, and the cleans that
 // are under way. Every change to them goes through this file, so the claims on Dispatch hold at
 // every moment of the day.
-import ./cleaning { Clean, allowed, is_needed, left_open, shutting_a_spare_unit }
+import ./cleaning { Clean, allowed, left_open, shutting_a_spare_unit }
 import ./cover {
-  Cover, Nearest, cover, has_one_near, has_route, has_route_from, nearest, stays_spare, without,
+  Cover, Nearest, areas_can_still_spare, cover, has_one_near, has_route, has_route_from, nearest,
+  without,
 }
 import ./facts { Facts, stay_alike }
 import ./gauge { Gauge, Level, tank_size }
@@ -22,7 +23,9 @@ pub type Dispatch {
   pub readonly visit: Visit? = none,
   pub readonly cleans: List<Clean> = [],
 }
-  claim if @visit is some(visit) { visit.reason == :emergency or @facts.can_spare(visit.unit) }
+  claim if @visit is some(visit) {
+    visit.reason == :emergency or @facts.everyone_can_spare(visit.unit)
+  }
   // Nobody is worse off for all the cleans together, given the unit that's being pumped.
   claim @facts.serve_alike(
     left_open(unpumped(@facts.working, @visit), @cleans),
@@ -41,7 +44,7 @@ pub type Dispatch {
   }
   claim every method except [finish_cleans, stop_cleans] {
     every clean in old @cleans {
-      @cleans.has(clean) or is_needed(clean.unit, @facts, @open_units())
+      @cleans.has(clean) or @facts.anyone_needs(clean.unit, @open_units())
     }
   }
   // Only an order can start an emergency, or move one to another unit.
@@ -209,7 +212,7 @@ pub proof fn a_clean_strands_nobody(dispatch: Dispatch, unit: Unit, area: Area, 
 // can no longer be spared, and otherwise left alone.
 pub spec fn is_kept_if_allowed(before: Visit?, after: Visit?, facts: Facts) -> Bool {
   given = before else return after is none
-  if given.reason == :emergency or facts.can_spare(given.unit) {
+  if given.reason == :emergency or facts.everyone_can_spare(given.unit) {
     after == before
   } else {
     after is none
@@ -219,7 +222,9 @@ pub spec fn is_kept_if_allowed(before: Visit?, after: Visit?, facts: Facts) -> B
 // A routine visit is called off the moment that its unit can't be spared, even in mid-pump. So is
 // a clean, which is judged second, since a visit that's called off may open a unit.
 fn reconsider(edit visit: Visit?, edit cleans: List<Clean>, facts: Facts) {
-  if visit is some(given) and given.reason == :routine and not facts.can_spare(given.unit) {
+  if visit is some(given)
+      and given.reason == :routine
+      and not facts.everyone_can_spare(given.unit) {
     visit = none
   }
 
@@ -308,7 +313,8 @@ pub fn Dispatch.take_next_call(edit self, truck_at: Place) {
 // one that can't be spared.
 pub fn Dispatch.redirect(edit self, unit: Unit, reason: Reason) -> Bool {
   claim result
-    == (not old @is_cleaning(unit) and (reason == :emergency or old @facts.can_spare(unit)))
+    == (not old @is_cleaning(unit)
+      and (reason == :emergency or old @facts.everyone_can_spare(unit)))
   claim if result {
     @visit == Visit { unit, reason, is_pumping: old @is_pumping(unit) }
   } else {
@@ -316,7 +322,7 @@ pub fn Dispatch.redirect(edit self, unit: Unit, reason: Reason) -> Bool {
   }
 
   if @is_cleaning(unit) { return false }
-  if reason == :routine and not @facts.can_spare(unit) { return false }
+  if reason == :routine and not @facts.everyone_can_spare(unit) { return false }
   if @is_pumping(unit) {
     @visit = Visit { unit, reason, is_pumping: true }
     return true
@@ -325,7 +331,7 @@ pub fn Dispatch.redirect(edit self, unit: Unit, reason: Reason) -> Bool {
   spec before = @facts.working
   @end_visit()
   if reason == :routine {
-    proof stays_spare(@facts.ground.network(:wheelchair), unit, before, @facts.working)
+    proof areas_can_still_spare(@facts.ground.network(:wheelchair), unit, before, @facts.working)
 
     // Nor does it stop anyone from doing without the unit.
     spec network = @facts.ground.network(:wheelchair)
@@ -380,14 +386,14 @@ pub fn Dispatch.start_clean(edit self, unit: Unit, until: Int) {
   proved require @visit is none
     and @facts.working.has(unit)
     and @facts.gauges[Int(unit)].is_at_zero()
-  claim if is_needed(unit, @facts, old @open_units()) {
+  claim if @facts.anyone_needs(unit, old @open_units()) {
     identical(self, old self)
   } else {
     @cleans == old @cleans + [Clean { unit, until }]
   }
 
   open = @open_units()
-  if not @facts.can_spare_among(unit, open) { return }
+  if not @facts.everyone_can_spare_among(unit, open) { return }
   @cleans.push(Clean { unit, until })
 
   spec units = unpumped(@facts.working, @visit)

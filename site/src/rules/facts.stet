@@ -1,6 +1,8 @@
-// What the console knows of the site, and so whether a unit can be spared.
+// What the console knows of the site, and so whether a unit can be spared. A name that starts with
+// `areas` counts only areas, and one with `people` only those who are looking for a toilet.
+// `everyone` and `anyone` count both.
 import ./cover {
-  can_be_spared, has_one_near, has_route, has_route_from, is_last_from, relying_on, without,
+  areas_can_spare, areas_relying_on, has_one_near, has_route, has_route_from, is_last_from, without,
 }
 import ./gauge { Gauge }
 import ./ground { Ground }
@@ -24,7 +26,12 @@ pub fn Facts.percent(self, unit: Unit) -> Int {
   @gauges[Int(unit)].percent()
 }
 
-pub fn Facts.can_spare(self, unit: Unit) -> Bool {
+pub fn Facts.can_drive(self, from: Place, unit: Unit) -> Bool {
+  @ground.network(:truck).distance(from, unit.place) is not none
+}
+
+// Whether a routine visit may shut the unit, which is judged among all the working units.
+pub fn Facts.everyone_can_spare(self, unit: Unit) -> Bool {
   spec network = @ground.network(:wheelchair)
   spec rest = without(@working, unit)
   spec keeps_areas = every area: Area {
@@ -39,7 +46,28 @@ pub fn Facts.can_spare(self, unit: Unit) -> Bool {
   claim result == (keeps_areas and keeps_people)
   claim if not @working.has(unit) { result }
 
-  @can_spare_among(unit, @working)
+  @everyone_can_spare_among(unit, @working)
+}
+
+// Whether the unit could close, if these were all that people had.
+pub fn Facts.everyone_can_spare_among(self, unit: Unit, units: [Unit]) -> Bool {
+  claim result == @serve_alike(without(units, unit), units)
+
+  areas_can_spare(@ground.network(:wheelchair), unit, units)
+    and @people_relying_on(unit, units) == 0
+}
+
+fn Facts.people_relying_on(self, unit: Unit, units: [Unit]) -> Int {
+  @seekers.count(place => is_last_from(@ground.network(:wheelchair), place, unit, units))
+}
+
+pub fn Facts.anyone_relying_on(self, unit: Unit) -> Reliance? {
+  claim (result is none) == @everyone_can_spare(unit)
+
+  areas = areas_relying_on(@ground.network(:wheelchair), unit, @working)
+  if not areas.is_empty() { return :areas(areas) }
+  people = @people_relying_on(unit, @working)
+  if people > 0 { :people(people) } else { none }
 }
 
 // Whether every area, and everyone who's looking for a toilet, is as well off with either list.
@@ -55,6 +83,11 @@ pub spec fn Facts.serve_alike(self, these: [Unit], others: [Unit]) -> Bool {
   }
 
   keeps_areas and keeps_people
+}
+
+// Whether an area or a person would be worse off if this one of the open units were shut.
+pub spec fn Facts.anyone_needs(self, unit: Unit, open: [Unit]) -> Bool {
+  not @serve_alike(without(open, unit), open)
 }
 
 // If some units serve as well as more do, they still do when any of the rest are opened, and when
@@ -85,28 +118,4 @@ pub proof fn stay_alike(facts: Facts, few: [Unit], many: [Unit], open: [Unit], a
   } by {
     prove has_route_from(network, place, few) == has_route_from(network, place, many)
   }
-}
-
-// Whether the unit could close, if these were all that people had.
-pub fn Facts.can_spare_among(self, unit: Unit, units: [Unit]) -> Bool {
-  claim result == @serve_alike(without(units, unit), units)
-
-  can_be_spared(@ground.network(:wheelchair), unit, units) and @people_relying_on(unit, units) == 0
-}
-
-fn Facts.people_relying_on(self, unit: Unit, units: [Unit]) -> Int {
-  @seekers.count(place => is_last_from(@ground.network(:wheelchair), place, unit, units))
-}
-
-pub fn Facts.relying_on(self, unit: Unit) -> Reliance? {
-  claim (result is none) == @can_spare(unit)
-
-  areas = relying_on(@ground.network(:wheelchair), unit, @working)
-  if not areas.is_empty() { return :areas(areas) }
-  people = @people_relying_on(unit, @working)
-  if people > 0 { :people(people) } else { none }
-}
-
-pub fn Facts.can_drive(self, from: Place, unit: Unit) -> Bool {
-  @ground.network(:truck).distance(from, unit.place) is not none
 }

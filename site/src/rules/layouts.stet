@@ -1,6 +1,6 @@
 // Finding the plan, which is the best layout of mats for the whole site. There are only about a
 // thousand layouts, so each one is tried.
-import ./cover { can_be_spared, cover, distance, has_route_from }
+import ./cover { areas_can_spare, cover, distance, has_route_from }
 import ./facts { Facts }
 import ./ground { Ground, Layout, a_layout_is_its_paths, stock_of_mats, takes_mats }
 import ./routes { Network, distances_agree, length }
@@ -55,7 +55,7 @@ pub fn Situation.faults(self, layout: Layout) -> Faults {
     units_left_to_fill: Unit.all.count(
       unit => @facts.percent(unit) >= due_percent
         and (driving.distance(@truck_at, unit.place) is none
-          or not can_be_spared(soon, unit, working))
+          or not areas_can_spare(soon, unit, working))
     ),
     crowd_with_no_spare: @crowd_where(
       area => working.count(unit => distance(soon, area, unit) is not none) < 2

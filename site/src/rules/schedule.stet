@@ -66,12 +66,14 @@ pub type Standing = scheduled | held | unreachable | not_due
 
 pub fn standing(facts: Facts, unit: Unit, truck_at: Place) -> Standing {
   claim (result == :not_due) == (facts.percent(unit) < 60)
-  claim (result == :held) == (facts.percent(unit) >= 60 and not facts.can_spare(unit))
+  claim (result == :held) == (facts.percent(unit) >= 60 and not facts.everyone_can_spare(unit))
   claim (result == :scheduled)
-    == (facts.percent(unit) >= 60 and facts.can_spare(unit) and facts.can_drive(truck_at, unit))
+    == (facts.percent(unit) >= 60
+      and facts.everyone_can_spare(unit)
+      and facts.can_drive(truck_at, unit))
 
   if facts.percent(unit) < due_percent { return :not_due }
-  if not facts.can_spare(unit) { return :held }
+  if not facts.everyone_can_spare(unit) { return :held }
   if facts.can_drive(truck_at, unit) { :scheduled } else { :unreachable }
 }
 
@@ -97,7 +99,7 @@ pub fn schedule(facts: Facts, truck_at: Place) -> List<Call> {
   claim every unit: Unit {
     result.any(call => call.unit == unit)
       == (facts.percent(unit) >= 60
-        and facts.can_spare(unit)
+        and facts.everyone_can_spare(unit)
         and facts.ground.network(:truck).distance(truck_at, unit.place) is not none)
   }
 

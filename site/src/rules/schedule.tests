@@ -56,9 +56,10 @@ test "a unit is held for those who can reach no other, however far off the other
   var facts = facts_with(soaked(200), [(Unit.glade, 80), (:camp_north, 100)])
   facts.seekers = [Place.glade, :camp_north, :camp_north, :woodland, :market]
   facts.ground.lay_mats(:brook_side)
-  expect standing(facts, :glade, :glade) == :held and facts.relying_on(:glade) == Reliance.people(3)
+  expect standing(facts, :glade, :glade) == :held
+    and facts.anyone_relying_on(:glade) == Reliance.people(3)
 
   // From the Glade to the Cider Bar is 175 m.
   facts.ground.lay_mats(:badger_ride)
-  expect standing(facts, :glade, :glade) == :scheduled and facts.relying_on(:glade) is none
+  expect standing(facts, :glade, :glade) == :scheduled and facts.anyone_relying_on(:glade) is none
 }

@@ -86,10 +86,10 @@ fn Audit.check_people(edit self, now: Glance) {
   for unit in Unit.all {
     people = relying[Int(unit)]
     if people > 0 and now.visit?.unit == unit { expect @emergency == unit }
-    if facts.relying_on(unit) is some(:areas(_)) { continue }
-    expect facts.can_spare(unit) == (people == 0)
+    if facts.anyone_relying_on(unit) is some(:areas(_)) { continue }
+    expect facts.everyone_can_spare(unit) == (people == 0)
     if people == 0 { continue }
-    expect facts.relying_on(unit) == Reliance.people(people)
+    expect facts.anyone_relying_on(unit) == Reliance.people(people)
     if facts.percent(unit) >= 60 { @met.add(:held_for_people) }
   }
 }
@@ -219,7 +219,7 @@ fn Audit.give_random_order(edit self, edit rng: Rng) {
 // routine or an emergency.
 fn Audit.give_hard_order(edit self, edit rng: Rng) {
   dispatch = @festival.dispatch
-  last_units = Unit.all.filter(unit => not dispatch.facts.can_spare(unit))
+  last_units = Unit.all.filter(unit => not dispatch.facts.everyone_can_spare(unit))
   unit = match rng.below(60) {
     0 if not last_units.is_empty() => last_units[rng.below(last_units.size)]
     1 => dispatch.visit?.unit else return

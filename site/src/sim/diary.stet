@@ -164,7 +164,7 @@ fn ending_of(
   }
 
   if is_called_away { return none }
-  if visit.reason == :routine and dispatch.facts.relying_on(visit.unit) is some(relying) {
+  if visit.reason == :routine and dispatch.facts.anyone_relying_on(visit.unit) is some(relying) {
     return :called_off(visit.unit, relying)
   }
 

@@ -1,7 +1,7 @@
 // One day of the festival: the simulated world, and the console that watches over it.
 import random { Rng }
 import ../rules/advice { is_island }
-import ../rules/cleaning { Clean, is_needed }
+import ../rules/cleaning { Clean }
 import ../rules/cover { has_route_from }
 import ../rules/dispatch { Dispatch, Reason, is_kept_if_allowed }
 import ../rules/gauge { tank_size }
@@ -213,7 +213,7 @@ fn Festival.work_truck(edit self) {
   claim every unit: Unit {
     if @cleans_after_pumping and old @dispatch.is_pumping(unit) and @tanks.level(unit) == 0 {
       @dispatch.cleans.has(Clean { unit, until: @now + 5 * 4 })
-        or is_needed(unit, @dispatch.facts, @dispatch.open_units())
+        or @dispatch.facts.anyone_needs(unit, @dispatch.open_units())
     }
   }
 
@@ -279,7 +279,7 @@ pub fn Festival.send_truck(edit self, unit: Unit, reason: Reason) -> Bool {
   claim result
     == (old @dispatch.facts.can_drive(@truck.place(), unit)
       and not old @dispatch.is_cleaning(unit)
-      and (reason == :emergency or old @dispatch.facts.can_spare(unit)))
+      and (reason == :emergency or old @dispatch.facts.everyone_can_spare(unit)))
   claim if result {
     @dispatch.visit?.unit == unit and @dispatch.visit?.reason == reason
   } else {

@@ -55,7 +55,7 @@ test "a unit is held for its last person until they've gone in, and is shut when
   festival.run_until(9)
   expect standing(festival.dispatch.facts, :glade, :yard) == :held
     and festival.dispatch.visit is none
-  expect festival.dispatch.facts.relying_on(:glade) == Reliance.people(1)
+  expect festival.dispatch.facts.anyone_relying_on(:glade) == Reliance.people(1)
   festival.tick()
   expect standing(festival.dispatch.facts, :glade, :yard) == :scheduled
   festival.run_until(29)

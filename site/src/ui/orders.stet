@@ -35,7 +35,7 @@ fn explain_mud(unit: Unit) {
 }
 
 fn confirm_emergency(unit: Unit) -> Bool {
-  relying = state.festival.dispatch.facts.relying_on(unit)
+  relying = state.festival.dispatch.facts.anyone_relying_on(unit)
     else panic("a routine visit is only refused if someone relies on the unit")
   state.show_dialog(:emergency)
   is_confirmed = await dialog.confirm(

@@ -153,7 +153,7 @@ fn basis_text(unit: Unit) -> Text {
 
 // What it costs people for this unit to be closed.
 view Stake(unit: Unit) {
-  if @facts.relying_on(unit) is some(relying) {
+  if @facts.anyone_relying_on(unit) is some(relying) {
     "Last in reach of {reliance_text(relying)}"
   } else {
     match call_for(@facts, unit).fallback {
