@@ -1,7 +1,7 @@
 // Which cleans can go on. A clean shuts its unit and is routine, so it gives way to anyone who
 // needs that unit.
 import ./cover { without }
-import ./facts { Facts, stay_alike }
+import ./facts { Facts, Shutdown, milder_is_harmless }
 import ./site { Unit }
 
 // `until` is the tick on which the unit opens again.
@@ -58,12 +58,20 @@ pub proof fn shutting_a_spare_unit(
     if facts.anyone_needs(other, open) { facts.anyone_needs(other, rest) }
   }
 
-  stay_alike(facts, without(open, unit), units, rest, units)
+  milder_is_harmless(
+    facts,
+    Shutdown { units, open: without(open, unit) },
+    Shutdown { units, open: rest },
+  )
   prove every other: Unit {
     if facts.anyone_needs(other, open) { facts.anyone_needs(other, rest) }
   } by {
     if other != unit and not facts.anyone_needs(other, rest) {
-      stay_alike(facts, without(rest, other), rest, without(open, other), open)
+      milder_is_harmless(
+        facts,
+        Shutdown { units: rest, open: without(rest, other) },
+        Shutdown { units: open, open: without(open, other) },
+      )
     }
   }
 }

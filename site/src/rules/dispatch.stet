@@ -6,7 +6,7 @@ import ./cover {
   Cover, Nearest, areas_can_still_spare, cover, has_one_near, has_route, has_route_from, nearest,
   without,
 }
-import ./facts { Facts, stay_alike }
+import ./facts { Facts, Shutdown, milder_is_harmless }
 import ./gauge { Gauge, Level, tank_size }
 import ./ground { Ground, Layout, Rain }
 import ./routes { distance_is_shortest, leads, length }
@@ -107,6 +107,12 @@ pub fn Dispatch.is_cleaning(self, unit: Unit) -> Bool { @cleans.any(clean => cle
 // The units that would be open with no cleaning.
 fn unpumped(working: [Unit], visit: Visit?) -> List<Unit> {
   if visit is some(given) and given.is_pumping { without(working, given.unit) } else { working }
+}
+
+// What all the cleans shut together. The end of a visit or of a clean only makes it milder.
+spec fn Dispatch.shutdown_for_cleans(self) -> Shutdown {
+  units = unpumped(@facts.working, @visit)
+  Shutdown { units, open: left_open(units, @cleans) }
 }
 
 pub fn Dispatch.open_units(self) -> List<Unit> {
@@ -371,14 +377,12 @@ pub fn Dispatch.report_pumping(edit self, level: Level) {
 pub fn Dispatch.end_visit(edit self) {
   claim @visit is none
 
-  spec (before, was_open) = (unpumped(@facts.working, @visit), @open_units())
   visit = @visit.take() else return
   if visit.is_pumping and @facts.percent(visit.unit) < 100 and not @facts.working.has(visit.unit) {
     @facts.working.push(visit.unit)
   }
 
-  spec after = unpumped(@facts.working, @visit)
-  proof stay_alike(@facts, was_open, before, left_open(after, @cleans), after)
+  proof milder_is_harmless(@facts, old @shutdown_for_cleans(), @shutdown_for_cleans())
 }
 
 // Keeps a unit that has just been emptied shut until this tick, unless it can't be spared.
@@ -405,15 +409,13 @@ pub fn Dispatch.finish_cleans(edit self, now: Int) {
     @cleans.has(clean) == (old @cleans.has(clean) and now < clean.until)
   }
 
-  spec (units, was_open) = (unpumped(@facts.working, @visit), @open_units())
   @cleans.retain(clean => now < clean.until)
-  proof stay_alike(@facts, was_open, units, left_open(units, @cleans), units)
+  proof milder_is_harmless(@facts, old @shutdown_for_cleans(), @shutdown_for_cleans())
 }
 
 pub fn Dispatch.stop_cleans(edit self) {
   claim @cleans.is_empty()
 
-  spec (units, was_open) = (unpumped(@facts.working, @visit), @open_units())
   @cleans.clear()
-  proof stay_alike(@facts, was_open, units, left_open(units, @cleans), units)
+  proof milder_is_harmless(@facts, old @shutdown_for_cleans(), @shutdown_for_cleans())
 }

@@ -90,32 +90,36 @@ pub spec fn Facts.anyone_needs(self, unit: Unit, open: [Unit]) -> Bool {
   not @serve_alike(without(open, unit), open)
 }
 
-// If some units serve as well as more do, they still do when any of the rest are opened, and when
-// both lists gain a unit.
-pub proof fn stay_alike(facts: Facts, few: [Unit], many: [Unit], open: [Unit], all: [Unit]) {
-  require facts.serve_alike(few, many)
-  require every unit in few { open.has(unit) }
-  require every unit in open { all.has(unit) }
-  require every unit in all { many.has(unit) or open.has(unit) }
-  claim facts.serve_alike(open, all)
+// Shutting some of `units`, which leaves those in `open`.
+pub spec data Shutdown { units: List<Unit>, open: List<Unit> }
+
+// If one shutdown leaves nobody worse off, then nor does a milder one, which leaves at least as
+// much open and shuts nothing new.
+pub proof fn milder_is_harmless(facts: Facts, harmless: Shutdown, milder: Shutdown) {
+  require facts.serve_alike(harmless.open, harmless.units)
+  require every unit in harmless.open { milder.open.has(unit) }
+  require every unit in milder.open { milder.units.has(unit) }
+  require every unit in milder.units { harmless.units.has(unit) or milder.open.has(unit) }
+  claim facts.serve_alike(milder.open, milder.units)
 
   spec network = facts.ground.network(:wheelchair)
   prove every area: Area {
-    has_route(network, area, open) == has_route(network, area, all)
+    has_route(network, area, milder.open) == has_route(network, area, milder.units)
   } by {
-    prove has_route(network, area, few) == has_route(network, area, many)
+    prove has_route(network, area, harmless.open) == has_route(network, area, harmless.units)
   }
 
   prove every area: Area {
-    has_one_near(network, area, open) == has_one_near(network, area, all)
+    has_one_near(network, area, milder.open) == has_one_near(network, area, milder.units)
   } by {
-    prove has_one_near(network, area, few) == has_one_near(network, area, many)
+    prove has_one_near(network, area, harmless.open) == has_one_near(network, area, harmless.units)
   }
 
   // People are as well off for the same reason that areas are.
   prove every place in facts.seekers {
-    has_route_from(network, place, open) == has_route_from(network, place, all)
+    has_route_from(network, place, milder.open) == has_route_from(network, place, milder.units)
   } by {
-    prove has_route_from(network, place, few) == has_route_from(network, place, many)
+    prove has_route_from(network, place, harmless.open)
+      == has_route_from(network, place, harmless.units)
   }
 }
