@@ -82,15 +82,15 @@ pub fn mats_for_area(dispatch: Dispatch, area: Area) -> List<Path>? {
   if dispatch.cover(area) == :cut_off { least_mats(arrivals) } else { none }
 }
 
-// Whether mud has left a place with no way to an open unit, nor to an area whose flag would cover
-// it.
-pub fn is_island(dispatch: Dispatch, place: Place) -> Bool {
+// Whether someone at this place has no way to an open unit, nor to an area whose flag would cover
+// them.
+pub fn is_stranded_between_areas(dispatch: Dispatch, place: Place) -> Bool {
   network = dispatch.facts.ground.network(:wheelchair)
   havens = Area.all.map(area => area.place) + dispatch.open_units().map(unit => unit.place)
   havens.all(haven => network.distance(place, haven) is none)
 }
 
-pub fn mats_off_island(dispatch: Dispatch, place: Place) -> List<Path>? {
+pub fn mats_for_stranded(dispatch: Dispatch, place: Place) -> List<Path>? {
   least_mats(ways_to_a_toilet(dispatch, place))
 }
 

@@ -1,3 +1,4 @@
+import ./cover { is_worse }
 import ./dispatch { Reason }
 import ./ground { soaked, takes_mats }
 
@@ -41,13 +42,15 @@ test "laying the advised mats always improves an area's cover" (
   mats = mats_for_area(dispatch, area) else return
   if before == :near or length(mats) > dispatch.facts.ground.spare_mats() { return }
   dispatch.lay_mats(mats)
-  expect Int(dispatch.cover(area)) < Int(before)
+  expect is_worse(before, dispatch.cover(area))
 }
 
-test "a place is an island if it's cut off from every area and every open unit" {
+test "people are stranded between areas where they can reach no area and no open unit" {
   dispatch = after_rain(200, [Unit.glade])
-  expect is_island(dispatch, :glade) and mats_off_island(dispatch, :glade) == [Path.brook_side]
-  expect not is_island(dispatch, :woodland) and not is_island(dispatch, :camp_north)
+  expect is_stranded_between_areas(dispatch, :glade)
+    and mats_for_stranded(dispatch, :glade) == [Path.brook_side]
+  expect not is_stranded_between_areas(dispatch, :woodland)
+    and not is_stranded_between_areas(dispatch, :camp_north)
 }
 
 test "a unit is worth reopening if wheelchairs can get to it, whether or not the truck can" {
@@ -155,9 +158,9 @@ fn expect_the_best_advice(dispatch: Dispatch) {
     }
   }
 
-  for place in dispatch.facts.seekers.filter(place => is_island(dispatch, place)) {
+  for place in dispatch.facts.seekers.filter(place => is_stranded_between_areas(dispatch, place)) {
     expect_fewest(
-      mats_off_island(dispatch, place),
+      mats_for_stranded(dispatch, place),
       dispatch,
       tried,
       after => after.open_units().any(
@@ -174,7 +177,7 @@ test "whatever the truck is doing, the advice is the fewest metres that work whe
 ) {
   set_time_limit(120s)
   var dispatch = after_rain(ticks, full)
-  dispatch.report_seekers(Place.all.filter(place => is_island(dispatch, place)))
+  dispatch.report_seekers(Place.all.filter(place => is_stranded_between_areas(dispatch, place)))
   for (unit, work) in jobs { work_at(edit dispatch, unit, work) }
   expect_the_best_advice(dispatch)
 }
@@ -185,7 +188,7 @@ test "people who are stranded are advised a way to a unit unless an emergency ha
   dispatch.report_seekers([:glade])
   work_at(edit dispatch, :camp_north, work)
   expect dispatch.open_units().has(:camp_north) == (work is :drive(_))
-  expect mats_off_island(dispatch, :glade)
+  expect mats_for_stranded(dispatch, :glade)
     == [if work == :pump(:emergency) { Path.badger_ride } else { Path.brook_side }]
 }
 
@@ -220,7 +223,7 @@ test "there are always mats to lift that make room for an area's advice, and lea
       var after = copy dispatch
       for path in lifted { after.lift_mats(path) }
       after.lay_mats(mats)
-      Int(after.cover(area)) < Int(dispatch.cover(area))
+      is_worse(dispatch.cover(area), after.cover(area))
     })
   }
 }

@@ -7,6 +7,13 @@ pub const easy_reach = 150  // In metres.
 // An area has an open unit within easy reach, or only further off, or has no route to one at all.
 pub type Cover = near | far | cut_off
 
+// No route at all is worse than a long one, and either is worse than a unit within easy reach.
+pub table is_worse(cover: Cover, than: Cover) -> Bool {
+  :cut_off | :near or :far => true
+  :far     | :near         => true
+  _        | _             => false
+}
+
 pub data Nearest { unit: Unit, metres: Int }
 
 // Claims name the two places for themselves, so that they don't share a slip in this.

@@ -23,6 +23,11 @@ test "a unit that's over 150 m away isn't within easy reach" {
   expect cover(dry_network(), :front_gate, []) == :cut_off
 }
 
+test "a cover is worse only than those that are nearer" {
+  expect Cover.all.map(cover => Cover.all.filter(other => is_worse(cover, other)).size) == [0, 1, 2]
+  expect is_worse(:far, :near) and is_worse(:cut_off, :near) and is_worse(:cut_off, :far)
+}
+
 test "an area relies on its last unit within easy reach, even if that stands in another area" {
   open = without(Unit.all, :hilltop)
   expect areas_relying_on(dry_network(), :stage_right, open) == [Area.big_top]

@@ -1,6 +1,6 @@
 // A record of the day, kept by comparing the console's picture with how it last looked.
 import ../rules/cleaning { Clean }
-import ../rules/cover { Cover }
+import ../rules/cover { Cover, is_worse }
 import ../rules/dispatch { Dispatch, Visit }
 import ../rules/facts { Reliance }
 import ../rules/site { Area, Place, Unit }
@@ -110,7 +110,7 @@ pub fn Diary.update(
       @entries.push(Entry { time, event: :cover_changed(area, after) })
     }
 
-    if Int(after) > Int(before) { @raise(:area(area)) }
+    if is_worse(after, before) { @raise(:area(area)) }
     @covers[Int(area)] = after
   }
 }

@@ -1,6 +1,6 @@
 // One day of the festival: the simulated world, and the console that watches over it.
 import random { Rng }
-import ../rules/advice { is_island }
+import ../rules/advice { is_stranded_between_areas }
 import ../rules/cleaning { Clean }
 import ../rules/cover { has_route_from }
 import ../rules/dispatch { Dispatch, Reason, is_kept_if_allowed }
@@ -109,7 +109,9 @@ pub fn Festival.troubles(self) -> List<Trouble> {
     == (@ground().network(:truck).distance(@truck.traveller.place, :yard) is none)
 
   var troubles = Place.all
-    .filter(place => @visitors.stranded_at(place) > 0 and is_island(@dispatch, place))
+    .filter(
+      place => @visitors.stranded_at(place) > 0 and is_stranded_between_areas(@dispatch, place)
+    )
     .map(place => Trouble.stranded(place))
   if not @truck.can_reach_yard(@dispatch) { troubles.push(:truck_cut_off) }
   troubles

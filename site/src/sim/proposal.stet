@@ -1,5 +1,5 @@
 // A move of the mats that the coordinator may take or leave, tried out on a copy of the day.
-import ../rules/cover { Cover }
+import ../rules/cover { Cover, is_worse }
 import ../rules/ground { Layout }
 import ../rules/layouts { only_in, people_cut_off }
 import ../rules/site { Area, Path, Unit }
@@ -42,7 +42,7 @@ fn drawbacks(before: Festival, after: Festival) -> List<Drawback> {
   var found = List<Drawback>()
   for area in Area.all {
     cover = after.dispatch.cover(area)
-    if Int(cover) > Int(before.dispatch.cover(area)) { found.push(:area_flagged(area, cover)) }
+    if is_worse(cover, before.dispatch.cover(area)) { found.push(:area_flagged(area, cover)) }
   }
 
   if not after.truck.can_reach_yard(after.dispatch) {

@@ -1,7 +1,7 @@
 // The areas and people with no toilet in reach, and a truck that's cut off, each with what could be
 // done about it.
 import icons { Icon }
-import ../rules/advice { mats_for_area, mats_for_truck, mats_off_island, unit_to_reopen }
+import ../rules/advice { mats_for_area, mats_for_stranded, mats_for_truck, unit_to_reopen }
 import ../rules/cover { easy_reach }
 import ../rules/site { Area, Path, Place, Unit }
 import ../rules/routes { length }
@@ -28,7 +28,7 @@ pub view Flags() {
       <div id="flag-{state.festival.diary.number_of(flag)}">
         match flag {
           :area(area) => <AreaFlag area={area}/>
-          :trouble(:stranded(place)) => <IslandFlag place={place}/>
+          :trouble(:stranded(place)) => <StrandedFlag place={place}/>
           :trouble(:truck_cut_off) => <TruckFlag/>
         }
       </div>
@@ -63,16 +63,16 @@ view AreaFlag(area: Area) {
   </div>
 }
 
-view IslandFlag(place: Place) {
+view StrandedFlag(place: Place) {
   live count = state.festival.visitors.stranded_at(place)
 
-  <div class="flag island is-cut_off">
+  <div class="flag stranded-flag is-cut_off">
     <Icon name={icons.accessibility}/>
     <div role="alert">
       <h2>{stranded_text(@count)}</h2>
     </div>
     if not state.festival.is_over()
-        and mats_off_island(state.festival.dispatch, place) is some(paths) {
+        and mats_for_stranded(state.festival.dispatch, place) is some(paths) {
       <LayMats paths={paths}/>
     }
   </div>

@@ -137,10 +137,10 @@ test "people whom mud has caught between areas are flagged too" {
   skip(tab, 12)
 
   // They were queueing at Stage Left when it filled, and both of its paths are closed.
-  expect text_of(tab, ".island h2") == "4 people are stranded between areas"
+  expect text_of(tab, ".stranded-flag h2") == "4 people are stranded between areas"
   expect tab.texts(css(".stranded")).has("4 stranded")
-  tab.click(css(".island button"))
-  expect tab.count(css(".island")) == 0
+  tab.click(css(".stranded-flag button"))
+  expect tab.count(css(".stranded-flag")) == 0
 }
 
 test "even the Front Gate, which mud never cuts off, is flagged when its units have filled" {
@@ -184,7 +184,7 @@ test "people who are stranded between areas stop the clock just once" {
   for step in ["Send the truck to Stage Left (A)", "Close it and pump", "Play"] { tab.click(step) }
   wait(10s)
   expect text_of(tab, ".clock") == "15:05" and tab.is_visible("Play")
-  expect text_of(tab, ".island h2") == "12 people are stranded between areas"
+  expect text_of(tab, ".stranded-flag h2") == "12 people are stranded between areas"
   tab.click("Play")
   expect becomes_true(10s, () => text_of(tab, ".activity") != "Pumping Stage Left (A)")
   expect text_of(tab, ".clock") == "15:10" and tab.is_visible("Pause")
@@ -259,7 +259,7 @@ fn flags_up(festival: Festival) -> List<(Text, Text)> {
 
   for trouble in festival.troubles() {
     match trouble {
-      :stranded(place) => flags.push((".island", place.name))
+      :stranded(place) => flags.push((".stranded-flag", place.name))
       :truck_cut_off => flags.push((".truck-flag", ""))
     }
   }

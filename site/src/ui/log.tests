@@ -72,7 +72,7 @@ test "the log has a flag for stranded people once, as it was when it went up" {
   set_time_limit(120s)
   tab = open_day(:washout)
   skip(tab, 12)
-  expect text_of(tab, ".island h2") == "4 people are stranded between areas"
+  expect text_of(tab, ".stranded-flag h2") == "4 people are stranded between areas"
   skip(tab, 24)
   expect text_of(tab, "#report-title") == "383 people gave up waiting"
   expect tab.has_text(css(".report"), "its toilets were used 346 times.")

@@ -161,7 +161,7 @@ test "a unit that mud has cut off from every area is held open for its queue" {
   tab.set_frame_rate(4)
   skip(tab, 4)
   play_until(tab, "15:09")
-  expect text_of(tab, ".activity") == "Standing by" and tab.count(css(".island")) == 0
+  expect text_of(tab, ".activity") == "Standing by" and tab.count(css(".stranded-flag")) == 0
   expect text_of(tab, "[data-group=held] [data-unit=stage_left] :is(.stake, .level)")
     == "Last in reach of 10 people | ~61%"
   expect text_of(tab, ".cabin[data-unit=stage_left] .queue") == "10"
