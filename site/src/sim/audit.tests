@@ -106,29 +106,24 @@ fn Audit.check_flags(edit self, now: Glance, logged: [Event]) {
     if before == :near or after == :cut_off { @flags_raised += 1 }
   }
 
-  for trouble in now.troubles {
-    if @last.troubles.has(trouble) { continue }
+  for place in now.stranded.filter(place => not @last.stranded.has(place)) {
+    lines.push(:people_stranded(plainly_stranded_at(@festival, place)))
     @flags_raised += 1
-    match trouble {
-      :stranded(place) => {
-        lines.push(:people_stranded(plainly_stranded_at(@festival, place)))
-        @met.add(:people_stranded)
-      }
-      :truck_cut_off => {
-        lines.push(:truck_cut_off)
-        @met.add(:truck_cut_off)
-      }
-    }
+    @met.add(:people_stranded)
   }
 
-  if @last.troubles.has(:truck_cut_off) and not now.troubles.has(:truck_cut_off) {
-    lines.push(:truck_freed)
+  if now.is_truck_cut_off and not @last.is_truck_cut_off {
+    lines.push(:truck_cut_off)
+    @flags_raised += 1
+    @met.add(:truck_cut_off)
   }
 
+  if @last.is_truck_cut_off and not now.is_truck_cut_off { lines.push(:truck_freed) }
   expect lines == logged.filter(
     event => event is :cover_changed(_, _) | :people_stranded(_) | :truck_cut_off | :truck_freed
   )
-  expect @festival.troubles() == now.troubles
+  (shown, wanted) = (@festival.flags(), now.flags())
+  expect shown.size == wanted.size and wanted.all(flag => shown.has(flag))
   expect @festival.diary.flags_raised == @flags_raised
 }
 

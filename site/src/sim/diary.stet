@@ -1,9 +1,11 @@
 // A record of the day, kept by comparing the console's picture with how it last looked.
 import ../rules/cleaning { Clean }
-import ../rules/cover { Cover, is_worse }
+import ../rules/cover { Cover }
 import ../rules/dispatch { Dispatch, Visit }
 import ../rules/facts { Reliance }
 import ../rules/site { Area, Place, Unit }
+import ./flags { Color, Flag, every_flag }
+import ./truck { Truck }
 import ./visitors { Visitors }
 
 pub type Event =
@@ -21,11 +23,9 @@ pub type Event =
   | truck_cut_off
   | truck_freed
 
-// What's flagged apart from areas: people who are stranded at a place, or a truck with no way to
-// the yard.
-pub type Trouble = stranded(Place) | truck_cut_off
-
-pub type Flag = area(Area) | trouble(Trouble)
+// A visit that an order for the truck has ended wasn't called off. That can't be told from the
+// console's picture, so the diary has to be told.
+pub type Cause = change_on_site | order_for_truck
 
 pub data Entry { time: Int, event: Event }
 
@@ -40,31 +40,26 @@ fn Snapshot.new(dispatch: Dispatch) -> Snapshot {
   }
 }
 
+// How a flag last stood, and the number that it got when it last went up.
+data SeenFlag { flag: Flag, color: Color?, number: Int = 0 }
+
 pub type Diary {
   pub readonly entries: List<Entry> = [],
   pub readonly flags_raised: Int = 0,
   last: Snapshot,
-  covers: List<Cover>,
-  troubles: List<Trouble> = [],
-  flag_numbers: Map<Flag, Int> = Map(),
+  flags: List<SeenFlag>,
 }
 
+// A day starts with the truck at the yard, and nobody about.
 pub fn Diary.new(dispatch: Dispatch) -> Diary {
-  Diary { last: Snapshot(dispatch), covers: Area.all.map(area => dispatch.cover(area)) }
+  flags =
+    every_flag.map(flag => SeenFlag { flag, color: flag.color(dispatch, Truck(), Visitors()) })
+  Diary { last: Snapshot(dispatch), flags }
 }
 
-// The diary has to see the units partway through a tick too. A dip replaces an estimate, and those
-// for whom a visit was called off may have gone in by the tick's end. `is_called_away` says that
-// the coordinator has just given the truck an order, which can't be told from the console's
-// picture.
-pub fn Diary.note_units(
-  edit self,
-  time: Int,
-  dispatch: Dispatch,
-  truck_at: Place,
-  is_called_away: Bool = false,
-) {
-  claim if is_called_away { @call_offs() == old @call_offs() }
+// Logs the tanks that have filled, and how the visit and the cleans have moved on.
+pub fn Diary.note_units(edit self, time: Int, dispatch: Dispatch, truck_at: Place, cause: Cause) {
+  claim if cause == :order_for_truck { @call_offs() == old @call_offs() }
 
   latest = Snapshot(dispatch)
   var events = List<Event>()
@@ -74,13 +69,17 @@ pub fn Diary.note_units(
     if not latest.working.has(unit) { events.push(:filled(unit)) }
   }
 
-  if ending_of(@last.visit, dispatch, truck_at, is_called_away) is some(event) {
-    events.push(event)
+  if @last.visit is some(visit) and latest.visit?.unit != visit.unit {
+    if emptying_of(visit, dispatch) is some(event) {
+      events.push(event)
+    } else if cause == :change_on_site and call_off_of(visit, dispatch, truck_at) is some(event) {
+      events.push(event)
+    }
   }
 
   if progress_of(@last, latest) is some(event) { events.push(event) }
   for clean in @last.cleans {
-    invariant if is_called_away { not events.any(is_call_off) }
+    invariant if cause == :order_for_truck { not events.any(is_call_off) }
 
     if latest.cleans.has(clean) { continue }
     events.push(
@@ -92,78 +91,14 @@ pub fn Diary.note_units(
   @last = latest
 }
 
-pub fn Diary.update(
-  edit self,
-  time: Int,
-  dispatch: Dispatch,
-  truck_at: Place,
-  is_called_away: Bool = false,
-) {
-  claim if is_called_away { @call_offs() == old @call_offs() }
-
-  @note_units(time, dispatch, truck_at, is_called_away: is_called_away)
-  for area in Area.all {
-    invariant if is_called_away { @call_offs() == old @call_offs() }
-
-    (before, after) = (@covers[Int(area)], dispatch.cover(area))
-    if after != before {
-      @entries.push(Entry { time, event: :cover_changed(area, after) })
-    }
-
-    if is_worse(after, before) { @raise(:area(area)) }
-    @covers[Int(area)] = after
-  }
+// The line for a visit that has ended with the tank empty.
+fn emptying_of(visit: Visit, dispatch: Dispatch) -> Event? {
+  if not visit.is_pumping or dispatch.facts.gauges[Int(visit.unit)].estimate() > 0 { return none }
+  if dispatch.is_cleaning(visit.unit) { :clean_began(visit.unit) } else { :emptied(visit.unit) }
 }
 
-// A flag is counted and logged when it goes up, and not again while it stays up.
-pub fn Diary.note_troubles(edit self, time: Int, take troubles: List<Trouble>, visitors: Visitors) {
-  claim @call_offs() == old @call_offs()
-
-  for trouble in troubles {
-    if @troubles.has(trouble) { continue }
-    event: Event = match trouble {
-      :stranded(place) => :people_stranded(visitors.stranded_at(place))
-      :truck_cut_off => :truck_cut_off
-    }
-
-    @entries.push(Entry { time, event })
-    @raise(:trouble(trouble))
-  }
-
-  if @troubles.has(:truck_cut_off) and not troubles.has(:truck_cut_off) {
-    @entries.push(Entry { time, event: :truck_freed })
-  }
-
-  @troubles = troubles
-}
-
-fn Diary.raise(edit self, flag: Flag) {
-  @flags_raised += 1
-  @flag_numbers[flag] = @flags_raised
-}
-
-// Flags are numbered from 1 as they go up, and get a new number each time. It's 0 for one that the
-// diary hasn't seen go up.
-pub fn Diary.number_of(self, flag: Flag) -> Int { @flag_numbers.get(flag) else 0 }
-
-// Why the last visit has ended, if it has, and if that wasn't the coordinator's own doing.
-fn ending_of(
-  last_visit: Visit?,
-  dispatch: Dispatch,
-  truck_at: Place,
-  is_called_away: Bool,
-) -> Event? {
-  visit = try last_visit
-  if dispatch.visit?.unit == visit.unit { return none }
-  if visit.is_pumping and dispatch.facts.gauges[Int(visit.unit)].estimate() == 0 {
-    return if dispatch.is_cleaning(visit.unit) {
-      :clean_began(visit.unit)
-    } else {
-      :emptied(visit.unit)
-    }
-  }
-
-  if is_called_away { return none }
+// The line for a visit that has ended early, because its unit is needed or mud has closed the way.
+fn call_off_of(visit: Visit, dispatch: Dispatch, truck_at: Place) -> Event? {
   if visit.reason == :routine and dispatch.facts.anyone_relying_on(visit.unit) is some(relying) {
     return :called_off(visit.unit, relying)
   }
@@ -187,6 +122,52 @@ spec fn is_call_off(event: Event) -> Bool { event is :called_off(_, _) | :turned
 
 // How many times the log has said that a visit was called off.
 pub spec fn Diary.call_offs(self) -> Int { @entries.count(entry => is_call_off(entry.event)) }
+
+// Logs and numbers the flags that have changed. One that stays up isn't counted again, even if its
+// words change, but a red flag is a new one in place of an amber one.
+pub fn Diary.note_flags(
+  edit self,
+  time: Int,
+  dispatch: Dispatch,
+  truck: Truck,
+  visitors: Visitors,
+) {
+  claim @call_offs() == old @call_offs()
+
+  for edit seen in @flags {
+    color = seen.flag.color(dispatch, truck, visitors)
+    if color == seen.color { continue }
+    if change_of(seen.flag, color, dispatch, visitors) is some(event) {
+      @entries.push(Entry { time, event })
+    }
+
+    if seen.color is none or color == :red {
+      @flags_raised += 1
+      seen.number = @flags_raised
+    }
+
+    seen.color = color
+  }
+}
+
+// The line for a flag that has just turned this color, or has come down.
+fn change_of(flag: Flag, color: Color?, dispatch: Dispatch, visitors: Visitors) -> Event? {
+  match flag {
+    :area(area) => :cover_changed(area, dispatch.cover(area))
+    :stranded(place) => if color is none {
+      none
+    } else {
+      :people_stranded(visitors.stranded_at(place))
+    }
+    :truck_cut_off => if color is none { :truck_freed } else { :truck_cut_off }
+  }
+}
+
+// Flags are numbered from 1 as they go up, and get a new number each time. It's 0 for one that the
+// diary hasn't seen go up.
+pub fn Diary.number_of(self, flag: Flag) -> Int {
+  @flags.first_where(seen => seen.flag == flag)?.number else 0
+}
 
 // A stretch of time for which an area was flagged.
 pub data Outage { from: Int, to: Int, cover: Cover }

@@ -10,7 +10,8 @@ import ../rules/layouts { Situation }
 import ../rules/site { Area, Path, Place, Unit }
 import ../rules/warnings { Warning, warnings }
 import ./clock { closing_time, minutes }
-import ./diary { Diary, Flag, Trouble }
+import ./diary { Cause, Diary }
+import ./flags { Color, Flag, every_flag }
 import ./forecast { Forecast }
 import ./programme
 import ./tanks { Tanks }
@@ -103,28 +104,27 @@ pub fn Festival.rain(self) -> Rain { @forecast.rain_at(@now) }
 
 pub fn Festival.ground(self) -> read Ground { @dispatch.facts.ground }
 
-// People can be caught by mud on their way, even when every area is covered.
-pub fn Festival.troubles(self) -> List<Trouble> {
-  claim result.has(:truck_cut_off)
-    == (@ground().network(:truck).distance(@truck.traveller.place, :yard) is none)
-
-  var troubles = Place.all
-    .filter(
-      place => @visitors.stranded_at(place) > 0 and is_stranded_between_areas(@dispatch, place)
-    )
-    .map(place => Trouble.stranded(place))
-  if not @truck.can_reach_yard(@dispatch) { troubles.push(:truck_cut_off) }
-  troubles
-}
+pub fn Festival.color_of(self, flag: Flag) -> Color? { flag.color(@dispatch, @truck, @visitors) }
 
 // Every flag that's up, with the newest first.
 pub fn Festival.flags(self) -> List<Flag> {
   claim every area: Area { result.has(:area(area)) == @dispatch.flagged().has(area) }
-  claim every trouble: Trouble { result.has(:trouble(trouble)) == @troubles().has(trouble) }
+  claim every place: Place {
+    result.has(:stranded(place))
+      == (@visitors.stranded_at(place) > 0 and is_stranded_between_areas(@dispatch, place))
+  }
 
-  areas = @dispatch.flagged().map(area => Flag.area(area))
-  flags = areas + @troubles().map(trouble => Flag.trouble(trouble))
-  flags.sorted_by(flag => -@diary.number_of(flag))
+  claim result.has(:truck_cut_off)
+    == (@ground().network(:truck).distance(@truck.traveller.place, :yard) is none)
+
+  ordered = every_flag
+    .filter(flag => @color_of(flag) is not none)
+    .sorted_by(flag => -@diary.number_of(flag))
+
+  // No flag is missed, and sorting neither adds one nor drops one.
+  prove every flag: Flag { every_flag.has(flag) }
+  prove every flag: Flag { ordered.has(flag) == (@color_of(flag) is not none) }
+  ordered
 }
 
 pub fn Festival.warnings(self) -> List<Warning> {
@@ -181,7 +181,9 @@ pub fn Festival.tick(edit self) {
     @record_use(unit, use)
   }
 
-  @diary.note_units(@now, @dispatch, @truck.place())
+  // The diary has to see the units here too. A dip replaces an estimate, and those for whom a visit
+  // was called off may have gone in by the tick's end.
+  @diary.note_units(@now, @dispatch, @truck.place(), :change_on_site)
   @work_truck()
   prove if @dispatch.is_emergency() { old @dispatch.is_emergency() }
 
@@ -198,7 +200,7 @@ pub fn Festival.tick(edit self) {
 
   @visitors.let_in(@now, open)
   @dispatch.report_seekers(@visitors.seekers())
-  @update_diary()
+  @update_diary(:change_on_site)
 
   // Nothing since the weather has touched the ground.
   prove identical(@dispatch.facts.ground, weathered)
@@ -226,10 +228,9 @@ fn Festival.work_truck(edit self) {
   }
 }
 
-fn Festival.update_diary(edit self, is_called_away: Bool = false) {
-  troubles = @troubles()
-  @diary.update(@now, @dispatch, @truck.place(), is_called_away: is_called_away)
-  @diary.note_troubles(@now, troubles, @visitors)
+fn Festival.update_diary(edit self, cause: Cause) {
+  @diary.note_units(@now, @dispatch, @truck.place(), cause)
+  @diary.note_flags(@now, @dispatch, @truck, @visitors)
 }
 
 fn Festival.record_use(edit self, unit: Unit, use: F64) {
@@ -247,23 +248,24 @@ fn Festival.record_use(edit self, unit: Unit, use: F64) {
 
 pub fn Festival.lay_mats(edit self, paths: [Path]) {
   @dispatch.lay_mats(paths)
-  @update_diary()
+  @update_diary(:change_on_site)
 }
 
 pub fn Festival.lift_mats(edit self, path: Path) {
   @dispatch.lift_mats(path)
-  @update_diary()
+  @update_diary(:change_on_site)
 }
 
 // Lifts and lays as one order, so the visit and the diary only ever see the finished layout.
 pub fn Festival.move_mats(edit self, layout: Layout) {
   claim @ground().mats == layout.paths
   claim is_kept_if_allowed(old @dispatch.visit, @dispatch.visit, @dispatch.facts)
-  claim before Diary.update(_, _, seen, _, _) { seen.facts.ground.mats == layout.paths }
-  claim Diary.update.calls.size == 1 and Diary.note_troubles.calls.size == 1
+  claim before Diary.note_units(_, _, seen, _, _) { seen.facts.ground.mats == layout.paths }
+  claim before Diary.note_flags(_, _, seen, _, _) { seen.facts.ground.mats == layout.paths }
+  claim Diary.note_units.calls.size == 1 and Diary.note_flags.calls.size == 1
 
   @dispatch.move_mats(layout)
-  @update_diary()
+  @update_diary(:change_on_site)
 }
 
 pub fn Festival.set_cleans_after_pumping(edit self, is_on: Bool) {
@@ -272,7 +274,7 @@ pub fn Festival.set_cleans_after_pumping(edit self, is_on: Bool) {
   @cleans_after_pumping = is_on
   if is_on { return }
   @dispatch.stop_cleans()
-  @update_diary()
+  @update_diary(:change_on_site)
 }
 
 // Returns false if the truck can't get there, the unit is being cleaned, or a routine visit would
@@ -291,7 +293,7 @@ pub fn Festival.send_truck(edit self, unit: Unit, reason: Reason) -> Bool {
   if not @dispatch.facts.can_drive(@truck.place(), unit) { return false }
   if not @dispatch.redirect(unit, reason) { return false }
   @truck.turn_back()
-  @update_diary(is_called_away: true)
+  @update_diary(:order_for_truck)
   true
 }
 
@@ -305,5 +307,5 @@ pub fn Festival.unload_truck(edit self) {
   if not @can_unload_truck() { return }
   @dispatch.end_visit()
   @truck.send_to_yard()
-  @update_diary(is_called_away: true)
+  @update_diary(:order_for_truck)
 }

@@ -5,13 +5,14 @@ import ../rules/dispatch { Visit }
 import ../rules/gauge { tank_size }
 import ../rules/ground { Ground, Wheels }
 import ../rules/site { Area, Path, Place, Unit }
-import ./diary { Trouble }
 import ./festival { Festival }
+import ./flags { Flag }
 
 pub const no_way = 1_000_000
 
 // `people` has the place of each person who's looking for a toilet, `from_areas` has each area's
-// distances, and `logged` counts the log's lines.
+// distances, `stranded` has the places where people are flagged, and `logged` counts the log's
+// lines.
 pub data Glance {
   time: Int,
   visit: Visit?,
@@ -20,7 +21,8 @@ pub data Glance {
   open: List<Unit>,
   people: List<Place>,
   from_areas: List<List<Int>>,
-  troubles: List<Trouble>,
+  stranded: List<Place>,
+  is_truck_cut_off: Bool,
   logged: Int,
 }
 
@@ -33,6 +35,7 @@ pub fn Glance.new(festival: Festival) -> Glance {
       and not dispatch.is_cleaning(unit)
   )
 
+  to_yard = plain_distances(festival.ground(), :yard, wheels: :truck)
   Glance {
     time: festival.now,
     visit: dispatch.visit,
@@ -42,7 +45,8 @@ pub fn Glance.new(festival: Festival) -> Glance {
       .filter(trip => trip.stage is not :inside(_, _))
       .map(trip => trip.traveller.place),
     from_areas: Area.all.map(area => plain_distances(festival.ground(), area.place)),
-    troubles: plain_troubles(festival, open),
+    stranded: Place.all.filter(place => has_stranded_flag(festival, place, open)),
+    is_truck_cut_off: to_yard[Int(festival.truck.traveller.place)] == no_way,
     open,
     logged: festival.diary.entries.size,
   }
@@ -57,6 +61,13 @@ pub fn Glance.nearest(self, area: Area) -> Int {
 }
 
 pub fn Glance.cover(self, area: Area) -> Cover { plain_cover(@nearest(area)) }
+
+pub fn Glance.flags(self) -> List<Flag> {
+  var flags = Area.all.filter(area => @cover(area) != :near).map(area => Flag.area(area))
+  flags.append(@stranded.map(place => Flag.stranded(place)))
+  if @is_truck_cut_off { flags.push(:truck_cut_off) }
+  flags
+}
 
 pub fn plain_cover(metres: Int) -> Cover {
   if metres <= 150 { :near } else if metres < no_way { :far } else { :cut_off }
@@ -98,17 +109,9 @@ pub fn plainly_stranded_at(festival: Festival, place: Place) -> Int {
   festival.visitors.active.count(trip => trip.stage == :stranded and trip.traveller.place == place)
 }
 
-fn plain_troubles(festival: Festival, open: [Unit]) -> List<Trouble> {
-  var troubles = List<Trouble>()
-  for place in Place.all {
-    if plainly_stranded_at(festival, place) == 0 { continue }
-    metres = plain_distances(festival.ground(), place)
-    if Area.all.any(area => metres[Int(area.place)] < no_way) { continue }
-    if open.any(unit => metres[Int(unit.place)] < no_way) { continue }
-    troubles.push(:stranded(place))
-  }
-
-  to_yard = plain_distances(festival.ground(), :yard, wheels: :truck)
-  if to_yard[Int(festival.truck.traveller.place)] == no_way { troubles.push(:truck_cut_off) }
-  troubles
+fn has_stranded_flag(festival: Festival, place: Place, open: [Unit]) -> Bool {
+  if plainly_stranded_at(festival, place) == 0 { return false }
+  metres = plain_distances(festival.ground(), place)
+  Area.all.all(area => metres[Int(area.place)] == no_way)
+    and open.all(unit => metres[Int(unit.place)] == no_way)
 }

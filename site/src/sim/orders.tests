@@ -82,7 +82,7 @@ test "a move is judged only when it's done, where lifting by hand would flag and
 
   var by_hand = copy festival
   for path in [Path.hedge_side, :left_field] { by_hand.lift_mats(path) }
-  expect by_hand.dispatch.visit is none and by_hand.troubles().has(:truck_cut_off)
+  expect by_hand.dispatch.visit is none and by_hand.flags().has(:truck_cut_off)
   expect by_hand.dispatch.flagged().has(:main_stage)
 
   festival.move_mats(Layout([:mill_meadow, :pine_trail, :right_field]))

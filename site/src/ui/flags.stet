@@ -5,6 +5,7 @@ import ../rules/advice { mats_for_area, mats_for_stranded, mats_for_truck, unit_
 import ../rules/cover { easy_reach }
 import ../rules/site { Area, Path, Place, Unit }
 import ../rules/routes { length }
+import ../sim/flags { Flag }
 import ../state
 import ./orders
 import ./words { path_names, stranded_text, unit_name }
@@ -28,8 +29,8 @@ pub view Flags() {
       <div id="flag-{state.festival.diary.number_of(flag)}">
         match flag {
           :area(area) => <AreaFlag area={area}/>
-          :trouble(:stranded(place)) => <StrandedFlag place={place}/>
-          :trouble(:truck_cut_off) => <TruckFlag/>
+          :stranded(place) => <StrandedFlag place={place}/>
+          :truck_cut_off => <TruckFlag/>
         }
       </div>
     }
@@ -42,60 +43,50 @@ pub view Flags() {
   </section>
 }
 
-view AreaFlag(area: Area) {
-  live nearest = state.festival.dispatch.nearest(area)
+// What every flag looks like. Its children are the advice, which is no use once the day is over.
+view FlagBox(flag: Flag, icon: icons.Drawing, title: Str, children: view(), ...div) {
+  live color = state.festival.color_of(flag)
 
-  <div class="flag is-{state.festival.dispatch.cover(area).name}" data-area={area.name}>
-    <Icon name={icons.flag}/>
-    <div role="alert">
-      <h2>
-        if @nearest is some(found) {
-          "{area.label}: the nearest toilet is {found.metres} m away"
-        } else {
-          "{area.label} has no reachable toilet"
-        }
-      </h2>
-    </div>
-    if not state.festival.is_over() {
-      if mats_for_area(state.festival.dispatch, area) is some(paths) { <LayMats paths={paths}/> }
-      if unit_to_reopen(state.festival.dispatch, area) is some(unit) { <Reopen unit={unit}/> }
-    }
+  <div class="flag" class.is-far={@color == :amber} class.is-cut_off={@color == :red} ...>
+    <Icon name={icon}/>
+    <div role="alert"><h2>{title}</h2></div>
+    if not state.festival.is_over() { children() }
   </div>
+}
+
+view AreaFlag(area: Area) {
+  live title = if state.festival.dispatch.nearest(area) is some(found) {
+    "{area.label}: the nearest toilet is {found.metres} m away"
+  } else {
+    "{area.label} has no reachable toilet"
+  }
+
+  <FlagBox flag={:area(area)} icon={icons.flag} title={@title} data-area={area.name}>
+    if mats_for_area(state.festival.dispatch, area) is some(paths) { <LayMats paths={paths}/> }
+    if unit_to_reopen(state.festival.dispatch, area) is some(unit) { <Reopen unit={unit}/> }
+  </FlagBox>
 }
 
 view StrandedFlag(place: Place) {
-  live count = state.festival.visitors.stranded_at(place)
+  live title = stranded_text(state.festival.visitors.stranded_at(place))
 
-  <div class="flag stranded-flag is-cut_off">
-    <Icon name={icons.accessibility}/>
-    <div role="alert">
-      <h2>{stranded_text(@count)}</h2>
-    </div>
-    if not state.festival.is_over()
-        and mats_for_stranded(state.festival.dispatch, place) is some(paths) {
-      <LayMats paths={paths}/>
-    }
-  </div>
+  <FlagBox flag={:stranded(place)} icon={icons.accessibility} title={@title} class="stranded-flag">
+    if mats_for_stranded(state.festival.dispatch, place) is some(paths) { <LayMats paths={paths}/> }
+  </FlagBox>
 }
 
 view TruckFlag() {
-  <div class="flag truck-flag is-far">
-    <Icon name={icons.truck}/>
-    <div role="alert">
-      <h2>
-        if state.festival.truck.has_room() {
-          "Mud has cut the truck off from the yard"
-        } else {
-          "The truck can't get to the yard to unload"
-        }
-      </h2>
-    </div>
-    if not state.festival.is_over()
-        and mats_for_truck(state.festival.ground(), state.festival.truck.place(), :yard)
-          is some(paths) {
+  live title = if state.festival.truck.has_room() {
+    "Mud has cut the truck off from the yard"
+  } else {
+    "The truck can't get to the yard to unload"
+  }
+
+  <FlagBox flag={:truck_cut_off} icon={icons.truck} title={@title} class="truck-flag">
+    if mats_for_truck(state.festival.ground(), state.festival.truck.place(), :yard) is some(paths) {
       <LayMats paths={paths}/>
     }
-  </div>
+  </FlagBox>
 }
 
 view LayMats(paths: [Path]) {

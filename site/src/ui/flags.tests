@@ -251,20 +251,19 @@ test "a fifth flag that stops the clock is on screen, and the skip keeps the foc
 // Each flag that's up, by its selector and what tells it from others like it. A red flag stands on
 // top of an amber one, so turning amber raises nothing.
 fn flags_up(festival: Festival) -> List<(Text, Text)> {
-  var flags = List<(Text, Text)>()
-  for area in festival.dispatch.flagged() {
-    flags.push(("[data-area={area.name}]", "amber"))
-    if festival.dispatch.cover(area) == :cut_off { flags.push(("[data-area={area.name}]", "red")) }
-  }
-
-  for trouble in festival.troubles() {
-    match trouble {
-      :stranded(place) => flags.push((".stranded-flag", place.name))
-      :truck_cut_off => flags.push((".truck-flag", ""))
+  var up = List<(Text, Text)>()
+  for flag in festival.flags() {
+    match flag {
+      :area(area) => {
+        up.push(("[data-area={area.name}]", "amber"))
+        if festival.dispatch.cover(area) == :cut_off { up.push(("[data-area={area.name}]", "red")) }
+      }
+      :stranded(place) => up.push((".stranded-flag", place.name))
+      :truck_cut_off => up.push((".truck-flag", ""))
     }
   }
 
-  flags
+  up
 }
 
 // Skips, and returns the selectors of the flags that went up on the way and are still up.
