@@ -27,7 +27,6 @@ pub fn allowed(cleans: [Clean], facts: Facts, units: [Unit]) -> List<Clean> {
 
   var kept = List<Clean>()
   for at, clean in cleans {
-    invariant kept.size <= at and every earlier in kept { cleans.has(earlier) }
     invariant facts.serve_alike(left_open(units, kept), units)
     invariant every earlier in cleans[..at] {
       kept.has(earlier) or facts.anyone_needs(earlier.unit, left_open(units, kept))

@@ -417,5 +417,4 @@ pub fn Dispatch.stop_cleans(edit self) {
   claim @cleans.is_empty()
 
   @cleans.clear()
-  proof milder_is_harmless(@facts, old @shutdown_for_cleans(), @shutdown_for_cleans())
 }

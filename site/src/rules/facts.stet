@@ -118,8 +118,5 @@ pub proof fn milder_is_harmless(facts: Facts, harmless: Shutdown, milder: Shutdo
   // People are as well off for the same reason that areas are.
   prove every place in facts.seekers {
     has_route_from(network, place, milder.open) == has_route_from(network, place, milder.units)
-  } by {
-    prove has_route_from(network, place, harmless.open)
-      == has_route_from(network, place, harmless.units)
   }
 }

@@ -58,8 +58,9 @@ fn Signposts.new(open: [Path], goal: Place) -> Signposts {
 
     var has_changed = false
     for at, path in open {
-      // A pass that changes nothing has found no shortcut.
       invariant all_point_home(posts, open, goal)
+
+      // A pass that changes nothing has found no shortcut.
       invariant has_changed or every tried in open[..at] { is_no_shortcut(posts, tried) }
 
       if shorten(edit posts, path, path.from) { has_changed = true }

@@ -23,8 +23,8 @@ pub type Event =
   | truck_cut_off
   | truck_freed
 
-// A visit that an order for the truck has ended wasn't called off. That can't be told from the
-// console's picture, so the diary has to be told.
+// A visit that an order for the truck has ended wasn't called off. The console's picture doesn't
+// show who ended it, so the diary has to be told.
 pub type Cause = change_on_site | order_for_truck
 
 pub data Entry { time: Int, event: Event }
